@@ -1,0 +1,93 @@
+// The rules that each office's node follows.
+//
+// Each revision is a commit of its own. Only the desk that holds its folder may end it, and a desk
+// gives up that right for good when it stamps the folder and forwards it.
+//
+// A node is nothing but its ledger, which stands for its disk. `handle` writes to the ledger, and
+// `message_about` reads from it, so a node can't say anything that an outage would make it forget.
+import ./route { Office, Terms }
+
+pub type DocumentId = Size
+pub type Minute = Int
+
+// The terms are part of a revision's identity, so a stamp can't be carried over to other terms.
+pub data Revision { document: DocumentId, number: Int, terms: Terms }
+
+pub type Verdict = approved | sent_back | rejected | withdrawn
+
+// How a revision ended, and the desk that held its folder then.
+pub data Outcome { verdict: Verdict, by: Office }
+
+pub type Stage = in_tray | forwarded | closed(Outcome)
+
+// What a node has saved about one revision. The stamp is the time at which it pledged its approval.
+pub data Record { stage: Stage, since: Minute, stamp: Minute? = none }
+
+// A folder travels toward the last desk, and an outcome toward the author.
+pub type Word = folder | outcome(Outcome)
+
+pub data Message { from: Office, to: Office, revision: Revision, word: Word }
+
+// What the person at a desk can do with a folder that's in the tray.
+pub type Decision = approve | send_back | reject
+
+pub type Input = signed | heard(Word) | decided(Decision)
+
+pub type Node { pub readonly office: Office, pub readonly ledger: Map<Revision, Record> = Map() }
+
+pub fn Node.new(office: Office) -> Node { Node { office } }
+
+pub fn Record.is_waiting(self) -> Bool { @stage is :forwarded }
+
+pub fn Record.outcome(self) -> Outcome? {
+  if @stage is :closed(outcome) { outcome } else { none }
+}
+
+// The stage that an input leads to, or none if it changes nothing, as a repeat doesn't.
+fn next_stage(office: Office, terms: Terms, stage: Stage?, input: Input) -> Stage? {
+  match (stage, input) {
+    (none, :signed) => :forwarded
+    (none, :heard(:folder)) => :in_tray
+    (some(:in_tray), :decided(:approve)) => if terms.after(office) is none {
+      closed(:approved, office)
+    } else {
+      :forwarded
+    }
+    (some(:in_tray), :decided(:send_back)) => closed(:sent_back, office)
+    (some(:in_tray), :decided(:reject)) => closed(:rejected, office)
+    (some(:forwarded), :heard(:outcome(outcome))) => :closed(outcome)
+    else => none
+  }
+}
+
+fn closed(verdict: Verdict, by: Office) -> Stage { :closed(Outcome { verdict, by }) }
+
+// The record that an input would have this node save, or none if there's nothing to save.
+pub fn Node.next_record(self, revision: Revision, input: Input, now: Minute) -> Record? {
+  record = @ledger.get(revision)
+  stage = try next_stage(@office, revision.terms, record?.stage, input)
+  stamp = if input is :signed | :decided(:approve) { some(now) } else { record?.stamp }
+  Record { stage, since: now, stamp }
+}
+
+pub fn Node.handle(edit self, revision: Revision, input: Input, now: Minute) {
+  if @next_record(revision, input, now) is some(record) { @ledger[revision] = record }
+}
+
+// What this node has to tell a neighbor about a revision. It's safe to send at any time, and often.
+pub fn Node.message_about(self, revision: Revision) -> Message? {
+  record = try @ledger.get(revision)
+  (to, word) = match record.stage {
+    :in_tray => return none
+    :forwarded => (try revision.terms.after(@office), Word.folder)
+    :closed(outcome) => (try revision.terms.before(@office), Word.outcome(outcome))
+  }
+
+  Message { from: @office, to, revision, word }
+}
+
+// There are no acknowledgments. A node that's waiting repeats itself until it hears the outcome,
+// and one that knows the outcome answers each repeat with it.
+pub fn Node.owes_answer(self, message: Message) -> Bool {
+  message.word is not :outcome(_) and @ledger.get(message.revision)?.stage is some(:closed(_))
+}
