@@ -39,8 +39,12 @@ pub fn Node.new(office: Office) -> Node { Node { office } }
 
 pub fn Record.is_waiting(self) -> Bool { @stage is :forwarded }
 
-pub fn Record.outcome(self) -> Outcome? {
-  if @stage is :closed(outcome) { outcome } else { none }
+pub fn Node.outcome(self, revision: Revision) -> Outcome? {
+  if @ledger.get(revision)?.stage is some(:closed(outcome)) { outcome } else { none }
+}
+
+pub fn Node.has_stamped(self, revision: Revision) -> Bool {
+  @ledger.get(revision)?.stamp is not none
 }
 
 // The stage that an input leads to, or none if it changes nothing, as a repeat doesn't.
@@ -89,5 +93,5 @@ pub fn Node.message_about(self, revision: Revision) -> Message? {
 // There are no acknowledgments. A node that's waiting repeats itself until it hears the outcome,
 // and one that knows the outcome answers each repeat with it.
 pub fn Node.owes_answer(self, message: Message) -> Bool {
-  message.word is not :outcome(_) and @ledger.get(message.revision)?.stage is some(:closed(_))
+  message.word is not :outcome(_) and @outcome(message.revision) is not none
 }

@@ -1,0 +1,30 @@
+// The extra rules of the author's node, which starts each revision.
+import ./node { DocumentId, Minute, Node, Revision }
+import ./route { Terms }
+
+// Each document's latest revision. It's saved in the same write as the author's ledger.
+pub type Author { pub readonly latest: Map<DocumentId, Revision> = Map() }
+
+pub fn Author.new() -> Author { Author {} }
+
+// The number of a document's next revision, or none if it can't have one now. The author has to hear
+// that the last one was sent back, so two revisions are never on their way at once.
+pub fn Author.next_number(self, node: Node, document: DocumentId) -> Int? {
+  latest = @latest.get(document) else return 1
+  outcome = try node.outcome(latest)
+  if outcome.verdict is :sent_back { latest.number + 1 } else { none }
+}
+
+// Signs a document's first or next revision. Returns none if it can't have one now.
+pub fn Author.submit(
+  edit self,
+  edit node: Node,
+  document: DocumentId,
+  terms: Terms,
+  now: Minute,
+) -> Revision? {
+  revision = Revision { document, number: try @next_number(node, document), terms }
+  @latest[document] = revision
+  node.handle(revision, :signed, now)
+  revision
+}

@@ -1,0 +1,44 @@
+// All of the nodes together, and everything that they've said to each other.
+//
+// Each method is one step at one node, and they may be called in any order. That covers every fault
+// that the simulation has. A lost message is one that's never delivered, a repeated one is
+// delivered twice, and a node that's down takes no steps. Saving and sending are separate steps, so
+// the power can fail between them.
+import ./author { Author }
+import ./node { Decision, DocumentId, Message, Minute, Node, Revision }
+import ./route { Office, Terms }
+
+pub type Hall {
+  nodes: List<Node>,  // These are in the order of Office.
+  pub readonly author: Author,
+  pub readonly sent: Set<Message>,
+}
+
+pub fn Hall.new() -> Hall {
+  Hall { nodes: Office.all.map(office => Node.new(office)), author: Author.new(), sent: Set() }
+}
+
+pub fn Hall.node(self, office: Office) -> read Node { @nodes[Int(office)] }
+
+// The author signs a document's first or next revision. Returns none if it can't have one now.
+pub fn Hall.submit(edit self, document: DocumentId, terms: Terms, now: Minute) -> Revision? {
+  @author.submit(edit @nodes[Int(Office.author)], document, terms, now)
+}
+
+// Someone at a desk decides on a folder. Nothing happens unless it's in that desk's tray.
+pub fn Hall.decide(edit self, office: Office, revision: Revision, decision: Decision, now: Minute) {
+  @nodes[Int(office)].handle(revision, :decided(decision), now)
+}
+
+// A node says what it has to about a revision, if anything.
+pub fn Hall.send(edit self, office: Office, revision: Revision) -> Message? {
+  message = try @node(office).message_about(revision)
+  @sent.add(message)
+  message
+}
+
+pub fn Hall.deliver(edit self, message: Message, now: Minute) {
+  require @sent.has(message)  // A network may do anything but make up a message.
+
+  @nodes[Int(message.to)].handle(message.revision, :heard(message.word), now)
+}

@@ -1,0 +1,69 @@
+import ./node { Outcome }
+
+const cheap = Terms { kind: :purchase, amount: 900 }      // author, clerk, finance
+const costly = Terms { kind: :purchase, amount: 20_000 }  // author, clerk, finance, mayor
+
+fn Hall.start(edit self, terms: Terms) -> Revision {
+  @submit(0, terms, 0) else panic("the document can have a revision")
+}
+
+// Each of these offices in turn sends its message, and it arrives.
+fn Hall.pass(edit self, revision: Revision, offices: [Office]) {
+  for office in offices {
+    message = @send(office, revision) else panic("{office} has something to say")
+    @deliver(message, 0)
+  }
+}
+
+// Each of these desks in turn is passed the folder, and approves it.
+fn Hall.approve(edit self, revision: Revision, desks: [Office]) {
+  for desk in desks {
+    @pass(revision, [revision.terms.before(desk) else panic("a desk comes after the author")])
+    @decide(desk, revision, :approve, 0)
+  }
+}
+
+fn Hall.offices_with(self, revision: Revision, outcome: Outcome) -> List<Office> {
+  Office.all.filter(office => @node(office).outcome(revision) == outcome)
+}
+
+test "a folder travels to the last desk, and its outcome travels back" {
+  var hall = Hall.new()
+  revision = hall.start(costly)
+  hall.approve(revision, [:clerk, :finance, :mayor])
+  approved = Outcome { verdict: :approved, by: :mayor }
+  expect hall.offices_with(revision, approved) == [:mayor]
+
+  hall.pass(revision, [:mayor, :finance, :clerk])
+  expect hall.offices_with(revision, approved) == [:author, :clerk, :finance, :mayor]
+  expect hall.submit(0, cheap, 0) is none
+}
+
+test "a revision waits for the last one to come back, and starts with no stamps" {
+  var hall = Hall.new()
+  first = hall.start(costly)
+  hall.approve(first, [:clerk, :finance])
+  hall.pass(first, [:finance])
+  hall.decide(:mayor, first, :send_back, 0)
+  hall.pass(first, [:mayor, :finance])
+  expect hall.submit(0, cheap, 0) is none
+
+  hall.pass(first, [:clerk])
+  second = hall.start(cheap)
+  expect second == Revision { document: 0, number: 2, terms: cheap }
+  expect Office.all.filter(office => hall.node(office).has_stamped(second)) == [:author]
+
+  // The first revision's messages all arrive again, late.
+  before = hall.nodes
+  for message in copy hall.sent { hall.deliver(message, 1) }
+  expect hall.nodes == before
+}
+
+test "a rejected document can't be revised" {
+  var hall = Hall.new()
+  revision = hall.start(cheap)
+  hall.pass(revision, [:author])
+  hall.decide(:clerk, revision, :reject, 0)
+  hall.pass(revision, [:clerk])
+  expect hall.submit(0, cheap, 0) is none
+}
