@@ -1,15 +1,19 @@
-// The extra rules of the author's node, which starts each revision.
+// The extra rules of the author's node, which starts each revision and each withdrawal.
 import ./node { DocumentId, Minute, Node, Revision }
 import ./route { Terms }
 
-// Each document's latest revision. It's saved in the same write as the author's ledger.
-pub type Author { pub readonly latest: Map<DocumentId, Revision> = Map() }
+// This is saved in the same write as the author's ledger.
+pub type Author {
+  pub readonly latest: Map<DocumentId, Revision> = Map(),
+  pub readonly withdrawn: Set<DocumentId> = Set(),
+}
 
 pub fn Author.new() -> Author { Author {} }
 
-// The number of a document's next revision, or none if it can't have one now. The author has to hear
-// that the last one was sent back, so two revisions are never on their way at once.
+// The number of a document's next revision, or none if it can't have one now. The author has to
+// hear that the last one was sent back, so two revisions are never on their way at once.
 pub fn Author.next_number(self, node: Node, document: DocumentId) -> Int? {
+  if @withdrawn.has(document) { return none }
   latest = @latest.get(document) else return 1
   outcome = try node.outcome(latest)
   if outcome.verdict is :sent_back { latest.number + 1 } else { none }
@@ -26,5 +30,13 @@ pub fn Author.submit(
   revision = Revision { document, number: try @next_number(node, document), terms }
   @latest[document] = revision
   node.handle(revision, :signed, now)
+  revision
+}
+
+// Rules out any more revisions, and chases the latest if it's still out. Returns that revision.
+pub fn Author.withdraw(edit self, edit node: Node, document: DocumentId, now: Minute) -> Revision? {
+  @withdrawn.add(document)
+  revision = try @latest.get(document)
+  node.handle(revision, :heard(:withdrawal), now)
   revision
 }

@@ -25,6 +25,11 @@ pub fn Hall.submit(edit self, document: DocumentId, terms: Terms, now: Minute) -
   @author.submit(edit @nodes[Int(Office.author)], document, terms, now)
 }
 
+// The author asks for a document back. Returns its latest revision, if it has one.
+pub fn Hall.withdraw(edit self, document: DocumentId, now: Minute) -> Revision? {
+  @author.withdraw(edit @nodes[Int(Office.author)], document, now)
+}
+
 // Someone at a desk decides on a folder. Nothing happens unless it's in that desk's tray.
 pub fn Hall.decide(edit self, office: Office, revision: Revision, decision: Decision, now: Minute) {
   @nodes[Int(office)].handle(revision, :decided(decision), now)

@@ -67,3 +67,32 @@ test "a rejected document can't be revised" {
   hall.pass(revision, [:clerk])
   expect hall.submit(0, cheap, 0) is none
 }
+
+test "a withdrawal that races the final approval ends the same way at every desk" {
+  is_in_time = each(true, false)
+  var hall = Hall.new()
+  revision = hall.start(costly)
+  hall.approve(revision, [:clerk, :finance])
+  hall.pass(revision, [:finance])
+  expect hall.withdraw(0, 0) == revision
+  hall.pass(revision, [:author, :clerk])
+
+  if is_in_time { hall.pass(revision, [:finance]) }
+  hall.decide(:mayor, revision, :approve, 0)
+  hall.pass(revision, [:finance, :mayor, :finance, :clerk])
+
+  outcome = Outcome { verdict: if is_in_time { :withdrawn } else { :approved }, by: :mayor }
+  expect hall.offices_with(revision, outcome) == [:author, :clerk, :finance, :mayor]
+  expect hall.node(:mayor).has_stamped(revision) == not is_in_time
+}
+
+test "a withdrawal that crosses a send-back still stops the next revision" {
+  var hall = Hall.new()
+  revision = hall.start(cheap)
+  hall.pass(revision, [:author])
+  hall.decide(:clerk, revision, :send_back, 0)
+  expect hall.withdraw(0, 0) == revision
+  hall.pass(revision, [:author, :clerk])
+  expect hall.node(:author).outcome(revision) == Outcome { verdict: :sent_back, by: :clerk }
+  expect hall.submit(0, cheap, 0) is none
+}

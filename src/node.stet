@@ -18,13 +18,17 @@ pub type Verdict = approved | sent_back | rejected | withdrawn
 // How a revision ended, and the desk that held its folder then.
 pub data Outcome { verdict: Verdict, by: Office }
 
-pub type Stage = in_tray | forwarded | closed(Outcome)
+pub type Stage =
+  | in_tray    // The desk holds the folder, and hasn't decided.
+  | forwarded  // It has pledged its approval, and only a later desk can release it.
+  | chasing    // It's still pledged, and is passing on the author's withdrawal.
+  | closed(Outcome)
 
 // What a node has saved about one revision. The stamp is the time at which it pledged its approval.
 pub data Record { stage: Stage, since: Minute, stamp: Minute? = none }
 
-// A folder travels toward the last desk, and an outcome toward the author.
-pub type Word = folder | outcome(Outcome)
+// A folder and a withdrawal travel toward the last desk, and an outcome toward the author.
+pub type Word = folder | withdrawal | outcome(Outcome)
 
 pub data Message { from: Office, to: Office, revision: Revision, word: Word }
 
@@ -37,7 +41,7 @@ pub type Node { pub readonly office: Office, pub readonly ledger: Map<Revision, 
 
 pub fn Node.new(office: Office) -> Node { Node { office } }
 
-pub fn Record.is_waiting(self) -> Bool { @stage is :forwarded }
+pub fn Record.is_waiting(self) -> Bool { @stage is :forwarded | :chasing }
 
 pub fn Node.outcome(self, revision: Revision) -> Outcome? {
   if @ledger.get(revision)?.stage is some(:closed(outcome)) { outcome } else { none }
@@ -59,7 +63,10 @@ fn next_stage(office: Office, terms: Terms, stage: Stage?, input: Input) -> Stag
     }
     (some(:in_tray), :decided(:send_back)) => closed(:sent_back, office)
     (some(:in_tray), :decided(:reject)) => closed(:rejected, office)
-    (some(:forwarded), :heard(:outcome(outcome))) => :closed(outcome)
+    // A withdrawal may overtake its folder. The record then stops the folder when it comes.
+    (none | some(:in_tray), :heard(:withdrawal)) => closed(:withdrawn, office)
+    (some(:forwarded), :heard(:withdrawal)) => :chasing
+    (some(:forwarded | :chasing), :heard(:outcome(outcome))) => :closed(outcome)
     else => none
   }
 }
@@ -84,6 +91,7 @@ pub fn Node.message_about(self, revision: Revision) -> Message? {
   (to, word) = match record.stage {
     :in_tray => return none
     :forwarded => (try revision.terms.after(@office), Word.folder)
+    :chasing => (try revision.terms.after(@office), Word.withdrawal)
     :closed(outcome) => (try revision.terms.before(@office), Word.outcome(outcome))
   }
 

@@ -60,3 +60,14 @@ test "a desk passes an outcome back, keeps its stamp, and answers only a repeate
   expect not clerk.owes_answer(Message { ..repeat, from: :finance, word: :outcome(outcome) })
   expect not after(:clerk, [:heard(:folder)]).owes_answer(repeat)
 }
+
+test "a desk that has forwarded a folder passes a withdrawal on, and stays pledged" {
+  clerk = after(:clerk, [:heard(:folder), :decided(:approve), :heard(:withdrawal), :heard(:folder)])
+  expect clerk.ledger[chairs] == Record { stage: :chasing, since: 2, stamp: 1 }
+  expect says(clerk, :finance, :withdrawal)
+}
+
+test "a withdrawal that overtakes its folder stops it" {
+  clerk = after(:clerk, [:heard(:withdrawal), :heard(:folder), :decided(:approve)])
+  expect clerk.ledger[chairs] == Record { stage: closed(:withdrawn, :clerk), since: 0 }
+}
