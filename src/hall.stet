@@ -4,24 +4,38 @@
 // that the simulation has. A lost message is one that's never delivered, a repeated one is
 // delivered twice, and a node that's down takes no steps. Saving and sending are separate steps, so
 // the power can fail between them.
+part invariant, promises
+
+import arrays
 import ./author { Author }
-import ./node { Decision, DocumentId, Message, Minute, Node, Revision }
+import ./node { Decision, DocumentId, Message, Minute, Node, Outcome, Record, Revision }
 import ./route { Office, Terms }
 
-pub type Hall {
-  nodes: List<Node>,  // These are in the order of Office.
-  pub readonly author: Author,
-  pub readonly sent: Set<Message>,
-}
+// These are in the order of Office.
+type Nodes = [Node; Office.all.size]
+
+pub type Hall { nodes: Nodes, pub readonly author: Author, pub readonly sent: Set<Message> }
+  claim every office: Office { @nodes[Int(office)].office == office }
+  claim records_are_sound(@nodes)
+  claim every message in @sent { is_sound_message(@nodes, message) }
+  claim every method { takes_nothing_back(old self, self) }
+  claim every method except [submit, decide] { adds_no_stamp(old self, self) }
 
 pub fn Hall.new() -> Hall {
-  Hall { nodes: Office.all.map(office => Node.new(office)), author: Author.new(), sent: Set() }
+  nodes = arrays.map(Office.all, office => Node.new(office))
+  Hall { nodes, author: Author.new(), sent: Set() }
 }
 
 pub fn Hall.node(self, office: Office) -> read Node { @nodes[Int(office)] }
 
 // The author signs a document's first or next revision. Returns none if it can't have one now.
 pub fn Hall.submit(edit self, document: DocumentId, terms: Terms, now: Minute) -> Revision? {
+  claim every office: Office {
+    every revision: Revision {
+      if is_new_stamp(old self, self, office, revision) { office is :author and result == revision }
+    }
+  }
+
   @author.submit(edit @nodes[Int(Office.author)], document, terms, now)
 }
 
@@ -32,6 +46,14 @@ pub fn Hall.withdraw(edit self, document: DocumentId, now: Minute) -> Revision? 
 
 // Someone at a desk decides on a folder. Nothing happens unless it's in that desk's tray.
 pub fn Hall.decide(edit self, office: Office, revision: Revision, decision: Decision, now: Minute) {
+  claim every desk: Office {
+    every stamped: Revision {
+      if is_new_stamp(old self, self, desk, stamped) {
+        desk == office and stamped == revision and decision is :approve
+      }
+    }
+  }
+
   @nodes[Int(office)].handle(revision, :decided(decision), now)
 }
 

@@ -1,0 +1,55 @@
+// What every step of the hall keeps true, and the town hall's rules follow from.
+part of hall
+
+spec fn record_at(nodes: Nodes, office: Office, revision: Revision) -> Record? {
+  nodes[Int(office)].ledger.get(revision)
+}
+
+// The folder has got as far as this office, so every office before it has stamped it.
+spec fn has_reached(nodes: Nodes, office: Office, revision: Revision) -> Bool {
+  revision.terms.needs(office) and every earlier: Office {
+    if revision.terms.needs(earlier) and earlier.is_before(office) {
+      nodes[Int(earlier)].has_stamped(revision)
+    }
+  }
+}
+
+// The desk that the outcome names has saved that outcome.
+spec fn was_decided(nodes: Nodes, revision: Revision, outcome: Outcome) -> Bool {
+  nodes[Int(outcome.by)].outcome(revision) == outcome
+}
+
+spec fn is_sound_record(nodes: Nodes, office: Office, revision: Revision, record: Record) -> Bool {
+  is_stamped = record.stamp is not none
+  is_last = revision.terms.after(office) is none
+  has_reached(nodes, office, revision) and match record.stage {
+    :in_tray => not is_stamped and office is not :author
+    :forwarded | :chasing => is_stamped and not is_last
+    :closed(outcome) => if outcome.by == office {
+      is_stamped == (outcome.verdict is :approved) and (is_last or not is_stamped)
+    } else {
+      is_stamped and office.is_before(outcome.by) and was_decided(nodes, revision, outcome)
+    }
+  }
+}
+
+spec fn records_are_sound(nodes: Nodes) -> Bool {
+  every office: Office {
+    every revision: Revision {
+      if record_at(nodes, office, revision) is some(record) {
+        is_sound_record(nodes, office, revision, record)
+      }
+    }
+  }
+}
+
+// What a message says is on some disk, so it's still true however late it arrives.
+spec fn is_sound_message(nodes: Nodes, message: Message) -> Bool {
+  match message.word {
+    :folder | :withdrawal => message.from.is_before(message.to)
+      and message.revision.terms.needs(message.from)
+      and has_reached(nodes, message.to, message.revision)
+    :outcome(outcome) =>
+      message.to.is_before(outcome.by) and was_decided(nodes, message.revision, outcome)
+  }
+}

@@ -1,0 +1,61 @@
+// The town hall's rules, for every state that the hall can reach. The numbers are those in
+// NOTES.md.
+part of hall
+
+// Rule 1.
+pub proof fn approval_has_every_stamp(
+  hall: Hall,
+  revision: Revision,
+  office: Office,
+  desk: Office,
+) {
+  require hall.node(office).outcome(revision)?.verdict is some(:approved)
+  require revision.terms.needs(desk)
+  claim hall.node(desk).has_stamped(revision)
+}
+
+// Rule 2.
+pub proof fn offices_agree(hall: Hall, revision: Revision, one: Office, other: Office) {
+  claim if hall.node(one).outcome(revision) is some(ours)
+      and hall.node(other).outcome(revision) is some(theirs) {
+    ours == theirs
+  }
+}
+
+// Rule 3. Whatever cancels a revision that a desk has stamped, a later desk decided it.
+pub proof fn no_desk_cancels_its_pledge(hall: Hall, revision: Revision, desk: Office) {
+  require hall.node(desk).has_stamped(revision)
+  claim if hall.node(desk).outcome(revision) is some(outcome) and outcome.verdict is not :approved {
+    desk.is_before(outcome.by) and hall.node(outcome.by).outcome(revision) == outcome
+  }
+}
+
+// Rule 4. A desk forwards only what it has saved a stamp for.
+pub proof fn forwarding_follows_the_stamp(hall: Hall, message: Message) {
+  require hall.sent.has(message), message.word is :folder
+  claim hall.node(message.from).has_stamped(message.revision)
+}
+
+// Rule 4. Every step claims this.
+spec fn takes_nothing_back(was: Hall, now: Hall) -> Bool {
+  every office: Office {
+    every revision: Revision {
+      if record_at(was.nodes, office, revision) is some(before) {
+        record_at(now.nodes, office, revision) is some(after)
+          and (before.stamp is none or after.stamp == before.stamp)
+          and (before.stage is not :closed(_) or after == before)
+      }
+    }
+  }
+}
+
+// Rule 1 would mean little if a stamp could appear without anyone's approval.
+spec fn is_new_stamp(was: Hall, now: Hall, office: Office, revision: Revision) -> Bool {
+  now.node(office).has_stamped(revision) and not was.node(office).has_stamped(revision)
+}
+
+spec fn adds_no_stamp(was: Hall, now: Hall) -> Bool {
+  every office: Office {
+    every revision: Revision { not is_new_stamp(was, now, office, revision) }
+  }
+}
