@@ -18,8 +18,11 @@ pub type Hall { nodes: Nodes, pub readonly author: Author, pub readonly sent: Se
   claim every office: Office { @nodes[Int(office)].office == office }
   claim records_are_sound(@nodes)
   claim every message in @sent { is_sound_message(@nodes, message) }
+  claim only_the_latest_is_open(@nodes, @author)
+  claim withdrawals_are_the_authors(@nodes, @author, @sent)
   claim every method { takes_nothing_back(old self, self) }
   claim every method except [submit, decide] { adds_no_stamp(old self, self) }
+  claim every method except [withdraw] { identical(@author.withdrawn, old @author.withdrawn) }
 
 pub fn Hall.new() -> Hall {
   nodes = arrays.map(Office.all, office => Node.new(office))
@@ -30,6 +33,8 @@ pub fn Hall.node(self, office: Office) -> read Node { @nodes[Int(office)] }
 
 // The author signs a document's first or next revision. Returns none if it can't have one now.
 pub fn Hall.submit(edit self, document: DocumentId, terms: Terms, now: Minute) -> Revision? {
+  claim if old @author.withdrawn.has(document) { result is none }
+  claim if result is some(revision) { revision.document == document and revision.terms == terms }
   claim every office: Office {
     every revision: Revision {
       if is_new_stamp(old self, self, office, revision) { office is :author and result == revision }
@@ -41,6 +46,10 @@ pub fn Hall.submit(edit self, document: DocumentId, terms: Terms, now: Minute) -
 
 // The author asks for a document back. Returns its latest revision, if it has one.
 pub fn Hall.withdraw(edit self, document: DocumentId, now: Minute) -> Revision? {
+  claim every other: DocumentId {
+    @author.withdrawn.has(other) == (other == document or (old @author.withdrawn).has(other))
+  }
+
   @author.withdraw(edit @nodes[Int(Office.author)], document, now)
 }
 
@@ -66,6 +75,11 @@ pub fn Hall.send(edit self, office: Office, revision: Revision) -> Message? {
 
 pub fn Hall.deliver(edit self, message: Message, now: Minute) {
   require @sent.has(message)  // A network may do anything but make up a message.
+
+  // A withdrawal catches a revision at any desk that hasn't decided on it.
+  claim if message.word is :withdrawal and is_undecided(old self, message.to, message.revision) {
+    @node(message.to).outcome(message.revision) == Outcome { verdict: :withdrawn, by: message.to }
+  }
 
   @nodes[Int(message.to)].handle(message.revision, :heard(message.word), now)
 }

@@ -53,3 +53,36 @@ spec fn is_sound_message(nodes: Nodes, message: Message) -> Bool {
       message.to.is_before(outcome.by) and was_decided(nodes, message.revision, outcome)
   }
 }
+
+spec fn only_the_latest_is_open(nodes: Nodes, author: Author) -> Bool {
+  (every document, latest in author.latest {
+    latest.document == document and record_at(nodes, :author, latest) is not none
+  })
+    and every revision: Revision {
+      if record_at(nodes, :author, revision) is some(record) {
+        author.latest.get(revision.document) is some(latest)
+          and (revision == latest or (revision.number < latest.number and was_sent_back(record)))
+      }
+    }
+}
+
+spec fn was_sent_back(record: Record) -> Bool {
+  record.stage is :closed(outcome) and outcome.verdict is :sent_back
+}
+
+spec fn withdrawals_are_the_authors(nodes: Nodes, author: Author, sent: Set<Message>) -> Bool {
+  (every message in sent {
+    if message.word is :withdrawal { author.withdrawn.has(message.revision.document) }
+  })
+    and every office: Office {
+      every revision: Revision {
+        if record_at(nodes, office, revision) is some(record) and shows_withdrawal(record) {
+          author.withdrawn.has(revision.document)
+        }
+      }
+    }
+}
+
+spec fn shows_withdrawal(record: Record) -> Bool {
+  record.stage is :chasing or (record.stage is :closed(outcome) and outcome.verdict is :withdrawn)
+}

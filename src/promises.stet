@@ -36,6 +36,30 @@ pub proof fn forwarding_follows_the_stamp(hall: Hall, message: Message) {
   claim hall.node(message.from).has_stamped(message.revision)
 }
 
+// Rules 5 and 6. An approval is the end of a document, and any other revision of it was sent back.
+// So none of those was approved too, or rejected, or caught by a withdrawal.
+pub proof fn other_revisions_were_sent_back(
+  hall: Hall,
+  approved: Revision,
+  approved_at: Office,
+  other: Revision,
+  other_at: Office,
+) {
+  require hall.node(approved_at).outcome(approved)?.verdict is some(:approved)
+  require other.document == approved.document, other != approved
+  claim if hall.node(other_at).outcome(other) is some(outcome) { outcome.verdict is :sent_back }
+}
+
+// Rule 6.
+pub proof fn only_the_author_withdraws(hall: Hall, revision: Revision, office: Office) {
+  require hall.node(office).outcome(revision)?.verdict is some(:withdrawn)
+  claim hall.author.withdrawn.has(revision.document)
+}
+
+spec fn is_undecided(hall: Hall, desk: Office, revision: Revision) -> Bool {
+  not hall.node(desk).has_stamped(revision) and hall.node(desk).outcome(revision) is none
+}
+
 // Rule 4. Every step claims this.
 spec fn takes_nothing_back(was: Hall, now: Hall) -> Bool {
   every office: Office {
