@@ -1,0 +1,156 @@
+// Reads a scenario, which says what the people do and what goes wrong. README.md has the format.
+import ./minutes { Minutes }
+import ./node { Decision }
+import ./route { Amount, Kind, Money, Office, Terms }
+
+// One revision as the author will submit it, `wait` after the start or after the last came back.
+pub data Draft { terms: Terms, wait: Minutes, objection: Objection? = none }
+
+pub data Objection { desk: Office, decision: Decision }
+
+pub data Document { name: Text, drafts: List<Draft>, withdraw_at: Minutes? = none }
+  where drafts.size > 0
+
+pub data Scenario { documents: List<Document> = [], review_times: Map<Office, Minutes> = Map() }
+
+pub data Mistake { line_number: Int, message: Text }
+
+type BadLine { message: Text }
+
+const default_review_time = 20
+
+pub fn Scenario.review_time(self, desk: Office) -> Minutes {
+  @review_times.get(desk) else default_review_time
+}
+
+// A desk approves unless the scenario says otherwise.
+pub fn Draft.decision_at(self, desk: Office) -> Decision {
+  if @objection is some(objection) and objection.desk == desk {
+    objection.decision
+  } else {
+    :approve
+  }
+}
+
+pub fn parse(text: Str) -> Scenario {
+  var reader = Reader {}
+  for index, line in text.lines() {
+    (content, _) = line.cut('#')
+    reader.read_line(content.words().list()) catch e {
+      fail Mistake { line_number: index + 1, message: e.message }
+    }
+  }
+
+  reader.scenario
+}
+
+type Reader { scenario: Scenario = Scenario {}, names: Set<Text> = Set() }
+
+fn Reader.read_line(edit self, words: [Str]) {
+  match words {
+    [] => {}
+    ["document", name, kind, amount, "at", time] => {
+      if @names.has(name) {
+        fail BadLine { message: "there's already a document named {name}" }
+      }
+
+      @names.add(name)
+      terms = Terms { kind: read_kind(kind), amount: read_amount(amount) }
+      @scenario.documents.push(Document { name, drafts: [Draft { terms, wait: read_time(time) }] })
+    }
+    ["send-back", "by", desk] => @last_document().object(read_desk(desk), :send_back)
+    ["reject", "by", desk] => @last_document().object(read_desk(desk), :reject)
+    ["revise", "to", amount, "after", time] =>
+      @last_document().revise(read_amount(amount), read_time(time))
+    ["withdraw", "at", time] => @last_document().withdraw(read_time(time))
+    ["review", desk, time] => @scenario.review_times[read_desk(desk)] = read_time(time)
+    [first, ..] => fail BadLine { message: expected_form(first) }
+  }
+}
+
+const forms: List<Text> = [
+  "document NAME KIND AMOUNT at TIME",
+  "send-back by DESK",
+  "reject by DESK",
+  "revise to AMOUNT after TIME",
+  "withdraw at TIME",
+  "review DESK TIME",
+]
+
+fn expected_form(first_word: Str) -> Text {
+  if forms.first_where(form => form.cut(' ').0 == first_word) is some(form) {
+    return "expected `{form}`"
+  }
+
+  "a line starts with one of {forms.map(form => form.cut(' ').0).join(", ")}, not {first_word}"
+}
+
+fn Reader.last_document(self) -> edit Document fails BadLine {
+  if @scenario.documents.is_empty() { fail BadLine { message: "this has to follow a document" } }
+  @scenario.documents[@scenario.documents.size - 1]
+}
+
+fn Document.object(edit self, desk: Office, decision: Decision) {
+  edit draft = @drafts[@drafts.size - 1]
+  if draft.objection is not none {
+    fail BadLine { message: "this revision already has an objection" }
+  }
+
+  if not draft.terms.needs(desk) {
+    fail BadLine { message: "{desk} isn't on this revision's route" }
+  }
+
+  draft.objection = Objection { desk, decision }
+}
+
+fn Document.revise(edit self, amount: Amount, wait: Minutes) {
+  last = @drafts[@drafts.size - 1]
+  if last.objection?.decision is not some(:send_back) {
+    fail BadLine { message: "only a revision that's sent back can be revised" }
+  }
+
+  @drafts.push(Draft { terms: Terms { ..last.terms, amount }, wait })
+}
+
+fn Document.withdraw(edit self, time: Minutes) {
+  if @withdraw_at is not none {
+    fail BadLine { message: "this document is already withdrawn" }
+  }
+
+  if time < @drafts[0].wait {
+    fail BadLine { message: "that's before the document is submitted" }
+  }
+
+  @withdraw_at = time
+}
+
+fn read_kind(word: Str) -> Kind {
+  Kind.from_name(word) else fail BadLine {
+    message: "a kind is one of {Kind.all.map(kind => kind.name).join(", ")}, not {word}",
+  }
+}
+
+fn read_office(word: Str) -> Office {
+  Office.from_name(word) else fail BadLine {
+    message: "an office is one of {Office.all.map(office => office.name).join(", ")}, not {word}",
+  }
+}
+
+fn read_desk(word: Str) -> Office {
+  office = read_office(word)
+  if office is :author {
+    fail BadLine { message: "the author doesn't review documents" }
+  }
+
+  office
+}
+
+fn read_amount(word: Str) -> Amount {
+  if Money.read(word) is some(money) and Amount.of(money) is some(amount) { return amount }
+  fail BadLine { message: "expected an amount such as 1200 or 99.50, not {word}" }
+}
+
+fn read_time(word: Str) -> Minutes {
+  minutes.parse(word)
+    else fail BadLine { message: "expected a time such as 45m or 1d2h, not {word}" }
+}

@@ -1,0 +1,63 @@
+test "a document's lines apply to its latest revision" {
+  scenario = parse("""
+    review mayor 2h  # She's busy.
+
+    document roof purchase 48000 at 5m
+      send-back by mayor
+      revise to 9500.50 after 1h
+      reject by finance
+      withdraw at 1d
+    """)
+  expect scenario.documents == [
+    Document {
+      name: "roof",
+      drafts: [
+        Draft {
+          terms: Terms { kind: :purchase, amount: 48_000 },
+          wait: 5,
+          objection: Objection { desk: :mayor, decision: :send_back },
+        },
+        Draft {
+          terms: Terms { kind: :purchase, amount: 9_500.50 },
+          wait: 60,
+          objection: Objection { desk: :finance, decision: :reject },
+        },
+      ],
+      withdraw_at: 1440,
+    },
+  ]
+  expect scenario.review_time(:mayor) == 120 and scenario.review_time(:clerk) == 20
+}
+
+test "a line about a document has to follow one" {
+  expect parse("\nwithdraw at 1h") fails Mistake {
+    line_number: 2,
+    message: "this has to follow a document",
+  }
+}
+
+// What's wrong with these lines, after a document that needs the clerk and finance.
+fn mistake(lines: Str) -> Text {
+  _ = parse("document a purchase 900 at 1h\n{lines}") catch e { return e.message }
+  "nothing"
+}
+
+test mistake {
+  "document a grant 1 at 0m"              => "there's already a document named a"
+  "document b grant 1"                    => "expected `document NAME KIND AMOUNT at TIME`"
+  "document b gift 1 at 0m"               => "a kind is one of purchase, grant, contract, permit, not gift"
+  "document b grant -1 at 0m"             => "expected an amount such as 1200 or 99.50, not -1"
+  "document b grant 0.001 at 0m"          => "expected an amount such as 1200 or 99.50, not 0.001"
+  "document b grant 1 at noon"            => "expected a time such as 45m or 1d2h, not noon"
+  "reject by mayor"                       => "mayor isn't on this revision's route"
+  "reject by author"                      => "the author doesn't review documents"
+  "reject by clerk\nsend-back by finance" => "this revision already has an objection"
+  "revise to 5 after 1h"                  => "only a revision that's sent back can be revised"
+  "reject by clerk\nrevise to 5 after 1h" => "only a revision that's sent back can be revised"
+  "withdraw at 59m"                       => "that's before the document is submitted"
+  "withdraw at 1h"                        => "nothing"
+  "withdraw at 1h\nwithdraw at 2h"        => "this document is already withdrawn"
+}
+
+expect mistake("review cook 1h").starts_with("an office is one of author, clerk, ")
+expect mistake("stamp it").starts_with("a line starts with one of document, send-back, ")
