@@ -31,6 +31,18 @@ pub fn Hall.new() -> Hall {
 
 pub fn Hall.node(self, office: Office) -> read Node { @nodes[Int(office)] }
 
+// How a revision has ended, even if only the desk that ended it knows so far.
+pub fn Hall.outcome(self, revision: Revision) -> Outcome? {
+  claim every office: Office {
+    if @node(office).outcome(revision) is some(saved) { result == saved }
+  }
+
+  claim if result is some(outcome) { @node(outcome.by).outcome(revision) == outcome }
+
+  knowing = try Office.all.first_where(office => @node(office).outcome(revision) is not none)
+  @node(knowing).outcome(revision)
+}
+
 // The author signs a document's first or next revision. Returns none if it can't have one now.
 pub fn Hall.submit(edit self, document: DocumentId, terms: Terms, now: Minute) -> Revision? {
   claim if old @author.withdrawn.has(document) { result is none }

@@ -32,13 +32,10 @@ pub fn Draft.decision_at(self, desk: Office) -> Decision {
   }
 }
 
-pub fn parse(text: Str) -> Scenario {
+pub fn parse(bytes: [u8]) -> Scenario {
   var reader = Reader {}
-  for index, line in text.lines() {
-    (content, _) = line.cut('#')
-    reader.read_line(content.words().list()) catch e {
-      fail Mistake { line_number: index + 1, message: e.message }
-    }
+  for index, line in bytes.split('\n').list() {
+    reader.read_line(line) catch e { fail Mistake { line_number: index + 1, message: e.message } }
   }
 
   reader.scenario
@@ -46,10 +43,15 @@ pub fn parse(text: Str) -> Scenario {
 
 type Reader { scenario: Scenario = Scenario {}, names: Set<Text> = Set() }
 
-fn Reader.read_line(edit self, words: [Str]) {
-  match words {
+fn Reader.read_line(edit self, line: [u8]) {
+  text = line.cut('#').0.utf8() else fail BadLine { message: "this isn't UTF-8" }
+  match text.words().list() {
     [] => {}
     ["document", name, kind, amount, "at", time] => {
+      if name.char_list().any(c => c.is_unsafe_to_print()) {
+        fail BadLine { message: "a name can't have a control character" }
+      }
+
       if @names.has(name) {
         fail BadLine { message: "there's already a document named {name}" }
       }

@@ -43,6 +43,8 @@ fn mistake(lines: Str) -> Text {
 }
 
 test mistake {
+  "document a\u{1b} grant 1 at 0m"        => "a name can't have a control character"
+  "reject by clerk\r\n"                   => "nothing"
   "document a grant 1 at 0m"              => "there's already a document named a"
   "document b grant 1"                    => "expected `document NAME KIND AMOUNT at TIME`"
   "document b gift 1 at 0m"               => "a kind is one of purchase, grant, contract, permit, not gift"
@@ -61,3 +63,5 @@ test mistake {
 
 expect mistake("review cook 1h").starts_with("an office is one of author, clerk, ")
 expect mistake("stamp it").starts_with("a line starts with one of document, send-back, ")
+
+expect parse([0xff]) fails Mistake { line_number: 1, message: "this isn't UTF-8" }
