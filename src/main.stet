@@ -1,4 +1,4 @@
-// approval [FILE]
+// approval [OPTIONS] [FILE]
 //
 // Plays a scenario, and prints each document's stamps and outcome.
 import cli
@@ -11,6 +11,7 @@ import ./simulation { Simulation }
 // Carries a scenario's documents from desk to desk, and prints their stamps and outcomes.
 data Options {
   file: cli.File?,  // the scenario, which is read from standard input if there's no file
+  seed: Int = 1,    // chooses the random faults, so the same seed gives the same run
 }
 
 Options is cli.Cli { file as "FILE" }
@@ -32,7 +33,7 @@ fn main() -> u8 {
     }
   }
 
-  var simulation = Simulation.new(plan)
+  var simulation = Simulation.new(plan, options.seed)
   while simulation.step() {}
   io.with_stdout(print => print(report.format(simulation))) catch e {
     return io.report(3, "approval: the output is incomplete: {e}")

@@ -56,6 +56,32 @@ test "a minute decides the race between a withdrawal and the final approval" wit
     """)
 }
 
+test "a reminder makes up for an outcome that was lost" with scenarios {
+  input = """
+    cut clerk finance from 30m to 2h
+    document chairs purchase 900 at 0m
+      withdraw at 1h
+    """
+  expect_report("", input, """
+    chairs: revision 1 is in effect (the withdrawal came too late)
+      revision 1: purchase of 900.00
+        office   stamp  outcome   since
+        author      0m  approved  2h24m
+        clerk      21m  approved  2h23m
+        finance    42m  approved    42m
+    """)
+}
+
+test "the seed chooses the faults" with scenarios {
+  input = "loss 50%\ndelay 1m to 1h\ndocument a grant 100000 at 0m"
+  with_tool(() => {
+    first = run_command("--seed 7", input: input)
+    expect first.stdout.starts_with("a: revision 1 is in effect")
+    expect run_command("--seed 7", input: input) == first
+    expect run_command("--seed 8", input: input) != first
+  })
+}
+
 fn status(lines: Str) -> Text {
   var first_line = ""
   with_tool(() => {

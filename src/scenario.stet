@@ -1,5 +1,6 @@
 // Reads a scenario, which says what the people do and what goes wrong. README.md has the format.
 import ./minutes { Minutes }
+import ./network { Cut, Delay, Loss, Network, Percent, Period }
 import ./node { Decision }
 import ./route { Amount, Kind, Money, Office, Terms }
 
@@ -11,7 +12,11 @@ pub data Objection { desk: Office, decision: Decision }
 pub data Document { name: Text, drafts: List<Draft>, withdraw_at: Minutes? = none }
   where drafts.size > 0
 
-pub data Scenario { documents: List<Document> = [], review_times: Map<Office, Minutes> = Map() }
+pub data Scenario {
+  documents: List<Document> = [],
+  review_times: Map<Office, Minutes> = Map(),
+  network: Network = Network {},
+}
 
 pub data Mistake { line_number: Int, message: Text }
 
@@ -66,6 +71,11 @@ fn Reader.read_line(edit self, line: [u8]) {
       @last_document().revise(read_amount(amount), read_time(time))
     ["withdraw", "at", time] => @last_document().withdraw(read_time(time))
     ["review", desk, time] => @scenario.review_times[read_desk(desk)] = read_time(time)
+    ["loss", chance] => @scenario.network.loss = read_loss(chance)
+    ["repeats", chance] => @scenario.network.repeats = read_percent(chance)
+    ["delay", least, "to", most] => @scenario.network.delay = read_delay(least, most)
+    ["cut", one, other, "from", from, "to", to] =>
+      @scenario.network.cuts.push(read_cut(one, other, read_period(from, to)))
     [first, ..] => fail BadLine { message: expected_form(first) }
   }
 }
@@ -77,6 +87,10 @@ const forms: List<Text> = [
   "revise to AMOUNT after TIME",
   "withdraw at TIME",
   "review DESK TIME",
+  "loss N%",
+  "repeats N%",
+  "delay TIME to TIME",
+  "cut OFFICE OFFICE from TIME to TIME",
 ]
 
 fn expected_form(first_word: Str) -> Text {
@@ -155,4 +169,40 @@ fn read_amount(word: Str) -> Amount {
 fn read_time(word: Str) -> Minutes {
   minutes.parse(word)
     else fail BadLine { message: "expected a time such as 45m or 1d2h, not {word}" }
+}
+
+fn read_period(start: Str, end: Str) -> Period {
+  (from, to) = (read_time(start), read_time(end))
+  if from >= to { fail BadLine { message: "this has to end after it starts" } }
+  Period { from, to }
+}
+
+fn read_delay(shortest: Str, longest: Str) -> Delay {
+  (least, most) = (read_time(shortest), read_time(longest))
+  if least > most { fail BadLine { message: "the shorter delay comes first" } }
+  Delay { least, most }
+}
+
+fn read_cut(one: Str, other: Str, period: Period) -> Cut {
+  cut = Cut { one: read_office(one), other: read_office(other), period }
+  if cut.one == cut.other {
+    fail BadLine { message: "a cut is between two different offices" }
+  }
+
+  cut
+}
+
+fn read_percent(word: Str) -> Percent {
+  if word.strip_suffix("%") is some(digits)
+      and digits.parse_digits(10) is some(number)
+      and Percent.of(number) is some(percent) {
+    return percent
+  }
+
+  fail BadLine { message: "expected a chance from 0% to 100%, not {word}" }
+}
+
+fn read_loss(word: Str) -> Loss {
+  Loss.of(read_percent(word))
+    else fail BadLine { message: "nothing could ever finish if every message were lost" }
 }

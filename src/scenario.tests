@@ -43,6 +43,12 @@ fn mistake(lines: Str) -> Text {
 }
 
 test mistake {
+  "loss 100%"                             => "nothing could ever finish if every message were lost"
+  "loss 5"                                => "expected a chance from 0% to 100%, not 5"
+  "repeats 101%"                          => "expected a chance from 0% to 100%, not 101%"
+  "delay 5m to 4m"                        => "the shorter delay comes first"
+  "cut clerk clerk from 1h to 2h"         => "a cut is between two different offices"
+  "cut clerk mayor from 1h to 1h"         => "this has to end after it starts"
   "document a\u{1b} grant 1 at 0m"        => "a name can't have a control character"
   "reject by clerk\r\n"                   => "nothing"
   "document a grant 1 at 0m"              => "there's already a document named a"

@@ -1,14 +1,22 @@
 // Plays a scenario on a hall, in simulated time. It chooses which step comes next, and the nodes
 // decide what each step does.
+import random
 import ./hall { Hall }
 import ./node { DocumentId, Message, Minute, Revision }
 import ./route { Office }
 import ./scenario { Scenario }
 
+// How long a node waits for an outcome before it repeats itself.
+const reminder_interval = 60
+
 // What the author means to do. A draft is an index into the document's drafts.
 type Errand = submit(DocumentId, draft: Size) | withdraw(DocumentId)
 
-type Event = errand(Errand) | arrival(Message) | review_ends(Office, Revision)
+type Event =
+  | errand(Errand)
+  | arrival(Message)
+  | review_ends(Office, Revision)
+  | reminder(Office, Revision)
 
 // Events in the same minute happen in the order that they were scheduled.
 data Appointment { at: Minute, order: Int, event: Event }
@@ -17,12 +25,13 @@ pub type Simulation {
   pub readonly scenario: Scenario,
   pub readonly hall: Hall = Hall.new(),
   pub readonly now: Minute = 0,
+  rng: random.Rng,
   agenda: Heap<Appointment> = Heap(),
   scheduled: Int = 0,
 }
 
-pub fn Simulation.new(take scenario: Scenario) -> Simulation {
-  var simulation = Simulation { scenario }
+pub fn Simulation.new(take scenario: Scenario, seed: Int) -> Simulation {
+  var simulation = Simulation { scenario, rng: random.new(seed) }
   for id, document in scenario.documents {
     simulation.schedule(document.drafts[0].wait, :errand(:submit(id, 0)))
     if document.withdraw_at is some(time) { simulation.schedule(time, :errand(:withdraw(id))) }
@@ -39,6 +48,7 @@ pub fn Simulation.step(edit self) -> Bool {
     :errand(errand) => @run_errand(errand)
     :arrival(message) => @receive(message)
     :review_ends(desk, revision) => @decide(desk, revision)
+    :reminder(office, revision) => @remind(office, revision)
   }
 
   true
@@ -85,6 +95,13 @@ fn Simulation.decide(edit self, desk: Office, revision: Revision) {
   @follow_up(desk, revision)
 }
 
+// A pledged node has no timeout. All that it may do about silence is to ask again.
+fn Simulation.remind(edit self, office: Office, revision: Revision) {
+  if not @hall.node(office).ledger[revision].is_waiting() { return }
+  @send(office, revision)
+  @schedule(reminder_interval, :reminder(office, revision))
+}
+
 // The author has heard how a revision ended, and starts on the next if there's to be one.
 fn Simulation.plan_next_draft(edit self, ended: Revision) {
   number = @hall.author.next_number(@hall.node(:author), ended.document) else return
@@ -94,8 +111,11 @@ fn Simulation.plan_next_draft(edit self, ended: Revision) {
 
 // What an office does once it has saved a record.
 fn Simulation.follow_up(edit self, office: Office, revision: Revision) {
-  if @hall.node(office).ledger[revision].stage is :in_tray {
-    @schedule(@scenario.review_time(office), :review_ends(office, revision))
+  match @hall.node(office).ledger[revision].stage {
+    :in_tray => @schedule(@scenario.review_time(office), :review_ends(office, revision))
+    :forwarded => @schedule(reminder_interval, :reminder(office, revision))
+    :chasing => {}  // The reminders for its folder carry on.
+    :closed(_) => {}
   }
 
   @send(office, revision)
@@ -103,5 +123,7 @@ fn Simulation.follow_up(edit self, office: Office, revision: Revision) {
 
 fn Simulation.send(edit self, office: Office, revision: Revision) {
   message = @hall.send(office, revision) else return
-  @schedule(1, :arrival(message))
+  for delay in @scenario.network.carry(message, @now, edit @rng) {
+    @schedule(delay, :arrival(message))
+  }
 }
