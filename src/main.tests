@@ -72,6 +72,39 @@ test "a reminder makes up for an outcome that was lost" with scenarios {
     """)
 }
 
+test "an outage keeps a stamp, and starts a review again" with scenarios {
+  input = """
+    outage clerk from 30m to 3h
+    outage finance from 30m to 1h
+    outage finance from 40m to 2h
+    document chairs purchase 900 at 0m
+    """
+  expect_report("", input, """
+    chairs: revision 1 is in effect
+      revision 1: purchase of 900.00
+        office   stamp  outcome   since
+        author      0m  approved  3h03m
+        clerk      21m  approved  3h02m
+        finance  2h20m  approved  2h20m
+    """)
+}
+
+test "the author's errands wait in order through outages that touch" with scenarios {
+  input = """
+    outage author from 0m to 1h
+    outage author from 1h to 2h
+    document pens purchase 5 at 0m
+      withdraw at 10m
+    """
+  expect_report("", input, """
+    pens: withdrawn at clerk
+      revision 1: purchase of 5.00
+        office  stamp  outcome             since
+        author  2h00m  withdrawn at clerk  2h02m
+        clerk       -  withdrawn at clerk  2h01m
+    """)
+}
+
 test "the seed chooses the faults" with scenarios {
   input = "loss 50%\ndelay 1m to 1h\ndocument a grant 100000 at 0m"
   with_tool(() => {

@@ -6,8 +6,8 @@ import ./route { Office }
 
 pub type Percent = Int where 0 <= it <= 100
 
-// A network that lost everything would keep the desks waiting forever.
-pub type Loss = Int where 0 <= it <= 99
+// The chance of a fault that would keep the desks waiting forever if it were certain.
+pub type Risk = Int where 0 <= it <= 99
 
 pub data Period { from: Minutes, to: Minutes } where from < to
 pub data Delay { least: Minutes, most: Minutes } where least <= most
@@ -16,7 +16,7 @@ pub data Delay { least: Minutes, most: Minutes } where least <= most
 pub data Cut { one: Office, other: Office, period: Period }
 
 pub data Network {
-  loss: Loss = 0,
+  loss: Risk = 0,
   repeats: Percent = 0,
   delay: Delay = Delay { least: 1, most: 1 },
   cuts: List<Cut> = [],

@@ -51,6 +51,15 @@ pub fn Node.has_stamped(self, revision: Revision) -> Bool {
   @ledger.get(revision)?.stamp is not none
 }
 
+// The revisions that this node has to take up again after an outage.
+pub fn Node.open_revisions(self) -> List<Revision> {
+  @ledger.filter_map((revision, record) => if record.stage is :closed(_) {
+    none
+  } else {
+    some(revision)
+  })
+}
+
 // The stage that an input leads to, or none if it changes nothing, as a repeat doesn't.
 fn next_stage(office: Office, terms: Terms, stage: Stage?, input: Input) -> Stage? {
   match (stage, input) {

@@ -1,6 +1,6 @@
 // Reads a scenario, which says what the people do and what goes wrong. README.md has the format.
 import ./minutes { Minutes }
-import ./network { Cut, Delay, Loss, Network, Percent, Period }
+import ./network { Cut, Delay, Risk, Network, Percent, Period }
 import ./node { Decision }
 import ./route { Amount, Kind, Money, Office, Terms }
 
@@ -12,10 +12,14 @@ pub data Objection { desk: Office, decision: Decision }
 pub data Document { name: Text, drafts: List<Draft>, withdraw_at: Minutes? = none }
   where drafts.size > 0
 
+pub data Outage { office: Office, period: Period }
+
 pub data Scenario {
   documents: List<Document> = [],
   review_times: Map<Office, Minutes> = Map(),
   network: Network = Network {},
+  outages: List<Outage> = [],
+  crashes: Risk = 0,  // A node runs this risk just before each save, and again just after it.
 }
 
 pub data Mistake { line_number: Int, message: Text }
@@ -71,11 +75,14 @@ fn Reader.read_line(edit self, line: [u8]) {
       @last_document().revise(read_amount(amount), read_time(time))
     ["withdraw", "at", time] => @last_document().withdraw(read_time(time))
     ["review", desk, time] => @scenario.review_times[read_desk(desk)] = read_time(time)
-    ["loss", chance] => @scenario.network.loss = read_loss(chance)
+    ["loss", chance] => @scenario.network.loss = read_risk(chance)
     ["repeats", chance] => @scenario.network.repeats = read_percent(chance)
     ["delay", least, "to", most] => @scenario.network.delay = read_delay(least, most)
     ["cut", one, other, "from", from, "to", to] =>
       @scenario.network.cuts.push(read_cut(one, other, read_period(from, to)))
+    ["outage", office, "from", from, "to", to] =>
+      @scenario.outages.push(Outage { office: read_office(office), period: read_period(from, to) })
+    ["crashes", chance] => @scenario.crashes = read_risk(chance)
     [first, ..] => fail BadLine { message: expected_form(first) }
   }
 }
@@ -91,6 +98,8 @@ const forms: List<Text> = [
   "repeats N%",
   "delay TIME to TIME",
   "cut OFFICE OFFICE from TIME to TIME",
+  "outage OFFICE from TIME to TIME",
+  "crashes N%",
 ]
 
 fn expected_form(first_word: Str) -> Text {
@@ -202,7 +211,6 @@ fn read_percent(word: Str) -> Percent {
   fail BadLine { message: "expected a chance from 0% to 100%, not {word}" }
 }
 
-fn read_loss(word: Str) -> Loss {
-  Loss.of(read_percent(word))
-    else fail BadLine { message: "nothing could ever finish if every message were lost" }
+fn read_risk(word: Str) -> Risk {
+  Risk.of(read_percent(word)) else fail BadLine { message: "nothing could ever finish at 100%" }
 }

@@ -43,7 +43,9 @@ fn mistake(lines: Str) -> Text {
 }
 
 test mistake {
-  "loss 100%"                             => "nothing could ever finish if every message were lost"
+  "loss 100%"                             => "nothing could ever finish at 100%"
+  "crashes 100%"                          => "nothing could ever finish at 100%"
+  "outage mayor from 2h to 1h"            => "this has to end after it starts"
   "loss 5"                                => "expected a chance from 0% to 100%, not 5"
   "repeats 101%"                          => "expected a chance from 0% to 100%, not 101%"
   "delay 5m to 4m"                        => "the shorter delay comes first"

@@ -2,6 +2,7 @@
 // decide what each step does.
 import random
 import ./hall { Hall }
+import ./network
 import ./node { DocumentId, Message, Minute, Revision }
 import ./route { Office }
 import ./scenario { Scenario }
@@ -9,14 +10,25 @@ import ./scenario { Scenario }
 // How long a node waits for an outcome before it repeats itself.
 const reminder_interval = 60
 
+// How long a node is down after a crash.
+const restart_time = 10
+
 // What the author means to do. A draft is an index into the document's drafts.
 type Errand = submit(DocumentId, draft: Size) | withdraw(DocumentId)
 
 type Event =
   | errand(Errand)
   | arrival(Message)
-  | review_ends(Office, Revision)
-  | reminder(Office, Revision)
+  | timer(Timer)
+  | power_fails(Office)
+  | power_returns(Office)
+
+// A timer is only in memory, so it's lost if its node's power fails before it goes off.
+data Timer { office: Office, boot: Int, revision: Revision, purpose: Purpose }
+type Purpose = review | reminder
+
+// Outages may overlap, and a node is up when none is going on. Each one starts a new boot.
+data Power { outages: Int = 0, boot: Int = 0 }
 
 // Events in the same minute happen in the order that they were scheduled.
 data Appointment { at: Minute, order: Int, event: Event }
@@ -28,10 +40,22 @@ pub type Simulation {
   rng: random.Rng,
   agenda: Heap<Appointment> = Heap(),
   scheduled: Int = 0,
+  power: [Power; Office.all.size] = [Power {}; Office.all.size],
+  errands: Deque<Errand> = Deque(),  // These wait for the author's node to be up.
 }
 
 pub fn Simulation.new(take scenario: Scenario, seed: Int) -> Simulation {
   var simulation = Simulation { scenario, rng: random.new(seed) }
+
+  // An outage comes before all else in its first minute, so two that touch leave no gap.
+  for outage in scenario.outages {
+    simulation.schedule(outage.period.from, :power_fails(outage.office))
+  }
+
+  for outage in scenario.outages {
+    simulation.schedule(outage.period.to, :power_returns(outage.office))
+  }
+
   for id, document in scenario.documents {
     simulation.schedule(document.drafts[0].wait, :errand(:submit(id, 0)))
     if document.withdraw_at is some(time) { simulation.schedule(time, :errand(:withdraw(id))) }
@@ -45,10 +69,14 @@ pub fn Simulation.step(edit self) -> Bool {
   next = @agenda.pop(is_sooner) else return false
   @now = next.at
   match next.event {
-    :errand(errand) => @run_errand(errand)
+    :errand(errand) => {
+      @errands.push_back(errand)
+      @run_errands()
+    }
     :arrival(message) => @receive(message)
-    :review_ends(desk, revision) => @decide(desk, revision)
-    :reminder(office, revision) => @remind(office, revision)
+    :timer(timer) => @ring(timer)
+    :power_fails(office) => @cut_power(office)
+    :power_returns(office) => @restore_power(office)
   }
 
   true
@@ -59,6 +87,60 @@ fn is_sooner(a: Appointment, b: Appointment) -> Bool { (a.at, a.order) < (b.at, 
 fn Simulation.schedule(edit self, wait: Minute, event: Event) {
   @agenda.push(Appointment { at: @now + wait, order: @scheduled, event }, is_sooner)
   @scheduled += 1
+}
+
+fn Simulation.is_down(self, office: Office) -> Bool { @power[Int(office)].outages > 0 }
+
+fn Simulation.cut_power(edit self, office: Office) {
+  @power[Int(office)].outages += 1
+  @power[Int(office)].boot += 1
+}
+
+// A node that restarts has only its ledger to go by.
+fn Simulation.restore_power(edit self, office: Office) {
+  @power[Int(office)].outages -= 1
+  if @is_down(office) { return }
+  for revision in @hall.node(office).open_revisions() {
+    @start_timer(office, revision)
+    @send(office, revision)
+  }
+
+  if office is :author { @run_errands() }
+}
+
+// Gives a node its chance to crash, and returns whether it did.
+fn Simulation.may_crash(edit self, office: Office) -> Bool {
+  if not network.happens(@scenario.crashes, edit @rng) { return false }
+  @cut_power(office)
+  @schedule(restart_time, :power_returns(office))
+  true
+}
+
+// Starts the timer that an open record needs.
+fn Simulation.start_timer(edit self, office: Office, revision: Revision) {
+  is_waiting = @hall.node(office).ledger[revision].is_waiting()
+  (wait, purpose) = if is_waiting {
+    (reminder_interval, Purpose.reminder)
+  } else {
+    (@scenario.review_time(office), Purpose.review)
+  }
+
+  @schedule(wait, :timer(Timer { office, boot: @power[Int(office)].boot, revision, purpose }))
+}
+
+fn Simulation.ring(edit self, timer: Timer) {
+  if timer.boot != @power[Int(timer.office)].boot { return }
+  match timer.purpose {
+    :review => @decide(timer.office, timer.revision)
+    :reminder => @remind(timer.office, timer.revision)
+  }
+}
+
+fn Simulation.run_errands(edit self) {
+  while not @errands.is_empty() and not @is_down(:author) {
+    if @may_crash(:author) { return }
+    @run_errand(@errands.pop_front() else panic("there's an errand"))
+  }
 }
 
 fn Simulation.run_errand(edit self, errand: Errand) {
@@ -78,11 +160,13 @@ fn Simulation.run_errand(edit self, errand: Errand) {
 
 fn Simulation.receive(edit self, message: Message) {
   Message { to: office, revision, word, .. } = message
+  if @is_down(office) { return }
   if @hall.node(office).next_record(revision, :heard(word), @now) is none {
     if @hall.node(office).owes_answer(message) { @send(office, revision) }
     return
   }
 
+  if @may_crash(office) { return }
   @hall.deliver(message, @now)
   if office is :author { @plan_next_draft(revision) }
   @follow_up(office, revision)
@@ -91,6 +175,7 @@ fn Simulation.receive(edit self, message: Message) {
 fn Simulation.decide(edit self, desk: Office, revision: Revision) {
   if @hall.node(desk).ledger[revision].stage is not :in_tray { return }  // It was withdrawn.
   draft = @scenario.documents[revision.document].drafts[revision.number - 1]
+  if @may_crash(desk) { return }
   @hall.decide(desk, revision, draft.decision_at(desk), @now)
   @follow_up(desk, revision)
 }
@@ -99,7 +184,7 @@ fn Simulation.decide(edit self, desk: Office, revision: Revision) {
 fn Simulation.remind(edit self, office: Office, revision: Revision) {
   if not @hall.node(office).ledger[revision].is_waiting() { return }
   @send(office, revision)
-  @schedule(reminder_interval, :reminder(office, revision))
+  @start_timer(office, revision)
 }
 
 // The author has heard how a revision ended, and starts on the next if there's to be one.
@@ -111,9 +196,9 @@ fn Simulation.plan_next_draft(edit self, ended: Revision) {
 
 // What an office does once it has saved a record.
 fn Simulation.follow_up(edit self, office: Office, revision: Revision) {
+  if @may_crash(office) { return }
   match @hall.node(office).ledger[revision].stage {
-    :in_tray => @schedule(@scenario.review_time(office), :review_ends(office, revision))
-    :forwarded => @schedule(reminder_interval, :reminder(office, revision))
+    :in_tray | :forwarded => @start_timer(office, revision)
     :chasing => {}  // The reminders for its folder carry on.
     :closed(_) => {}
   }
