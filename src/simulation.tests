@@ -1,0 +1,128 @@
+// Whole runs of generated scenarios, with every kind of fault at once.
+import ./network { Cut, Delay, Network, Period }
+import ./node { Outcome, Stage, Verdict }
+import ./route { Kind, Terms }
+import ./scenario { Document, Draft, Objection, Outage }
+
+fn any_of<T: Copy>(items: [T], edit rng: random.Rng) -> T {
+  rng.choice(items) else panic("there's something to choose")
+}
+
+fn any_period(edit rng: random.Rng) -> Period {
+  from = rng.below(300)
+  Period { from, to: from + 1 + rng.below(600) }
+}
+
+fn any_document(name: Str, edit rng: random.Rng) -> Document {
+  kind = any_of(Kind.all, edit rng)
+  var drafts = List<Draft>()
+  loop {
+    terms = Terms { kind, amount: any_of<route.Amount>([40, 900, 20_000, 250_000], edit rng) }
+    desk = any_of(terms.route()[1..], edit rng)
+    objection: Objection? = match rng.below(6) {
+      0 => Objection { desk, decision: :reject }
+      1 | 2 => Objection { desk, decision: :send_back }
+      else => none
+    }
+
+    drafts.push(Draft { terms, wait: rng.below(60), objection })
+    if objection?.decision is not some(:send_back) or rng.chance(0.2) { break }
+  }
+
+  if rng.chance(0.5) { return Document { name, drafts } }
+  Document { name, drafts, withdraw_at: drafts[0].wait + rng.below(400) }
+}
+
+fn any_scenario(edit rng: random.Rng) -> Scenario {
+  Scenario {
+    documents: ["a", "b", "c", "d"].map(name => any_document(name, edit rng)),
+    review_times: Map.of(Office.all[1..], desk => (desk, rng.below(40))),
+    network: Network {
+      loss: rng.below(50),
+      repeats: rng.below(101),
+      delay: Delay { least: 0, most: rng.below(90) },
+      cuts: [
+        Cut { one: :clerk, other: any_of(Office.all, edit rng), period: any_period(edit rng) },
+      ],
+    },
+    outages: List.filled_by(rng.below(5), _ => Outage {
+      office: any_of(Office.all, edit rng),
+      period: any_period(edit rng),
+    }),
+    crashes: rng.below(30),
+  }
+}
+
+// What would become of a paper folder that nobody withdrew.
+fn on_paper(draft: Draft) -> Outcome {
+  route = draft.terms.route()
+  objection = draft.objection else return Outcome { verdict: :approved, by: route[route.size - 1] }
+  Outcome {
+    verdict: if objection.decision is :reject { :rejected } else { :sent_back },
+    by: objection.desk,
+  }
+}
+
+// Every office up to the one that ended a revision knows how, and no later one ever saw it.
+fn expect_settled(hall: Hall, revision: Revision, outcome: Outcome) {
+  for office in Office.all {
+    record = hall.node(office).ledger.get(revision)
+    was_reached = revision.terms.needs(office) and Int(office) <= Int(outcome.by)
+    expect record?.stage == if was_reached { some(Stage.closed(outcome)) } else { none }
+    expect (record?.stamp is not none)
+      == (was_reached and (office != outcome.by or outcome.verdict is :approved))
+  }
+}
+
+// Returns how the document's last revision ended.
+fn expect_like_paper(hall: Hall, id: DocumentId, document: Document) -> Verdict {
+  revisions = hall.node(:author).ledger.keys().filter(revision => revision.document == id)
+  if document.withdraw_at is none { expect revisions.size == document.drafts.size }
+  var verdicts = List<Verdict>()
+  for index, revision in revisions {
+    expect revision
+      == Revision { document: id, number: index + 1, terms: document.drafts[index].terms }
+    outcome = hall.node(:author).outcome(revision) else panic("the author never heard")
+    expected = on_paper(document.drafts[index])
+    if outcome.verdict is :withdrawn {
+      expect document.withdraw_at is not none and Int(outcome.by) <= Int(expected.by)
+    } else {
+      expect outcome == expected
+    }
+
+    expect_settled(hall, revision, outcome)
+    verdicts.push(outcome.verdict)
+  }
+
+  verdicts.last() else panic("the document was never submitted")
+}
+
+// Plays a scenario to its end, and returns how each document ended.
+fn play(seed: Int) -> List<Verdict> {
+  var rng = random.new(seed)
+  plan = any_scenario(edit rng)
+  var simulation = Simulation.new(plan, seed)
+  while simulation.step() {}
+
+  for outage in plan.outages {
+    for _, record in simulation.hall.node(outage.office).ledger {
+      for time in [record.since, record.stamp else record.since] {
+        expect not (outage.period.from <= time < outage.period.to)
+      }
+    }
+  }
+
+  List.filled_by(
+    plan.documents.size,
+    id => expect_like_paper(simulation.hall, id, plan.documents[id]),
+  )
+}
+
+test "whatever fails, each document ends at every desk as it could have on paper" (seed: Int) {
+  _ = play(seed)
+}
+
+test "the generated scenarios end in every way" {
+  endings = List.filled_by(100, seed => play(seed)).flat_map(verdicts => verdicts)
+  for verdict in Verdict.all { expect endings.count(ending => ending == verdict) >= 10 }
+}
