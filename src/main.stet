@@ -4,25 +4,44 @@
 import cli
 import io
 import system
+import ./minutes
 import ./report
 import ./scenario
 import ./simulation { Simulation }
+import ./timeline
 
 // Carries a scenario's documents from desk to desk, and prints their stamps and outcomes.
 data Options {
   file: cli.File?,  // the scenario, which is read from standard input if there's no file
   seed: Int = 1,    // chooses the random faults, so the same seed gives the same run
+  until: Text?,     // stop at this simulated time, such as 2h30m, even if desks are still waiting
+  trace: Bool,      // first print every save, message and outage
 }
 
-Options is cli.Cli { file as "FILE" }
+Options is cli.Cli { file as "FILE", until as "--until TIME" }
 
 fn read_scenario(file: cli.File?) -> scenario.Scenario {
   bytes = io.reader_or_stdin(file?.path()).read_all()
   scenario.parse(bytes)
 }
 
+fn read_until(option: Text?) -> minutes.Minutes? {
+  text = try option
+  minutes.parse(text) else fail cli.invalid("approval", "--until takes a time such as 45m or 1d2h")
+}
+
+fn play(take simulation: Simulation, until: Int?, is_traced: Bool, print: fn([u8]) fails io.Error) {
+  while simulation.step(until) {
+    if is_traced { print(timeline.format_step(simulation)) }
+  }
+
+  if is_traced { print("\n") }
+  print(report.format(simulation))
+}
+
 fn main() -> u8 {
   options = cli.read<Options>("approval") catch e { return cli.report(e) }
+  until = read_until(options.until) catch e { return cli.report(e) }
   plan = read_scenario(options.file) catch e {
     return match e {
       scenario.Mistake(mistake) => io.report(
@@ -33,9 +52,8 @@ fn main() -> u8 {
     }
   }
 
-  var simulation = Simulation.new(plan, options.seed)
-  while simulation.step() {}
-  io.with_stdout(print => print(report.format(simulation))) catch e {
+  simulation = Simulation.new(plan, options.seed)
+  io.with_stdout(print => play(simulation, until, options.trace, print)) catch e {
     return io.report(3, "approval: the output is incomplete: {e}")
   }
 

@@ -105,6 +105,62 @@ test "the author's errands wait in order through outages that touch" with scenar
     """)
 }
 
+test "a pledged desk is still waiting after a year of silence" with scenarios {
+  input = """
+    outage finance from 30m to 400d
+    document van purchase 20000 at 0m
+      withdraw at 1h
+    document pens purchase 5 at 365d
+    document ink purchase 5 at 365d1m
+    """
+  expect_report("--until 365d", input, """
+    van: undecided
+      revision 1: purchase of 20,000.00
+        office   stamp  outcome                             since
+        author      0m  pledged, passing on the withdrawal  1h00m
+        clerk      21m  pledged, passing on the withdrawal  1h01m
+        finance      -  in the tray                           22m
+        mayor        -  not reached
+
+    pens: undecided
+      revision 1: purchase of 5.00
+        office       stamp  outcome                since
+        author  365d00h00m  pledged, waiting  365d00h00m
+        clerk            -  not reached
+
+    ink: not submitted
+    """)
+}
+
+test "a trace shows each save, message and outage" with scenarios {
+  input = """
+    outage clerk from 0m to 30m
+    cut author clerk from 40m to 41m
+    document pens purchase 5 at 0m
+      withdraw at 40m
+    """
+  expect_report("--trace", input, """
+             0m  clerk     goes down
+             0m  author    saves pens/1: pledged, waiting
+             0m  author    sends pens/1 to clerk: folder
+             1m  clerk     is down, and misses pens/1 from author: folder
+            30m  clerk     is up again
+            40m  author    withdraws pens
+            40m  author    saves pens/1: pledged, passing on the withdrawal
+            40m  author    sends pens/1 to clerk: withdrawal (lost)
+          1h00m  author    sends pens/1 to clerk: withdrawal
+          1h01m  clerk     saves pens/1: withdrawn at clerk
+          1h01m  clerk     sends pens/1 to author: withdrawn at clerk
+          1h02m  author    saves pens/1: withdrawn at clerk
+
+    pens: withdrawn at clerk
+      revision 1: purchase of 5.00
+        office  stamp  outcome             since
+        author     0m  withdrawn at clerk  1h02m
+        clerk       -  withdrawn at clerk  1h01m
+    """)
+}
+
 test "the seed chooses the faults" with scenarios {
   input = "loss 50%\ndelay 1m to 1h\ndocument a grant 100000 at 0m"
   with_tool(() => {
@@ -143,6 +199,7 @@ test "each way of failing has its exit code" with scenarios {
       == CommandResult { exit_code: 1, stderr: "approval: line 2: expected `review DESK TIME`\n" }
     expect run_command("x")
       == CommandResult { exit_code: 2, stderr: "approval: \"x\": no such file or folder\n" }
+    expect run_command("--until noon").exit_code == 2
     expect run_command("", input: "") == CommandResult {}
   })
 }

@@ -57,7 +57,7 @@ fn format_row(office: Office, saved: Record?) -> List<Text> {
 
 fn describe_terms(terms: Terms) -> Text { "{terms.kind} of {terms.amount.text().with_commas()}" }
 
-fn describe_record(record: Record) -> Text {
+pub fn describe_record(record: Record) -> Text {
   match record.stage {
     :in_tray => "in the tray"
     :forwarded => "pledged, waiting"
@@ -66,7 +66,7 @@ fn describe_record(record: Record) -> Text {
   }
 }
 
-fn describe_outcome(outcome: Outcome) -> Text {
+pub fn describe_outcome(outcome: Outcome) -> Text {
   match outcome.verdict {
     :approved => "approved"
     :sent_back => "sent back by {outcome.by}"

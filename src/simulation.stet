@@ -3,7 +3,7 @@
 import random
 import ./hall { Hall }
 import ./network
-import ./node { DocumentId, Message, Minute, Revision }
+import ./node { DocumentId, Message, Minute, Record, Revision }
 import ./route { Office }
 import ./scenario { Scenario }
 
@@ -33,10 +33,20 @@ data Power { outages: Int = 0, boot: Int = 0 }
 // Events in the same minute happen in the order that they were scheduled.
 data Appointment { at: Minute, order: Int, event: Event }
 
+// What someone who watched the hall would see.
+pub type Happening =
+  | saved(Office, Revision, Record)
+  | withdrew(DocumentId)
+  | sent(Message, copies: Size)
+  | missed(Message)
+  | went_down(Office)
+  | came_up(Office)
+
 pub type Simulation {
   pub readonly scenario: Scenario,
   pub readonly hall: Hall = Hall.new(),
   pub readonly now: Minute = 0,
+  pub readonly happenings: List<Happening> = [],  // These are the latest step's.
   rng: random.Rng,
   agenda: Heap<Appointment> = Heap(),
   scheduled: Int = 0,
@@ -64,10 +74,12 @@ pub fn Simulation.new(take scenario: Scenario, seed: Int) -> Simulation {
   simulation
 }
 
-// Runs the next event. Returns false if there's none.
-pub fn Simulation.step(edit self) -> Bool {
+// Runs the next event. Returns false if there's none, or it's later than `until`.
+pub fn Simulation.step(edit self, until: Minute? = none) -> Bool {
+  if until is some(end) and @agenda.peek() is some(first) and first.at > end { return false }
   next = @agenda.pop(is_sooner) else return false
   @now = next.at
+  @happenings.clear()
   match next.event {
     :errand(errand) => {
       @errands.push_back(errand)
@@ -92,6 +104,7 @@ fn Simulation.schedule(edit self, wait: Minute, event: Event) {
 fn Simulation.is_down(self, office: Office) -> Bool { @power[Int(office)].outages > 0 }
 
 fn Simulation.cut_power(edit self, office: Office) {
+  if not @is_down(office) { @happenings.push(:went_down(office)) }
   @power[Int(office)].outages += 1
   @power[Int(office)].boot += 1
 }
@@ -100,6 +113,7 @@ fn Simulation.cut_power(edit self, office: Office) {
 fn Simulation.restore_power(edit self, office: Office) {
   @power[Int(office)].outages -= 1
   if @is_down(office) { return }
+  @happenings.push(:came_up(office))
   for revision in @hall.node(office).open_revisions() {
     @start_timer(office, revision)
     @send(office, revision)
@@ -153,14 +167,21 @@ fn Simulation.run_errand(edit self, errand: Errand) {
     }
     :withdraw(document) => {
       revision = @hall.withdraw(document, @now) else panic("a document is submitted first")
-      @follow_up(:author, revision)
+      @happenings.push(:withdrew(document))
+
+      // If it has already ended, there's nothing to chase.
+      if @hall.node(:author).ledger[revision].is_waiting() { @follow_up(:author, revision) }
     }
   }
 }
 
 fn Simulation.receive(edit self, message: Message) {
   Message { to: office, revision, word, .. } = message
-  if @is_down(office) { return }
+  if @is_down(office) {
+    @happenings.push(:missed(message))
+    return
+  }
+
   if @hall.node(office).next_record(revision, :heard(word), @now) is none {
     if @hall.node(office).owes_answer(message) { @send(office, revision) }
     return
@@ -196,8 +217,10 @@ fn Simulation.plan_next_draft(edit self, ended: Revision) {
 
 // What an office does once it has saved a record.
 fn Simulation.follow_up(edit self, office: Office, revision: Revision) {
+  record = @hall.node(office).ledger[revision]
+  @happenings.push(:saved(office, revision, record))
   if @may_crash(office) { return }
-  match @hall.node(office).ledger[revision].stage {
+  match record.stage {
     :in_tray | :forwarded => @start_timer(office, revision)
     :chasing => {}  // The reminders for its folder carry on.
     :closed(_) => {}
@@ -208,7 +231,7 @@ fn Simulation.follow_up(edit self, office: Office, revision: Revision) {
 
 fn Simulation.send(edit self, office: Office, revision: Revision) {
   message = @hall.send(office, revision) else return
-  for delay in @scenario.network.carry(message, @now, edit @rng) {
-    @schedule(delay, :arrival(message))
-  }
+  delays = @scenario.network.carry(message, @now, edit @rng)
+  @happenings.push(:sent(message, delays.size))
+  for delay in delays { @schedule(delay, :arrival(message)) }
 }

@@ -126,3 +126,20 @@ test "the generated scenarios end in every way" {
   endings = List.filled_by(100, seed => play(seed)).flat_map(verdicts => verdicts)
   for verdict in Verdict.all { expect endings.count(ending => ending == verdict) >= 10 }
 }
+
+test "a crash can come just before a save, or between a save and its message" {
+  plan = scenario.parse("crashes 50%\ndocument pens purchase 5 at 0m")
+  var first_steps = Set<Text>()
+  for seed in 0..30 {
+    var simulation = Simulation.new(plan, seed)
+    expect simulation.step()
+    first_steps.add(match simulation.happenings {
+      [:went_down(:author)] => "before"
+      [:saved(:author, _, _), :went_down(:author)] => "between"
+      [:saved(:author, _, _), :sent(_, 1)] => "neither"
+      else => "something else"
+    })
+  }
+
+  expect first_steps == Set.of<Text>(["before", "between", "neither"])
+}
