@@ -6,7 +6,6 @@
 // the power can fail between them.
 part invariant, promises
 
-import arrays
 import ./author { Author }
 import ./node { Decision, DocumentId, Message, Minute, Node, Outcome, Record, Revision }
 import ./route { Office, Terms }
@@ -25,7 +24,8 @@ pub type Hall { nodes: Nodes, pub readonly author: Author, pub readonly sent: Se
   claim every method except [withdraw] { identical(@author.withdrawn, old @author.withdrawn) }
 
 pub fn Hall.new() -> Hall {
-  nodes = arrays.map(Office.all, office => Node.new(office))
+  var nodes = [Node.new(:author); Office.all.size]
+  for office in Office.all { nodes[Int(office)] = Node.new(office) }
   Hall { nodes, author: Author.new(), sent: Set() }
 }
 
@@ -40,6 +40,12 @@ pub fn Hall.outcome(self, revision: Revision) -> Outcome? {
   claim if result is some(outcome) { @node(outcome.by).outcome(revision) == outcome }
 
   knowing = try Office.all.first_where(office => @node(office).outcome(revision) is not none)
+
+  // It doesn't matter which office is asked.
+  prove every office: Office { agree(self, revision, office, knowing) } by {
+    offices_agree(self, revision, office, knowing)
+  }
+
   @node(knowing).outcome(revision)
 }
 

@@ -16,10 +16,13 @@ pub proof fn approval_has_every_stamp(
 
 // Rule 2.
 pub proof fn offices_agree(hall: Hall, revision: Revision, one: Office, other: Office) {
-  claim if hall.node(one).outcome(revision) is some(ours)
-      and hall.node(other).outcome(revision) is some(theirs) {
-    ours == theirs
-  }
+  claim agree(hall, revision, one, other)
+}
+
+spec fn agree(hall: Hall, revision: Revision, one: Office, other: Office) -> Bool {
+  ours = hall.node(one).outcome(revision)
+  theirs = hall.node(other).outcome(revision)
+  ours is none or theirs is none or ours == theirs
 }
 
 // Rule 3. Whatever cancels a revision that a desk has stamped, a later desk decided it.
