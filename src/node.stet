@@ -37,7 +37,16 @@ pub type Decision = approve | send_back | reject
 
 pub type Input = signed | heard(Word) | decided(Decision)
 
-pub type Node { pub readonly office: Office, pub readonly ledger: Map<Revision, Record> = Map() }
+pub type Node {
+  pub readonly office: Office,
+  pub readonly ledger: Map<Revision, Record> = Map(),
+  // An index of what to take up again after an outage, so that a restart needn't read the ledger.
+  pub readonly open: Set<Revision> = Set(),
+}
+  claim every revision: Revision {
+    @open.has(revision)
+      == (@ledger.get(revision) is some(record) and record.stage is not :closed(_))
+  }
 
 pub fn Node.new(office: Office) -> Node { Node { office } }
 
@@ -49,15 +58,6 @@ pub fn Node.outcome(self, revision: Revision) -> Outcome? {
 
 pub fn Node.has_stamped(self, revision: Revision) -> Bool {
   @ledger.get(revision)?.stamp is not none
-}
-
-// The revisions that this node has to take up again after an outage.
-pub fn Node.open_revisions(self) -> List<Revision> {
-  @ledger.filter_map((revision, record) => if record.stage is :closed(_) {
-    none
-  } else {
-    some(revision)
-  })
 }
 
 // The stage that an input leads to, or none if it changes nothing, as a repeat doesn't.
@@ -91,7 +91,9 @@ pub fn Node.next_record(self, revision: Revision, input: Input, now: Minute) -> 
 }
 
 pub fn Node.handle(edit self, revision: Revision, input: Input, now: Minute) {
-  if @next_record(revision, input, now) is some(record) { @ledger[revision] = record }
+  record = @next_record(revision, input, now) else return
+  @ledger[revision] = record
+  if record.stage is :closed(_) { @open.swap_remove(revision) } else { @open.add(revision) }
 }
 
 // What this node has to tell a neighbor about a revision. It's safe to send at any time, and often.

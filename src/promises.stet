@@ -51,6 +51,24 @@ pub proof fn other_revisions_were_sent_back(
   require hall.node(approved_at).outcome(approved)?.verdict is some(:approved)
   require other.document == approved.document, other != approved
   claim if hall.node(other_at).outcome(other) is some(outcome) { outcome.verdict is :sent_back }
+
+  // If neither was sent back, both would be the latest.
+  is_latest_unless_sent_back(hall, approved, approved_at)
+  is_latest_unless_sent_back(hall, other, other_at)
+}
+
+proof fn is_latest_unless_sent_back(hall: Hall, revision: Revision, office: Office) {
+  claim if hall.node(office).outcome(revision) is some(outcome)
+      and outcome.verdict is not :sent_back {
+    hall.author.latest.get(revision.document) == revision
+  }
+
+  // The author signed it, and can't have heard of any other outcome.
+  prove if hall.node(office).outcome(revision) is not none {
+    record_at(hall.nodes, :author, revision) is not none
+  }
+
+  offices_agree(hall, revision, office, :author)
 }
 
 // Rule 6.

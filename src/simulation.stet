@@ -114,7 +114,7 @@ fn Simulation.restore_power(edit self, office: Office) {
   @power[Int(office)].outages -= 1
   if @is_down(office) { return }
   @happenings.push(:came_up(office))
-  for revision in @hall.node(office).open_revisions() {
+  for revision in @hall.node(office).open.keys() {
     @start_timer(office, revision)
     @send(office, revision)
   }
