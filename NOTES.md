@@ -17,3 +17,20 @@
 5. At most one revision of a document takes effect.
 6. Only the author can withdraw a document, and once a withdrawal has caught it, it never takes effect.
 7. Once the outages are over, every desk that saw a revision learns how it ended.
+
+## Other rules that a user would notice
+- One node, `author`, submits every document. Its stamp is the author's signature.
+- A revision changes only the amount. It takes the route for that amount, and needs every stamp again.
+- A stamp stays on its own desk's disk. Getting a folder is how a desk knows that the earlier ones stamped it.
+- Desks after the one that ended a revision are never told of it.
+- If a withdrawal crosses a send-back or a rejection, that outcome stands, and no revision follows.
+- A waiting node repeats itself every hour, and as soon as it restarts.
+- A crash keeps a node down for 10 minutes. After any outage, its reviews start again from the beginning.
+- A desk reviews all the folders in its tray at once.
+- What the author does while that node is down waits, in order, until it's up.
+- An outage or a cut includes its first minute and not its last. In any one minute, the scenario's
+  outages start and end first, and the rest happens in the order that it was scheduled.
+- `--until` includes its own minute. Without it, a run goes on until every desk knows its outcomes, so
+  `loss` and `crashes` may be at most 99%.
+- A time is under 2^32 minutes. An amount is 0 or more, with at most two decimal places.
+- If a setting such as `loss` is given twice, the later line wins, for the whole run.
