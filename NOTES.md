@@ -24,7 +24,7 @@
 - A stamp stays on its own desk's disk. Getting a folder is how a desk knows that the earlier ones stamped it.
 - Desks after the one that ended a revision are never told of it.
 - If a withdrawal crosses a send-back or a rejection, that outcome stands, and no revision follows.
-- A waiting node repeats itself every hour, and as soon as it restarts.
+- A waiting node repeats a folder every hour, a withdrawal every 10 minutes, and either when it restarts.
 - A crash keeps a node down for 10 minutes. After any outage, its reviews start again from the beginning.
 - A desk reviews all the folders in its tray at once.
 - What the author does while that node is down waits, in order, until it's up.

@@ -21,9 +21,9 @@ It prints when each office stamped the revision, and since when it has known the
     van: withdrawn at finance
       revision 1: purchase of 24,000.00
         office   stamp  outcome               since
-        author      0m  withdrawn at finance  3h03m
-        clerk      21m  withdrawn at finance  3h02m
-        finance      -  withdrawn at finance  3h01m
+        author      0m  withdrawn at finance  3h04m
+        clerk      21m  withdrawn at finance  3h03m
+        finance      -  withdrawn at finance  3h02m
         mayor        -  not reached
 
 `--trace` first prints every save, message and outage. `--until 2h` stops there, to show who's still

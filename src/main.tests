@@ -66,8 +66,8 @@ test "a reminder makes up for an outcome that was lost" with scenarios {
     chairs: revision 1 is in effect (the withdrawal came too late)
       revision 1: purchase of 900.00
         office   stamp  outcome   since
-        author      0m  approved  2h24m
-        clerk      21m  approved  2h23m
+        author      0m  approved  2h04m
+        clerk      21m  approved  2h03m
         finance    42m  approved    42m
     """)
 }
@@ -132,6 +132,10 @@ test "a pledged desk is still waiting after a year of silence" with scenarios {
     """)
 }
 
+test "a withdrawal catches a folder at a desk that has just come back" with scenarios {
+  expect status("outage finance from 30m to 3h\nwithdraw at 1h") == "a: withdrawn at finance"
+}
+
 test "a trace shows each save, message and outage" with scenarios {
   input = """
     outage clerk from 0m to 30m
@@ -148,16 +152,16 @@ test "a trace shows each save, message and outage" with scenarios {
             40m  author    withdraws pens
             40m  author    saves pens/1: pledged, passing on the withdrawal
             40m  author    sends pens/1 to clerk: withdrawal (lost)
-          1h00m  author    sends pens/1 to clerk: withdrawal
-          1h01m  clerk     saves pens/1: withdrawn at clerk
-          1h01m  clerk     sends pens/1 to author: withdrawn at clerk
-          1h02m  author    saves pens/1: withdrawn at clerk
+            50m  author    sends pens/1 to clerk: withdrawal
+            51m  clerk     saves pens/1: withdrawn at clerk
+            51m  clerk     sends pens/1 to author: withdrawn at clerk
+            52m  author    saves pens/1: withdrawn at clerk
 
     pens: withdrawn at clerk
       revision 1: purchase of 5.00
         office  stamp  outcome             since
-        author     0m  withdrawn at clerk  1h02m
-        clerk       -  withdrawn at clerk  1h01m
+        author     0m  withdrawn at clerk    52m
+        clerk       -  withdrawn at clerk    51m
     """)
 }
 

@@ -3,12 +3,14 @@
 import random
 import ./hall { Hall }
 import ./network
-import ./node { DocumentId, Message, Minute, Record, Revision }
+import ./node { DocumentId, Message, Minute, Record, Revision, Stage }
 import ./route { Office }
 import ./scenario { Scenario }
 
-// How long a node waits for an outcome before it repeats itself.
-const reminder_interval = 60
+// How long a node waits for an outcome before it repeats itself. A withdrawal is more urgent, since
+// it has to reach a desk that has just come back before that desk finishes its review.
+const folder_interval = 60
+const withdrawal_interval = 10
 
 // How long a node is down after a crash.
 const restart_time = 10
@@ -23,9 +25,9 @@ type Event =
   | power_fails(Office)
   | power_returns(Office)
 
-// A timer is only in memory, so it's lost if its node's power fails before it goes off.
-data Timer { office: Office, boot: Int, revision: Revision, purpose: Purpose }
-type Purpose = review | reminder
+// A timer is only in memory, so it's lost if its node's power fails before it goes off. It's also
+// dropped if its record has moved on to another stage.
+data Timer { office: Office, boot: Int, revision: Revision, stage: Stage }
 
 // Outages may overlap, and a node is up when none is going on. Each one starts a new boot.
 data Power { outages: Int = 0, boot: Int = 0 }
@@ -130,24 +132,26 @@ fn Simulation.may_crash(edit self, office: Office) -> Bool {
   true
 }
 
-// Starts the timer that an open record needs.
+// Starts the timer that a record needs in its present stage.
 fn Simulation.start_timer(edit self, office: Office, revision: Revision) {
-  is_waiting = @hall.node(office).ledger[revision].is_waiting()
-  (wait, purpose) = if is_waiting {
-    (reminder_interval, Purpose.reminder)
-  } else {
-    (@scenario.review_time(office), Purpose.review)
+  stage = @hall.node(office).ledger[revision].stage
+  wait = match stage {
+    :in_tray => @scenario.review_time(office)
+    :forwarded => folder_interval
+    :chasing => withdrawal_interval
+    :closed(_) => return
   }
 
-  @schedule(wait, :timer(Timer { office, boot: @power[Int(office)].boot, revision, purpose }))
+  @schedule(wait, :timer(Timer { office, boot: @power[Int(office)].boot, revision, stage }))
 }
 
 fn Simulation.ring(edit self, timer: Timer) {
-  if timer.boot != @power[Int(timer.office)].boot { return }
-  match timer.purpose {
-    :review => @decide(timer.office, timer.revision)
-    :reminder => @remind(timer.office, timer.revision)
+  Timer { office, boot, revision, stage } = timer
+  if boot != @power[Int(office)].boot or stage != @hall.node(office).ledger[revision].stage {
+    return
   }
+
+  if stage is :in_tray { @decide(office, revision) } else { @remind(office, revision) }
 }
 
 fn Simulation.run_errands(edit self) {
@@ -194,7 +198,6 @@ fn Simulation.receive(edit self, message: Message) {
 }
 
 fn Simulation.decide(edit self, desk: Office, revision: Revision) {
-  if @hall.node(desk).ledger[revision].stage is not :in_tray { return }  // It was withdrawn.
   draft = @scenario.documents[revision.document].drafts[revision.number - 1]
   if @may_crash(desk) { return }
   @hall.decide(desk, revision, draft.decision_at(desk), @now)
@@ -203,7 +206,6 @@ fn Simulation.decide(edit self, desk: Office, revision: Revision) {
 
 // A pledged node has no timeout. All that it may do about silence is to ask again.
 fn Simulation.remind(edit self, office: Office, revision: Revision) {
-  if not @hall.node(office).ledger[revision].is_waiting() { return }
   @send(office, revision)
   @start_timer(office, revision)
 }
@@ -217,15 +219,9 @@ fn Simulation.plan_next_draft(edit self, ended: Revision) {
 
 // What an office does once it has saved a record.
 fn Simulation.follow_up(edit self, office: Office, revision: Revision) {
-  record = @hall.node(office).ledger[revision]
-  @happenings.push(:saved(office, revision, record))
+  @happenings.push(:saved(office, revision, @hall.node(office).ledger[revision]))
   if @may_crash(office) { return }
-  match record.stage {
-    :in_tray | :forwarded => @start_timer(office, revision)
-    :chasing => {}  // The reminders for its folder carry on.
-    :closed(_) => {}
-  }
-
+  @start_timer(office, revision)
   @send(office, revision)
 }
 

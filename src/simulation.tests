@@ -1,6 +1,6 @@
 // Whole runs of generated scenarios, with every kind of fault at once.
 import ./network { Cut, Delay, Network, Period }
-import ./node { Outcome, Stage, Verdict }
+import ./node { Outcome, Verdict }
 import ./route { Kind, Terms }
 import ./scenario { Document, Draft, Objection, Outage }
 
