@@ -26,9 +26,15 @@ spec fn agree(hall: Hall, revision: Revision, one: Office, other: Office) -> Boo
 }
 
 // Rule 3. Whatever cancels a revision that a desk has stamped, a later desk decided it.
-pub proof fn no_desk_cancels_its_pledge(hall: Hall, revision: Revision, desk: Office) {
+pub proof fn no_desk_cancels_its_pledge(
+  hall: Hall,
+  revision: Revision,
+  desk: Office,
+  office: Office,
+) {
   require hall.node(desk).has_stamped(revision)
-  claim if hall.node(desk).outcome(revision) is some(outcome) and outcome.verdict is not :approved {
+  claim if hall.node(office).outcome(revision) is some(outcome)
+      and outcome.verdict is not :approved {
     desk.is_before(outcome.by) and hall.node(outcome.by).outcome(revision) == outcome
   }
 }
