@@ -20,4 +20,4 @@ document fireworks grant 15000 at 30m
   reject by mayor
 
 document van purchase 24000 at 30m
-  withdraw at 4h22m
+  withdraw at 5h
