@@ -20,6 +20,7 @@ pub type Hall { nodes: Nodes, pub readonly author: Author, pub readonly sent: Se
   claim only_the_latest_is_open(@nodes, @author)
   claim withdrawals_are_the_authors(@nodes, @author, @sent)
   claim every method { takes_nothing_back(old self, self) }
+  claim every method { gives_up_no_chase(old self, self) }
   claim every method except [submit, decide] { adds_no_stamp(old self, self) }
   claim every method except [withdraw] { identical(@author.withdrawn, old @author.withdrawn) }
 
@@ -68,6 +69,13 @@ pub fn Hall.withdraw(edit self, document: DocumentId, now: Minute) -> Revision? 
     @author.withdrawn.has(other) == (other == document or (old @author.withdrawn).has(other))
   }
 
+  // The author chases whichever revision is still out.
+  claim every revision: Revision {
+    if revision.document == document and is_pledged(old self, :author, revision) {
+      result == revision and is_chasing(self, :author, revision)
+    }
+  }
+
   @author.withdraw(edit @nodes[Int(Office.author)], document, now)
 }
 
@@ -86,6 +94,10 @@ pub fn Hall.decide(edit self, office: Office, revision: Revision, decision: Deci
 
 // A node says what it has to about a revision, if anything.
 pub fn Hall.send(edit self, office: Office, revision: Revision) -> Message? {
+  claim result == (old self).node(office).message_about(revision)
+  claim if result is some(message) { @sent.has(message) }
+  claim identical(@nodes, old @nodes)
+
   message = try @node(office).message_about(revision)
   @sent.add(message)
   message
@@ -97,6 +109,11 @@ pub fn Hall.deliver(edit self, message: Message, now: Minute) {
   // A withdrawal catches a revision at any desk that hasn't decided on it.
   claim if message.word is :withdrawal and is_undecided(old self, message.to, message.revision) {
     @node(message.to).outcome(message.revision) == Outcome { verdict: :withdrawn, by: message.to }
+  }
+
+  // A desk that has forwarded the folder passes the withdrawal on.
+  claim if message.word is :withdrawal and is_pledged(old self, message.to, message.revision) {
+    is_chasing(self, message.to, message.revision)
   }
 
   @nodes[Int(message.to)].handle(message.revision, :heard(message.word), now)

@@ -87,6 +87,29 @@ spec fn is_undecided(hall: Hall, desk: Office, revision: Revision) -> Bool {
   not hall.node(desk).has_stamped(revision) and hall.node(desk).outcome(revision) is none
 }
 
+spec fn is_pledged(hall: Hall, office: Office, revision: Revision) -> Bool {
+  hall.node(office).has_stamped(revision) and hall.node(office).outcome(revision) is none
+}
+
+// What this office has to say about the revision is a withdrawal, for the next desk on its route.
+spec fn is_chasing(hall: Hall, office: Office, revision: Revision) -> Bool {
+  revision.terms.after(office) is some(next)
+    and hall.node(office).message_about(revision)
+      == Message { from: office, to: next, revision, word: :withdrawal }
+}
+
+// Rule 6. Only an outcome ends a chase, and a late copy of the folder doesn't. Every step claims
+// this.
+spec fn gives_up_no_chase(was: Hall, now: Hall) -> Bool {
+  every office: Office {
+    every revision: Revision {
+      if is_chasing(was, office, revision) {
+        is_chasing(now, office, revision) or now.node(office).outcome(revision) is not none
+      }
+    }
+  }
+}
+
 // Rule 4. Every step claims this.
 spec fn takes_nothing_back(was: Hall, now: Hall) -> Bool {
   every office: Office {
