@@ -15,8 +15,10 @@
 3. A desk that has forwarded a document never cancels it on its own, however long it waits.
 4. No outage takes back a stamp or an outcome, and a desk forwards only what it has saved a stamp for.
 5. At most one revision of a document takes effect.
-6. Only the author can withdraw a document, and once a withdrawal has caught it, it never takes effect.
+6. Only the author can withdraw a document. The withdrawal chases it down the line, and once it has
+   caught the document, that never takes effect.
 7. Once the outages are over, every desk that saw a revision learns how it ended.
+8. A desk's decision on a folder in its tray is carried out, and nothing else sends back or rejects one.
 
 ## Other rules that a user would notice
 - One node, `author`, submits every document. Its stamp is the author's signature.

@@ -7,7 +7,7 @@
 part invariant, promises
 
 import ./author { Author }
-import ./node { Decision, DocumentId, Message, Minute, Node, Outcome, Record, Revision }
+import ./node { Decision, DocumentId, Message, Minute, Node, Outcome, Record, Revision, Word }
 import ./route { Office, Terms }
 
 // These are in the order of Office.
@@ -22,6 +22,7 @@ pub type Hall { nodes: Nodes, pub readonly author: Author, pub readonly sent: Se
   claim every method { takes_nothing_back(old self, self) }
   claim every method { gives_up_no_chase(old self, self) }
   claim every method except [submit, decide] { adds_no_stamp(old self, self) }
+  claim every method except [decide, deliver] { ends_nothing(old self, self) }
   claim every method except [withdraw] { identical(@author.withdrawn, old @author.withdrawn) }
 
 pub fn Hall.new() -> Hall {
@@ -89,6 +90,18 @@ pub fn Hall.decide(edit self, office: Office, revision: Revision, decision: Deci
     }
   }
 
+  claim every desk: Office {
+    every ended: Revision {
+      if is_new_ending(old self, self, desk, ended) {
+        desk == office and ended == revision and is_in_tray(old self, office, revision)
+      }
+    }
+  }
+
+  claim if is_in_tray(old self, office, revision) {
+    is_carried_out(self, office, revision, decision, now)
+  }
+
   @nodes[Int(office)].handle(revision, :decided(decision), now)
 }
 
@@ -105,6 +118,18 @@ pub fn Hall.send(edit self, office: Office, revision: Revision) -> Message? {
 
 pub fn Hall.deliver(edit self, message: Message, now: Minute) {
   require @sent.has(message)  // A network may do anything but make up a message.
+
+  // No message makes a desk approve, send back or reject.
+  claim every desk: Office {
+    every ended: Revision {
+      if is_new_ending(old self, self, desk, ended) {
+        message.word is :withdrawal
+          and desk == message.to
+          and ended == message.revision
+          and @node(desk).outcome(ended) == Outcome { verdict: :withdrawn, by: desk }
+      }
+    }
+  }
 
   // A withdrawal catches a revision at any desk that hasn't decided on it.
   claim if message.word is :withdrawal and is_undecided(old self, message.to, message.revision) {

@@ -25,6 +25,13 @@ spec fn agree(hall: Hall, revision: Revision, one: Office, other: Office) -> Boo
   ours is none or theirs is none or ours == theirs
 }
 
+// Rule 8. Any outcome is that of the desk that it names, where it began as a new ending.
+pub proof fn outcome_is_the_named_desks(hall: Hall, revision: Revision, office: Office) {
+  claim if hall.node(office).outcome(revision) is some(outcome) {
+    hall.node(outcome.by).outcome(revision) == outcome
+  }
+}
+
 // Rule 3. Whatever cancels a revision that a desk has stamped, a later desk decided it.
 pub proof fn no_desk_cancels_its_pledge(
   hall: Hall,
@@ -91,11 +98,19 @@ spec fn is_pledged(hall: Hall, office: Office, revision: Revision) -> Bool {
   hall.node(office).has_stamped(revision) and hall.node(office).outcome(revision) is none
 }
 
-// What this office has to say about the revision is a withdrawal, for the next desk on its route.
-spec fn is_chasing(hall: Hall, office: Office, revision: Revision) -> Bool {
+spec fn is_in_tray(hall: Hall, desk: Office, revision: Revision) -> Bool {
+  record_at(hall.nodes, desk, revision)?.stage is some(:in_tray)
+}
+
+// This word is what the office has to say about the revision, to the next desk on its route.
+spec fn passes_on(hall: Hall, office: Office, revision: Revision, word: Word) -> Bool {
   revision.terms.after(office) is some(next)
     and hall.node(office).message_about(revision)
-      == Message { from: office, to: next, revision, word: :withdrawal }
+      == Message { from: office, to: next, revision, word }
+}
+
+spec fn is_chasing(hall: Hall, office: Office, revision: Revision) -> Bool {
+  passes_on(hall, office, revision, :withdrawal)
 }
 
 // Rule 6. Only an outcome ends a chase, and a late copy of the folder doesn't. Every step claims
@@ -131,5 +146,34 @@ spec fn is_new_stamp(was: Hall, now: Hall, office: Office, revision: Revision) -
 spec fn adds_no_stamp(was: Hall, now: Hall) -> Bool {
   every office: Office {
     every revision: Revision { not is_new_stamp(was, now, office, revision) }
+  }
+}
+
+// Rule 8. The desk has just ended the revision in its own name, and not merely heard how it ended.
+spec fn is_new_ending(was: Hall, now: Hall, desk: Office, revision: Revision) -> Bool {
+  was.node(desk).outcome(revision) is none and now.node(desk).outcome(revision)?.by == desk
+}
+
+spec fn ends_nothing(was: Hall, now: Hall) -> Bool {
+  every desk: Office {
+    every revision: Revision { not is_new_ending(was, now, desk, revision) }
+  }
+}
+
+spec fn is_carried_out(
+  hall: Hall,
+  desk: Office,
+  revision: Revision,
+  decision: Decision,
+  now: Minute,
+) -> Bool {
+  outcome = hall.node(desk).outcome(revision)
+  stamp = record_at(hall.nodes, desk, revision)?.stamp
+  match decision {
+    :approve if revision.terms.after(desk) is none => stamp == now
+      and outcome == Outcome { verdict: :approved, by: desk }
+    :approve => stamp == now and passes_on(hall, desk, revision, :folder)
+    :send_back => stamp is none and outcome == Outcome { verdict: :sent_back, by: desk }
+    :reject => stamp is none and outcome == Outcome { verdict: :rejected, by: desk }
   }
 }
