@@ -54,7 +54,9 @@ pub fn Hall.outcome(self, revision: Revision) -> Outcome? {
 // The author signs a document's first or next revision. Returns none if it can't have one now.
 pub fn Hall.submit(edit self, document: DocumentId, terms: Terms, now: Minute) -> Revision? {
   claim if old @author.withdrawn.has(document) { result is none }
+  claim (result is not none) == may_have_a_revision(old self, document)
   claim if result is some(revision) { revision.document == document and revision.terms == terms }
+  claim if result is some(revision) { passes_on(self, :author, revision, :folder) }
   claim every office: Office {
     every revision: Revision {
       if is_new_stamp(old self, self, office, revision) { office is :author and result == revision }
@@ -139,6 +141,16 @@ pub fn Hall.deliver(edit self, message: Message, now: Minute) {
   // A desk that has forwarded the folder passes the withdrawal on.
   claim if message.word is :withdrawal and is_pledged(old self, message.to, message.revision) {
     is_chasing(self, message.to, message.revision)
+  }
+
+  // A new folder lands in the tray, and an office that's waiting takes the outcome that it's told.
+  claim if message.word is :folder and is_undecided(old self, message.to, message.revision) {
+    is_in_tray(self, message.to, message.revision)
+  }
+
+  claim if message.word is :outcome(outcome)
+      and is_pledged(old self, message.to, message.revision) {
+    @node(message.to).outcome(message.revision) == outcome
   }
 
   @nodes[Int(message.to)].handle(message.revision, :heard(message.word), now)

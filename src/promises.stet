@@ -90,6 +90,31 @@ pub proof fn only_the_author_withdraws(hall: Hall, revision: Revision, office: O
   claim hall.author.withdrawn.has(revision.document)
 }
 
+// Rule 7. An office that's waiting always has something to repeat to the next desk.
+pub proof fn waiting_office_asks(hall: Hall, revision: Revision, office: Office) {
+  require is_pledged(hall, office, revision)
+  claim passes_on(hall, office, revision, :folder) or is_chasing(hall, office, revision)
+}
+
+// Rule 7. If that desk knows the outcome, it owes an answer, and that's the outcome, for the asker.
+pub proof fn repeat_is_answered(hall: Hall, revision: Revision, asker: Office, repeat: Message) {
+  require is_pledged(hall, asker, revision), hall.node(asker).message_about(revision) == repeat
+  claim if hall.node(repeat.to).outcome(revision) is some(outcome) {
+    hall.node(repeat.to).owes_answer(repeat)
+      and hall.node(repeat.to).message_about(revision)
+        == Message { from: repeat.to, to: asker, revision, word: :outcome(outcome) }
+  }
+}
+
+// The author hasn't withdrawn the document, and has heard that every revision so far was sent back.
+spec fn may_have_a_revision(hall: Hall, document: DocumentId) -> Bool {
+  not hall.author.withdrawn.has(document) and every revision: Revision {
+    if revision.document == document and record_at(hall.nodes, :author, revision) is some(record) {
+      was_sent_back(record)
+    }
+  }
+}
+
 spec fn is_undecided(hall: Hall, desk: Office, revision: Revision) -> Bool {
   not hall.node(desk).has_stamped(revision) and hall.node(desk).outcome(revision) is none
 }
