@@ -1,7 +1,5 @@
 import ./node { Outcome }
-
-const cheap = Terms { kind: :purchase, amount: 900 }      // author, clerk, finance
-const costly = Terms { kind: :purchase, amount: 20_000 }  // author, clerk, finance, mayor
+import ./reachable { cheap, costly, open_records }
 
 fn Hall.start(edit self, terms: Terms) -> Revision {
   @submit(0, terms, 0) else panic("the document can have a revision")
@@ -97,60 +95,9 @@ test "a withdrawal that crosses a send-back still stops the next revision" {
   expect hall.submit(0, cheap, 0) is none
 }
 
-// Every state that's one step away. A message that has been sent may arrive again at any time, or
-// never, so sending everything at once leaves out no order of events.
-fn Hall.successors(self) -> List<Hall> {
-  var halls = List<Hall>()
-  latest = @author.latest.get(0)
-  if (latest?.number else 0) < 2 {
-    halls.push(changed(self, (edit hall) => {
-      _ = hall.submit(0, if latest is none { costly } else { cheap }, 0)
-    }))
-  }
-
-  halls.push(changed(self, (edit hall) => { _ = hall.withdraw(0, 0) }))
-  for message in @sent {
-    halls.push(changed(self, (edit hall) => hall.deliver(message, 0)))
-  }
-
-  for (office, revision) in @open_records() {
-    for decision in Decision.all {
-      halls.push(changed(self, (edit hall) => hall.decide(office, revision, decision, 0)))
-    }
-  }
-
-  halls
-}
-
-fn changed(take hall: Hall, step: fn(edit Hall)) -> Hall {
-  step(edit hall)
-  for office in Office.all {
-    for revision in hall.node(office).ledger.keys() { _ = hall.send(office, revision) }
-  }
-
-  hall
-}
-
-fn Hall.open_records(self) -> List<(Office, Revision)> {
-  var open = List<(Office, Revision)>()
-  for node in @nodes {
-    for revision, record in node.ledger {
-      if record.stage is not :closed(_) { open.push((node.office, revision)) }
-    }
-  }
-
-  open
-}
-
-fn Hall.fingerprint(self) -> Text {
-  ledgers = @nodes.map(node => node.ledger.map((revision, record) => "{revision.number} {record}"))
-  messages = @sent.map(message => "{message.revision.number} {message.to} {message.word}")
-  "{ledgers.map(ledger => ledger.sorted())} {messages.sorted()} {@author.withdrawn.size}"
-}
-
 // Whatever was on its way is lost, and from then on nothing is. Each open desk acts once.
 fn Hall.recover(edit self) {
-  for (office, revision) in @open_records() {
+  for (office, revision) in open_records(self) {
     @decide(office, revision, :approve, 0)
     if not @node(office).ledger[revision].is_waiting() { continue }
     repeat = @send(office, revision) else panic("a waiting node has something to repeat")
@@ -160,19 +107,11 @@ fn Hall.recover(edit self) {
 }
 
 test "from every state that two revisions can reach, every desk goes on to learn the outcome" {
-  var seen = Set<Text>(), unexplored: List<Hall> = [Hall.new()], endings = Set<Outcome>()
-  while unexplored.pop() is some(hall) {
-    for next in take hall.successors() {
-      state = next.fingerprint()
-      if not seen.has(state) {
-        seen.add(state)
-        unexplored.push(next)
-      }
-    }
-
-    var recovered = hall
+  var endings = Set<Outcome>()
+  for hall in reachable.halls() {
+    var recovered = copy hall
     for _ in 0..7 { recovered.recover() }  // Three rounds out, one to decide, and three back.
-    expect recovered.open_records().is_empty()
+    expect open_records(recovered).is_empty()
     for revision, _ in recovered.node(:author).ledger {
       endings.add(recovered.node(:author).outcome(revision) else panic("it's closed"))
     }

@@ -1,6 +1,8 @@
-// Whole runs of generated scenarios, with every kind of fault at once.
+// Whole runs: of generated scenarios with every kind of fault at once, and from every small state.
+import ./minutes
 import ./network { Cut, Delay, Network, Period }
 import ./node { Outcome, Verdict }
+import ./reachable { cheap, costly }
 import ./route { Kind, Terms }
 import ./scenario { Document, Draft, Objection, Outage }
 
@@ -142,4 +144,44 @@ test "a crash can come just before a save, or between a save and its message" {
   }
 
   expect first_steps == Set.of<Text>(["before", "between", "neither"])
+}
+
+// Every node comes up at minute 0 with these disks, and nothing is on its way. The lines are all
+// cut until `mended_at`. Reviews and messages take no time, so only the nodes' repeats set the
+// pace.
+fn restarted(take hall: Hall, mended_at: minutes.Minutes) -> Simulation {
+  var cuts = List<Cut>()
+  if mended_at > 0 {
+    for one in Office.all {
+      for other in Office.all {
+        cuts.push(Cut { one, other, period: Period { from: 0, to: mended_at } })
+      }
+    }
+  }
+
+  drafts = [costly, cheap].map(terms => Draft { terms, wait: 0 })
+  plan = Scenario {
+    documents: [Document { name: "a", drafts }],
+    review_times: Map.of(Office.all[1..], desk => (desk, 0)),
+    network: Network { delay: Delay { least: 0, most: 0 }, cuts },
+  }
+
+  var simulation = Simulation { scenario: plan, hall, rng: random.new(1) }
+  for office in Office.all {
+    simulation.cut_power(office)
+    simulation.schedule(0, :power_returns(office))
+  }
+
+  simulation
+}
+
+test "restarted in any state, every desk learns the outcome once a repeat gets through" {
+  // That's the one at the restart, or the hourly one after it, or the one after that.
+  for hall in reachable.halls() {
+    for (mended_at, deadline) in [(0, 0), (1, 60), (61, 120)] {
+      var simulation = restarted(hall, mended_at)
+      while simulation.step(until: deadline) {}
+      expect reachable.open_records(simulation.hall).is_empty()
+    }
+  }
 }
