@@ -57,6 +57,7 @@ pub fn Hall.submit(edit self, document: DocumentId, terms: Terms, now: Minute) -
   claim (result is not none) == may_have_a_revision(old self, document)
   claim if result is some(revision) { revision.document == document and revision.terms == terms }
   claim if result is some(revision) { passes_on(self, :author, revision, :folder) }
+  claim changes_only(old self, self, :author, result)
   claim every office: Office {
     every revision: Revision {
       if is_new_stamp(old self, self, office, revision) { office is :author and result == revision }
@@ -72,6 +73,8 @@ pub fn Hall.withdraw(edit self, document: DocumentId, now: Minute) -> Revision? 
     @author.withdrawn.has(other) == (other == document or (old @author.withdrawn).has(other))
   }
 
+  claim changes_only(old self, self, :author, result)
+
   // The author chases whichever revision is still out.
   claim every revision: Revision {
     if revision.document == document and is_pledged(old self, :author, revision) {
@@ -84,6 +87,7 @@ pub fn Hall.withdraw(edit self, document: DocumentId, now: Minute) -> Revision? 
 
 // Someone at a desk decides on a folder. Nothing happens unless it's in that desk's tray.
 pub fn Hall.decide(edit self, office: Office, revision: Revision, decision: Decision, now: Minute) {
+  claim changes_only(old self, self, office, revision)
   claim every desk: Office {
     every stamped: Revision {
       if is_new_stamp(old self, self, desk, stamped) {
@@ -120,6 +124,8 @@ pub fn Hall.send(edit self, office: Office, revision: Revision) -> Message? {
 
 pub fn Hall.deliver(edit self, message: Message, now: Minute) {
   require @sent.has(message)  // A network may do anything but make up a message.
+
+  claim changes_only(old self, self, message.to, message.revision)
 
   // No message makes a desk approve, send back or reject.
   claim every desk: Office {

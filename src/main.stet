@@ -7,7 +7,7 @@ import system
 import ./minutes
 import ./report
 import ./scenario
-import ./simulation { Simulation }
+import ./simulation { Simulation, all_is_tended, is_settled }
 import ./timeline
 
 // Carries a scenario's documents from desk to desk, and prints their stamps and outcomes.
@@ -31,7 +31,14 @@ fn read_until(option: Text?) -> minutes.Minutes? {
 }
 
 fn play(take simulation: Simulation, until: Int?, is_traced: Bool, print: fn([u8]) fails io.Error) {
+  proved require all_is_tended(simulation)
+
+  // Without --until, the report is of a hall where every desk knows its outcomes.
+  claim before report.format(reported) { until is not none or is_settled(reported.hall) }
+
   while simulation.step(until) {
+    invariant all_is_tended(simulation)
+
     if is_traced { print(timeline.format_step(simulation)) }
   }
 

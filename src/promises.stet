@@ -202,3 +202,13 @@ spec fn is_carried_out(
     :reject => stamp is none and outcome == Outcome { verdict: :rejected, by: desk }
   }
 }
+
+// A step touches one record at most, which is at the node that takes it.
+spec fn changes_only(was: Hall, now: Hall, actor: Office, changed: Revision?) -> Bool {
+  every office: Office {
+    every revision: Revision {
+      (office == actor and changed == revision)
+        or record_at(now.nodes, office, revision) == record_at(was.nodes, office, revision)
+    }
+  }
+}

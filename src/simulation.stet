@@ -1,11 +1,13 @@
 // Plays a scenario on a hall, in simulated time. It chooses which step comes next, and the nodes
 // decide what each step does.
+part recovery
+
 import random
 import ./hall { Hall }
 import ./network
 import ./node { DocumentId, Message, Minute, Record, Revision, Stage }
 import ./route { Office }
-import ./scenario { Scenario }
+import ./scenario { Outage, Scenario }
 
 // How long a node waits for an outcome before it repeats itself. A withdrawal is more urgent, since
 // it has to reach a desk that has just come back before that desk finishes its review.
@@ -30,7 +32,7 @@ type Event =
 data Timer { office: Office, boot: Int, revision: Revision, stage: Stage }
 
 // Outages may overlap, and a node is up when none is going on. Each one starts a new boot.
-data Power { outages: Int = 0, boot: Int = 0 }
+data Power { outages: Size = 0, boot: Int = 0 }
 
 // Events in the same minute happen in the order that they were scheduled.
 data Appointment { at: Minute, order: Int, event: Event }
@@ -55,20 +57,36 @@ pub type Simulation {
   power: [Power; Office.all.size] = [Power {}; Office.all.size],
   errands: Deque<Errand> = Deque(),  // These wait for the author's node to be up.
 }
+  claim every method except [step, take_next, schedule, cut_power, restore_power] {
+    drops_nothing(old self, self)
+  }
 
 pub fn Simulation.new(take scenario: Scenario, seed: Int) -> Simulation {
+  claim all_is_tended(result)
+
   var simulation = Simulation { scenario, rng: random.new(seed) }
 
   // An outage comes before all else in its first minute, so two that touch leave no gap.
-  for outage in scenario.outages {
+  for done, outage in scenario.outages {
+    invariant every office: Office {
+      endless_outages(simulation, office) == outages_at(scenario.outages[..done], office)
+    }
+
     simulation.schedule(outage.period.from, :power_fails(outage.office))
   }
 
-  for outage in scenario.outages {
+  for done, outage in scenario.outages {
+    invariant every office: Office {
+      endless_outages(simulation, office)
+        == outages_at(scenario.outages, office) - outages_at(scenario.outages[..done], office)
+    }
+
     simulation.schedule(outage.period.to, :power_returns(outage.office))
   }
 
   for id, document in scenario.documents {
+    invariant every office: Office { endless_outages(simulation, office) == 0 }
+
     simulation.schedule(document.drafts[0].wait, :errand(:submit(id, 0)))
     if document.withdraw_at is some(time) { simulation.schedule(time, :errand(:withdraw(id))) }
   }
@@ -78,8 +96,12 @@ pub fn Simulation.new(take scenario: Scenario, seed: Int) -> Simulation {
 
 // Runs the next event. Returns false if there's none, or it's later than `until`.
 pub fn Simulation.step(edit self, until: Minute? = none) -> Bool {
+  proved require all_is_tended(self)
+  claim all_is_tended(self)
+  claim if until is none and not result { is_settled(@hall) }
+
   if until is some(end) and @agenda.peek() is some(first) and first.at > end { return false }
-  next = @agenda.pop(is_sooner) else return false
+  next = @take_next() else return false
   @now = next.at
   @happenings.clear()
   match next.event {
@@ -98,7 +120,22 @@ pub fn Simulation.step(edit self, until: Minute? = none) -> Bool {
 
 fn is_sooner(a: Appointment, b: Appointment) -> Bool { (a.at, a.order) < (b.at, b.order) }
 
+fn Simulation.take_next(edit self) -> Appointment? {
+  claim every event: Event {
+    pending(@agenda, event) == match result {
+      some(taken) => pending(old @agenda, event) - if event == taken.event { 1 } else { 0 }
+      none => 0
+    }
+  }
+
+  @agenda.pop(is_sooner)
+}
+
 fn Simulation.schedule(edit self, wait: Minute, event: Event) {
+  claim every other: Event {
+    pending(@agenda, other) == pending(old @agenda, other) + if other == event { 1 } else { 0 }
+  }
+
   @agenda.push(Appointment { at: @now + wait, order: @scheduled, event }, is_sooner)
   @scheduled += 1
 }
@@ -113,10 +150,21 @@ fn Simulation.cut_power(edit self, office: Office) {
 
 // A node that restarts has only its ledger to go by.
 fn Simulation.restore_power(edit self, office: Office) {
+  claim keeps_tending(old self, self)
+  claim every other: Office {
+    endless_outages(self, other)
+      == endless_outages(old self, other) - if other == office { 1 } else { 0 }
+  }
+
   @power[Int(office)].outages -= 1
   if @is_down(office) { return }
   @happenings.push(:came_up(office))
-  for revision in @hall.node(office).open.keys() {
+  spec restarted = self
+  open = @hall.node(office).open.keys()
+  for done, revision in open {
+    invariant drops_nothing(restarted, self)
+    invariant every earlier in open[..done] { is_tended(self, office, earlier) }
+
     @start_timer(office, revision)
     @send(office, revision)
   }
@@ -134,6 +182,8 @@ fn Simulation.may_crash(edit self, office: Office) -> Bool {
 
 // Starts the timer that a record needs in its present stage.
 fn Simulation.start_timer(edit self, office: Office, revision: Revision) {
+  claim is_tended(self, office, revision)
+
   stage = @hall.node(office).ledger[revision].stage
   wait = match stage {
     :in_tray => @scenario.review_time(office)
@@ -146,6 +196,11 @@ fn Simulation.start_timer(edit self, office: Office, revision: Revision) {
 }
 
 fn Simulation.ring(edit self, timer: Timer) {
+  claim if timer.boot == (old @power)[Int(timer.office)].boot
+      and (old @hall).node(timer.office).ledger.get(timer.revision)?.stage == timer.stage {
+    is_tended(self, timer.office, timer.revision)
+  }
+
   Timer { office, boot, revision, stage } = timer
   if boot != @power[Int(office)].boot or stage != @hall.node(office).ledger[revision].stage {
     return
@@ -156,6 +211,8 @@ fn Simulation.ring(edit self, timer: Timer) {
 
 fn Simulation.run_errands(edit self) {
   while not @errands.is_empty() and not @is_down(:author) {
+    invariant drops_nothing(old self, self)
+
     if @may_crash(:author) { return }
     @run_errand(@errands.pop_front() else panic("there's an errand"))
   }
@@ -198,6 +255,8 @@ fn Simulation.receive(edit self, message: Message) {
 }
 
 fn Simulation.decide(edit self, desk: Office, revision: Revision) {
+  claim is_tended(self, desk, revision)
+
   draft = @scenario.documents[revision.document].drafts[revision.number - 1]
   if @may_crash(desk) { return }
   @hall.decide(desk, revision, draft.decision_at(desk), @now)
@@ -206,6 +265,8 @@ fn Simulation.decide(edit self, desk: Office, revision: Revision) {
 
 // A pledged node has no timeout. All that it may do about silence is to ask again.
 fn Simulation.remind(edit self, office: Office, revision: Revision) {
+  claim is_tended(self, office, revision)
+
   @send(office, revision)
   @start_timer(office, revision)
 }
@@ -219,6 +280,8 @@ fn Simulation.plan_next_draft(edit self, ended: Revision) {
 
 // What an office does once it has saved a record.
 fn Simulation.follow_up(edit self, office: Office, revision: Revision) {
+  claim is_tended(self, office, revision)
+
   @happenings.push(:saved(office, revision, @hall.node(office).ledger[revision]))
   if @may_crash(office) { return }
   @start_timer(office, revision)
@@ -229,5 +292,9 @@ fn Simulation.send(edit self, office: Office, revision: Revision) {
   message = @hall.send(office, revision) else return
   delays = @scenario.network.carry(message, @now, edit @rng)
   @happenings.push(:sent(message, delays.size))
-  for delay in delays { @schedule(delay, :arrival(message)) }
+  for delay in delays {
+    invariant drops_nothing(old self, self)
+
+    @schedule(delay, :arrival(message))
+  }
 }

@@ -1,0 +1,65 @@
+// Rule 7, as far as it's up to the simulation: open work is never forgotten, so a run can't end
+// while a desk is still waiting.
+part of simulation
+
+// How many times an event is on the agenda.
+spec fn pending(agenda: Heap<Appointment>, event: Event) -> Int {
+  opaque
+
+  claim result >= 0
+
+  agenda.items().count(appointment => appointment.event == event)
+}
+
+// If this record is open, a timer for its present stage and boot is running, or else its node is
+// down.
+spec fn is_tended(simulation: Simulation, office: Office, revision: Revision) -> Bool {
+  power = simulation.power[Int(office)]
+  if simulation.hall.node(office).ledger.get(revision) is some(record)
+      and record.stage is not :closed(_)
+      and power.outages == 0 {
+    timer = Timer { office, boot: power.boot, revision, stage: record.stage }
+    pending(simulation.agenda, :timer(timer)) > 0
+  }
+}
+
+// How many of a node's outages, present and to come, have no end on the agenda.
+spec fn endless_outages(simulation: Simulation, office: Office) -> Int {
+  simulation.power[Int(office)].outages
+    + pending(simulation.agenda, :power_fails(office))
+    - pending(simulation.agenda, :power_returns(office))
+}
+
+spec fn outages_at(outages: [Outage], office: Office) -> Int {
+  outages.count(outage => outage.office == office)
+}
+
+pub spec fn all_is_tended(simulation: Simulation) -> Bool {
+  every office: Office {
+    endless_outages(simulation, office) == 0
+      and every revision: Revision { is_tended(simulation, office, revision) }
+  }
+}
+
+spec fn keeps_tending(was: Simulation, now: Simulation) -> Bool {
+  every office: Office {
+    every revision: Revision {
+      if is_tended(was, office, revision) { is_tended(now, office, revision) }
+    }
+  }
+}
+
+// What each part of a step has to keep, for all to be tended after the whole step.
+spec fn drops_nothing(was: Simulation, now: Simulation) -> Bool {
+  keeps_tending(was, now)
+    and every office: Office { endless_outages(now, office) == endless_outages(was, office) }
+}
+
+// Every office that saw a revision knows how it ended.
+pub spec fn is_settled(hall: Hall) -> Bool {
+  every office: Office {
+    every revision: Revision {
+      if hall.node(office).ledger.get(revision) is some(record) { record.stage is :closed(_) }
+    }
+  }
+}
