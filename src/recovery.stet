@@ -23,6 +23,21 @@ spec fn is_tended(simulation: Simulation, office: Office, revision: Revision) ->
   }
 }
 
+spec fn is_current(simulation: Simulation, timer: Timer) -> Bool {
+  timer.boot == simulation.power[Int(timer.office)].boot
+    and simulation.hall.node(timer.office).ledger.get(timer.revision)?.stage == timer.stage
+}
+
+// If the office has anything to say about the revision, the last thing that it did was to send
+// that, and each copy that the network didn't lose is on its way.
+spec fn has_just_sent(simulation: Simulation, office: Office, revision: Revision) -> Bool {
+  if simulation.hall.node(office).message_about(revision) is some(message) {
+    simulation.happenings.last() is some(:sent(sent, copies))
+      and sent == message
+      and pending(simulation.agenda, :arrival(message)) >= copies
+  }
+}
+
 // How many of a node's outages, present and to come, have no end on the agenda.
 spec fn endless_outages(simulation: Simulation, office: Office) -> Int {
   simulation.power[Int(office)].outages

@@ -196,9 +196,9 @@ fn Simulation.start_timer(edit self, office: Office, revision: Revision) {
 }
 
 fn Simulation.ring(edit self, timer: Timer) {
-  claim if timer.boot == (old @power)[Int(timer.office)].boot
-      and (old @hall).node(timer.office).ledger.get(timer.revision)?.stage == timer.stage {
-    is_tended(self, timer.office, timer.revision)
+  claim if is_current(old self, timer) { is_tended(self, timer.office, timer.revision) }
+  claim if is_current(old self, timer) {
+    @is_down(timer.office) or has_just_sent(self, timer.office, timer.revision)
   }
 
   Timer { office, boot, revision, stage } = timer
@@ -237,6 +237,20 @@ fn Simulation.run_errand(edit self, errand: Errand) {
 }
 
 fn Simulation.receive(edit self, message: Message) {
+  // A node that's up answers a repeat if it knows the outcome.
+  claim if not (old self).is_down(message.to)
+      and (old @hall).node(message.to).owes_answer(message) {
+    has_just_sent(self, message.to, message.revision)
+  }
+
+  // Unless it's down or crashes, it saves what's new and passes that on.
+  claim if (old @hall).node(message.to).next_record(message.revision, :heard(message.word), @now)
+      is some(record) {
+    @is_down(message.to)
+      or (@hall.node(message.to).ledger.get(message.revision) == record
+        and has_just_sent(self, message.to, message.revision))
+  }
+
   Message { to: office, revision, word, .. } = message
   if @is_down(office) {
     @happenings.push(:missed(message))
@@ -280,6 +294,7 @@ fn Simulation.plan_next_draft(edit self, ended: Revision) {
 
 // What an office does once it has saved a record.
 fn Simulation.follow_up(edit self, office: Office, revision: Revision) {
+  claim @is_down(office) or has_just_sent(self, office, revision)
   claim is_tended(self, office, revision)
 
   @happenings.push(:saved(office, revision, @hall.node(office).ledger[revision]))
@@ -289,11 +304,15 @@ fn Simulation.follow_up(edit self, office: Office, revision: Revision) {
 }
 
 fn Simulation.send(edit self, office: Office, revision: Revision) {
+  claim has_just_sent(self, office, revision)
+  claim identical(@hall.node(office), (old @hall).node(office))
+
   message = @hall.send(office, revision) else return
   delays = @scenario.network.carry(message, @now, edit @rng)
   @happenings.push(:sent(message, delays.size))
-  for delay in delays {
+  for copies, delay in delays {
     invariant drops_nothing(old self, self)
+    invariant pending(@agenda, :arrival(message)) >= copies
 
     @schedule(delay, :arrival(message))
   }
