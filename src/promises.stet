@@ -151,7 +151,7 @@ spec fn gives_up_no_chase(was: Hall, now: Hall) -> Bool {
 }
 
 // Rule 4. Every step claims this.
-spec fn takes_nothing_back(was: Hall, now: Hall) -> Bool {
+pub spec fn takes_nothing_back(was: Hall, now: Hall) -> Bool {
   every office: Office {
     every revision: Revision {
       if record_at(was.nodes, office, revision) is some(before) {

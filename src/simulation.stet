@@ -3,7 +3,7 @@
 part recovery
 
 import random
-import ./hall { Hall }
+import ./hall { Hall, takes_nothing_back }
 import ./network
 import ./node { DocumentId, Message, Minute, Record, Revision, Stage }
 import ./route { Office }
@@ -57,6 +57,7 @@ pub type Simulation {
   power: [Power; Office.all.size] = [Power {}; Office.all.size],
   errands: Deque<Errand> = Deque(),  // These wait for the author's node to be up.
 }
+  claim every method { takes_nothing_back(old @hall, @hall) }  // Rule 4, through any outage.
   claim every method except [step, take_next, schedule, cut_power, restore_power] {
     drops_nothing(old self, self)
   }
@@ -163,6 +164,7 @@ fn Simulation.restore_power(edit self, office: Office) {
   open = @hall.node(office).open.keys()
   for done, revision in open {
     invariant drops_nothing(restarted, self)
+    invariant takes_nothing_back(old @hall, @hall)
     invariant every earlier in open[..done] { is_tended(self, office, earlier) }
 
     @start_timer(office, revision)
@@ -212,6 +214,7 @@ fn Simulation.ring(edit self, timer: Timer) {
 fn Simulation.run_errands(edit self) {
   while not @errands.is_empty() and not @is_down(:author) {
     invariant drops_nothing(old self, self)
+    invariant takes_nothing_back(old @hall, @hall)
 
     if @may_crash(:author) { return }
     @run_errand(@errands.pop_front() else panic("there's an errand"))
