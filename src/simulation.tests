@@ -1,69 +1,10 @@
 // Whole runs: of generated scenarios with every kind of fault at once, and from every small state.
+import ./generated { any_scenario, on_paper }
 import ./minutes
 import ./network { Cut, Delay, Network, Period }
 import ./node { Outcome, Verdict }
 import ./reachable { cheap, costly }
-import ./route { Kind, Terms }
-import ./scenario { Document, Draft, Objection, Outage }
-
-fn any_of<T: Copy>(items: [T], edit rng: random.Rng) -> T {
-  rng.choice(items) else panic("there's something to choose")
-}
-
-fn any_period(edit rng: random.Rng) -> Period {
-  from = rng.below(300)
-  Period { from, to: from + 1 + rng.below(600) }
-}
-
-fn any_document(name: Str, edit rng: random.Rng) -> Document {
-  kind = any_of(Kind.all, edit rng)
-  var drafts = List<Draft>()
-  loop {
-    terms = Terms { kind, amount: any_of<route.Amount>([40, 900, 20_000, 250_000], edit rng) }
-    desk = any_of(terms.route()[1..], edit rng)
-    objection: Objection? = match rng.below(6) {
-      0 => Objection { desk, decision: :reject }
-      1 | 2 => Objection { desk, decision: :send_back }
-      else => none
-    }
-
-    drafts.push(Draft { terms, wait: rng.below(60), objection })
-    if objection?.decision is not some(:send_back) or rng.chance(0.2) { break }
-  }
-
-  if rng.chance(0.5) { return Document { name, drafts } }
-  Document { name, drafts, withdraw_at: drafts[0].wait + rng.below(400) }
-}
-
-fn any_scenario(edit rng: random.Rng) -> Scenario {
-  Scenario {
-    documents: ["a", "b", "c", "d"].map(name => any_document(name, edit rng)),
-    review_times: Map.of(Office.all[1..], desk => (desk, rng.below(40))),
-    network: Network {
-      loss: rng.below(50),
-      repeats: rng.below(101),
-      delay: Delay { least: 0, most: rng.below(90) },
-      cuts: [
-        Cut { one: :clerk, other: any_of(Office.all, edit rng), period: any_period(edit rng) },
-      ],
-    },
-    outages: List.filled_by(rng.below(5), _ => Outage {
-      office: any_of(Office.all, edit rng),
-      period: any_period(edit rng),
-    }),
-    crashes: rng.below(30),
-  }
-}
-
-// What would become of a paper folder that nobody withdrew.
-fn on_paper(draft: Draft) -> Outcome {
-  route = draft.terms.route()
-  objection = draft.objection else return Outcome { verdict: :approved, by: route[route.size - 1] }
-  Outcome {
-    verdict: if objection.decision is :reject { :rejected } else { :sent_back },
-    by: objection.desk,
-  }
-}
+import ./scenario { Document, Draft }
 
 // Every office up to the one that ended a revision knows how, and no later one ever saw it.
 fn expect_settled(hall: Hall, revision: Revision, outcome: Outcome) {
@@ -127,6 +68,40 @@ test "whatever fails, each document ends at every desk as it could have on paper
 test "the generated scenarios end in every way" {
   endings = List.filled_by(100, seed => play(seed)).flat_map(verdicts => verdicts)
   for verdict in Verdict.all { expect endings.count(ending => ending == verdict) >= 10 }
+}
+
+fn is_cut(plan: Scenario, message: Message, now: Minute) -> Bool {
+  plan.network.cuts.any(
+    cut => cut.period.from <= now < cut.period.to
+      and Set.of([cut.one, cut.other]) == Set.of([message.from, message.to])
+  )
+}
+
+test "the generated cuts stop every kind of message, on every line that a route uses" {
+  var stopped = Set<Text>()
+  for seed in 0..1000 {
+    var rng = random.new(seed)
+    plan = any_scenario(edit rng)
+    var simulation = Simulation.new(plan, seed)
+    while simulation.step(until: 1000) {
+      for happening in simulation.happenings {
+        if happening is :sent(message, copies) and is_cut(plan, message, simulation.now) {
+          expect copies == 0
+          stopped.add(match message.word {
+            :outcome(_) => "{message.to}-{message.from} outcome"
+            :folder | :withdrawal => "{message.from}-{message.to} {message.word}"
+          })
+        }
+      }
+    }
+  }
+
+  lines: List<Text> = [
+    "author-clerk", "clerk-planning", "clerk-legal", "clerk-finance",
+    "planning-finance", "legal-finance", "finance-mayor", "mayor-council",
+  ]
+  wanted = lines.flat_map(line => ["{line} folder", "{line} withdrawal", "{line} outcome"])
+  expect wanted.filter(kind => not stopped.has(kind)) == []
 }
 
 test "a crash can come just before a save, or between a save and its message" {

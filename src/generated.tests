@@ -1,0 +1,89 @@
+// Random scenarios with every kind of fault, and what a paper folder would do in them.
+import random
+import ./network { Cut, Delay, Network, Period }
+import ./node { Outcome }
+import ./route { Kind, Office, Terms }
+import ./scenario { Document, Draft, Objection, Outage, Scenario }
+
+fn any_of<T: Copy>(items: [T], edit rng: random.Rng) -> T {
+  rng.choice(items) else panic("there's something to choose")
+}
+
+fn any_period(edit rng: random.Rng) -> Period {
+  from = rng.below(300)
+  Period { from, to: from + 1 + rng.below(600) }
+}
+
+fn any_document(name: Str, edit rng: random.Rng) -> Document {
+  kind = any_of(Kind.all, edit rng)
+  var drafts = List<Draft>()
+  loop {
+    terms = Terms { kind, amount: any_of<route.Amount>([40, 900, 20_000, 250_000], edit rng) }
+    desk = any_of(terms.route()[1..], edit rng)
+    objection: Objection? = match rng.below(6) {
+      0 => Objection { desk, decision: :reject }
+      1 | 2 => Objection { desk, decision: :send_back }
+      else => none
+    }
+
+    drafts.push(Draft { terms, wait: rng.below(60), objection })
+    if objection?.decision is not some(:send_back) or rng.chance(0.2) { break }
+  }
+
+  if rng.chance(0.5) { return Document { name, drafts } }
+  Document { name, drafts, withdraw_at: drafts[0].wait + rng.below(400) }
+}
+
+// Most cuts are between neighbors on a document's route, where they get in its way.
+fn any_cut(documents: [Document], edit rng: random.Rng) -> Cut {
+  stops = if rng.chance(0.8) {
+    any_of(any_of(documents, edit rng).drafts, edit rng).terms.route()
+  } else {
+    var offices = copy Office.all[..]
+    rng.shuffle(edit offices)
+    offices
+  }
+
+  at = rng.below(stops.size - 1)
+  (one, other) = if rng.chance(0.5) {
+    (stops[at], stops[at + 1])
+  } else {
+    (stops[at + 1], stops[at])
+  }
+
+  Cut { one, other, period: any_period(edit rng) }
+}
+
+// This is often 0, since the absence of a random fault lets a test expect more.
+fn any_risk(limit: Int, edit rng: random.Rng) -> Int {
+  if rng.chance(0.25) { 0 } else { rng.below(limit) }
+}
+
+pub fn any_scenario(edit rng: random.Rng) -> Scenario {
+  documents = ["a", "b", "c", "d"].map(name => any_document(name, edit rng))
+  Scenario {
+    documents,
+    review_times: Map.of(Office.all[1..], desk => (desk, rng.below(40))),
+    network: Network {
+      loss: any_risk(50, edit rng),
+      repeats: rng.below(101),
+      delay: Delay { least: 0, most: rng.below(90) },
+      cuts: List.filled_by(rng.below(6), _ => any_cut(documents, edit rng)),
+    },
+    outages: List.filled_by(rng.below(5), _ => Outage {
+      office: any_of(Office.all, edit rng),
+      period: any_period(edit rng),
+    }),
+    crashes: any_risk(30, edit rng),
+  }
+}
+
+// What would become of a paper folder that nobody withdrew.
+pub fn on_paper(draft: Draft) -> Outcome {
+  route = draft.terms.route()
+  objection = draft.objection else return Outcome { verdict: :approved, by: route[route.size - 1] }
+  Outcome {
+    verdict: if objection.decision is :reject { :rejected } else { :sent_back },
+    by: objection.desk,
+  }
+}
