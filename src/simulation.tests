@@ -5,6 +5,7 @@ import ./network { Cut, Delay, Network, Period }
 import ./node { Outcome, Verdict }
 import ./reachable { cheap, costly }
 import ./scenario { Document, Draft }
+import ./watcher { Watcher, is_cut }
 
 // Every office up to the one that ended a revision knows how, and no later one ever saw it.
 fn expect_settled(hall: Hall, revision: Revision, outcome: Outcome) {
@@ -44,9 +45,13 @@ fn expect_like_paper(hall: Hall, id: DocumentId, document: Document) -> Verdict 
 fn play(seed: Int) -> List<Verdict> {
   var rng = random.new(seed)
   plan = any_scenario(edit rng)
-  var simulation = Simulation.new(plan, seed)
-  while simulation.step() {}
+  var simulation = Simulation.new(plan, seed), bystander = Watcher.new(plan)
+  while simulation.step() {
+    expect simulation.now < 100 * 24 * 60  // A run that never ends fails here, and doesn't hang.
+    bystander.see_step(simulation.now, simulation.happenings)
+  }
 
+  bystander.see_end(simulation.hall)
   for outage in plan.outages {
     for _, record in simulation.hall.node(outage.office).ledger {
       for time in [record.since, record.stamp else record.since] {
@@ -68,13 +73,6 @@ test "whatever fails, each document ends at every desk as it could have on paper
 test "the generated scenarios end in every way" {
   endings = List.filled_by(100, seed => play(seed)).flat_map(verdicts => verdicts)
   for verdict in Verdict.all { expect endings.count(ending => ending == verdict) >= 10 }
-}
-
-fn is_cut(plan: Scenario, message: Message, now: Minute) -> Bool {
-  plan.network.cuts.any(
-    cut => cut.period.from <= now < cut.period.to
-      and Set.of([cut.one, cut.other]) == Set.of([message.from, message.to])
-  )
 }
 
 test "the generated cuts stop every kind of message, on every line that a route uses" {
