@@ -70,7 +70,7 @@ pub proof fn other_revisions_were_sent_back(
   is_latest_unless_sent_back(hall, other, other_at)
 }
 
-proof fn is_latest_unless_sent_back(hall: Hall, revision: Revision, office: Office) {
+pub proof fn is_latest_unless_sent_back(hall: Hall, revision: Revision, office: Office) {
   claim if hall.node(office).outcome(revision) is some(outcome)
       and outcome.verdict is not :sent_back {
     hall.author.latest.get(revision.document) == revision

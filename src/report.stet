@@ -1,6 +1,6 @@
 // Each document's stamps and outcome, as they stand on the nodes' disks.
 import unicode
-import ./hall { Hall }
+import ./hall { Hall, approval_has_every_stamp, is_latest_unless_sent_back }
 import ./minutes
 import ./node { DocumentId, Outcome, Record, Revision }
 import ./route { Office, Terms }
@@ -23,8 +23,48 @@ pub fn format(simulation: Simulation) -> Text {
 }
 
 fn status(hall: Hall, document: DocumentId) -> Text {
+  // It names a revision as in effect only if every desk on its route has stamped that revision.
+  claim if result.starts_with("revision") {
+    hall.author.latest.get(document) is some(revision)
+      and revision.document == document
+      and says_in_effect(result, hall, revision)
+      and hall.outcome(revision)?.verdict is some(:approved)
+      and every desk: Office {
+        if revision.terms.needs(desk) { hall.node(desk).has_stamped(revision) }
+      }
+  }
+
+  // And it says so as soon as any office has one as approved.
+  claim every revision: Revision {
+    every office: Office {
+      if revision.document == document
+          and hall.node(office).outcome(revision)?.verdict is some(:approved) {
+        says_in_effect(result, hall, revision)
+      }
+    }
+  }
+
+  // Only the latest revision can have been approved.
+  prove every approved: Revision {
+    every office: Office {
+      if hall.node(office).outcome(approved)?.verdict is some(:approved) {
+        hall.author.latest.get(approved.document) == approved
+      }
+    }
+  } by {
+    is_latest_unless_sent_back(hall, approved, office)
+  }
+
   revision = hall.author.latest.get(document) else return "not submitted"
   outcome = hall.outcome(revision) else return "undecided"
+  prove every desk: Office {
+    if outcome.verdict is :approved and revision.terms.needs(desk) {
+      hall.node(desk).has_stamped(revision)
+    }
+  } by {
+    approval_has_every_stamp(hall, revision, outcome.by, desk)
+  }
+
   is_withdrawn = hall.author.withdrawn.has(document)
   match outcome.verdict {
     :approved if is_withdrawn =>
@@ -32,6 +72,14 @@ fn status(hall: Hall, document: DocumentId) -> Text {
     :approved => "revision {revision.number} is in effect"
     :sent_back if is_withdrawn => "{describe_outcome(outcome)}, and withdrawn"
     :sent_back | :rejected | :withdrawn => describe_outcome(outcome)
+  }
+}
+
+spec fn says_in_effect(words: Str, hall: Hall, revision: Revision) -> Bool {
+  if hall.author.withdrawn.has(revision.document) {
+    words == "revision {revision.number} is in effect (the withdrawal came too late)"
+  } else {
+    words == "revision {revision.number} is in effect"
   }
 }
 
