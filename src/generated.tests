@@ -87,3 +87,45 @@ pub fn on_paper(draft: Draft) -> Outcome {
     by: objection.desk,
   }
 }
+
+// The scenario as a user would write it.
+pub fn written(plan: Scenario) -> Text {
+  Network { loss, repeats, delay, cuts } = plan.network
+  var text = "loss {loss}%\nrepeats {repeats}%\ncrashes {plan.crashes}%\n"
+  text.add("delay {delay.least}m to {delay.most}m\n")
+  for desk, time in plan.review_times { text.add("review {desk} {time}m\n") }
+  for cut in cuts {
+    text.add("cut {cut.one} {cut.other} {written_period(cut.period)}\n")
+  }
+
+  for outage in plan.outages {
+    text.add("outage {outage.office} {written_period(outage.period)}\n")
+  }
+
+  for document in plan.documents { text.add(written_document(document)) }
+  text
+}
+
+fn written_period(period: Period) -> Text { "from {period.from}m to {period.to}m" }
+
+fn written_document(document: Document) -> Text {
+  var text = ""
+  for index, draft in document.drafts {
+    Terms { kind, amount } = draft.terms
+    text.add(
+      if index == 0 {
+        "document {document.name} {kind} {amount} at {draft.wait}m\n"
+      } else {
+        "revise to {amount} after {draft.wait}m\n"
+      }
+    )
+
+    if draft.objection is some(objection) {
+      verb = if objection.decision is :reject { "reject" } else { "send-back" }
+      text.add("{verb} by {objection.desk}\n")
+    }
+  }
+
+  if document.withdraw_at is some(time) { text.add("withdraw at {time}m\n") }
+  text
+}

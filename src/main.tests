@@ -1,5 +1,8 @@
 // These tests run the real main on a simulated machine.
+import random
 import server/scenarios { CommandResult, run_command }
+import ./generated
+import ./history
 
 fn with_tool(scene: fn()) { scenarios.run(main, autostart: false, scene) }
 
@@ -205,5 +208,59 @@ test "each way of failing has its exit code" with scenarios {
       == CommandResult { exit_code: 2, stderr: "approval: \"x\": no such file or folder\n" }
     expect run_command("--until noon").exit_code == 2
     expect run_command("", input: "") == CommandResult {}
+  })
+}
+
+// Runs the tool with these arguments, and expects the report that follows from these entries.
+fn expect_history(plan: scenario.Scenario, arguments: Str, entries: [history.Entry]) {
+  run = run_command(arguments, input: generated.written(plan))
+  expect run.exit_code == 0
+  lines = history.unpadded(run.stdout)
+  expect lines == plan.documents.flat_map(document => history.report_on(document, entries))
+  for document in plan.documents { expect_no_false_effect(document, lines) }
+}
+
+// A revision that's said to be in effect had no objection, and its table has a stamp in every row.
+fn expect_no_false_effect(document: scenario.Document, lines: [Text]) {
+  for index, draft in document.drafts {
+    headline = "{document.name}: revision {index + 1} is in effect"
+    start = lines.find_where(line => line.starts_with(headline)) else continue
+    expect draft.objection is none
+    title = lines[start..].find_where(line => line.starts_with("revision {index + 1}:"))
+      else panic("the revision has a table")
+    for position, office in draft.terms.route() {
+      row = lines[start + title + 2 + position].words().list()
+      expect row[0] == office.name and minutes.parse(row[1]) is not none
+    }
+  }
+}
+
+test "the report says just what has happened, at the end or under --until" (seed: Int)
+    with scenarios {
+  var rng = random.new(seed)
+  plan = generated.any_scenario(edit rng)
+  with_tool(() => {
+    entries =
+      history.read(run_command("--trace --seed={seed}", input: generated.written(plan)).stdout)
+    expect_history(plan, "--seed={seed}", entries)
+
+    // Stop on either side of some save, and of each minute in which a revision takes effect.
+    chosen = rng.choice(entries) else panic("something is saved")
+    var stops: List<Int> = [chosen.time]
+    for _, approvals in entries
+        .filter(entry => entry.state == "approved")
+        .group_by(entry => entry.subject) {
+      stops.push(approvals[0].time)
+    }
+
+    for stop in stops {
+      for until in [max(stop - 1, 0), stop] {
+        expect_history(
+          plan,
+          "--seed={seed} --until {until}m",
+          entries.filter(entry => entry.time <= until),
+        )
+      }
+    }
   })
 }

@@ -1,3 +1,6 @@
+import random
+import ./generated
+
 test "a document's lines apply to its latest revision" {
   scenario = parse("""
     review mayor 2h  # She's busy.
@@ -73,3 +76,9 @@ expect mistake("review cook 1h").starts_with("an office is one of author, clerk,
 expect mistake("stamp it").starts_with("a line starts with one of document, send-back, ")
 
 expect parse([0xff]) fails Mistake { line_number: 1, message: "this isn't UTF-8" }
+
+test "a generated scenario reads back as it's written" (seed: Int) {
+  var rng = random.new(seed)
+  plan = generated.any_scenario(edit rng)
+  expect parse(generated.written(plan)) == plan
+}

@@ -1,0 +1,62 @@
+// Works out what the report should say at any minute, from nothing but the text of a run's trace.
+import ./minutes
+import ./route { Office }
+import ./scenario { Document }
+
+// One line of the trace. The subject is a revision such as roof/2, or a document that's withdrawn.
+pub data Entry { time: Int, office: Text, subject: Text, state: Text }
+
+// The trace's saves and withdrawals.
+pub fn read(trace: Str) -> List<Entry> {
+  trace.lines().filter_map(line => {
+    [time_text, office, verb, subject, ..] = line.words().list() else return none
+    if verb != "saves" and verb != "withdraws" { return none }
+    time = minutes.parse(time_text) else panic("a line of the trace starts with its time")
+    Entry { time, office, subject: subject.trim_suffix(":"), state: line.cut_text(": ").1 else "" }
+  })
+}
+
+// Each line that isn't blank, with one space between its words.
+pub fn unpadded(report: Str) -> List<Text> {
+  report.lines().filter(line => not line.is_blank()).map(line => line.words().list().join(" "))
+}
+
+// The unpadded report on a document, once these entries have happened.
+pub fn report_on(document: Document, entries: [Entry]) -> List<Text> {
+  var headline = "not submitted", tables = List<Text>()
+  for index, draft in document.drafts {
+    number = index + 1
+    saves = entries.filter(entry => entry.subject == "{document.name}/{number}")
+    if saves.is_empty() { break }
+    headline = headline_for(number, saves, entries.any(entry => entry.subject == document.name))
+    tables.push(
+      "revision {number}: {draft.terms.kind} of {draft.terms.amount.text().with_commas()}"
+    )
+    tables.push("office stamp outcome since")
+    for office in draft.terms.route() { tables.push(row(office, saves)) }
+  }
+
+  ["{document.name}: {headline}"] + tables
+}
+
+fn headline_for(number: Int, saves: [Entry], is_withdrawn: Bool) -> Text {
+  ending = saves.first_where(
+    save => save.state != "in the tray" and not save.state.starts_with("pledged")
+  ) else return "undecided"
+  if ending.state == "approved" {
+    return "revision {number} is in effect{if is_withdrawn { " (the withdrawal came too late)" } else { "" }}"
+  }
+
+  if is_withdrawn and ending.state.starts_with("sent back") {
+    return "{ending.state}, and withdrawn"
+  }
+
+  ending.state
+}
+
+fn row(office: Office, saves: [Entry]) -> Text {
+  own = saves.filter(save => save.office == office.name)
+  latest = own.last() else return "{office} - not reached"
+  stamped = own.first_where(save => save.state == "pledged, waiting" or save.state == "approved")
+  "{office} {stamped.map(save => minutes.format(save.time)) else "-"} {latest.state} {minutes.format(latest.time)}"
+}
