@@ -168,6 +168,14 @@ test "a trace shows each save, message and outage" with scenarios {
     """)
 }
 
+test "a trace marks a message that arrives twice" with scenarios {
+  with_tool(() => {
+    run = run_command("--trace --until 0m", input: "repeats 100%\ndocument pens purchase 5 at 0m")
+    expect run.stdout.lines()[1]
+      == "         0m  author    sends pens/1 to clerk: folder (repeated)"
+  })
+}
+
 test "the seed chooses the faults" with scenarios {
   input = "loss 50%\ndelay 1m to 1h\ndocument a grant 100000 at 0m"
   with_tool(() => {

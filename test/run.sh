@@ -22,6 +22,10 @@ echo 'document pens purchase 40 at 0m' > in
 expect_exit 0 "$PROGRAM" in
 expect_text out 'pens: revision 1 is in effect'
 
+# A report that can't be written mustn't look like a run that went well.
+expect_exit 3 sh -c '"$PROGRAM" in > /dev/full'
+expect_text err 'the output is incomplete'
+
 expect_exit 2 "$PROGRAM" missing
 expect_text err 'no such file or folder'
 
