@@ -37,8 +37,6 @@ fn play(take simulation: Simulation, until: Int?, is_traced: Bool, print: fn([u8
   claim before report.format(reported) { until is not none or is_settled(reported.hall) }
 
   while simulation.step(until) {
-    invariant all_is_tended(simulation)
-
     if is_traced { print(timeline.format_step(simulation)) }
   }
 

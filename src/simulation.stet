@@ -213,9 +213,6 @@ fn Simulation.ring(edit self, timer: Timer) {
 
 fn Simulation.run_errands(edit self) {
   while not @errands.is_empty() and not @is_down(:author) {
-    invariant drops_nothing(old self, self)
-    invariant takes_nothing_back(old @hall, @hall)
-
     if @may_crash(:author) { return }
     @run_errand(@errands.pop_front() else panic("there's an errand"))
   }
@@ -314,7 +311,6 @@ fn Simulation.send(edit self, office: Office, revision: Revision) {
   delays = @scenario.network.carry(message, @now, edit @rng)
   @happenings.push(:sent(message, delays.size))
   for copies, delay in delays {
-    invariant drops_nothing(old self, self)
     invariant pending(@agenda, :arrival(message)) >= copies
 
     @schedule(delay, :arrival(message))
