@@ -68,24 +68,60 @@ src/node.stet has each node's rules, and src/author.stet the author's own. src/h
 and src/simulation.stet drives the hall.
 
 ## What's proved
-These hold of the nodes' own code, for any number of documents and revisions, and any order of lost,
-repeated and late messages and outages. They assume that a save is whole and lasts, and that nobody
-forges a message. That each delivered message was really sent is checked on every delivery. The
-claims are in src/promises.stet and src/hall.stet.
+The proofs are about calls that return, so they don't rule out a panic. They assume that a save is
+whole and lasts, and that nobody forges a message.
+
+**The nodes.** These hold of the nodes' own code, for any number of documents and revisions, and any
+order of lost, repeated and late messages and outages. The claims are in src/promises.stet and
+src/hall.stet.
 
 - If any office has a revision as approved, every desk on its route has stamped that same revision.
-  A desk's stamp comes only from its own decision to approve.
+- A desk's stamp comes only from its own decision to approve, and a send-back or a rejection only
+  from that decision by the desk that it names. A decision on a folder in the tray is always carried out.
 - No two offices have different outcomes for a revision, whatever a withdrawal races.
 - A revision that a desk has stamped can only be cancelled by a later desk.
 - A folder is forwarded only after its stamp is saved, and no stamp or outcome is ever changed.
 - At most one revision of a document is approved, and none if another was rejected or withdrawn.
-- A revision ends as withdrawn only if the author withdrew it. A withdrawal that's delivered to a desk
-  that hasn't decided always ends it, and the author submits no revision after withdrawing.
+- A revision ends as withdrawn only if the author withdrew it, and no revision follows a withdrawal.
+- When the author withdraws a revision that's still out, or a pledged desk gets the withdrawal, that
+  becomes its message for the next desk until it hears the outcome. A withdrawal that's delivered to
+  a desk that hasn't decided always ends the revision.
+- The author can submit whenever the document isn't withdrawn, and every revision so far has come
+  back for revising. A new folder lands in the tray. A pledged office always has something to repeat,
+  the next desk's answer is the outcome if it knows it, and the pledged office accepts that answer.
 - A larger amount never skips a desk.
 
+These stop at what "its route" means, since the claims use the same table as the code.
+
+**The simulation.** These hold for any scenario and seed. The claims are in src/simulation.stet and
+src/main.stet, with their terms in src/recovery.stet.
+
+- No step, outage or restart takes back a stamp or an outcome.
+- Every open record has a timer running, or its node is down with a restart to come. So without
+  `--until`, the report is only printed once every desk that saw a revision knows how it ended.
+- A node that's up answers each repeat that it's handed, if it knows the outcome. Unless it crashes,
+  it saves any news in a message and sends what follows from it. It also sends when its timer rings.
+
+These don't say that a run ends, or when anything happens.
+
+**The report.** The status of a document is "revision N is in effect" exactly when some office has
+revision N as approved, and then every desk on its route has stamped it. It adds that the withdrawal
+came too late exactly when the author has withdrawn the document. That holds in any state, so also
+under `--until`. The claims are in src/report.stet, and stop at those words, before they're put
+beside the document's name.
+
+## What's checked as it runs
+- That each delivered message was really sent.
+- That no outage ends before it has started.
+
 ## What's only tested
-- That documents finish, and that every desk that saw a revision learns how it ended. One test recovers
-  from every state of a document with three desks and two revisions, and another compares generated
-  scenarios, with every kind of fault, with what a paper folder would do.
-- That the routes are those in the table above.
-- Reading scenarios, the simulation's timing and faults, and the printed text.
+- That runs end. From every state of a document with three desks and two revisions, the real
+  simulation restarts every node, and has to finish as soon as a repeat gets through. Generated
+  scenarios, with every kind of fault and cuts on every line, have to end as a paper folder could.
+- That the simulation follows the scenario and keeps time: it hands each node its messages, the
+  desks' decisions and the author's errands, a node that's down does nothing, and a node repeats itself
+  at a restart and at the right intervals. Every step of the generated scenarios is checked.
+- The rest of the printed text. The whole report on a generated scenario is compared with that run's
+  trace, at the end, and under `--until` on either side of each approval.
+- That the routes are those in the table above, for each kind on both sides of every threshold.
+- Reading scenarios, how often the random faults strike, and the exit codes.
