@@ -112,7 +112,7 @@ beside the document's name.
 
 ## What's checked as it runs
 - That each delivered message was really sent.
-- That no outage ends before it has started.
+- That a node's power never returns more often than it has failed.
 
 ## What's only tested
 - That runs end. From every state of a document with three desks and two revisions, the real
