@@ -61,6 +61,7 @@ test mistake {
   "document b gift 1 at 0m"               => "a kind is one of purchase, grant, contract, permit, not gift"
   "document b grant -1 at 0m"             => "expected an amount such as 1200 or 99.50, not -1"
   "document b grant 0.001 at 0m"          => "expected an amount such as 1200 or 99.50, not 0.001"
+  "document b grant 120.000 at 0m"        => "expected an amount such as 1200 or 99.50, not 120.000"
   "document b grant 1 at noon"            => "expected a time such as 45m or 1d2h, not noon"
   "reject by mayor"                       => "mayor isn't on this revision's route"
   "reject by author"                      => "the author doesn't review documents"
