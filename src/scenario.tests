@@ -76,6 +76,47 @@ test mistake {
 expect mistake("review cook 1h").starts_with("an office is one of author, clerk, ")
 expect mistake("stamp it").starts_with("a line starts with one of document, send-back, ")
 
+// The cents that a word spells in plain digits, with at most two after the point.
+fn cents_in(word: Str) -> Int? {
+  var cents = 0, digits = 0, places: Int? = none
+  for c in word.bytes {
+    if c == '.' and places is none {
+      places = 0
+      continue
+    }
+
+    cents = cents * 10 + Int(try c.to_digit(10))
+    digits += 1
+    places = places.map(count => count + 1)
+  }
+
+  decimals = places else 0
+  if digits == 0 or decimals > 2 { return none }
+  cents * 10.pow(2 - decimals)
+}
+
+fn latest_cents(text: Str) -> Int? {
+  scenario = parse(text) catch _ { return none }
+  scenario.documents[0].drafts.last()?.terms.amount.units
+}
+
+fn is_misread(word: Str) -> Bool {
+  first = "document a grant {word} at 0m"
+  revised = "document a grant 1 at 0m\nsend-back by clerk\nrevise to {word} after 0m"
+  latest_cents(first) != cents_in(word) or latest_cents(revised) != cents_in(word)
+}
+
+// The amount chooses the route, so a word that could be meant in two ways has to be refused.
+test "an amount is read as its plain digits say, or else refused" {
+  var words: List<Text> = [""], misread = List<Text>()
+  for _ in 0..5 {
+    words = words.flat_map(word => "019.,e+-".char_list().map(c => "{word}{c}"))
+    misread.append(words.filter(word => is_misread(word)))
+  }
+
+  expect misread == []
+}
+
 expect parse([0xff]) fails Mistake { line_number: 1, message: "this isn't UTF-8" }
 
 test "a generated scenario reads back as it's written" (seed: Int) {
