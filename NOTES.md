@@ -34,5 +34,6 @@
   outages start and end first, and the rest happens in the order that it was scheduled.
 - `--until` includes its own minute. Without it, a run goes on until every desk knows its outcomes, so
   `loss` and `crashes` may be at most 99%.
-- A time is under 2^32 minutes. An amount is 0 or more, with at most two decimal places.
+- A time is under 2^32 minutes. An amount is plain digits, with at most two after a point, so
+  `120.000`, `1,200` and `1e5` are refused.
 - If a setting such as `loss` is given twice, the later line wins, for the whole run.

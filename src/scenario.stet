@@ -170,8 +170,13 @@ fn read_desk(word: Str) -> Office {
   office
 }
 
+// Money.read alone would take 120.000 for 120, where its writer may have meant 120,000.
 fn read_amount(word: Str) -> Amount {
-  if Money.read(word) is some(money) and Amount.of(money) is some(amount) { return amount }
+  is_plain = word.bytes.all(c => c.is_digit() or c == '.') and (word.cut('.').1 else "").size <= 2
+  if is_plain and Money.read(word) is some(money) and Amount.of(money) is some(amount) {
+    return amount
+  }
+
   fail BadLine { message: "expected an amount such as 1200 or 99.50, not {word}" }
 }
 
