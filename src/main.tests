@@ -208,6 +208,10 @@ test "a document that never takes effect says why" with scenarios {
   expect status(lines) == "a: {expected}"
 }
 
+test "a comment ends with its line, even if that's a lone carriage return" with scenarios {
+  expect status("# Finance won't have it.\rreject by finance\r") == "a: rejected by finance"
+}
+
 test "each way of failing has its exit code" with scenarios {
   with_tool(() => {
     expect run_command("", input: "\nreview clerk")
