@@ -124,3 +124,30 @@ test "a generated scenario reads back as it's written" (seed: Int) {
   plan = generated.any_scenario(edit rng)
   expect parse(generated.written(plan)) == plan
 }
+
+// These lines as some editor might save them, with a comment on about half.
+fn saved(lines: [Str], edit rng: random.Rng) -> Text {
+  endings: List<Str> = ["\n", "\r\n", "\r", "\u{b}", "\u{c}", "\u{85}", "\u{2028}", "\u{2029}"]
+  var text = ""
+  for line in lines {
+    comment = if rng.chance(0.5) { "# loss 5%" } else { "" }
+    text.add("{line} {comment}{endings[rng.below(endings.size)]}")
+  }
+
+  text
+}
+
+test "however a scenario is saved, every line is read and counted" (seed: Int) {
+  var rng = random.new(seed)
+  plan = generated.any_scenario(edit rng)
+  text = generated.written(plan)
+  var lines = text.lines()
+  expect parse(saved(lines, edit rng)) == plan
+
+  at = rng.below(lines.size)
+  lines.insert(at, "loss")
+  expect parse(saved(lines, edit rng)) fails Mistake {
+    line_number: at + 1,
+    message: "expected `loss N%`",
+  }
+}
