@@ -37,3 +37,4 @@
 - A time is under 2^32 minutes. An amount is plain digits, with at most two after a point, so
   `120.000`, `1,200` and `1e5` are refused.
 - If a setting such as `loss` is given twice, the later line wins, for the whole run.
+- A scenario's line, and so a comment, ends at LF, CR LF, CR or any other of Unicode's line breaks.

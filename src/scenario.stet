@@ -43,11 +43,20 @@ pub fn Draft.decision_at(self, desk: Office) -> Decision {
 
 pub fn parse(bytes: [u8]) -> Scenario {
   var reader = Reader {}
-  for index, line in bytes.split('\n').list() {
+  for index, line in with_plain_line_breaks(bytes).split('\n').list() {
     reader.read_line(line) catch e { fail Mistake { line_number: index + 1, message: e.message } }
   }
 
   reader.scenario
+}
+
+// Whatever an editor may show as a new line has to end a comment. CR LF is first, to count as one.
+const line_breaks: List<Text> = ["\r\n", "\r", "\u{b}", "\u{c}", "\u{85}", "\u{2028}", "\u{2029}"]
+
+fn with_plain_line_breaks(bytes: [u8]) -> List<u8> {
+  var plain = copy bytes
+  for line_break in line_breaks { plain = plain.replace(line_break, "\n") }
+  plain
 }
 
 type Reader { scenario: Scenario = Scenario {}, names: Set<Text> = Set() }
