@@ -212,6 +212,13 @@ test "a comment ends with its line, even if that's a lone carriage return" with 
   expect status("# Finance won't have it.\rreject by finance\r") == "a: rejected by finance"
 }
 
+test "a scenario may begin with a byte-order mark" with scenarios {
+  with_tool(() => {
+    run = run_command("--until 0m", input: "\u{feff}document pens purchase 5 at 1h\r\n")
+    expect run == CommandResult { stdout: "pens: not submitted\n" }
+  })
+}
+
 test "each way of failing has its exit code" with scenarios {
   with_tool(() => {
     expect run_command("", input: "\nreview clerk")
