@@ -125,13 +125,15 @@ test "a generated scenario reads back as it's written" (seed: Int) {
   expect parse(generated.written(plan)) == plan
 }
 
-// These lines as some editor might save them, with a comment on about half.
+// These lines as editors might save them, with a comment on about half. Any line may have been the
+// first of a file, since files can be joined, and so may have a byte-order mark.
 fn saved(lines: [Str], edit rng: random.Rng) -> Text {
   endings: List<Str> = ["\n", "\r\n", "\r", "\u{b}", "\u{c}", "\u{85}", "\u{2028}", "\u{2029}"]
   var text = ""
   for line in lines {
+    mark = if rng.chance(0.2) { "\u{feff}" } else { "" }
     comment = if rng.chance(0.5) { "# loss 5%" } else { "" }
-    text.add("{line} {comment}{endings[rng.below(endings.size)]}")
+    text.add("{mark}{line} {comment}{endings[rng.below(endings.size)]}")
   }
 
   text
