@@ -38,3 +38,4 @@
   `120.000`, `1,200` and `1e5` are refused.
 - If a setting such as `loss` is given twice, the later line wins, for the whole run.
 - A scenario's line, and so a comment, ends at LF, CR LF, CR or any other of Unicode's line breaks.
+  A byte-order mark at its start is skipped.

@@ -63,7 +63,9 @@ type Reader { scenario: Scenario = Scenario {}, names: Set<Text> = Set() }
 
 fn Reader.read_line(edit self, line: [u8]) {
   text = line.cut('#').0.utf8() else fail BadLine { message: "this isn't UTF-8" }
-  match text.words().list() {
+
+  // A byte-order mark may begin any line, if files were joined.
+  match text.trim_prefix("\u{feff}").words().list() {
     [] => {}
     ["document", name, kind, amount, "at", time] => {
       if name.char_list().any(c => c.is_unsafe_to_print()) {
