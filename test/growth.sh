@@ -1,14 +1,34 @@
 #!/bin/sh
-# A scenario with 100,000 cuts takes a few seconds. It would take minutes if each message had to
-# look through them all.
-set -e
+# Plays 100,000 of each kind of line that a scenario can repeat. Each run takes a few seconds, and
+# would take minutes if a step had to look through all the lines of its kind.
+set -eu
 
-awk 'BEGIN {
-  for (i = 0; i < 100000; i++) {
-    print "document d" i " contract 200000 at " i * 300 "m"
-    print "cut clerk legal from " i * 300 "m to " i * 300 + 30 "m"
-  }
-}' > scenario
+# Repeats some lines, with @N@ as a count, @FROM@ as a time five hours later in each round, and @TO@
+# as half an hour after that. The report has to have the expected text once for each round.
+play() {
+  name=$1 expected=$2 first=$3 repeated=$4
+  awk -v first="$first" -v repeated="$repeated" 'BEGIN {
+    print first
+    count = split(repeated, parts, "@")
+    for (i = 0; i < 100000; i++) {
+      value["N"] = i; value["FROM"] = i * 300 "m"; value["TO"] = i * 300 + 30 "m"
+      for (p = 1; p <= count; p++) printf "%s", (p % 2 ? parts[p] : value[parts[p]])
+      print ""
+    }
+  }' > scenario
 
-timeout 40 "$PROGRAM" scenario > out || { echo "exit code $?, where 124 is too slow"; exit 1; }
-test "$(grep -c 'revision 1 is in effect$' out)" = 100000
+  timeout 40 "$PROGRAM" scenario > out || { echo "$name: exit code $? (124 is too slow)"; exit 1; }
+  test "$(grep -c "$expected" out)" = 100000 || { echo "$name: the report is wrong"; exit 1; }
+}
+
+document='document d@N@ contract 900 at @FROM@'
+
+play revisions '^    author .* sent back by legal' 'document d contract 900 at 0m' \
+  'send-back by legal\nrevise to 900 after 1h'
+play rejections '^d.*: rejected by legal' '' "$document\nreject by legal"
+play withdrawals '^d.*: withdrawn at legal' '' "$document\nwithdraw at @TO@"
+play settings 'is in effect$' '' "$document\nreview legal 5m\nloss 1%\ndelay 1m to 2m"
+play outages 'is in effect$' '' "$document\noutage clerk from @FROM@ to @TO@"
+play 'overlapping outages' 'is in effect$' '' "$document\noutage mayor from 0m to @TO@"
+play cuts 'is in effect$' '' "$document\ncut clerk legal from @FROM@ to @TO@"
+play 'overlapping cuts' 'is in effect$' '' "$document\ncut clerk mayor from 0m to @TO@"
