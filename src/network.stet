@@ -22,16 +22,48 @@ pub data Network {
   cuts: List<Cut> = [],
 }
 
+// A network that's ready to carry messages, with its cuts indexed by line and time.
+pub type Carrier { network: Network, cut_times: Map<Line, CutTimes> }
+
+// The offices at its ends, with the earlier one first.
+type Line = (Office, Office)
+
+// When one line's cuts start and end. Each list is sorted by itself.
+type CutTimes { starts: List<Minute> = [], ends: List<Minute> = [] }
+
+pub fn Carrier.new(network: Network) -> Carrier {
+  var cut_times = Map<Line, CutTimes>()
+  for cut in network.cuts {
+    edit times = cut_times.get_or_insert(line_between(cut.one, cut.other), CutTimes {})
+    times.starts.push(cut.period.from)
+    times.ends.push(cut.period.to)
+  }
+
+  for _, edit times in cut_times {
+    times.starts.sort()
+    times.ends.sort()
+  }
+
+  Carrier { network, cut_times }
+}
+
 // How long each copy of a message takes to arrive. There are none if it's lost.
-pub fn Network.carry(self, message: Message, now: Minute, edit rng: random.Rng) -> List<Minute> {
-  if @cuts.any(cut => cut.blocks(message, now)) or happens(@loss, edit rng) { return [] }
-  copies = if happens(@repeats, edit rng) { 2 } else { 1 }
-  List.filled_by(copies, _ => @delay.least + rng.below(@delay.most - @delay.least + 1))
+pub fn Carrier.carry(self, message: Message, now: Minute, edit rng: random.Rng) -> List<Minute> {
+  Network { loss, repeats, delay, .. } = @network
+  if @is_cut(line_between(message.from, message.to), now) or happens(loss, edit rng) { return [] }
+  copies = if happens(repeats, edit rng) { 2 } else { 1 }
+  List.filled_by(copies, _ => delay.least + rng.below(delay.most - delay.least + 1))
 }
 
 pub fn happens(chance: Percent, edit rng: random.Rng) -> Bool { rng.below(100) < chance }
 
-fn Cut.blocks(self, message: Message, now: Minute) -> Bool {
-  ends = (message.from, message.to)
-  @period.from <= now < @period.to and (ends == (@one, @other) or ends == (@other, @one))
+// Cuts may overlap, so a line is cut while more have started than have ended.
+fn Carrier.is_cut(self, line: Line, now: Minute) -> Bool {
+  times = @cut_times.get(line) else return false
+  times.starts.partition_point(time => time <= now)
+    > times.ends.partition_point(time => time <= now)
+}
+
+fn line_between(one: Office, other: Office) -> Line {
+  if one.is_before(other) { (one, other) } else { (other, one) }
 }

@@ -4,7 +4,7 @@ part recovery
 
 import random
 import ./hall { Hall, takes_nothing_back }
-import ./network
+import ./network { Carrier }
 import ./node { DocumentId, Message, Minute, Record, Revision, Stage }
 import ./route { Office }
 import ./scenario { Outage, Scenario }
@@ -51,6 +51,7 @@ pub type Simulation {
   pub readonly hall: Hall = Hall.new(),
   pub readonly now: Minute = 0,
   pub readonly happenings: List<Happening> = [],  // These are the latest step's.
+  carrier: Carrier,
   rng: random.Rng,
   agenda: Heap<Appointment> = Heap(),
   scheduled: Int = 0,
@@ -65,7 +66,8 @@ pub type Simulation {
 pub fn Simulation.new(take scenario: Scenario, seed: Int) -> Simulation {
   claim all_is_tended(result)
 
-  var simulation = Simulation { scenario, rng: random.new(seed) }
+  carrier = Carrier.new(scenario.network)
+  var simulation = Simulation { scenario, carrier, rng: random.new(seed) }
 
   // An outage comes before all else in its first minute, so two that touch leave no gap.
   for done, outage in scenario.outages {
@@ -308,7 +310,7 @@ fn Simulation.send(edit self, office: Office, revision: Revision) {
   claim identical(@hall.node(office), (old @hall).node(office))
 
   message = @hall.send(office, revision) else return
-  delays = @scenario.network.carry(message, @now, edit @rng)
+  delays = @carrier.carry(message, @now, edit @rng)
   @happenings.push(:sent(message, delays.size))
   for copies, delay in delays {
     invariant pending(@agenda, :arrival(message)) >= copies

@@ -139,7 +139,8 @@ fn restarted(take hall: Hall, mended_at: minutes.Minutes) -> Simulation {
     network: Network { delay: Delay { least: 0, most: 0 }, cuts },
   }
 
-  var simulation = Simulation { scenario: plan, hall, rng: random.new(1) }
+  carrier = Carrier.new(plan.network)
+  var simulation = Simulation { scenario: plan, hall, carrier, rng: random.new(1) }
   for office in Office.all {
     simulation.cut_power(office)
     simulation.schedule(0, :power_returns(office))
