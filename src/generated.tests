@@ -14,6 +14,11 @@ fn any_period(edit rng: random.Rng) -> Period {
   Period { from, to: from + 1 + rng.below(600) }
 }
 
+fn any_delay(edit rng: random.Rng) -> Delay {
+  most = rng.below(90)
+  Delay { least: if rng.chance(0.5) { 0 } else { rng.below(most + 1) }, most }
+}
+
 fn any_document(name: Str, edit rng: random.Rng) -> Document {
   kind = any_of(Kind.all, edit rng)
   var drafts = List<Draft>()
@@ -67,7 +72,7 @@ pub fn any_scenario(edit rng: random.Rng) -> Scenario {
     network: Network {
       loss: any_risk(50, edit rng),
       repeats: rng.below(101),
-      delay: Delay { least: 0, most: rng.below(90) },
+      delay: any_delay(edit rng),
       cuts: List.filled_by(rng.below(6), _ => any_cut(documents, edit rng)),
     },
     outages: List.filled_by(rng.below(5), _ => Outage {

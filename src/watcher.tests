@@ -1,7 +1,7 @@
 // Follows a run by what a bystander would see, and holds every step to the rules in NOTES.md. The
 // times are written out again here, so that a slip in the simulation's isn't shared.
 import ./hall { Hall }
-import ./node { DocumentId, Message, Minute, Record, Revision, Stage }
+import ./node { DocumentId, Message, Minute, Record, Revision, Stage, Word }
 import ./route { Office }
 import ./scenario { Scenario }
 import ./simulation { Happening }
@@ -14,9 +14,19 @@ pub type Watcher {
   // when each open record next needs its office to act
   due: Map<(Office, Revision), Minute> = Map(),
   withdrawn: Set<DocumentId> = Set(),
+  submit_at: Map<DocumentId, Minute>,  // when each document's next revision is due
+  on_their_way: List<Trip> = [],
+  restarted_at: Map<Office, Minute> = Map(),
 }
 
-pub fn Watcher.new(take plan: Scenario) -> Watcher { Watcher { plan } }
+// A message that wasn't lost, and the first and last minutes in which it may arrive.
+type Trip { message: Message, earliest: Minute, latest: Minute }
+
+pub fn Watcher.new(take plan: Scenario) -> Watcher {
+  var submit_at = Map<DocumentId, Minute>()
+  for id, document in plan.documents { submit_at[id] = document.drafts[0].wait }
+  Watcher { plan, submit_at }
+}
 
 pub fn is_cut(plan: Scenario, message: Message, now: Minute) -> Bool {
   plan.network.cuts.any(
@@ -29,12 +39,16 @@ pub fn Watcher.see_step(edit self, now: Minute, happenings: [Happening]) {
   expect now >= @now
   @now = now
   @expect_nothing_overdue()
+  @on_their_way.retain(trip => now <= trip.latest)
   for happening in happenings {
     match happening {
       :saved(office, revision, record) => @see_save(office, revision, record)
       :withdrew(document) => @see_withdrawal(document)
       :sent(message, copies) => @see_send(message, copies)
-      :missed(message) => expect @down_since.has(message.to)
+      :missed(message) => {
+        expect @down_since.has(message.to)
+        @expect_arrival(message.to, message.revision, message.word)
+      }
       :went_down(office) => @see_outage(office)
       :came_up(office) => @see_restart(office)
     }
@@ -43,7 +57,7 @@ pub fn Watcher.see_step(edit self, now: Minute, happenings: [Happening]) {
 
 // The disks hold just what was seen to be saved, and the author made every withdrawal.
 pub fn Watcher.see_end(self, hall: Hall) {
-  expect @due.is_empty() and @down_since.is_empty()
+  expect @due.is_empty() and @submit_at.is_empty() and @down_since.is_empty()
   expect Office.all.sum(office => hall.node(office).ledger.size) == @records.size
   for (office, revision), record in @records {
     expect hall.node(office).ledger.get(revision) == record
@@ -63,6 +77,32 @@ fn Watcher.expect_nothing_overdue(self) {
       expect @withdrawn.has(id) or @down_since.has(:author)
     }
   }
+
+  for _, time in @submit_at { expect @now <= time or @down_since.has(:author) }
+  for trip in @on_their_way {
+    expect @now <= trip.latest or not @is_news(trip.message) or @may_have_missed(trip)
+  }
+}
+
+fn Watcher.is_news(self, message: Message) -> Bool {
+  record = @records.get((message.to, message.revision)) else return true
+  match message.word {
+    :folder => false
+    :withdrawal => record.stage is :in_tray | :forwarded
+    :outcome(_) => record.stage is not :closed(_)
+  }
+}
+
+fn Watcher.may_have_missed(self, trip: Trip) -> Bool {
+  office = trip.message.to
+  @down_since.has(office) or (@restarted_at.get(office) is some(time) and trip.earliest <= time)
+}
+
+fn Watcher.expect_arrival(self, office: Office, revision: Revision, word: Word) {
+  expect @on_their_way.any(
+    trip => (trip.message.to, trip.message.revision, trip.message.word) == (office, revision, word)
+      and trip.earliest <= @now
+  )
 }
 
 fn Watcher.is_in_outage(self, office: Office, time: Minute) -> Bool {
@@ -84,6 +124,7 @@ fn Watcher.see_restart(edit self, office: Office) {
   since = @down_since.swap_remove(office) else panic("only a node that's down comes up")
   @expect_up(office)
   expect @now == since + 10 or @is_in_outage(office, @now - 1)
+  @restarted_at[office] = @now
   for (holder, revision), record in copy @records {
     if holder == office { @take_up(office, revision, record.stage) }
   }
@@ -105,15 +146,43 @@ fn Watcher.see_save(edit self, office: Office, revision: Revision, record: Recor
   is_caught = record.stage is :closed(outcome) and outcome.verdict is :withdrawn
   if was is some(:in_tray) and not is_caught { expect @due.get((office, revision)) == @now }
   if is_caught or record.stage is :chasing { expect @withdrawn.has(revision.document) }
-  if office is :author and was is none { expect not @withdrawn.has(revision.document) }
+  if word_behind(office, record.stage) is some(word) { @expect_arrival(office, revision, word) }
+  if office is :author { @see_authors_save(revision, was, record.stage) }
   @records[(office, revision)] = record
   @take_up(office, revision, record.stage)
+}
+
+// What an office must have just heard, to save this stage.
+fn word_behind(office: Office, stage: Stage) -> Word? {
+  match stage {
+    :in_tray => :folder
+    :chasing if office is not :author => :withdrawal
+    :closed(outcome) if outcome.by != office => :outcome(outcome)
+    :closed(outcome) if outcome.verdict is :withdrawn => :withdrawal
+    else => none
+  }
+}
+
+fn Watcher.see_authors_save(edit self, revision: Revision, was: Stage?, stage: Stage) {
+  id = revision.document
+  if was is none {
+    expect not @withdrawn.has(id)
+    expect @submit_at.swap_remove(id) is some(time) and time <= @now
+  }
+
+  is_sent_back = stage is :closed(outcome) and outcome.verdict is :sent_back
+  if is_sent_back
+      and not @withdrawn.has(id)
+      and @plan.documents[id].drafts.get(revision.number) is some(next) {
+    @submit_at[id] = @now + next.wait
+  }
 }
 
 fn Watcher.see_withdrawal(edit self, document: DocumentId) {
   @expect_up(:author)
   expect @plan.documents[document].withdraw_at is some(time) and time <= @now
   @withdrawn.add(document)
+  _ = @submit_at.swap_remove(document)
 }
 
 fn Watcher.see_send(edit self, message: Message, copies: Size) {
@@ -123,6 +192,11 @@ fn Watcher.see_send(edit self, message: Message, copies: Size) {
     expect copies == 0
   } else {
     expect copies > 0 or @plan.network.loss > 0
+  }
+
+  delay = @plan.network.delay
+  if copies > 0 {
+    @on_their_way.push(Trip { message, earliest: @now + delay.least, latest: @now + delay.most })
   }
 
   stage = @records[(from, revision)].stage
