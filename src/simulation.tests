@@ -119,6 +119,27 @@ test "a crash can come just before a save, or between a save and its message" {
   expect first_steps == Set.of<Text>(["before", "between", "neither"])
 }
 
+test "a desk can crash on either side of saving a folder, or its decision" {
+  plan = scenario.parse("crashes 50%\ndocument pens purchase 5 at 0m")
+  var crashes = Set<Text>()
+  for seed in 0..30 {
+    var simulation = Simulation.new(plan, seed)
+    while simulation.step() {
+      has_folder = simulation.hall.node(:clerk).ledger.size > 0
+      match simulation.happenings {
+        [:went_down(:clerk)] =>
+          crashes.add(if has_folder { "before decision" } else { "before folder" })
+        [:saved(:clerk, _, record), :went_down(:clerk)] =>
+          crashes.add(if record.stage is :in_tray { "after folder" } else { "after decision" })
+        else => {}
+      }
+    }
+  }
+
+  expect crashes
+    == Set.of<Text>(["before folder", "after folder", "before decision", "after decision"])
+}
+
 // Every node comes up at minute 0 with these disks, and nothing is on its way. The lines are all
 // cut until `mended_at`. Reviews and messages take no time, so only the nodes' repeats set the
 // pace.
