@@ -7,7 +7,15 @@
   sending it back. Here any desk that holds the folder may also reject it, which allows no revision.
 - **When does a document take effect?** Here, at the moment that the last desk saves its approval,
   even if the author hears of it much later. So a withdrawal that was made before that moment, but
-  hadn't reached the last desk, is too late.
+  hadn't reached the last desk, is too late. That can be long after: a last desk with a 5-minute
+  review may come back from a year's outage and approve before it hears of a year-old withdrawal.
+  It could ask the author first, but then it couldn't decide while the author was out of reach.
+- **Should the author's node still send a folder that was withdrawn while the node was down?** Here,
+  when it restarts, it sends the folder and then the withdrawal. If the withdrawal is lost, the
+  document may take effect, though no desk had seen it when the author withdrew it. The node could
+  hold that folder back.
+- **Must a desk that sent a document back see the revision?** Here only the new amount chooses the
+  route, so 100,000 that the council sent back can take effect as 99,999.99 without the council.
 
 ## Rules that must always hold
 1. A document takes effect only when every desk on its route has approved the same revision.

@@ -30,6 +30,10 @@ It prints when each office stamped the revision, and since when it has known the
 waiting. `--seed 7` chooses other random faults. The exit code is 1 for a mistake in the scenario, 2
 for a wrong option or a file that can't be read, and 3 if output was lost.
 
+Every repeated message is simulated, so a long wait or a large backlog takes time. 100,000 documents
+that keep moving take seconds, but so do 1,000 behind a year's outage, or 10,000 that are submitted
+at once with `crashes 2%`. To see a node that never comes back, use `--until`.
+
 ## Routes
 A folder starts at the `author`, and visits the desks that it needs in this order.
 
@@ -91,7 +95,8 @@ src/hall.stet.
   the next desk's answer is the outcome if it knows it, and the pledged office accepts that answer.
 - A larger amount never skips a desk.
 
-These stop at what "its route" means, since the claims use the same table as the code.
+These stop at what "its route" means. The claims use the same table as the code, and the kind and
+amount as they were read.
 
 **The simulation.** These hold for any scenario and seed. The claims are in src/simulation.stet and
 src/main.stet, with their terms in src/recovery.stet.
@@ -100,9 +105,9 @@ src/main.stet, with their terms in src/recovery.stet.
 - Every open record has a timer running, or its node is down with a restart to come. So without
   `--until`, the report is only printed once every desk that saw a revision knows how it ended.
 - A node that's up answers each repeat that it's handed, if it knows the outcome. Unless it crashes,
-  it saves any news in a message and sends what follows from it. It also sends when its timer rings.
+  it saves any news in a message and sends what follows from it, and it sends when its timer rings.
 
-These don't say that a run ends, or when anything happens.
+These don't say that a run ends, when anything happens, or that a node crashes only when it should.
 
 **The report.** The status of a document is "revision N is in effect" exactly when some office has
 revision N as approved, and then every desk on its route has stamped it. It adds that the withdrawal
@@ -119,9 +124,12 @@ beside the document's name.
   simulation restarts every node, and has to finish as soon as a repeat gets through. Generated
   scenarios, with every kind of fault and cuts on every line, have to end as a paper folder could.
 - That the simulation follows the scenario and keeps time: it hands each node its messages, the
-  desks' decisions and the author's errands, a node that's down does nothing, and a node repeats itself
-  at a restart and at the right intervals. Every step of the generated scenarios is checked.
+  desks' decisions and the author's errands when they're due, a node that's down does nothing, and a
+  node repeats itself at a restart and at the right intervals. Every step of the generated scenarios
+  is checked.
 - The rest of the printed text. The whole report on a generated scenario is compared with that run's
   trace, at the end, and under `--until` on either side of each approval.
 - That the routes are those in the table above, for each kind on both sides of every threshold.
-- Reading scenarios, how often the random faults strike, and the exit codes.
+- Reading scenarios, including oddly written amounts and every kind of line break.
+- When the cuts and the random faults strike, and the exit codes.
+- That 100,000 lines of any one kind don't slow a run to minutes.
