@@ -108,6 +108,32 @@ test "the author's errands wait in order through outages that touch" with scenar
     """)
 }
 
+test "a document that's withdrawn before the author's node could sign it is never submitted"
+    with scenarios {
+  (faults, seed) = each(("loss 30%", 35), ("crashes 50%", 4))
+  input = """
+    {faults}
+    outage author from 0m to 3h
+    document van purchase 120 at 30m
+      withdraw at 1h
+    """
+  expect_report("--seed {seed}", input, "van: not submitted, and withdrawn")
+}
+
+test "a folder that was signed before an outage isn't sent again after its withdrawal"
+    with scenarios {
+  input = """
+    loss 30%
+    outage clerk from 0m to 2h
+    outage author from 30m to 3h
+    document van purchase 120 at 10m
+      withdraw at 1h
+    """
+  with_tool(() => {
+    expect run_command("--seed 17", input: input).stdout.cut('\n').0 == "van: withdrawn at clerk"
+  })
+}
+
 test "a pledged desk is still waiting after a year of silence" with scenarios {
   input = """
     outage finance from 30m to 400d
