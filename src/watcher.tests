@@ -14,6 +14,8 @@ pub type Watcher {
   // when each open record next needs its office to act
   due: Map<(Office, Revision), Minute> = Map(),
   withdrawn: Set<DocumentId> = Set(),
+  // the withdrawals that waited for the author's node, in order, until it's seen to save them
+  waited: List<DocumentId> = [],
   submit_at: Map<DocumentId, Minute>,  // when each document's next revision is due
   on_their_way: List<Trip> = [],
   restarted_at: Map<Office, Minute> = Map(),
@@ -53,6 +55,8 @@ pub fn Watcher.see_step(edit self, now: Minute, happenings: [Happening]) {
       :came_up(office) => @see_restart(office)
     }
   }
+
+  expect @waited.is_empty() or @down_since.has(:author)
 }
 
 // The disks hold just what was seen to be saved, and the author made every withdrawal.
@@ -128,6 +132,28 @@ fn Watcher.see_restart(edit self, office: Office) {
   for (holder, revision), record in copy @records {
     if holder == office { @take_up(office, revision, record.stage) }
   }
+
+  // An outage ends before this minute's withdrawals are made, and a crash ends after them.
+  if office is :author {
+    is_crash = @now == since + 10 and not @is_in_outage(office, since)
+    @waited = @unsaved_withdrawals(through: if is_crash { @now } else { @now - 1 })
+  }
+}
+
+fn Watcher.unsaved_withdrawals(self, through: Minute) -> List<DocumentId> {
+  var made = List<(Minute, DocumentId)>()
+  for id, document in @plan.documents {
+    if document.withdraw_at is some(time) and time <= through and not @withdrawn.has(id) {
+      made.push((time, id))
+    }
+  }
+
+  made.sorted().map(((_, id)) => id)
+}
+
+// The author has withdrawn the document, whether or not the node has saved that yet.
+fn Watcher.is_unwanted(self, document: DocumentId) -> Bool {
+  @withdrawn.has(document) or @waited.has(document)
 }
 
 // A review starts from the beginning, and a pledged office speaks at once.
@@ -166,7 +192,7 @@ fn word_behind(office: Office, stage: Stage) -> Word? {
 fn Watcher.see_authors_save(edit self, revision: Revision, was: Stage?, stage: Stage) {
   id = revision.document
   if was is none {
-    expect not @withdrawn.has(id)
+    expect not @is_unwanted(id)
     expect @submit_at.swap_remove(id) is some(time) and time <= @now
   }
 
@@ -181,6 +207,7 @@ fn Watcher.see_authors_save(edit self, revision: Revision, was: Stage?, stage: S
 fn Watcher.see_withdrawal(edit self, document: DocumentId) {
   @expect_up(:author)
   expect @plan.documents[document].withdraw_at is some(time) and time <= @now
+  if not @waited.is_empty() { expect @waited.remove(0) == document }
   @withdrawn.add(document)
   _ = @submit_at.swap_remove(document)
 }
@@ -203,7 +230,7 @@ fn Watcher.see_send(edit self, message: Message, copies: Size) {
   match word {
     :outcome(outcome) => expect stage == :closed(outcome)
     :folder => {
-      expect stage is :forwarded and not (from is :author and @withdrawn.has(revision.document))
+      expect stage is :forwarded and not (from is :author and @is_unwanted(revision.document))
       @see_repeat(message, 60)
     }
     :withdrawal => {
