@@ -10,23 +10,22 @@
   hadn't reached the last desk, is too late. That can be long after: a last desk with a 5-minute
   review may come back from a year's outage and approve before it hears of a year-old withdrawal.
   It could ask the author first, but then it couldn't decide while the author was out of reach.
-- **Should the author's node still send a folder that was withdrawn while the node was down?** Here,
-  when it restarts, it sends the folder and then the withdrawal. If the withdrawal is lost, the
-  document may take effect, though no desk had seen it when the author withdrew it. The node could
-  hold that folder back.
 - **Must a desk that sent a document back see the revision?** Here only the new amount chooses the
   route, so 100,000 that the council sent back can take effect as 99,999.99 without the council.
 
 ## Rules that must always hold
 1. A document takes effect only when every desk on its route has approved the same revision.
 2. A revision ends the same way at every desk, even if a withdrawal races the final approval.
-3. A desk that has forwarded a document never cancels it on its own, however long it waits.
+3. A desk that has forwarded a document never cancels it on its own, however long it waits. Nor does
+   an author who has signed a revision.
 4. No outage takes back a stamp or an outcome, and a desk forwards only what it has saved a stamp for.
 5. At most one revision of a document takes effect.
 6. Only the author can withdraw a document. The withdrawal chases it down the line, and once it has
    caught the document, that never takes effect.
 7. Once the outages are over, every desk that saw a revision learns how it ended.
 8. A desk's decision on a folder in its tray is carried out, and nothing else sends back or rejects one.
+9. Once the author has made a withdrawal, the author's node never signs another revision of that
+   document and never sends its folder, whatever outages and crashes come between.
 
 ## Other rules that a user would notice
 - One node, `author`, submits every document. Its stamp is the author's signature.
@@ -37,7 +36,17 @@
 - A waiting node repeats a folder every hour, a withdrawal every 10 minutes, and either when it restarts.
 - A crash keeps a node down for 10 minutes. After any outage, its reviews start again from the beginning.
 - A desk reviews all the folders in its tray at once.
-- What the author does while that node is down waits, in order, until it's up.
+- What the author does while that node is down waits until it's up. The node then takes up the
+  withdrawals in the order they were made, repeats its other messages, and submits what waited, in
+  order. If it crashes meanwhile, the remaining withdrawals still come first.
+- A revision that's withdrawn before it's signed is never signed, and isn't listed. The status is
+  `not submitted, and withdrawn`, or for a later revision `sent back by DESK, and withdrawn`.
+- A signed revision that's withdrawn while the author's node is down is chased like any other. On
+  coming back, the node sends the withdrawal once, and it can still come too late.
+- The report shows a withdrawal only once the author's node has saved it.
+- A withdrawal in the minute that a scenario's outage ends didn't wait, and comes after all that did.
+  One in the minute that the node restarts from a crash is made before the restart, so it waited.
+- A `withdraw` earlier than its document's own time is a mistake in the scenario.
 - An outage or a cut includes its first minute and not its last. In any one minute, the scenario's
   outages start and end first, and the rest happens in the order that it was scheduled.
 - `--until` includes its own minute. Without it, a run goes on until every desk knows its outcomes, so

@@ -23,12 +23,14 @@ pub fn unpadded(report: Str) -> List<Text> {
 
 // The unpadded report on a document, once these entries have happened.
 pub fn report_on(document: Document, entries: [Entry]) -> List<Text> {
-  var headline = "not submitted", tables = List<Text>()
+  is_withdrawn = entries.any(entry => entry.subject == document.name)
+  var headline = if is_withdrawn { "not submitted, and withdrawn" } else { "not submitted" }
+  var tables = List<Text>()
   for index, draft in document.drafts {
     number = index + 1
     saves = entries.filter(entry => entry.subject == "{document.name}/{number}")
     if saves.is_empty() { break }
-    headline = headline_for(number, saves, entries.any(entry => entry.subject == document.name))
+    headline = headline_for(number, saves, is_withdrawn)
     tables.push(
       "revision {number}: {draft.terms.kind} of {draft.terms.amount.text().with_commas()}"
     )

@@ -92,19 +92,22 @@ test "an outage keeps a stamp, and starts a review again" with scenarios {
     """)
 }
 
-test "the author's errands wait in order through outages that touch" with scenarios {
+test "the author's errands wait through outages that touch" with scenarios {
   input = """
     outage author from 0m to 1h
     outage author from 1h to 2h
     document pens purchase 5 at 0m
       withdraw at 10m
+    document ink purchase 5 at 0m
     """
   expect_report("", input, """
-    pens: withdrawn at clerk
+    pens: not submitted, and withdrawn
+
+    ink: revision 1 is in effect
       revision 1: purchase of 5.00
-        office  stamp  outcome             since
-        author  2h00m  withdrawn at clerk  2h02m
-        clerk       -  withdrawn at clerk  2h01m
+        office  stamp  outcome   since
+        author  2h00m  approved  2h22m
+        clerk   2h21m  approved  2h21m
     """)
 }
 

@@ -55,7 +55,11 @@ fn status(hall: Hall, document: DocumentId) -> Text {
     is_latest_unless_sent_back(hall, approved, office)
   }
 
-  revision = hall.author.latest.get(document) else return "not submitted"
+  is_withdrawn = hall.author.withdrawn.has(document)
+  revision = hall.author.latest.get(document) else {
+    return if is_withdrawn { "not submitted, and withdrawn" } else { "not submitted" }
+  }
+
   outcome = hall.outcome(revision) else return "undecided"
   prove every desk: Office {
     if outcome.verdict is :approved and revision.terms.needs(desk) {
@@ -65,7 +69,6 @@ fn status(hall: Hall, document: DocumentId) -> Text {
     approval_has_every_stamp(hall, revision, outcome.by, desk)
   }
 
-  is_withdrawn = hall.author.withdrawn.has(document)
   match outcome.verdict {
     :approved if is_withdrawn =>
       "revision {revision.number} is in effect (the withdrawal came too late)"

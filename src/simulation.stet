@@ -17,11 +17,12 @@ const withdrawal_interval = 10
 // How long a node is down after a crash.
 const restart_time = 10
 
-// What the author means to do. A draft is an index into the document's drafts.
-type Errand = submit(DocumentId, draft: Size) | withdraw(DocumentId)
+// A revision that the author means to submit. The draft is an index into the document's drafts.
+data Submission { document: DocumentId, draft: Size }
 
 type Event =
-  | errand(Errand)
+  | submission(Submission)
+  | withdrawal(DocumentId)
   | arrival(Message)
   | timer(Timer)
   | power_fails(Office)
@@ -56,7 +57,9 @@ pub type Simulation {
   agenda: Heap<Appointment> = Heap(),
   scheduled: Int = 0,
   power: [Power; Office.all.size] = [Power {}; Office.all.size],
-  errands: Deque<Errand> = Deque(),  // These wait for the author's node to be up.
+  // These two wait for the author's node to be up.
+  withdrawals: Deque<DocumentId> = Deque(),
+  submissions: Deque<Submission> = Deque(),
 }
   claim every method { takes_nothing_back(old @hall, @hall) }  // Rule 4, through any outage.
   claim every method except [step, take_next, schedule, cut_power, restore_power] {
@@ -90,8 +93,8 @@ pub fn Simulation.new(take scenario: Scenario, seed: Int) -> Simulation {
   for id, document in scenario.documents {
     invariant every office: Office { endless_outages(simulation, office) == 0 }
 
-    simulation.schedule(document.drafts[0].wait, :errand(:submit(id, 0)))
-    if document.withdraw_at is some(time) { simulation.schedule(time, :errand(:withdraw(id))) }
+    simulation.schedule(document.drafts[0].wait, :submission(Submission { document: id, draft: 0 }))
+    if document.withdraw_at is some(time) { simulation.schedule(time, :withdrawal(id)) }
   }
 
   simulation
@@ -108,9 +111,13 @@ pub fn Simulation.step(edit self, until: Minute? = none) -> Bool {
   @now = next.at
   @happenings.clear()
   match next.event {
-    :errand(errand) => {
-      @errands.push_back(errand)
-      @run_errands()
+    :submission(submission) => {
+      @submissions.push_back(submission)
+      @take_up_submissions()
+    }
+    :withdrawal(document) => {
+      @withdrawals.push_back(document)
+      _ = @take_up_withdrawals()
     }
     :arrival(message) => @receive(message)
     :timer(timer) => @ring(timer)
@@ -151,7 +158,8 @@ fn Simulation.cut_power(edit self, office: Office) {
   @power[Int(office)].boot += 1
 }
 
-// A node that restarts has only its ledger to go by.
+// A node that restarts has only its ledger to go by. The author's first brings that up to date with
+// the withdrawals that waited, so that it doesn't repeat or sign what's no longer wanted.
 fn Simulation.restore_power(edit self, office: Office) {
   claim keeps_tending(old self, self)
   claim every other: Office {
@@ -162,6 +170,9 @@ fn Simulation.restore_power(edit self, office: Office) {
   @power[Int(office)].outages -= 1
   if @is_down(office) { return }
   @happenings.push(:came_up(office))
+  chased = if office is :author { @take_up_withdrawals() } else { Set<Revision>() }
+  if @is_down(office) { return }  // It has crashed again.
+
   spec restarted = self
   open = @hall.node(office).open.keys()
   for done, revision in open {
@@ -169,11 +180,12 @@ fn Simulation.restore_power(edit self, office: Office) {
     invariant takes_nothing_back(old @hall, @hall)
     invariant every earlier in open[..done] { is_tended(self, office, earlier) }
 
+    if chased.has(revision) { continue }
     @start_timer(office, revision)
     @send(office, revision)
   }
 
-  if office is :author { @run_errands() }
+  if office is :author { @take_up_submissions() }
 }
 
 // Gives a node its chance to crash, and returns whether it did.
@@ -213,28 +225,34 @@ fn Simulation.ring(edit self, timer: Timer) {
   if stage is :in_tray { @decide(office, revision) } else { @remind(office, revision) }
 }
 
-fn Simulation.run_errands(edit self) {
-  while not @errands.is_empty() and not @is_down(:author) {
-    if @may_crash(:author) { return }
-    @run_errand(@errands.pop_front() else panic("there's an errand"))
+// Saves the withdrawals that are waiting, for as long as the author's node is up. Returns the
+// revisions that it has begun to chase.
+fn Simulation.take_up_withdrawals(edit self) -> Set<Revision> {
+  var chased = Set<Revision>()
+  while not @withdrawals.is_empty() and not @is_down(:author) {
+    if @may_crash(:author) { break }
+    document = @withdrawals.pop_front() else panic("there's a withdrawal")
+    latest = @hall.withdraw(document, @now)
+    @happenings.push(:withdrew(document))
+
+    // If nothing was signed, or it has already ended, there's nothing to chase.
+    if latest is some(revision) and @hall.node(:author).ledger[revision].is_waiting() {
+      @follow_up(:author, revision)
+      chased.add(revision)
+    }
   }
+
+  chased
 }
 
-fn Simulation.run_errand(edit self, errand: Errand) {
-  match errand {
-    :submit(document, draft) => {
-      terms = @scenario.documents[document].drafts[draft].terms
+fn Simulation.take_up_submissions(edit self) {
+  while not @submissions.is_empty() and not @is_down(:author) {
+    if @may_crash(:author) { return }
+    Submission { document, draft } = @submissions.pop_front() else panic("there's a submission")
+    terms = @scenario.documents[document].drafts[draft].terms
 
-      // This is none if the author has withdrawn the document meanwhile.
-      if @hall.submit(document, terms, @now) is some(revision) { @follow_up(:author, revision) }
-    }
-    :withdraw(document) => {
-      revision = @hall.withdraw(document, @now) else panic("a document is submitted first")
-      @happenings.push(:withdrew(document))
-
-      // If it has already ended, there's nothing to chase.
-      if @hall.node(:author).ledger[revision].is_waiting() { @follow_up(:author, revision) }
-    }
+    // This is none if the author has withdrawn the document meanwhile.
+    if @hall.submit(document, terms, @now) is some(revision) { @follow_up(:author, revision) }
   }
 }
 
@@ -291,7 +309,7 @@ fn Simulation.remind(edit self, office: Office, revision: Revision) {
 fn Simulation.plan_next_draft(edit self, ended: Revision) {
   number = @hall.author.next_number(@hall.node(:author), ended.document) else return
   draft = @scenario.documents[ended.document].drafts.get(number - 1) else return
-  @schedule(draft.wait, :errand(:submit(ended.document, number - 1)))
+  @schedule(draft.wait, :submission(Submission { document: ended.document, draft: number - 1 }))
 }
 
 // What an office does once it has saved a record.

@@ -18,8 +18,8 @@ fn expect_settled(hall: Hall, revision: Revision, outcome: Outcome) {
   }
 }
 
-// Returns how the document's last revision ended.
-fn expect_like_paper(hall: Hall, id: DocumentId, document: Document) -> Verdict {
+// Returns how the document's last revision ended, or none if it was withdrawn before it had one.
+fn expect_like_paper(hall: Hall, id: DocumentId, document: Document) -> Verdict? {
   revisions = hall.node(:author).ledger.keys().filter(revision => revision.document == id)
   if document.withdraw_at is none { expect revisions.size == document.drafts.size }
   var verdicts = List<Verdict>()
@@ -38,11 +38,11 @@ fn expect_like_paper(hall: Hall, id: DocumentId, document: Document) -> Verdict 
     verdicts.push(outcome.verdict)
   }
 
-  verdicts.last() else panic("the document was never submitted")
+  verdicts.last()
 }
 
 // Plays a scenario to its end, and returns how each document ended.
-fn play(seed: Int) -> List<Verdict> {
+fn play(seed: Int) -> List<Verdict?> {
   var rng = random.new(seed)
   plan = any_scenario(edit rng)
   var simulation = Simulation.new(plan, seed), bystander = Watcher.new(plan)
@@ -73,6 +73,7 @@ test "whatever fails, each document ends at every desk as it could have on paper
 test "the generated scenarios end in every way" {
   endings = List.filled_by(100, seed => play(seed)).flat_map(verdicts => verdicts)
   for verdict in Verdict.all { expect endings.count(ending => ending == verdict) >= 10 }
+  expect endings.count(ending => ending is none) >= 3
 }
 
 test "the generated cuts stop every kind of message, on every line that a route uses" {
