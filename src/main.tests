@@ -137,6 +137,108 @@ test "a folder that was signed before an outage isn't sent again after its withd
   })
 }
 
+test "on coming back, the author's node sends a withdrawal once, and not its folder"
+    with scenarios {
+  input = """
+    outage clerk from 0m to 2h
+    outage author from 30m to 3h
+    document van purchase 120 at 10m
+      withdraw at 1h
+    """
+  expect_report("--trace", input, """
+             0m  clerk     goes down
+            10m  author    saves van/1: pledged, waiting
+            10m  author    sends van/1 to clerk: folder
+            11m  clerk     is down, and misses van/1 from author: folder
+            30m  author    goes down
+          2h00m  clerk     is up again
+          3h00m  author    is up again
+          3h00m  author    withdraws van
+          3h00m  author    saves van/1: pledged, passing on the withdrawal
+          3h00m  author    sends van/1 to clerk: withdrawal
+          3h01m  clerk     saves van/1: withdrawn at clerk
+          3h01m  clerk     sends van/1 to author: withdrawn at clerk
+          3h02m  author    saves van/1: withdrawn at clerk
+
+    van: withdrawn at clerk
+      revision 1: purchase of 120.00
+        office  stamp  outcome             since
+        author    10m  withdrawn at clerk  3h02m
+        clerk       -  withdrawn at clerk  3h01m
+    """)
+}
+
+test "a revision that waited for the author's node isn't signed after a withdrawal" with scenarios {
+  input = """
+    outage author from 1h to 5h
+    document roof contract 8000 at 0m
+      send-back by legal
+      revise to 7500 after 1h
+      withdraw at 2h
+    """
+  expect_report("", input, """
+    roof: sent back by legal, and withdrawn
+      revision 1: contract of 8,000.00
+        office   stamp  outcome             since
+        author      0m  sent back by legal    44m
+        clerk      21m  sent back by legal    43m
+        legal        -  sent back by legal    42m
+        finance      -  not reached
+    """)
+}
+
+test "a withdrawal in the minute that an outage ends comes after what waited" with scenarios {
+  input = """
+    outage author from 0m to 3h
+    document desks purchase 400 at 20m
+    document van purchase 24000 at 30m
+      withdraw at 2h59m
+    document fence permit 90 at 40m
+      withdraw at 3h
+    """
+  expect_report("", input, """
+    desks: revision 1 is in effect
+      revision 1: purchase of 400.00
+        office  stamp  outcome   since
+        author  3h00m  approved  3h22m
+        clerk   3h21m  approved  3h21m
+
+    van: not submitted, and withdrawn
+
+    fence: withdrawn at clerk
+      revision 1: permit of 90.00
+        office    stamp  outcome             since
+        author    3h00m  withdrawn at clerk  3h02m
+        clerk         -  withdrawn at clerk  3h01m
+        planning      -  not reached
+    """)
+}
+
+test "a withdrawal that waited can still come too late" with scenarios {
+  input = """
+    outage author from 10m to 3h
+    document van purchase 900 at 0m
+      withdraw at 15m
+    """
+  expect_report("", input, """
+    van: revision 1 is in effect (the withdrawal came too late)
+      revision 1: purchase of 900.00
+        office   stamp  outcome   since
+        author      0m  approved  3h02m
+        clerk      21m  approved    43m
+        finance    42m  approved    42m
+    """)
+}
+
+test "the report doesn't show a withdrawal until the author's node has saved it" with scenarios {
+  input = """
+    outage author from 0m to 3h
+    document van purchase 120 at 30m
+      withdraw at 1h
+    """
+  expect_report("--until 2h", input, "van: not submitted")
+}
+
 test "a pledged desk is still waiting after a year of silence" with scenarios {
   input = """
     outage finance from 30m to 400d
