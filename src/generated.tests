@@ -83,6 +83,23 @@ pub fn any_scenario(edit rng: random.Rng) -> Scenario {
   }
 }
 
+// The author's node is down for most of the withdrawals, and may crash as it takes them up.
+pub fn any_scenario_with_absent_author(edit rng: random.Rng) -> Scenario {
+  var plan = any_scenario(edit rng)
+  period = Period { from: rng.below(100), to: 300 + rng.below(100) }
+  plan.outages.push(Outage { office: :author, period })
+  plan.crashes = any_risk(60, edit rng)
+  for edit document in plan.documents {
+    if rng.chance(0.5) {
+      document.withdraw_at = document.drafts[0].wait + rng.below(300)
+    }
+
+    if rng.chance(0.2) { document.withdraw_at = period.to + 10 * rng.below(2) }
+  }
+
+  plan
+}
+
 // What would become of a paper folder that nobody withdrew.
 pub fn on_paper(draft: Draft) -> Outcome {
   route = draft.terms.route()

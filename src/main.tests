@@ -214,6 +214,17 @@ test "a withdrawal in the minute that an outage ends comes after what waited" wi
     """)
 }
 
+test "a withdrawal in the minute that a crash ends has waited" with scenarios {
+  input = "crashes 50%\ndocument van purchase 120 at 0m\nwithdraw at 10m"
+  expect_report("--trace --seed 5", input, """
+             0m  author    goes down
+            10m  author    is up again
+            10m  author    withdraws van
+
+    van: not submitted, and withdrawn
+    """)
+}
+
 test "a withdrawal that waited can still come too late" with scenarios {
   input = """
     outage author from 10m to 3h

@@ -1,5 +1,5 @@
 // Whole runs: of generated scenarios with every kind of fault at once, and from every small state.
-import ./generated { any_scenario, on_paper }
+import ./generated { any_scenario, any_scenario_with_absent_author, on_paper }
 import ./minutes
 import ./network { Cut, Delay, Network, Period }
 import ./node { Outcome, Verdict }
@@ -42,9 +42,9 @@ fn expect_like_paper(hall: Hall, id: DocumentId, document: Document) -> Verdict?
 }
 
 // Plays a scenario to its end, and returns how each document ended.
-fn play(seed: Int) -> List<Verdict?> {
+fn play(seed: Int, draw: fn(edit random.Rng) -> Scenario = any_scenario) -> List<Verdict?> {
   var rng = random.new(seed)
-  plan = any_scenario(edit rng)
+  plan = draw(edit rng)
   var simulation = Simulation.new(plan, seed), bystander = Watcher.new(plan)
   while simulation.step() {
     expect simulation.now < 100 * 24 * 60  // A run that never ends fails here, and doesn't hang.
@@ -68,6 +68,26 @@ fn play(seed: Int) -> List<Verdict?> {
 
 test "whatever fails, each document ends at every desk as it could have on paper" (seed: Int) {
   _ = play(seed)
+}
+
+test "the same goes when withdrawals pile up at the author's node" (seed: Int) {
+  _ = play(seed, any_scenario_with_absent_author)
+}
+
+test "the generated crashes come between the withdrawals that waited" {
+  var interruptions = 0
+  for seed in 0..100 {
+    var rng = random.new(seed)
+    var simulation = Simulation.new(any_scenario_with_absent_author(edit rng), seed)
+    while simulation.step(until: 1000) {
+      if simulation.happenings is [:came_up(:author), :withdrew(_), ..]
+          and not simulation.withdrawals.is_empty() {
+        interruptions += 1
+      }
+    }
+  }
+
+  expect interruptions >= 10
 }
 
 test "the generated scenarios end in every way" {

@@ -57,6 +57,23 @@ pub fn Watcher.see_step(edit self, now: Minute, happenings: [Happening]) {
   }
 
   expect @waited.is_empty() or @down_since.has(:author)
+  if happenings is [:came_up(:author), ..] { @expect_restart_in_order(happenings) }
+}
+
+// The withdrawals that waited come first, then the repeats, and then the submissions.
+fn Watcher.expect_restart_in_order(self, happenings: [Happening]) {
+  var phases = List<Int>()
+  for at, happening in happenings {
+    match happening {
+      :withdrew(_) => phases.push(1)
+      :sent(_, _) if happenings[at - 1] is not :saved(_, _, _) => phases.push(2)
+      :saved(_, _, record) if record.stage is :forwarded => phases.push(3)
+      else => {}
+    }
+  }
+
+  expect phases.is_sorted()
+  if not @waited.is_empty() { expect phases.all(phase => phase == 1) }
 }
 
 // The disks hold just what was seen to be saved, and the author made every withdrawal.
@@ -193,7 +210,8 @@ fn Watcher.see_authors_save(edit self, revision: Revision, was: Stage?, stage: S
   id = revision.document
   if was is none {
     expect not @is_unwanted(id)
-    expect @submit_at.swap_remove(id) is some(time) and time <= @now
+    time = @submit_at.swap_remove(id) else panic("a revision is signed only if one is due")
+    expect time <= @now and @submit_at.all((_, other) => time <= other)
   }
 
   is_sent_back = stage is :closed(outcome) and outcome.verdict is :sent_back
