@@ -185,6 +185,8 @@ fn Simulation.restore_power(edit self, office: Office) {
     @send(office, revision)
   }
 
+  prove every revision: Revision { is_tended(self, office, revision) }
+  prove keeps_tending(old self, self)
   if office is :author { @take_up_submissions() }
 }
 
@@ -228,8 +230,14 @@ fn Simulation.ring(edit self, timer: Timer) {
 // Saves the withdrawals that are waiting, for as long as the author's node is up. Returns the
 // revisions that it has begun to chase.
 fn Simulation.take_up_withdrawals(edit self) -> Set<Revision> {
+  claim every revision in result { is_tended(self, :author, revision) }
+
   var chased = Set<Revision>()
   while not @withdrawals.is_empty() and not @is_down(:author) {
+    invariant drops_nothing(old self, self)
+    invariant takes_nothing_back(old @hall, @hall)
+    invariant every revision in chased { is_tended(self, :author, revision) }
+
     if @may_crash(:author) { break }
     document = @withdrawals.pop_front() else panic("there's a withdrawal")
     latest = @hall.withdraw(document, @now)
@@ -247,6 +255,9 @@ fn Simulation.take_up_withdrawals(edit self) -> Set<Revision> {
 
 fn Simulation.take_up_submissions(edit self) {
   while not @submissions.is_empty() and not @is_down(:author) {
+    invariant drops_nothing(old self, self)
+    invariant takes_nothing_back(old @hall, @hall)
+
     if @may_crash(:author) { return }
     Submission { document, draft } = @submissions.pop_front() else panic("there's a submission")
     terms = @scenario.documents[document].drafts[draft].terms
