@@ -68,6 +68,10 @@ the folder. A withdrawal is passed along until it reaches that desk, so a race w
 is settled in one place. A node that's waiting repeats itself until it hears the outcome. The price is
 that while a node is down, the desks before it can only wait.
 
+When the author's node comes back, it first takes up the withdrawals that were made while it was
+down. So it never signs or sends a document that's been withdrawn, and one that it hadn't signed yet
+is reported as `not submitted, and withdrawn`.
+
 src/node.stet has each node's rules, and src/author.stet the author's own. src/hall.stet joins them,
 and src/simulation.stet drives the hall.
 
@@ -99,9 +103,12 @@ These stop at what "its route" means. The claims use the same table as the code,
 amount as they were read.
 
 **The simulation.** These hold for any scenario and seed. The claims are in src/simulation.stet and
-src/main.stet, with their terms in src/recovery.stet.
+src/main.stet, with their terms in src/recovery.stet and src/withdrawal.stet.
 
 - No step, outage or restart takes back a stamp or an outcome.
+- Once a withdrawal is waiting for the author's node, or is saved there, it's never forgotten. That
+  node signs no more revisions of the document, and never sends its folder. A withdrawal only waits
+  while the node is down. That each one gets there at the scenario's time is only tested.
 - Every open record has a timer running, or its node is down with a restart to come. So without
   `--until`, the report is only printed once every desk that saw a revision knows how it ended.
 - A node that's up answers each repeat that it's handed, if it knows the outcome. Unless it crashes,
@@ -111,9 +118,9 @@ These don't say that a run ends, when anything happens, or that a node crashes o
 
 **The report.** The status of a document is "revision N is in effect" exactly when some office has
 revision N as approved, and then every desk on its route has stamped it. It adds that the withdrawal
-came too late exactly when the author has withdrawn the document. That holds in any state, so also
-under `--until`. The claims are in src/report.stet, and stop at those words, before they're put
-beside the document's name.
+came too late exactly when the author's node has saved a withdrawal of the document. That holds in any
+state, so also under `--until`. The claims are in src/report.stet, and stop at those words, before
+they're put beside the document's name.
 
 ## What's checked as it runs
 - That each delivered message was really sent.
@@ -127,6 +134,8 @@ beside the document's name.
   desks' decisions and the author's errands when they're due, a node that's down does nothing, and a
   node repeats itself at a restart and at the right intervals. Every step of the generated scenarios
   is checked.
+- That the author's node comes back to its withdrawals, its repeats and its submissions in that
+  order, each in its turn and once, even if it crashes among them.
 - The rest of the printed text. The whole report on a generated scenario is compared with that run's
   trace, at the end, and under `--until` on either side of each approval.
 - That the routes are those in the table above, for each kind on both sides of every threshold.

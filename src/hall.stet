@@ -19,6 +19,7 @@ pub type Hall { nodes: Nodes, pub readonly author: Author, pub readonly sent: Se
   claim every message in @sent { is_sound_message(@nodes, message) }
   claim only_the_latest_is_open(@nodes, @author)
   claim withdrawals_are_the_authors(@nodes, @author, @sent)
+  claim forwards_nothing_withdrawn(@nodes, @author)
   claim every method { takes_nothing_back(old self, self) }
   claim every method { gives_up_no_chase(old self, self) }
   claim every method except [submit, decide] { adds_no_stamp(old self, self) }

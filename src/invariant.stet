@@ -86,3 +86,11 @@ spec fn withdrawals_are_the_authors(nodes: Nodes, author: Author, sent: Set<Mess
 spec fn shows_withdrawal(record: Record) -> Bool {
   record.stage is :chasing or (record.stage is :closed(outcome) and outcome.verdict is :withdrawn)
 }
+
+spec fn forwards_nothing_withdrawn(nodes: Nodes, author: Author) -> Bool {
+  every revision: Revision {
+    if author.withdrawn.has(revision.document) {
+      record_at(nodes, :author, revision)?.stage is not some(:forwarded)
+    }
+  }
+}

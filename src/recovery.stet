@@ -50,7 +50,7 @@ spec fn outages_at(outages: [Outage], office: Office) -> Int {
 }
 
 pub spec fn all_is_tended(simulation: Simulation) -> Bool {
-  every office: Office {
+  is_caught_up(simulation) and every office: Office {
     endless_outages(simulation, office) == 0
       and every revision: Revision { is_tended(simulation, office, revision) }
   }

@@ -1,6 +1,6 @@
 // Plays a scenario on a hall, in simulated time. It chooses which step comes next, and the nodes
 // decide what each step does.
-part recovery
+part recovery, withdrawal
 
 import random
 import ./hall { Hall, takes_nothing_back }
@@ -61,7 +61,11 @@ pub type Simulation {
   withdrawals: Deque<DocumentId> = Deque(),
   submissions: Deque<Submission> = Deque(),
 }
-  claim every method { takes_nothing_back(old @hall, @hall) }  // Rule 4, through any outage.
+  claim every method { takes_nothing_back(old @hall, @hall) }    // Rule 4, through any outage.
+  claim every method { signs_nothing_unwanted(old self, self) }  // Rule 9.
+  claim every timer: Timer {
+    if pending(@agenda, :timer(timer)) > 0 { was_started_while_up(@power, timer) }
+  }
   claim every method except [step, take_next, schedule, cut_power, restore_power] {
     drops_nothing(old self, self)
   }
@@ -105,6 +109,7 @@ pub fn Simulation.step(edit self, until: Minute? = none) -> Bool {
   proved require all_is_tended(self)
   claim all_is_tended(self)
   claim if until is none and not result { is_settled(@hall) }
+  claim never uses Hall.send except [Simulation.send]  // So rule 9 covers every message.
 
   if until is some(end) and @agenda.peek() is some(first) and first.at > end { return false }
   next = @take_next() else return false
@@ -142,6 +147,7 @@ fn Simulation.take_next(edit self) -> Appointment? {
 }
 
 fn Simulation.schedule(edit self, wait: Minute, event: Event) {
+  proved require if event is :timer(timer) { was_started_while_up(@power, timer) }
   claim every other: Event {
     pending(@agenda, other) == pending(old @agenda, other) + if other == event { 1 } else { 0 }
   }
@@ -161,6 +167,8 @@ fn Simulation.cut_power(edit self, office: Office) {
 // A node that restarts has only its ledger to go by. The author's first brings that up to date with
 // the withdrawals that waited, so that it doesn't repeat or sign what's no longer wanted.
 fn Simulation.restore_power(edit self, office: Office) {
+  proved require is_caught_up(self)
+  claim is_caught_up(self)
   claim keeps_tending(old self, self)
   claim every other: Office {
     endless_outages(self, other)
@@ -176,8 +184,10 @@ fn Simulation.restore_power(edit self, office: Office) {
   spec restarted = self
   open = @hall.node(office).open.keys()
   for done, revision in open {
+    invariant not @is_down(office) and is_caught_up(self)
     invariant drops_nothing(restarted, self)
     invariant takes_nothing_back(old @hall, @hall)
+    invariant signs_nothing_unwanted(old self, self)
     invariant every earlier in open[..done] { is_tended(self, office, earlier) }
 
     if chased.has(revision) { continue }
@@ -200,6 +210,7 @@ fn Simulation.may_crash(edit self, office: Office) -> Bool {
 
 // Starts the timer that a record needs in its present stage.
 fn Simulation.start_timer(edit self, office: Office, revision: Revision) {
+  proved require not @is_down(office)
   claim is_tended(self, office, revision)
 
   stage = @hall.node(office).ledger[revision].stage
@@ -214,6 +225,9 @@ fn Simulation.start_timer(edit self, office: Office, revision: Revision) {
 }
 
 fn Simulation.ring(edit self, timer: Timer) {
+  proved require was_started_while_up(@power, timer)
+  proved require is_caught_up(self)
+  claim is_caught_up(self)
   claim if is_current(old self, timer) { is_tended(self, timer.office, timer.revision) }
   claim if is_current(old self, timer) {
     @is_down(timer.office) or has_just_sent(self, timer.office, timer.revision)
@@ -230,12 +244,14 @@ fn Simulation.ring(edit self, timer: Timer) {
 // Saves the withdrawals that are waiting, for as long as the author's node is up. Returns the
 // revisions that it has begun to chase.
 fn Simulation.take_up_withdrawals(edit self) -> Set<Revision> {
+  claim is_caught_up(self)
   claim every revision in result { is_tended(self, :author, revision) }
 
   var chased = Set<Revision>()
   while not @withdrawals.is_empty() and not @is_down(:author) {
     invariant drops_nothing(old self, self)
     invariant takes_nothing_back(old @hall, @hall)
+    invariant signs_nothing_unwanted(old self, self)
     invariant every revision in chased { is_tended(self, :author, revision) }
 
     if @may_crash(:author) { break }
@@ -254,9 +270,14 @@ fn Simulation.take_up_withdrawals(edit self) -> Set<Revision> {
 }
 
 fn Simulation.take_up_submissions(edit self) {
+  proved require is_caught_up(self)
+  claim is_caught_up(self)
+
   while not @submissions.is_empty() and not @is_down(:author) {
+    invariant is_caught_up(self)
     invariant drops_nothing(old self, self)
     invariant takes_nothing_back(old @hall, @hall)
+    invariant signs_nothing_unwanted(old self, self)
 
     if @may_crash(:author) { return }
     Submission { document, draft } = @submissions.pop_front() else panic("there's a submission")
@@ -268,6 +289,9 @@ fn Simulation.take_up_submissions(edit self) {
 }
 
 fn Simulation.receive(edit self, message: Message) {
+  proved require is_caught_up(self)
+  claim is_caught_up(self)
+
   // A node that's up answers a repeat if it knows the outcome.
   claim if not (old self).is_down(message.to)
       and (old @hall).node(message.to).owes_answer(message) {
@@ -300,6 +324,9 @@ fn Simulation.receive(edit self, message: Message) {
 }
 
 fn Simulation.decide(edit self, desk: Office, revision: Revision) {
+  proved require not @is_down(desk)
+  proved require is_caught_up(self)
+  claim is_caught_up(self)
   claim is_tended(self, desk, revision)
 
   draft = @scenario.documents[revision.document].drafts[revision.number - 1]
@@ -310,6 +337,9 @@ fn Simulation.decide(edit self, desk: Office, revision: Revision) {
 
 // A pledged node has no timeout. All that it may do about silence is to ask again.
 fn Simulation.remind(edit self, office: Office, revision: Revision) {
+  proved require not @is_down(office)
+  proved require is_caught_up(self)
+  claim is_caught_up(self)
   claim is_tended(self, office, revision)
 
   @send(office, revision)
@@ -325,6 +355,8 @@ fn Simulation.plan_next_draft(edit self, ended: Revision) {
 
 // What an office does once it has saved a record.
 fn Simulation.follow_up(edit self, office: Office, revision: Revision) {
+  proved require not @is_down(office)
+  proved require not is_unwanted_folder(self, office, revision)
   claim @is_down(office) or has_just_sent(self, office, revision)
   claim is_tended(self, office, revision)
 
@@ -335,6 +367,7 @@ fn Simulation.follow_up(edit self, office: Office, revision: Revision) {
 }
 
 fn Simulation.send(edit self, office: Office, revision: Revision) {
+  proved require not is_unwanted_folder(self, office, revision)  // Rule 9.
   claim has_just_sent(self, office, revision)
   claim identical(@hall.node(office), (old @hall).node(office))
 
