@@ -27,6 +27,11 @@ play revisions '^    author .* sent back by legal' 'document d contract 900 at 0
   'send-back by legal\nrevise to 900 after 1h'
 play rejections '^d.*: rejected by legal' '' "$document\nreject by legal"
 play withdrawals '^d.*: withdrawn at legal' '' "$document\nwithdraw at @TO@"
+play 'withdrawals of unsigned documents' '^d.*: not submitted, and withdrawn' \
+  'crashes 50%\noutage author from 0m to 30000d' "$document\nwithdraw at @TO@"
+play 'withdrawals of signed documents' '^d.*: withdrawn at clerk' \
+  'outage author from 1m to 2h\noutage clerk from 0m to 2h' \
+  'document d@N@ contract 900 at 0m\nwithdraw at 1h'
 play settings 'is in effect$' '' "$document\nreview legal 5m\nloss 1%\ndelay 1m to 2m"
 play outages 'is in effect$' '' "$document\noutage clerk from @FROM@ to @TO@"
 play 'overlapping outages' 'is in effect$' '' "$document\noutage mayor from 0m to @TO@"
