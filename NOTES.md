@@ -1,17 +1,7 @@
 # Notes
 
 ## Open questions about the spec
-- **Which desks does a document need?** The spec names no offices, kinds or amounts. The routes in
-  src/route.stet are made up, and the town hall should replace them with its own.
-- **May a desk refuse a document for good?** The spec has the last desk "deciding", and any desk
-  sending it back. Here any desk that holds the folder may also reject it, which allows no revision.
-- **When does a document take effect?** Here, at the moment that the last desk saves its approval,
-  even if the author hears of it much later. So a withdrawal that was made before that moment, but
-  hadn't reached the last desk, is too late. That can be long after: a last desk with a 5-minute
-  review may come back from a year's outage and approve before it hears of a year-old withdrawal.
-  It could ask the author first, but then it couldn't decide while the author was out of reach.
-- **Must a desk that sent a document back see the revision?** Here only the new amount chooses the
-  route, so 100,000 that the council sent back can take effect as 99,999.99 without the council.
+None.
 
 ## Rules that must always hold
 1. A document takes effect only when every desk on its route has approved the same revision.
@@ -29,7 +19,13 @@
 
 ## Other rules that a user would notice
 - One node, `author`, submits every document. Its stamp is the author's signature.
-- A revision changes only the amount. It takes the route for that amount, and needs every stamp again.
+- The offices, kinds and thresholds are those that README.md gives.
+- Any desk that holds the folder may reject it for good, which allows no revision.
+- A document takes effect when the last desk saves its approval, even if the author hears of it much
+  later. That desk doesn't ask the author first, so a withdrawal that hasn't reached it is too late.
+- A revision changes only the amount, and needs every stamp again. Its kind and amount alone choose
+  its route, even if that leaves out the desk that sent it back. A desk that wants to stop a document
+  rejects it.
 - A stamp stays on its own desk's disk. Getting a folder is how a desk knows that the earlier ones stamped it.
 - Desks after the one that ended a revision are never told of it.
 - If a withdrawal crosses a send-back or a rejection, that outcome stands, and no revision follows.

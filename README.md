@@ -46,6 +46,9 @@ A folder starts at the `author`, and visits the desks that it needs in this orde
 | `mayor` | anything of 10,000 or more |
 | `council` | anything of 100,000 or more |
 
+A revision's kind and amount alone choose its route, even if that leaves out the desk that sent it
+back. A desk that wants to stop a document rejects it.
+
 ## Scenarios
 A time looks like `45m`, `2h` or `1d2h30m`, and `#` starts a comment.
 
@@ -67,6 +70,11 @@ Only the desk that holds the folder may end a revision, and it gives up that rig
 the folder. A withdrawal is passed along until it reaches that desk, so a race with the final approval
 is settled in one place. A node that's waiting repeats itself until it hears the outcome. The price is
 that while a node is down, the desks before it can only wait.
+
+A document takes effect when the last desk saves its approval, and that desk doesn't ask the author
+first. So a desk that comes back from an outage and decides quickly can beat a withdrawal that was
+made long before. A withdrawal is repeated every 10 minutes, and a last desk with a 5-minute review
+may approve before it hears of one that's a year old.
 
 When the author's node comes back, it first takes up the withdrawals that were made while it was
 down. So it never signs or sends a document that's been withdrawn, and one that it hadn't signed yet

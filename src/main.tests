@@ -281,6 +281,22 @@ test "a withdrawal catches a folder at a desk that has just come back" with scen
   expect status("outage finance from 30m to 3h\nwithdraw at 1h") == "a: withdrawn at finance"
 }
 
+test "a last desk that comes back and decides quickly beats a withdrawal from long before"
+    with scenarios {
+  // The repeats arrive at 2 and 12 minutes past, and the review fits between them.
+  expect status("review finance 5m\noutage finance from 25m to 365d3m\nwithdraw at 1h")
+    == "a: revision 1 is in effect (the withdrawal came too late)"
+}
+
+test "a revision's route may leave out the desk that sent it back" with scenarios {
+  input = "document a purchase 100000 at 0m\nsend-back by council\nrevise to 99999.99 after 1h"
+  with_tool(() => {
+    report = run_command("", input: input).stdout
+    expect report.starts_with("a: revision 2 is in effect")
+    expect report.cut_text("revision 2:").1 is some(rows) and not rows.contains("council")
+  })
+}
+
 test "a trace shows each save, message and outage" with scenarios {
   input = """
     outage clerk from 0m to 30m
