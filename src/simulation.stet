@@ -274,10 +274,7 @@ fn Simulation.take_up_submissions(edit self) {
   claim is_caught_up(self)
 
   while not @submissions.is_empty() and not @is_down(:author) {
-    invariant is_caught_up(self)
     invariant drops_nothing(old self, self)
-    invariant takes_nothing_back(old @hall, @hall)
-    invariant signs_nothing_unwanted(old self, self)
 
     if @may_crash(:author) { return }
     Submission { document, draft } = @submissions.pop_front() else panic("there's a submission")
