@@ -4,6 +4,8 @@
 None.
 
 ## Rules that must always hold
+These hold on a town's own routes just as on the standard ones.
+
 1. A document takes effect only when every desk on its route has approved the same revision.
 2. A revision ends the same way at every desk, even if a withdrawal races the final approval.
 3. A desk that has forwarded a document never cancels it on its own, however long it waits. Nor does
@@ -16,16 +18,30 @@ None.
 8. A desk's decision on a folder in its tray is carried out, and nothing else sends back or rejects one.
 9. Once the author has made a withdrawal, the author's node never signs another revision of that
    document and never sends its folder, whatever outages and crashes come between.
+10. A revision keeps the route that it was signed under, through every change, outage and crash. It
+    takes effect only when every desk on that route has stamped it, and no other desk ever gets it.
 
 ## Other rules that a user would notice
 - One node, `author`, submits every document. Its stamp is the author's signature.
-- The offices, kinds and thresholds are those that README.md gives.
+- A scenario with routes has only the kinds and desks that they name, and the author. The author
+  isn't one of its 50 desks, and a desk that only a later route names is there from the start.
+- A revision gets the route in force in the minute that the author's node signs it, even if an outage
+  or a crash made that later than planned.
+- A desk that a change drops still reviews the revisions that were out, passes on their withdrawals
+  and learns their outcomes. A change of route has no line in the trace.
+- `send-back` and `reject` may name any desk that some route of that kind needs for that revision's
+  amount. If the revision's own route leaves the desk out, the objection has no effect, and the
+  `revise` lines after it aren't used.
+- A route ends at the next line that doesn't start with `via`. If it lets some amount pass with no
+  desk, that's reported before any mistake in that next line, but after one in its own `via` lines.
+- The message for an unknown first word lists `route` and `via` only in a scenario that has routes,
+  since one without them prints exactly what it always did.
 - Any desk that holds the folder may reject it for good, which allows no revision.
 - A document takes effect when the last desk saves its approval, even if the author hears of it much
   later. That desk doesn't ask the author first, so a withdrawal that hasn't reached it is too late.
-- A revision changes only the amount, and needs every stamp again. Its kind and amount alone choose
-  its route, even if that leaves out the desk that sent it back. A desk that wants to stop a document
-  rejects it.
+- A revision changes only the amount, and needs every stamp again. Its kind, its amount and the minute
+  that it's signed alone choose its desks, even if that leaves out the desk that sent it back. A desk
+  that wants to stop a document rejects it.
 - A stamp stays on its own desk's disk. Getting a folder is how a desk knows that the earlier ones stamped it.
 - Desks after the one that ended a revision are never told of it.
 - If a withdrawal crosses a send-back or a rejection, that outcome stands, and no revision follows.
