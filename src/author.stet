@@ -1,6 +1,6 @@
 // The extra rules of the author's node, which starts each revision and each withdrawal.
 import ./node { DocumentId, Minute, Node, Revision }
-import ./route { Terms }
+import ./route { Route, Terms }
 
 // This is saved in the same write as the author's ledger.
 pub type Author {
@@ -25,9 +25,11 @@ pub fn Author.submit(
   edit node: Node,
   document: DocumentId,
   terms: Terms,
+  take route: Route,
   now: Minute,
 ) -> Revision? {
-  revision = Revision { document, number: try @next_number(node, document), terms }
+  number = try @next_number(node, document)
+  revision = Revision { document, number, terms, route: Frozen.of(route) }
   @latest[document] = revision
   node.handle(revision, :signed, now)
   revision

@@ -24,7 +24,7 @@ fn any_document(name: Str, edit rng: random.Rng) -> Document {
   var drafts = List<Draft>()
   loop {
     terms = Terms { kind, amount: any_of<route.Amount>([40, 900, 20_000, 250_000], edit rng) }
-    desk = any_of(terms.route()[1..], edit rng)
+    desk = any_of(terms.route().offices[1..], edit rng)
     objection: Objection? = match rng.below(6) {
       0 => Objection { desk, decision: :reject }
       1 | 2 => Objection { desk, decision: :send_back }
@@ -42,7 +42,7 @@ fn any_document(name: Str, edit rng: random.Rng) -> Document {
 // Most cuts are between neighbors on a document's route, where they get in its way.
 fn any_cut(documents: [Document], edit rng: random.Rng) -> Cut {
   stops = if rng.chance(0.8) {
-    any_of(any_of(documents, edit rng).drafts, edit rng).terms.route()
+    any_of(any_of(documents, edit rng).drafts, edit rng).terms.route().offices
   } else {
     var offices = copy Office.all[..]
     rng.shuffle(edit offices)
@@ -102,7 +102,7 @@ pub fn any_scenario_with_absent_author(edit rng: random.Rng) -> Scenario {
 
 // What would become of a paper folder that nobody withdrew.
 pub fn on_paper(draft: Draft) -> Outcome {
-  route = draft.terms.route()
+  route = draft.terms.route().offices
   objection = draft.objection else return Outcome { verdict: :approved, by: route[route.size - 1] }
   Outcome {
     verdict: if objection.decision is :reject { :rejected } else { :sent_back },

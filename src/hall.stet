@@ -8,7 +8,7 @@ part invariant, promises
 
 import ./author { Author }
 import ./node { Decision, DocumentId, Message, Minute, Node, Outcome, Record, Revision, Word }
-import ./route { Office, Terms }
+import ./route { Office, Route, Terms }
 
 // These are in the order of Office.
 type Nodes = [Node; Office.all.size]
@@ -42,7 +42,8 @@ pub fn Hall.outcome(self, revision: Revision) -> Outcome? {
 
   claim if result is some(outcome) { @node(outcome.by).outcome(revision) == outcome }
 
-  knowing = try Office.all.first_where(office => @node(office).outcome(revision) is not none)
+  knowing =
+    try revision.route.offices.first_where(office => @node(office).outcome(revision) is not none)
 
   // It doesn't matter which office is asked.
   prove every office: Office { agree(self, revision, office, knowing) } by {
@@ -53,10 +54,17 @@ pub fn Hall.outcome(self, revision: Revision) -> Outcome? {
 }
 
 // The author signs a document's first or next revision. Returns none if it can't have one now.
-pub fn Hall.submit(edit self, document: DocumentId, terms: Terms, now: Minute) -> Revision? {
+pub fn Hall.submit(
+  edit self,
+  document: DocumentId,
+  terms: Terms,
+  take route: Route,
+  now: Minute,
+) -> Revision? {
   claim if old @author.withdrawn.has(document) { result is none }
   claim (result is not none) == may_have_a_revision(old self, document)
   claim if result is some(revision) { revision.document == document and revision.terms == terms }
+  claim if result is some(revision) { revision.route.value == route }
   claim if result is some(revision) { passes_on(self, :author, revision, :folder) }
   claim changes_only(old self, self, :author, result)
   claim every office: Office {
@@ -65,7 +73,7 @@ pub fn Hall.submit(edit self, document: DocumentId, terms: Terms, now: Minute) -
     }
   }
 
-  @author.submit(edit @nodes[Int(Office.author)], document, terms, now)
+  @author.submit(edit @nodes[Int(Office.author)], document, terms, route, now)
 }
 
 // The author asks for a document back. Returns its latest revision, if it has one.

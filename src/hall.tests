@@ -2,7 +2,7 @@ import ./node { Outcome }
 import ./reachable { cheap, costly, open_records }
 
 fn Hall.start(edit self, terms: Terms) -> Revision {
-  @submit(0, terms, 0) else panic("the document can have a revision")
+  @submit(0, terms, terms.route(), 0) else panic("the document can have a revision")
 }
 
 // Each of these offices in turn sends its message, and it arrives.
@@ -16,7 +16,7 @@ fn Hall.pass(edit self, revision: Revision, offices: [Office]) {
 // Each of these desks in turn is passed the folder, and approves it.
 fn Hall.approve(edit self, revision: Revision, desks: [Office]) {
   for desk in desks {
-    @pass(revision, [revision.terms.before(desk) else panic("a desk comes after the author")])
+    @pass(revision, [revision.route.before(desk) else panic("a desk comes after the author")])
     @decide(desk, revision, :approve, 0)
   }
 }
@@ -34,7 +34,7 @@ test "a folder travels to the last desk, and its outcome travels back" {
 
   hall.pass(revision, [:mayor, :finance, :clerk])
   expect hall.offices_with(revision, approved) == [:author, :clerk, :finance, :mayor]
-  expect hall.submit(0, cheap, 0) is none
+  expect hall.submit(0, cheap, cheap.route(), 0) is none
 }
 
 test "a revision waits for the last one to come back, and starts with no stamps" {
@@ -44,11 +44,12 @@ test "a revision waits for the last one to come back, and starts with no stamps"
   hall.pass(first, [:finance])
   hall.decide(:mayor, first, :send_back, 0)
   hall.pass(first, [:mayor, :finance])
-  expect hall.submit(0, cheap, 0) is none
+  expect hall.submit(0, cheap, cheap.route(), 0) is none
 
   hall.pass(first, [:clerk])
   second = hall.start(cheap)
-  expect second == Revision { document: 0, number: 2, terms: cheap }
+  expect second
+    == Revision { document: 0, number: 2, terms: cheap, route: Frozen.of(cheap.route()) }
   expect Office.all.filter(office => hall.node(office).has_stamped(second)) == [:author]
 
   // The first revision's messages all arrive again, late.
@@ -63,7 +64,7 @@ test "a rejected document can't be revised" {
   hall.pass(revision, [:author])
   hall.decide(:clerk, revision, :reject, 0)
   hall.pass(revision, [:clerk])
-  expect hall.submit(0, cheap, 0) is none
+  expect hall.submit(0, cheap, cheap.route(), 0) is none
 }
 
 test "a withdrawal that races the final approval ends the same way at every desk" {
@@ -92,7 +93,7 @@ test "a withdrawal that crosses a send-back still stops the next revision" {
   expect hall.withdraw(0, 0) == revision
   hall.pass(revision, [:author, :clerk])
   expect hall.node(:author).outcome(revision) == Outcome { verdict: :sent_back, by: :clerk }
-  expect hall.submit(0, cheap, 0) is none
+  expect hall.submit(0, cheap, cheap.route(), 0) is none
 }
 
 // Whatever was on its way is lost, and from then on nothing is. Each open desk acts once.

@@ -35,7 +35,7 @@ pub fn report_on(document: Document, entries: [Entry]) -> List<Text> {
       "revision {number}: {draft.terms.kind} of {draft.terms.amount.text().with_commas()}"
     )
     tables.push("office stamp outcome since")
-    for office in draft.terms.route() { tables.push(row(office, saves)) }
+    for office in draft.terms.route().offices { tables.push(row(office, saves)) }
   }
 
   ["{document.name}: {headline}"] + tables

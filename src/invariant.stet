@@ -7,10 +7,8 @@ spec fn record_at(nodes: Nodes, office: Office, revision: Revision) -> Record? {
 
 // The folder has got as far as this office, so every office before it has stamped it.
 spec fn has_reached(nodes: Nodes, office: Office, revision: Revision) -> Bool {
-  revision.terms.needs(office) and every earlier: Office {
-    if revision.terms.needs(earlier) and earlier.is_before(office) {
-      nodes[Int(earlier)].has_stamped(revision)
-    }
+  revision.route.needs(office) and every earlier: Office {
+    if revision.route.is_before(earlier, office) { nodes[Int(earlier)].has_stamped(revision) }
   }
 }
 
@@ -21,14 +19,16 @@ spec fn was_decided(nodes: Nodes, revision: Revision, outcome: Outcome) -> Bool 
 
 spec fn is_sound_record(nodes: Nodes, office: Office, revision: Revision, record: Record) -> Bool {
   is_stamped = record.stamp is not none
-  is_last = revision.terms.after(office) is none
+  is_last = revision.route.after(office) is none
   has_reached(nodes, office, revision) and match record.stage {
     :in_tray => not is_stamped and office is not :author
     :forwarded | :chasing => is_stamped and not is_last
     :closed(outcome) => if outcome.by == office {
       is_stamped == (outcome.verdict is :approved) and (is_last or not is_stamped)
     } else {
-      is_stamped and office.is_before(outcome.by) and was_decided(nodes, revision, outcome)
+      is_stamped
+        and revision.route.is_before(office, outcome.by)
+        and was_decided(nodes, revision, outcome)
     }
   }
 }
@@ -45,12 +45,12 @@ spec fn records_are_sound(nodes: Nodes) -> Bool {
 
 // What a message says is on some disk, so it's still true however late it arrives.
 spec fn is_sound_message(nodes: Nodes, message: Message) -> Bool {
+  route = message.revision.route
   match message.word {
-    :folder | :withdrawal => message.from.is_before(message.to)
-      and message.revision.terms.needs(message.from)
-      and has_reached(nodes, message.to, message.revision)
+    :folder | :withdrawal =>
+      route.is_before(message.from, message.to) and has_reached(nodes, message.to, message.revision)
     :outcome(outcome) =>
-      message.to.is_before(outcome.by) and was_decided(nodes, message.revision, outcome)
+      route.is_before(message.to, outcome.by) and was_decided(nodes, message.revision, outcome)
   }
 }
 

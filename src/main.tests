@@ -405,7 +405,7 @@ fn expect_no_false_effect(document: scenario.Document, lines: [Text]) {
     expect draft.objection is none
     title = lines[start..].find_where(line => line.starts_with("revision {index + 1}:"))
       else panic("the revision has a table")
-    for position, office in draft.terms.route() {
+    for position, office in draft.terms.route().offices {
       row = lines[start + title + 2 + position].words().list()
       expect row[0] == office.name and minutes.parse(row[1]) is not none
     }

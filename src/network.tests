@@ -3,7 +3,8 @@ import ./route { Terms }
 
 fn message(from: Office, to: Office) -> Message {
   terms = Terms { kind: :grant, amount: 1 }
-  Message { from, to, revision: Revision { document: 0, number: 1, terms }, word: :folder }
+  revision = Revision { document: 0, number: 1, terms, route: Frozen.of(terms.route()) }
+  Message { from, to, revision, word: :folder }
 }
 
 fn gets_past_a_cut(from: Office, to: Office, now: Minute) -> Bool {

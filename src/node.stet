@@ -5,13 +5,14 @@
 //
 // A node is nothing but its ledger, which stands for its disk. `handle` writes to the ledger, and
 // `message_about` reads from it, so a node can't say anything that an outage would make it forget.
-import ./route { Office, Terms }
+import ./route { Office, Route, Terms }
 
 pub type DocumentId = Size
 pub type Minute = Int
 
-// The terms are part of a revision's identity, so a stamp can't be carried over to other terms.
-pub data Revision { document: DocumentId, number: Int, terms: Terms }
+// The terms and the route are part of a revision's identity, so a stamp can't be carried over to
+// others. Every record and message has the route with it, and no node looks one up.
+pub data Revision { document: DocumentId, number: Int, terms: Terms, route: Frozen<Route> }
 
 pub type Verdict = approved | sent_back | rejected | withdrawn
 
@@ -61,11 +62,11 @@ pub fn Node.has_stamped(self, revision: Revision) -> Bool {
 }
 
 // The stage that an input leads to, or none if it changes nothing, as a repeat doesn't.
-fn next_stage(office: Office, terms: Terms, stage: Stage?, input: Input) -> Stage? {
+fn next_stage(office: Office, route: Route, stage: Stage?, input: Input) -> Stage? {
   match (stage, input) {
     (none, :signed) => :forwarded
     (none, :heard(:folder)) => :in_tray
-    (some(:in_tray), :decided(:approve)) => if terms.after(office) is none {
+    (some(:in_tray), :decided(:approve)) => if route.after(office) is none {
       closed(:approved, office)
     } else {
       :forwarded
@@ -85,7 +86,7 @@ fn closed(verdict: Verdict, by: Office) -> Stage { :closed(Outcome { verdict, by
 // The record that an input would have this node save, or none if there's nothing to save.
 pub fn Node.next_record(self, revision: Revision, input: Input, now: Minute) -> Record? {
   record = @ledger.get(revision)
-  stage = try next_stage(@office, revision.terms, record?.stage, input)
+  stage = try next_stage(@office, revision.route, record?.stage, input)
   stamp = if input is :signed | :decided(:approve) { some(now) } else { record?.stamp }
   Record { stage, since: now, stamp }
 }
@@ -101,9 +102,9 @@ pub fn Node.message_about(self, revision: Revision) -> Message? {
   record = try @ledger.get(revision)
   (to, word) = match record.stage {
     :in_tray => return none
-    :forwarded => (try revision.terms.after(@office), Word.folder)
-    :chasing => (try revision.terms.after(@office), Word.withdrawal)
-    :closed(outcome) => (try revision.terms.before(@office), Word.outcome(outcome))
+    :forwarded => (try revision.route.after(@office), Word.folder)
+    :chasing => (try revision.route.after(@office), Word.withdrawal)
+    :closed(outcome) => (try revision.route.before(@office), Word.outcome(outcome))
   }
 
   Message { from: @office, to, revision, word }

@@ -1,15 +1,18 @@
 // Its route is author, clerk, finance.
-const chairs = Revision { document: 0, number: 1, terms: Terms { kind: :purchase, amount: 900 } }
+fn chairs() -> Revision {
+  terms = Terms { kind: :purchase, amount: 900 }
+  Revision { document: 0, number: 1, terms, route: Frozen.of(terms.route()) }
+}
 
 // Gives a new node these inputs, a minute apart.
 fn after(office: Office, inputs: [Input]) -> Node {
   var node = Node.new(office)
-  for minute, input in inputs { node.handle(chairs, input, minute) }
+  for minute, input in inputs { node.handle(chairs(), input, minute) }
   node
 }
 
 fn says(node: Node, to: Office, word: Word) -> Bool {
-  node.message_about(chairs) == Message { from: node.office, to, revision: chairs, word }
+  node.message_about(chairs()) == Message { from: node.office, to, revision: chairs(), word }
 }
 
 test "the author's signature sends the folder to the first desk" {
@@ -17,8 +20,8 @@ test "the author's signature sends the folder to the first desk" {
 }
 
 test "a desk says nothing until it has decided" {
-  expect after(:clerk, []).message_about(chairs) is none
-  expect after(:clerk, [:heard(:folder)]).message_about(chairs) is none
+  expect after(:clerk, []).message_about(chairs()) is none
+  expect after(:clerk, [:heard(:folder)]).message_about(chairs()) is none
 }
 
 test "a desk can't approve a folder that it hasn't got" {
@@ -27,35 +30,36 @@ test "a desk can't approve a folder that it hasn't got" {
 
 test "a desk stamps a folder and forwards it, and a repeat changes nothing" {
   clerk = after(:clerk, [:heard(:folder), :decided(:approve), :heard(:folder)])
-  expect clerk.ledger[chairs] == Record { stage: :forwarded, since: 1, stamp: 1 }
+  expect clerk.ledger[chairs()] == Record { stage: :forwarded, since: 1, stamp: 1 }
   expect says(clerk, :finance, :folder)
 }
 
 test "the last desk's approval is the outcome" {
   finance = after(:finance, [:heard(:folder), :decided(:approve)])
-  expect finance.ledger[chairs] == Record { stage: closed(:approved, :finance), since: 1, stamp: 1 }
+  expect finance.ledger[chairs()]
+    == Record { stage: closed(:approved, :finance), since: 1, stamp: 1 }
   expect says(finance, :clerk, :outcome(Outcome { verdict: :approved, by: :finance }))
 }
 
 test "a desk that objects doesn't stamp" {
   (decision, verdict) = each((Decision.send_back, Verdict.sent_back), (:reject, :rejected))
   clerk = after(:clerk, [:heard(:folder), :decided(decision)])
-  expect clerk.ledger[chairs].stamp is none
+  expect clerk.ledger[chairs()].stamp is none
   expect says(clerk, :author, :outcome(Outcome { verdict, by: :clerk }))
 }
 
 test "a desk that has forwarded a folder can't change its mind" {
   clerk = after(:clerk, [:heard(:folder), :decided(:approve), :decided(each(Decision.all))])
-  expect clerk.ledger[chairs] == Record { stage: :forwarded, since: 1, stamp: 1 }
+  expect clerk.ledger[chairs()] == Record { stage: :forwarded, since: 1, stamp: 1 }
 }
 
 test "a desk passes an outcome back, keeps its stamp, and answers only a repeated folder" {
   outcome = Outcome { verdict: :sent_back, by: :finance }
   clerk = after(:clerk, [:heard(:folder), :decided(:approve), :heard(:outcome(outcome))])
-  expect clerk.ledger[chairs] == Record { stage: :closed(outcome), since: 2, stamp: 1 }
+  expect clerk.ledger[chairs()] == Record { stage: :closed(outcome), since: 2, stamp: 1 }
   expect says(clerk, :author, :outcome(outcome))
 
-  repeat = Message { from: :author, to: :clerk, revision: chairs, word: :folder }
+  repeat = Message { from: :author, to: :clerk, revision: chairs(), word: :folder }
   expect clerk.owes_answer(repeat)
   expect not clerk.owes_answer(Message { ..repeat, from: :finance, word: :outcome(outcome) })
   expect not after(:clerk, [:heard(:folder)]).owes_answer(repeat)
@@ -63,11 +67,11 @@ test "a desk passes an outcome back, keeps its stamp, and answers only a repeate
 
 test "a desk that has forwarded a folder passes a withdrawal on, and stays pledged" {
   clerk = after(:clerk, [:heard(:folder), :decided(:approve), :heard(:withdrawal), :heard(:folder)])
-  expect clerk.ledger[chairs] == Record { stage: :chasing, since: 2, stamp: 1 }
+  expect clerk.ledger[chairs()] == Record { stage: :chasing, since: 2, stamp: 1 }
   expect says(clerk, :finance, :withdrawal)
 }
 
 test "a withdrawal that overtakes its folder stops it" {
   clerk = after(:clerk, [:heard(:withdrawal), :heard(:folder), :decided(:approve)])
-  expect clerk.ledger[chairs] == Record { stage: closed(:withdrawn, :clerk), since: 0 }
+  expect clerk.ledger[chairs()] == Record { stage: closed(:withdrawn, :clerk), since: 0 }
 }

@@ -10,7 +10,7 @@ pub proof fn approval_has_every_stamp(
   desk: Office,
 ) {
   require hall.node(office).outcome(revision)?.verdict is some(:approved)
-  require revision.terms.needs(desk)
+  require revision.route.needs(desk)
   claim hall.node(desk).has_stamped(revision)
 }
 
@@ -42,7 +42,8 @@ pub proof fn no_desk_cancels_its_pledge(
   require hall.node(desk).has_stamped(revision)
   claim if hall.node(office).outcome(revision) is some(outcome)
       and outcome.verdict is not :approved {
-    desk.is_before(outcome.by) and hall.node(outcome.by).outcome(revision) == outcome
+    revision.route.is_before(desk, outcome.by)
+      and hall.node(outcome.by).outcome(revision) == outcome
   }
 }
 
@@ -129,7 +130,7 @@ spec fn is_in_tray(hall: Hall, desk: Office, revision: Revision) -> Bool {
 
 // This word is what the office has to say about the revision, to the next desk on its route.
 spec fn passes_on(hall: Hall, office: Office, revision: Revision, word: Word) -> Bool {
-  revision.terms.after(office) is some(next)
+  revision.route.after(office) is some(next)
     and hall.node(office).message_about(revision)
       == Message { from: office, to: next, revision, word }
 }
@@ -195,7 +196,7 @@ spec fn is_carried_out(
   outcome = hall.node(desk).outcome(revision)
   stamp = record_at(hall.nodes, desk, revision)?.stamp
   match decision {
-    :approve if revision.terms.after(desk) is none => stamp == now
+    :approve if revision.route.after(desk) is none => stamp == now
       and outcome == Outcome { verdict: :approved, by: desk }
     :approve => stamp == now and passes_on(hall, desk, revision, :folder)
     :send_back => stamp is none and outcome == Outcome { verdict: :sent_back, by: desk }

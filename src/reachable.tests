@@ -30,7 +30,8 @@ fn successors(from: Hall) -> List<Hall> {
   latest = from.author.latest.get(0)
   if (latest?.number else 0) < 2 {
     next.push(changed(from, (edit hall) => {
-      _ = hall.submit(0, if latest is none { costly } else { cheap }, 0)
+      terms = if latest is none { costly } else { cheap }
+      _ = hall.submit(0, terms, terms.route(), 0)
     }))
   }
 

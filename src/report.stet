@@ -30,7 +30,7 @@ fn status(hall: Hall, document: DocumentId) -> Text {
       and says_in_effect(result, hall, revision)
       and hall.outcome(revision)?.verdict is some(:approved)
       and every desk: Office {
-        if revision.terms.needs(desk) { hall.node(desk).has_stamped(revision) }
+        if revision.route.needs(desk) { hall.node(desk).has_stamped(revision) }
       }
   }
 
@@ -62,7 +62,7 @@ fn status(hall: Hall, document: DocumentId) -> Text {
 
   outcome = hall.outcome(revision) else return "undecided"
   prove every desk: Office {
-    if outcome.verdict is :approved and revision.terms.needs(desk) {
+    if outcome.verdict is :approved and revision.route.needs(desk) {
       hall.node(desk).has_stamped(revision)
     }
   } by {
@@ -88,7 +88,7 @@ spec fn says_in_effect(words: Str, hall: Hall, revision: Revision) -> Bool {
 
 fn format_revision(hall: Hall, revision: Revision) -> Text {
   var rows: List<List<Text>> = [["office", "stamp", "outcome", "since"]]
-  for office in revision.terms.route() {
+  for office in revision.route.offices {
     rows.push(format_row(office, hall.node(office).ledger.get(revision)))
   }
 

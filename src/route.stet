@@ -1,6 +1,6 @@
 // Which desks a document has to visit, and in what order.
 
-// The nodes. Every route starts at the author, and visits its desks in this order.
+// The nodes.
 pub type Office = author | clerk | planning | legal | finance | mayor | council
 
 pub type Kind = purchase | grant | contract | permit
@@ -27,31 +27,43 @@ pub proof fn more_money_skips_no_desk(less: Terms, more: Terms, office: Office) 
   claim if less.needs(office) { more.needs(office) }
 }
 
-pub fn Office.is_before(self, other: Office) -> Bool { Int(self) < Int(other) }
+pub fn Terms.route(self) -> Route {
+  Route { offices: Office.all.filter(office => @needs(office)) }
+}
 
-// The author, and then each desk in turn.
-pub fn Terms.route(self) -> List<Office> { Office.all.filter(office => @needs(office)) }
+// The offices that one revision visits: the author, and then each of its desks in turn.
+pub data Route { offices: List<Office> }
+  where offices.size >= 2 and offices[0] is :author and has_no_repeat(offices)
+
+fn has_no_repeat(offices: [Office]) -> Bool {
+  every later in 0..offices.size {
+    every earlier in 0..later { offices[earlier] != offices[later] }
+  }
+}
+
+pub fn Route.needs(self, office: Office) -> Bool { @offices.has(office) }
+
+// Both offices are on this route, in this order.
+pub spec fn Route.is_before(self, one: Office, other: Office) -> Bool {
+  @offices.find(one) is some(first) and @offices.find(other) is some(second) and first < second
+}
 
 // Where the folder goes from this office. That's none for the last desk.
-pub fn Terms.after(self, office: Office) -> Office? {
-  claim if result is some(next) { @needs(next) and office.is_before(next) }
+pub fn Route.after(self, office: Office) -> Office? {
+  claim if result is some(next) { @needs(next) and @is_before(office, next) }
   claim every other: Office {
-    if @needs(other) and office.is_before(other) {
-      result is some(next) and not other.is_before(next)
-    }
+    if @is_before(office, other) { result is some(next) and not @is_before(other, next) }
   }
 
-  Office.all.first_where(other => office.is_before(other) and @needs(other))
+  @offices.get(try @offices.find(office) + 1)
 }
 
 // Where the outcome goes from this office. That's none for the author.
-pub fn Terms.before(self, office: Office) -> Office? {
-  claim if result is some(previous) { @needs(previous) and previous.is_before(office) }
+pub fn Route.before(self, office: Office) -> Office? {
+  claim if result is some(previous) { @needs(previous) and @is_before(previous, office) }
   claim every other: Office {
-    if @needs(other) and other.is_before(office) {
-      result is some(previous) and not previous.is_before(other)
-    }
+    if @is_before(other, office) { result is some(previous) and not @is_before(previous, other) }
   }
 
-  Office.all.last_where(other => other.is_before(office) and @needs(other))
+  @offices.get(try @offices.find(office) - 1)
 }

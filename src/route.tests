@@ -1,5 +1,5 @@
 fn desks(kind: Kind, amount: Amount) -> Text {
-  Terms { kind, amount }.route()[1..].map(office => office.name).join(" ")
+  Terms { kind, amount }.route().offices[1..].map(office => office.name).join(" ")
 }
 
 // More money is proved never to skip a desk, so each kind needs only both sides of its thresholds.
@@ -32,10 +32,16 @@ test desks {
   :permit, 100_000     => "clerk planning finance mayor council"
 }
 
-test "each office's neighbors are those on the route" (terms: Terms) {
-  route = terms.route()
-  for position, office in route {
-    expect terms.after(office) == route.get(position + 1)
-    expect terms.before(office) == route.get(position - 1)
+test "each office's neighbors are those on the route" (desks: List<Office>) {
+  var offices: List<Office> = [:author]
+  for desk in desks + [:clerk] { offices.push_unique(desk) }
+  route = Route { offices }
+  for position, office in offices {
+    expect route.after(office) == offices.get(position + 1)
+    expect route.before(office) == offices.get(position - 1)
+  }
+
+  for office in Office.all.filter(office => not offices.has(office)) {
+    expect not route.needs(office) and route.after(office) is none and route.before(office) is none
   }
 }

@@ -281,7 +281,9 @@ fn Simulation.take_up_submissions(edit self) {
     terms = @scenario.documents[document].drafts[draft].terms
 
     // This is none if the author has withdrawn the document meanwhile.
-    if @hall.submit(document, terms, @now) is some(revision) { @follow_up(:author, revision) }
+    if @hall.submit(document, terms, terms.route(), @now) is some(revision) {
+      @follow_up(:author, revision)
+    }
   }
 }
 

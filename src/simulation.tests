@@ -7,11 +7,17 @@ import ./reachable { cheap, costly }
 import ./scenario { Document, Draft }
 import ./watcher { Watcher, is_cut }
 
+// The office is on the revision's route, and no later than `last`.
+fn comes_by(revision: Revision, office: Office, last: Office) -> Bool {
+  offices = revision.route.offices
+  offices.find(last) is some(end) and offices[..=end].has(office)
+}
+
 // Every office up to the one that ended a revision knows how, and no later one ever saw it.
 fn expect_settled(hall: Hall, revision: Revision, outcome: Outcome) {
   for office in Office.all {
     record = hall.node(office).ledger.get(revision)
-    was_reached = revision.terms.needs(office) and Int(office) <= Int(outcome.by)
+    was_reached = comes_by(revision, office, outcome.by)
     expect record?.stage == if was_reached { some(Stage.closed(outcome)) } else { none }
     expect (record?.stamp is not none)
       == (was_reached and (office != outcome.by or outcome.verdict is :approved))
@@ -24,12 +30,13 @@ fn expect_like_paper(hall: Hall, id: DocumentId, document: Document) -> Verdict?
   if document.withdraw_at is none { expect revisions.size == document.drafts.size }
   var verdicts = List<Verdict>()
   for index, revision in revisions {
+    terms = document.drafts[index].terms
     expect revision
-      == Revision { document: id, number: index + 1, terms: document.drafts[index].terms }
+      == Revision { document: id, number: index + 1, terms, route: Frozen.of(terms.route()) }
     outcome = hall.node(:author).outcome(revision) else panic("the author never heard")
     expected = on_paper(document.drafts[index])
     if outcome.verdict is :withdrawn {
-      expect document.withdraw_at is not none and Int(outcome.by) <= Int(expected.by)
+      expect document.withdraw_at is not none and comes_by(revision, outcome.by, expected.by)
     } else {
       expect outcome == expected
     }
