@@ -2,8 +2,10 @@
 import random
 import ./network { Cut, Delay, Network, Period }
 import ./node { Outcome }
-import ./route { Kind, Office, Terms }
+import ./route { Route, Terms }
 import ./scenario { Document, Draft, Objection, Outage, Scenario }
+import ./standard { standard_town }
+import ./town { Town }
 
 fn any_of<T: Copy>(items: [T], edit rng: random.Rng) -> T {
   rng.choice(items) else panic("there's something to choose")
@@ -19,12 +21,12 @@ fn any_delay(edit rng: random.Rng) -> Delay {
   Delay { least: if rng.chance(0.5) { 0 } else { rng.below(most + 1) }, most }
 }
 
-fn any_document(name: Str, edit rng: random.Rng) -> Document {
-  kind = any_of(Kind.all, edit rng)
+fn any_document(name: Str, town: Town, edit rng: random.Rng) -> Document {
+  kind = rng.below(town.kinds.size)
   var drafts = List<Draft>()
   loop {
     terms = Terms { kind, amount: any_of<route.Amount>([40, 900, 20_000, 250_000], edit rng) }
-    desk = any_of(terms.route().offices[1..], edit rng)
+    desk = any_of(town.route_for(terms).offices()[1..], edit rng)
     objection: Objection? = match rng.below(6) {
       0 => Objection { desk, decision: :reject }
       1 | 2 => Objection { desk, decision: :send_back }
@@ -40,11 +42,11 @@ fn any_document(name: Str, edit rng: random.Rng) -> Document {
 }
 
 // Most cuts are between neighbors on a document's route, where they get in its way.
-fn any_cut(documents: [Document], edit rng: random.Rng) -> Cut {
+fn any_cut(documents: [Document], town: Town, edit rng: random.Rng) -> Cut {
   stops = if rng.chance(0.8) {
-    any_of(any_of(documents, edit rng).drafts, edit rng).terms.route().offices
+    town.route_for(any_of(any_of(documents, edit rng).drafts, edit rng).terms).offices()
   } else {
-    var offices = copy Office.all[..]
+    var offices = town.offices()
     rng.shuffle(edit offices)
     offices
   }
@@ -65,18 +67,20 @@ fn any_risk(limit: Int, edit rng: random.Rng) -> Int {
 }
 
 pub fn any_scenario(edit rng: random.Rng) -> Scenario {
-  documents = ["a", "b", "c", "d"].map(name => any_document(name, edit rng))
+  town = standard_town()
+  documents = ["a", "b", "c", "d"].map(name => any_document(name, town, edit rng))
   Scenario {
+    town,
     documents,
-    review_times: Map.of(Office.all[1..], desk => (desk, rng.below(40))),
+    review_times: Map.of(town.offices()[1..], desk => (desk, rng.below(40))),
     network: Network {
       loss: any_risk(50, edit rng),
       repeats: rng.below(101),
       delay: any_delay(edit rng),
-      cuts: List.filled_by(rng.below(6), _ => any_cut(documents, edit rng)),
+      cuts: List.filled_by(rng.below(6), _ => any_cut(documents, town, edit rng)),
     },
     outages: List.filled_by(rng.below(5), _ => Outage {
-      office: any_of(Office.all, edit rng),
+      office: any_of(town.offices(), edit rng),
       period: any_period(edit rng),
     }),
     crashes: any_risk(30, edit rng),
@@ -101,9 +105,9 @@ pub fn any_scenario_with_absent_author(edit rng: random.Rng) -> Scenario {
 }
 
 // What would become of a paper folder that nobody withdrew.
-pub fn on_paper(draft: Draft) -> Outcome {
-  route = draft.terms.route().offices
-  objection = draft.objection else return Outcome { verdict: :approved, by: route[route.size - 1] }
+pub fn on_paper(draft: Draft, route: Route) -> Outcome {
+  last = route.offices()[route.desks.size]
+  objection = draft.objection else return Outcome { verdict: :approved, by: last }
   Outcome {
     verdict: if objection.decision is :reject { :rejected } else { :sent_back },
     by: objection.desk,
@@ -113,30 +117,31 @@ pub fn on_paper(draft: Draft) -> Outcome {
 // The scenario as a user would write it.
 pub fn written(plan: Scenario) -> Text {
   Network { loss, repeats, delay, cuts } = plan.network
+  town = plan.town
   var text = "loss {loss}%\nrepeats {repeats}%\ncrashes {plan.crashes}%\n"
   text.add("delay {delay.least}m to {delay.most}m\n")
-  for desk, time in plan.review_times { text.add("review {desk} {time}m\n") }
+  for desk, time in plan.review_times { text.add("review {town.name_of(desk)} {time}m\n") }
   for cut in cuts {
-    text.add("cut {cut.one} {cut.other} {written_period(cut.period)}\n")
+    text.add("cut {town.name_of(cut.one)} {town.name_of(cut.other)} {written_period(cut.period)}\n")
   }
 
   for outage in plan.outages {
-    text.add("outage {outage.office} {written_period(outage.period)}\n")
+    text.add("outage {town.name_of(outage.office)} {written_period(outage.period)}\n")
   }
 
-  for document in plan.documents { text.add(written_document(document)) }
+  for document in plan.documents { text.add(written_document(document, town)) }
   text
 }
 
 fn written_period(period: Period) -> Text { "from {period.from}m to {period.to}m" }
 
-fn written_document(document: Document) -> Text {
+fn written_document(document: Document, town: Town) -> Text {
   var text = ""
   for index, draft in document.drafts {
     Terms { kind, amount } = draft.terms
     text.add(
       if index == 0 {
-        "document {document.name} {kind} {amount} at {draft.wait}m\n"
+        "document {document.name} {town.kinds.key_at(kind)} {amount} at {draft.wait}m\n"
       } else {
         "revise to {amount} after {draft.wait}m\n"
       }
@@ -144,7 +149,7 @@ fn written_document(document: Document) -> Text {
 
     if draft.objection is some(objection) {
       verb = if objection.decision is :reject { "reject" } else { "send-back" }
-      text.add("{verb} by {objection.desk}\n")
+      text.add("{verb} by {town.name_of(objection.desk)}\n")
     }
   }
 

@@ -8,13 +8,13 @@ part invariant, promises
 
 import ./author { Author }
 import ./node { Decision, DocumentId, Message, Minute, Node, Outcome, Record, Revision, Word }
-import ./route { Office, Route, Terms }
+import ./route { DeskId, Office, Route, Terms, max_desks, max_offices }
 
-// These are in the order of Office.
-type Nodes = [Node; Office.all.size]
+// There's a node for every office that a town could have, at its index.
+type Nodes = [Node; max_offices]
 
 pub type Hall { nodes: Nodes, pub readonly author: Author, pub readonly sent: Set<Message> }
-  claim every office: Office { @nodes[Int(office)].office == office }
+  claim every office: Office { @nodes[office.index()].office == office }
   claim records_are_sound(@nodes)
   claim every message in @sent { is_sound_message(@nodes, message) }
   claim only_the_latest_is_open(@nodes, @author)
@@ -27,12 +27,16 @@ pub type Hall { nodes: Nodes, pub readonly author: Author, pub readonly sent: Se
   claim every method except [withdraw] { identical(@author.withdrawn, old @author.withdrawn) }
 
 pub fn Hall.new() -> Hall {
-  var nodes = [Node.new(:author); Office.all.size]
-  for office in Office.all { nodes[Int(office)] = Node.new(office) }
+  var nodes = [Node.new(:author); max_offices]
+  for id in 0..max_desks {
+    desk = Office.desk(DeskId(id))
+    nodes[desk.index()] = Node.new(desk)
+  }
+
   Hall { nodes, author: Author.new(), sent: Set() }
 }
 
-pub fn Hall.node(self, office: Office) -> read Node { @nodes[Int(office)] }
+pub fn Hall.node(self, office: Office) -> read Node { @nodes[office.index()] }
 
 // How a revision has ended, even if only the desk that ended it knows so far.
 pub fn Hall.outcome(self, revision: Revision) -> Outcome? {
@@ -43,7 +47,7 @@ pub fn Hall.outcome(self, revision: Revision) -> Outcome? {
   claim if result is some(outcome) { @node(outcome.by).outcome(revision) == outcome }
 
   knowing =
-    try revision.route.offices.first_where(office => @node(office).outcome(revision) is not none)
+    try revision.route.offices().first_where(office => @node(office).outcome(revision) is not none)
 
   // It doesn't matter which office is asked.
   prove every office: Office { agree(self, revision, office, knowing) } by {
@@ -73,7 +77,7 @@ pub fn Hall.submit(
     }
   }
 
-  @author.submit(edit @nodes[Int(Office.author)], document, terms, route, now)
+  @author.submit(edit @nodes[Office.author.index()], document, terms, route, now)
 }
 
 // The author asks for a document back. Returns its latest revision, if it has one.
@@ -91,7 +95,7 @@ pub fn Hall.withdraw(edit self, document: DocumentId, now: Minute) -> Revision? 
     }
   }
 
-  @author.withdraw(edit @nodes[Int(Office.author)], document, now)
+  @author.withdraw(edit @nodes[Office.author.index()], document, now)
 }
 
 // Someone at a desk decides on a folder. Nothing happens unless it's in that desk's tray.
@@ -117,7 +121,7 @@ pub fn Hall.decide(edit self, office: Office, revision: Revision, decision: Deci
     is_carried_out(self, office, revision, decision, now)
   }
 
-  @nodes[Int(office)].handle(revision, :decided(decision), now)
+  @nodes[office.index()].handle(revision, :decided(decision), now)
 }
 
 // A node says what it has to about a revision, if anything.
@@ -168,5 +172,5 @@ pub fn Hall.deliver(edit self, message: Message, now: Minute) {
     @node(message.to).outcome(message.revision) == outcome
   }
 
-  @nodes[Int(message.to)].handle(message.revision, :heard(message.word), now)
+  @nodes[message.to.index()].handle(message.revision, :heard(message.word), now)
 }

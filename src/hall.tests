@@ -1,8 +1,9 @@
+import ./names { clerk, finance, mayor, standard_route }
 import ./node { Outcome }
 import ./reachable { cheap, costly, open_records }
 
 fn Hall.start(edit self, terms: Terms) -> Revision {
-  @submit(0, terms, terms.route(), 0) else panic("the document can have a revision")
+  @submit(0, terms, standard_route(terms), 0) else panic("the document can have a revision")
 }
 
 // Each of these offices in turn sends its message, and it arrives.
@@ -22,35 +23,35 @@ fn Hall.approve(edit self, revision: Revision, desks: [Office]) {
 }
 
 fn Hall.offices_with(self, revision: Revision, outcome: Outcome) -> List<Office> {
-  Office.all.filter(office => @node(office).outcome(revision) == outcome)
+  names.offices.filter(office => @node(office).outcome(revision) == outcome)
 }
 
 test "a folder travels to the last desk, and its outcome travels back" {
   var hall = Hall.new()
   revision = hall.start(costly)
-  hall.approve(revision, [:clerk, :finance, :mayor])
-  approved = Outcome { verdict: :approved, by: :mayor }
-  expect hall.offices_with(revision, approved) == [:mayor]
+  hall.approve(revision, [clerk, finance, mayor])
+  approved = Outcome { verdict: :approved, by: mayor }
+  expect hall.offices_with(revision, approved) == [mayor]
 
-  hall.pass(revision, [:mayor, :finance, :clerk])
-  expect hall.offices_with(revision, approved) == [:author, :clerk, :finance, :mayor]
-  expect hall.submit(0, cheap, cheap.route(), 0) is none
+  hall.pass(revision, [mayor, finance, clerk])
+  expect hall.offices_with(revision, approved) == [:author, clerk, finance, mayor]
+  expect hall.submit(0, cheap, standard_route(cheap), 0) is none
 }
 
 test "a revision waits for the last one to come back, and starts with no stamps" {
   var hall = Hall.new()
   first = hall.start(costly)
-  hall.approve(first, [:clerk, :finance])
-  hall.pass(first, [:finance])
-  hall.decide(:mayor, first, :send_back, 0)
-  hall.pass(first, [:mayor, :finance])
-  expect hall.submit(0, cheap, cheap.route(), 0) is none
+  hall.approve(first, [clerk, finance])
+  hall.pass(first, [finance])
+  hall.decide(mayor, first, :send_back, 0)
+  hall.pass(first, [mayor, finance])
+  expect hall.submit(0, cheap, standard_route(cheap), 0) is none
 
-  hall.pass(first, [:clerk])
+  hall.pass(first, [clerk])
   second = hall.start(cheap)
   expect second
-    == Revision { document: 0, number: 2, terms: cheap, route: Frozen.of(cheap.route()) }
-  expect Office.all.filter(office => hall.node(office).has_stamped(second)) == [:author]
+    == Revision { document: 0, number: 2, terms: cheap, route: Frozen.of(standard_route(cheap)) }
+  expect names.offices.filter(office => hall.node(office).has_stamped(second)) == [:author]
 
   // The first revision's messages all arrive again, late.
   before = hall.nodes
@@ -62,38 +63,38 @@ test "a rejected document can't be revised" {
   var hall = Hall.new()
   revision = hall.start(cheap)
   hall.pass(revision, [:author])
-  hall.decide(:clerk, revision, :reject, 0)
-  hall.pass(revision, [:clerk])
-  expect hall.submit(0, cheap, cheap.route(), 0) is none
+  hall.decide(clerk, revision, :reject, 0)
+  hall.pass(revision, [clerk])
+  expect hall.submit(0, cheap, standard_route(cheap), 0) is none
 }
 
 test "a withdrawal that races the final approval ends the same way at every desk" {
   is_in_time = each(true, false)
   var hall = Hall.new()
   revision = hall.start(costly)
-  hall.approve(revision, [:clerk, :finance])
-  hall.pass(revision, [:finance])
+  hall.approve(revision, [clerk, finance])
+  hall.pass(revision, [finance])
   expect hall.withdraw(0, 0) == revision
-  hall.pass(revision, [:author, :clerk])
+  hall.pass(revision, [:author, clerk])
 
-  if is_in_time { hall.pass(revision, [:finance]) }
-  hall.decide(:mayor, revision, :approve, 0)
-  hall.pass(revision, [:finance, :mayor, :finance, :clerk])
+  if is_in_time { hall.pass(revision, [finance]) }
+  hall.decide(mayor, revision, :approve, 0)
+  hall.pass(revision, [finance, mayor, finance, clerk])
 
-  outcome = Outcome { verdict: if is_in_time { :withdrawn } else { :approved }, by: :mayor }
-  expect hall.offices_with(revision, outcome) == [:author, :clerk, :finance, :mayor]
-  expect hall.node(:mayor).has_stamped(revision) == not is_in_time
+  outcome = Outcome { verdict: if is_in_time { :withdrawn } else { :approved }, by: mayor }
+  expect hall.offices_with(revision, outcome) == [:author, clerk, finance, mayor]
+  expect hall.node(mayor).has_stamped(revision) == not is_in_time
 }
 
 test "a withdrawal that crosses a send-back still stops the next revision" {
   var hall = Hall.new()
   revision = hall.start(cheap)
   hall.pass(revision, [:author])
-  hall.decide(:clerk, revision, :send_back, 0)
+  hall.decide(clerk, revision, :send_back, 0)
   expect hall.withdraw(0, 0) == revision
-  hall.pass(revision, [:author, :clerk])
-  expect hall.node(:author).outcome(revision) == Outcome { verdict: :sent_back, by: :clerk }
-  expect hall.submit(0, cheap, cheap.route(), 0) is none
+  hall.pass(revision, [:author, clerk])
+  expect hall.node(:author).outcome(revision) == Outcome { verdict: :sent_back, by: clerk }
+  expect hall.submit(0, cheap, standard_route(cheap), 0) is none
 }
 
 // Whatever was on its way is lost, and from then on nothing is. Each open desk acts once.

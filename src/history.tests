@@ -1,7 +1,7 @@
 // Works out what the report should say at any minute, from nothing but the text of a run's trace.
 import ./minutes
-import ./route { Office }
 import ./scenario { Document }
+import ./town { Town }
 
 // One line of the trace. The subject is a revision such as roof/2, or a document that's withdrawn.
 pub data Entry { time: Int, office: Text, subject: Text, state: Text }
@@ -22,7 +22,7 @@ pub fn unpadded(report: Str) -> List<Text> {
 }
 
 // The unpadded report on a document, once these entries have happened.
-pub fn report_on(document: Document, entries: [Entry]) -> List<Text> {
+pub fn report_on(document: Document, town: Town, entries: [Entry]) -> List<Text> {
   is_withdrawn = entries.any(entry => entry.subject == document.name)
   var headline = if is_withdrawn { "not submitted, and withdrawn" } else { "not submitted" }
   var tables = List<Text>()
@@ -32,10 +32,12 @@ pub fn report_on(document: Document, entries: [Entry]) -> List<Text> {
     if saves.is_empty() { break }
     headline = headline_for(number, saves, is_withdrawn)
     tables.push(
-      "revision {number}: {draft.terms.kind} of {draft.terms.amount.text().with_commas()}"
+      "revision {number}: {town.kinds.key_at(draft.terms.kind)} of {draft.terms.amount.text().with_commas()}"
     )
     tables.push("office stamp outcome since")
-    for office in draft.terms.route().offices { tables.push(row(office, saves)) }
+    for office in town.route_for(draft.terms).offices() {
+      tables.push(row(town.name_of(office), saves))
+    }
   }
 
   ["{document.name}: {headline}"] + tables
@@ -56,8 +58,8 @@ fn headline_for(number: Int, saves: [Entry], is_withdrawn: Bool) -> Text {
   ending.state
 }
 
-fn row(office: Office, saves: [Entry]) -> Text {
-  own = saves.filter(save => save.office == office.name)
+fn row(office: Str, saves: [Entry]) -> Text {
+  own = saves.filter(save => save.office == office)
   latest = own.last() else return "{office} - not reached"
   stamped = own.first_where(save => save.state == "pledged, waiting" or save.state == "approved")
   "{office} {stamped.map(save => minutes.format(save.time)) else "-"} {latest.state} {minutes.format(latest.time)}"

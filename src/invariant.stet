@@ -2,19 +2,19 @@
 part of hall
 
 spec fn record_at(nodes: Nodes, office: Office, revision: Revision) -> Record? {
-  nodes[Int(office)].ledger.get(revision)
+  nodes[office.index()].ledger.get(revision)
 }
 
 // The folder has got as far as this office, so every office before it has stamped it.
 spec fn has_reached(nodes: Nodes, office: Office, revision: Revision) -> Bool {
   revision.route.needs(office) and every earlier: Office {
-    if revision.route.is_before(earlier, office) { nodes[Int(earlier)].has_stamped(revision) }
+    if revision.route.is_before(earlier, office) { nodes[earlier.index()].has_stamped(revision) }
   }
 }
 
 // The desk that the outcome names has saved that outcome.
 spec fn was_decided(nodes: Nodes, revision: Revision, outcome: Outcome) -> Bool {
-  nodes[Int(outcome.by)].outcome(revision) == outcome
+  nodes[outcome.by.index()].outcome(revision) == outcome
 }
 
 spec fn is_sound_record(nodes: Nodes, office: Office, revision: Revision, record: Record) -> Bool {

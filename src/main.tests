@@ -3,6 +3,7 @@ import random
 import server/scenarios { CommandResult, run_command }
 import ./generated
 import ./history
+import ./town { Town }
 
 fn with_tool(scene: fn()) { scenarios.run(main, autostart: false, scene) }
 
@@ -393,21 +394,22 @@ fn expect_history(plan: scenario.Scenario, arguments: Str, entries: [history.Ent
   run = run_command(arguments, input: generated.written(plan))
   expect run.exit_code == 0
   lines = history.unpadded(run.stdout)
-  expect lines == plan.documents.flat_map(document => history.report_on(document, entries))
-  for document in plan.documents { expect_no_false_effect(document, lines) }
+  expect lines
+    == plan.documents.flat_map(document => history.report_on(document, plan.town, entries))
+  for document in plan.documents { expect_no_false_effect(document, plan.town, lines) }
 }
 
 // A revision that's said to be in effect had no objection, and its table has a stamp in every row.
-fn expect_no_false_effect(document: scenario.Document, lines: [Text]) {
+fn expect_no_false_effect(document: scenario.Document, town: Town, lines: [Text]) {
   for index, draft in document.drafts {
     headline = "{document.name}: revision {index + 1} is in effect"
     start = lines.find_where(line => line.starts_with(headline)) else continue
     expect draft.objection is none
     title = lines[start..].find_where(line => line.starts_with("revision {index + 1}:"))
       else panic("the revision has a table")
-    for position, office in draft.terms.route().offices {
+    for position, office in town.route_for(draft.terms).offices() {
       row = lines[start + title + 2 + position].words().list()
-      expect row[0] == office.name and minutes.parse(row[1]) is not none
+      expect row[0] == town.name_of(office) and minutes.parse(row[1]) is not none
     }
   }
 }

@@ -25,7 +25,7 @@ pub data Network {
 // A network that's ready to carry messages, with its cuts indexed by line and time.
 pub type Carrier { network: Network, cut_times: Map<Line, CutTimes> }
 
-// The offices at its ends, with the lower number first.
+// The offices at its ends, with the lower index first.
 type Line = (Office, Office)
 
 // When one line's cuts start and end. Each list is sorted by itself.
@@ -65,5 +65,5 @@ fn Carrier.is_cut(self, line: Line, now: Minute) -> Bool {
 }
 
 fn line_between(one: Office, other: Office) -> Line {
-  if Int(one) < Int(other) { (one, other) } else { (other, one) }
+  if one.index() < other.index() { (one, other) } else { (other, one) }
 }

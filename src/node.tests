@@ -1,7 +1,9 @@
+import ./names { clerk, finance, purchase, standard_route }
+
 // Its route is author, clerk, finance.
 fn chairs() -> Revision {
-  terms = Terms { kind: :purchase, amount: 900 }
-  Revision { document: 0, number: 1, terms, route: Frozen.of(terms.route()) }
+  terms = Terms { kind: purchase, amount: 900 }
+  Revision { document: 0, number: 1, terms, route: Frozen.of(standard_route(terms)) }
 }
 
 // Gives a new node these inputs, a minute apart.
@@ -16,62 +18,61 @@ fn says(node: Node, to: Office, word: Word) -> Bool {
 }
 
 test "the author's signature sends the folder to the first desk" {
-  expect says(after(:author, [:signed]), :clerk, :folder)
+  expect says(after(:author, [:signed]), clerk, :folder)
 }
 
 test "a desk says nothing until it has decided" {
-  expect after(:clerk, []).message_about(chairs()) is none
-  expect after(:clerk, [:heard(:folder)]).message_about(chairs()) is none
+  expect after(clerk, []).message_about(chairs()) is none
+  expect after(clerk, [:heard(:folder)]).message_about(chairs()) is none
 }
 
 test "a desk can't approve a folder that it hasn't got" {
-  expect after(:clerk, [:decided(:approve)]).ledger.is_empty()
+  expect after(clerk, [:decided(:approve)]).ledger.is_empty()
 }
 
 test "a desk stamps a folder and forwards it, and a repeat changes nothing" {
-  clerk = after(:clerk, [:heard(:folder), :decided(:approve), :heard(:folder)])
-  expect clerk.ledger[chairs()] == Record { stage: :forwarded, since: 1, stamp: 1 }
-  expect says(clerk, :finance, :folder)
+  desk = after(clerk, [:heard(:folder), :decided(:approve), :heard(:folder)])
+  expect desk.ledger[chairs()] == Record { stage: :forwarded, since: 1, stamp: 1 }
+  expect says(desk, finance, :folder)
 }
 
 test "the last desk's approval is the outcome" {
-  finance = after(:finance, [:heard(:folder), :decided(:approve)])
-  expect finance.ledger[chairs()]
-    == Record { stage: closed(:approved, :finance), since: 1, stamp: 1 }
-  expect says(finance, :clerk, :outcome(Outcome { verdict: :approved, by: :finance }))
+  desk = after(finance, [:heard(:folder), :decided(:approve)])
+  expect desk.ledger[chairs()] == Record { stage: closed(:approved, finance), since: 1, stamp: 1 }
+  expect says(desk, clerk, :outcome(Outcome { verdict: :approved, by: finance }))
 }
 
 test "a desk that objects doesn't stamp" {
   (decision, verdict) = each((Decision.send_back, Verdict.sent_back), (:reject, :rejected))
-  clerk = after(:clerk, [:heard(:folder), :decided(decision)])
-  expect clerk.ledger[chairs()].stamp is none
-  expect says(clerk, :author, :outcome(Outcome { verdict, by: :clerk }))
+  desk = after(clerk, [:heard(:folder), :decided(decision)])
+  expect desk.ledger[chairs()].stamp is none
+  expect says(desk, :author, :outcome(Outcome { verdict, by: clerk }))
 }
 
 test "a desk that has forwarded a folder can't change its mind" {
-  clerk = after(:clerk, [:heard(:folder), :decided(:approve), :decided(each(Decision.all))])
-  expect clerk.ledger[chairs()] == Record { stage: :forwarded, since: 1, stamp: 1 }
+  desk = after(clerk, [:heard(:folder), :decided(:approve), :decided(each(Decision.all))])
+  expect desk.ledger[chairs()] == Record { stage: :forwarded, since: 1, stamp: 1 }
 }
 
 test "a desk passes an outcome back, keeps its stamp, and answers only a repeated folder" {
-  outcome = Outcome { verdict: :sent_back, by: :finance }
-  clerk = after(:clerk, [:heard(:folder), :decided(:approve), :heard(:outcome(outcome))])
-  expect clerk.ledger[chairs()] == Record { stage: :closed(outcome), since: 2, stamp: 1 }
-  expect says(clerk, :author, :outcome(outcome))
+  outcome = Outcome { verdict: :sent_back, by: finance }
+  desk = after(clerk, [:heard(:folder), :decided(:approve), :heard(:outcome(outcome))])
+  expect desk.ledger[chairs()] == Record { stage: :closed(outcome), since: 2, stamp: 1 }
+  expect says(desk, :author, :outcome(outcome))
 
-  repeat = Message { from: :author, to: :clerk, revision: chairs(), word: :folder }
-  expect clerk.owes_answer(repeat)
-  expect not clerk.owes_answer(Message { ..repeat, from: :finance, word: :outcome(outcome) })
-  expect not after(:clerk, [:heard(:folder)]).owes_answer(repeat)
+  repeat = Message { from: :author, to: clerk, revision: chairs(), word: :folder }
+  expect desk.owes_answer(repeat)
+  expect not desk.owes_answer(Message { ..repeat, from: finance, word: :outcome(outcome) })
+  expect not after(clerk, [:heard(:folder)]).owes_answer(repeat)
 }
 
 test "a desk that has forwarded a folder passes a withdrawal on, and stays pledged" {
-  clerk = after(:clerk, [:heard(:folder), :decided(:approve), :heard(:withdrawal), :heard(:folder)])
-  expect clerk.ledger[chairs()] == Record { stage: :chasing, since: 2, stamp: 1 }
-  expect says(clerk, :finance, :withdrawal)
+  desk = after(clerk, [:heard(:folder), :decided(:approve), :heard(:withdrawal), :heard(:folder)])
+  expect desk.ledger[chairs()] == Record { stage: :chasing, since: 2, stamp: 1 }
+  expect says(desk, finance, :withdrawal)
 }
 
 test "a withdrawal that overtakes its folder stops it" {
-  clerk = after(:clerk, [:heard(:withdrawal), :heard(:folder), :decided(:approve)])
-  expect clerk.ledger[chairs()] == Record { stage: closed(:withdrawn, :clerk), since: 0 }
+  desk = after(clerk, [:heard(:withdrawal), :heard(:folder), :decided(:approve)])
+  expect desk.ledger[chairs()] == Record { stage: closed(:withdrawn, clerk), since: 0 }
 }

@@ -1,10 +1,11 @@
 // Every state that one document can reach, with a costly revision and then a cheap one.
 import ./hall { Hall }
+import ./names { purchase, standard_route }
 import ./node { Decision, Revision }
 import ./route { Office, Terms }
 
-pub const cheap = Terms { kind: :purchase, amount: 900 }      // author, clerk, finance
-pub const costly = Terms { kind: :purchase, amount: 20_000 }  // author, clerk, finance, mayor
+pub const cheap = Terms { kind: purchase, amount: 900 }      // author, clerk, finance
+pub const costly = Terms { kind: purchase, amount: 20_000 }  // author, clerk, finance, mayor
 
 pub fn halls() -> List<Hall> {
   var found: List<Hall> = [Hall.new()], seen = Set.of([fingerprint(Hall.new())]), explored = 0
@@ -31,7 +32,7 @@ fn successors(from: Hall) -> List<Hall> {
   if (latest?.number else 0) < 2 {
     next.push(changed(from, (edit hall) => {
       terms = if latest is none { costly } else { cheap }
-      _ = hall.submit(0, terms, terms.route(), 0)
+      _ = hall.submit(0, terms, standard_route(terms), 0)
     }))
   }
 
@@ -51,7 +52,7 @@ fn successors(from: Hall) -> List<Hall> {
 
 fn changed(take hall: Hall, step: fn(edit Hall)) -> Hall {
   step(edit hall)
-  for office in Office.all {
+  for office in names.offices {
     for revision in hall.node(office).ledger.keys() { _ = hall.send(office, revision) }
   }
 
@@ -60,7 +61,7 @@ fn changed(take hall: Hall, step: fn(edit Hall)) -> Hall {
 
 pub fn open_records(hall: Hall) -> List<(Office, Revision)> {
   var open = List<(Office, Revision)>()
-  for office in Office.all {
+  for office in names.offices {
     for revision, record in hall.node(office).ledger {
       if record.stage is not :closed(_) { open.push((office, revision)) }
     }
@@ -70,7 +71,7 @@ pub fn open_records(hall: Hall) -> List<(Office, Revision)> {
 }
 
 fn fingerprint(hall: Hall) -> Text {
-  ledgers = Office.all.map(
+  ledgers = names.offices.map(
     office => hall.node(office).ledger.map((revision, record) => "{revision.number} {record}")
   )
   messages = hall.sent.map(message => "{message.revision.number} {message.to} {message.word}")

@@ -14,7 +14,7 @@ spec fn pending(agenda: Heap<Appointment>, event: Event) -> Int {
 // If this record is open, a timer for its present stage and boot is running, or else its node is
 // down.
 spec fn is_tended(simulation: Simulation, office: Office, revision: Revision) -> Bool {
-  power = simulation.power[Int(office)]
+  power = simulation.power[office.index()]
   if simulation.hall.node(office).ledger.get(revision) is some(record)
       and record.stage is not :closed(_)
       and power.outages == 0 {
@@ -24,7 +24,7 @@ spec fn is_tended(simulation: Simulation, office: Office, revision: Revision) ->
 }
 
 spec fn is_current(simulation: Simulation, timer: Timer) -> Bool {
-  timer.boot == simulation.power[Int(timer.office)].boot
+  timer.boot == simulation.power[timer.office.index()].boot
     and simulation.hall.node(timer.office).ledger.get(timer.revision)?.stage == timer.stage
 }
 
@@ -40,7 +40,7 @@ spec fn has_just_sent(simulation: Simulation, office: Office, revision: Revision
 
 // How many of a node's outages, present and to come, have no end on the agenda.
 spec fn endless_outages(simulation: Simulation, office: Office) -> Int {
-  simulation.power[Int(office)].outages
+  simulation.power[office.index()].outages
     + pending(simulation.agenda, :power_fails(office))
     - pending(simulation.agenda, :power_returns(office))
 }

@@ -5,15 +5,17 @@ import ./minutes
 import ./node { DocumentId, Outcome, Record, Revision }
 import ./route { Office, Terms }
 import ./simulation { Simulation }
+import ./town { Town }
 
 pub fn format(simulation: Simulation) -> Text {
   hall = simulation.hall
+  town = simulation.scenario.town
   revisions = hall.node(:author).ledger.keys().group_by(revision => revision.document)
   var sections = List<Text>()
   for id, document in simulation.scenario.documents {
-    var section = "{document.name}: {status(hall, id)}\n"
+    var section = "{document.name}: {status(hall, id, town)}\n"
     if revisions.get(id) is some(submitted) {
-      for revision in submitted { section.add(format_revision(hall, revision)) }
+      for revision in submitted { section.add(format_revision(hall, revision, town)) }
     }
 
     sections.push(section)
@@ -22,7 +24,7 @@ pub fn format(simulation: Simulation) -> Text {
   sections.join("\n")
 }
 
-fn status(hall: Hall, document: DocumentId) -> Text {
+fn status(hall: Hall, document: DocumentId, town: Town) -> Text {
   // It names a revision as in effect only if every desk on its route has stamped that revision.
   claim if result.starts_with("revision") {
     hall.author.latest.get(document) is some(revision)
@@ -73,8 +75,8 @@ fn status(hall: Hall, document: DocumentId) -> Text {
     :approved if is_withdrawn =>
       "revision {revision.number} is in effect (the withdrawal came too late)"
     :approved => "revision {revision.number} is in effect"
-    :sent_back if is_withdrawn => "{describe_outcome(outcome)}, and withdrawn"
-    :sent_back | :rejected | :withdrawn => describe_outcome(outcome)
+    :sent_back if is_withdrawn => "{describe_outcome(outcome, town)}, and withdrawn"
+    :sent_back | :rejected | :withdrawn => describe_outcome(outcome, town)
   }
 }
 
@@ -86,13 +88,13 @@ spec fn says_in_effect(words: Str, hall: Hall, revision: Revision) -> Bool {
   }
 }
 
-fn format_revision(hall: Hall, revision: Revision) -> Text {
+fn format_revision(hall: Hall, revision: Revision, town: Town) -> Text {
   var rows: List<List<Text>> = [["office", "stamp", "outcome", "since"]]
-  for office in revision.route.offices {
-    rows.push(format_row(office, hall.node(office).ledger.get(revision)))
+  for office in revision.route.offices() {
+    rows.push(format_row(office, hall.node(office).ledger.get(revision), town))
   }
 
-  var text = "  revision {revision.number}: {describe_terms(revision.terms)}\n"
+  var text = "  revision {revision.number}: {describe_terms(revision.terms, town)}\n"
   for line in unicode.format_table(rows, [:left, :right, :left, :right]).lines() {
     text.add("    {line}\n")
   }
@@ -100,28 +102,30 @@ fn format_revision(hall: Hall, revision: Revision) -> Text {
   text
 }
 
-fn format_row(office: Office, saved: Record?) -> List<Text> {
-  record = saved else return [office.name, "-", "not reached"]
+fn format_row(office: Office, saved: Record?, town: Town) -> List<Text> {
+  record = saved else return [town.name_of(office), "-", "not reached"]
   stamp = record.stamp.map(time => minutes.format(time)) else "-"
-  [office.name, stamp, describe_record(record), minutes.format(record.since)]
+  [town.name_of(office), stamp, describe_record(record, town), minutes.format(record.since)]
 }
 
-fn describe_terms(terms: Terms) -> Text { "{terms.kind} of {terms.amount.text().with_commas()}" }
+fn describe_terms(terms: Terms, town: Town) -> Text {
+  "{town.kinds.key_at(terms.kind)} of {terms.amount.text().with_commas()}"
+}
 
-pub fn describe_record(record: Record) -> Text {
+pub fn describe_record(record: Record, town: Town) -> Text {
   match record.stage {
     :in_tray => "in the tray"
     :forwarded => "pledged, waiting"
     :chasing => "pledged, passing on the withdrawal"
-    :closed(outcome) => describe_outcome(outcome)
+    :closed(outcome) => describe_outcome(outcome, town)
   }
 }
 
-pub fn describe_outcome(outcome: Outcome) -> Text {
+pub fn describe_outcome(outcome: Outcome, town: Town) -> Text {
   match outcome.verdict {
     :approved => "approved"
-    :sent_back => "sent back by {outcome.by}"
-    :rejected => "rejected by {outcome.by}"
-    :withdrawn => "withdrawn at {outcome.by}"
+    :sent_back => "sent back by {town.name_of(outcome.by)}"
+    :rejected => "rejected by {town.name_of(outcome.by)}"
+    :withdrawn => "withdrawn at {town.name_of(outcome.by)}"
   }
 }

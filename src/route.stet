@@ -1,51 +1,63 @@
-// Which desks a document has to visit, and in what order.
+// Which desks a revision has to visit, and in what order.
+
+pub const max_desks = 50
+
+// These are positions in the town's lists, which have their names.
+pub type DeskId = u8 where it < max_desks
+pub type KindId = Size
 
 // The nodes.
-pub type Office = author | clerk | planning | legal | finance | mayor | council
+pub type Office = author | desk(DeskId)
 
-pub type Kind = purchase | grant | contract | permit
+pub const max_offices = max_desks + 1
+
+// An office's place in an array that has something for each.
+pub fn Office.index(self) -> Int {
+  match self {
+    :author => 0
+    :desk(id) => Int(id) + 1
+  }
+}
+
 pub type Money = Decimal(2)
 pub type Amount = Money where it >= 0
 
-// What a document asks for, which decides its route.
-pub data Terms { kind: Kind, amount: Amount }
+// What a document asks for.
+pub data Terms { kind: KindId, amount: Amount }
 
-pub fn Terms.needs(self, office: Office) -> Bool {
+// The desks that one revision visits in turn, after it leaves the author. They're plain bytes,
+// since a route is part of every ledger's key, and a list of DeskIds is much slower to hash.
+pub data Route { desks: List<u8> }
+  where desks.size > 0 and desks.all(id => id < max_desks) and has_no_repeat(desks)
+
+fn has_no_repeat(desks: [u8]) -> Bool {
+  every later in 0..desks.size {
+    every earlier in 0..later { desks[earlier] != desks[later] }
+  }
+}
+
+// The author, and then each desk in turn.
+pub fn Route.offices(self) -> List<Office> {
+  [Office.author] + @desks.map(id => Office.desk(DeskId(id)))
+}
+
+// How many steps the folder takes to reach this office. That's none if it's not on the route.
+fn Route.steps_to(self, office: Office) -> Int? {
   match office {
-    :author | :clerk => true
-    :planning => @kind is :permit
-    :legal => @kind is :contract or (@kind is :grant and @amount >= 5_000)
-    :finance => @kind is :grant | :contract or @amount >= 500
-    :mayor => @amount >= 10_000
-    :council => @amount >= 100_000
+    :author => 0
+    :desk(id) => try @desks.find(id) + 1
   }
 }
 
-// Asking for more money never lets a document skip a desk.
-pub proof fn more_money_skips_no_desk(less: Terms, more: Terms, office: Office) {
-  require less.kind == more.kind, less.amount <= more.amount
-  claim if less.needs(office) { more.needs(office) }
+fn Route.office_after(self, steps: Int) -> Office? {
+  if steps == 0 { :author } else { :desk(DeskId(try @desks.get(steps - 1))) }
 }
 
-pub fn Terms.route(self) -> Route {
-  Route { offices: Office.all.filter(office => @needs(office)) }
-}
-
-// The offices that one revision visits: the author, and then each of its desks in turn.
-pub data Route { offices: List<Office> }
-  where offices.size >= 2 and offices[0] is :author and has_no_repeat(offices)
-
-fn has_no_repeat(offices: [Office]) -> Bool {
-  every later in 0..offices.size {
-    every earlier in 0..later { offices[earlier] != offices[later] }
-  }
-}
-
-pub fn Route.needs(self, office: Office) -> Bool { @offices.has(office) }
+pub fn Route.needs(self, office: Office) -> Bool { @steps_to(office) is not none }
 
 // Both offices are on this route, in this order.
 pub spec fn Route.is_before(self, one: Office, other: Office) -> Bool {
-  @offices.find(one) is some(first) and @offices.find(other) is some(second) and first < second
+  @steps_to(one) is some(first) and @steps_to(other) is some(second) and first < second
 }
 
 // Where the folder goes from this office. That's none for the last desk.
@@ -55,7 +67,7 @@ pub fn Route.after(self, office: Office) -> Office? {
     if @is_before(office, other) { result is some(next) and not @is_before(other, next) }
   }
 
-  @offices.get(try @offices.find(office) + 1)
+  @office_after(try @steps_to(office) + 1)
 }
 
 // Where the outcome goes from this office. That's none for the author.
@@ -65,5 +77,5 @@ pub fn Route.before(self, office: Office) -> Office? {
     if @is_before(other, office) { result is some(previous) and not @is_before(previous, other) }
   }
 
-  @offices.get(try @offices.find(office) - 1)
+  @office_after(try @steps_to(office) - 1)
 }

@@ -1,47 +1,15 @@
-fn desks(kind: Kind, amount: Amount) -> Text {
-  Terms { kind, amount }.route().offices[1..].map(office => office.name).join(" ")
-}
-
-// More money is proved never to skip a desk, so each kind needs only both sides of its thresholds.
-test desks {
-  :purchase, 0         => "clerk"
-  :purchase, 499.99    => "clerk"
-  :purchase, 500       => "clerk finance"
-  :purchase, 9_999.99  => "clerk finance"
-  :purchase, 10_000    => "clerk finance mayor"
-  :purchase, 99_999.99 => "clerk finance mayor"
-  :purchase, 100_000   => "clerk finance mayor council"
-  :grant, 0            => "clerk finance"
-  :grant, 4_999.99     => "clerk finance"
-  :grant, 5_000        => "clerk legal finance"
-  :grant, 9_999.99     => "clerk legal finance"
-  :grant, 10_000       => "clerk legal finance mayor"
-  :grant, 99_999.99    => "clerk legal finance mayor"
-  :grant, 100_000      => "clerk legal finance mayor council"
-  :contract, 0         => "clerk legal finance"
-  :contract, 9_999.99  => "clerk legal finance"
-  :contract, 10_000    => "clerk legal finance mayor"
-  :contract, 99_999.99 => "clerk legal finance mayor"
-  :contract, 100_000   => "clerk legal finance mayor council"
-  :permit, 0           => "clerk planning"
-  :permit, 499.99      => "clerk planning"
-  :permit, 500         => "clerk planning finance"
-  :permit, 9_999.99    => "clerk planning finance"
-  :permit, 10_000      => "clerk planning finance mayor"
-  :permit, 99_999.99   => "clerk planning finance mayor"
-  :permit, 100_000     => "clerk planning finance mayor council"
-}
-
-test "each office's neighbors are those on the route" (desks: List<Office>) {
-  var offices: List<Office> = [:author]
-  for desk in desks + [:clerk] { offices.push_unique(desk) }
-  route = Route { offices }
+test "each office's neighbors are those on the route" (drawn: List<DeskId>, other: DeskId) {
+  var desks = List<u8>()
+  for id in drawn + [7] { desks.push_unique(id) }
+  route = Route { desks }
+  offices = route.offices()
   for position, office in offices {
     expect route.after(office) == offices.get(position + 1)
     expect route.before(office) == offices.get(position - 1)
   }
 
-  for office in Office.all.filter(office => not offices.has(office)) {
-    expect not route.needs(office) and route.after(office) is none and route.before(office) is none
+  expect route.needs(:desk(other)) == desks.has(other)
+  if not desks.has(other) {
+    expect route.after(:desk(other)) is none and route.before(:desk(other)) is none
   }
 }

@@ -2,7 +2,9 @@
 import ./minutes { Minutes }
 import ./network { Cut, Delay, Risk, Network, Percent, Period }
 import ./node { Decision }
-import ./route { Amount, Kind, Money, Office, Terms }
+import ./route { Amount, KindId, Money, Office, Terms }
+import ./standard { standard_town }
+import ./town { Town }
 
 // One revision as the author will submit it, `wait` after the start or after the last came back.
 pub data Draft { terms: Terms, wait: Minutes, objection: Objection? = none }
@@ -15,6 +17,7 @@ pub data Document { name: Text, drafts: List<Draft>, withdraw_at: Minutes? = non
 pub data Outage { office: Office, period: Period }
 
 pub data Scenario {
+  town: Town = standard_town(),
   documents: List<Document> = [],
   review_times: Map<Office, Minutes> = Map(),
   network: Network = Network {},
@@ -77,22 +80,22 @@ fn Reader.read_line(edit self, line: [u8]) {
       }
 
       @names.add(name)
-      terms = Terms { kind: read_kind(kind), amount: read_amount(amount) }
+      terms = Terms { kind: @read_kind(kind), amount: read_amount(amount) }
       @scenario.documents.push(Document { name, drafts: [Draft { terms, wait: read_time(time) }] })
     }
-    ["send-back", "by", desk] => @last_document().object(read_desk(desk), :send_back)
-    ["reject", "by", desk] => @last_document().object(read_desk(desk), :reject)
+    ["send-back", "by", desk] => @object(desk, :send_back)
+    ["reject", "by", desk] => @object(desk, :reject)
     ["revise", "to", amount, "after", time] =>
       @last_document().revise(read_amount(amount), read_time(time))
     ["withdraw", "at", time] => @last_document().withdraw(read_time(time))
-    ["review", desk, time] => @scenario.review_times[read_desk(desk)] = read_time(time)
+    ["review", desk, time] => @scenario.review_times[@read_desk(desk)] = read_time(time)
     ["loss", chance] => @scenario.network.loss = read_risk(chance)
     ["repeats", chance] => @scenario.network.repeats = read_percent(chance)
     ["delay", least, "to", most] => @scenario.network.delay = read_delay(least, most)
     ["cut", one, other, "from", from, "to", to] =>
-      @scenario.network.cuts.push(read_cut(one, other, read_period(from, to)))
+      @scenario.network.cuts.push(@read_cut(one, other, read_period(from, to)))
     ["outage", office, "from", from, "to", to] =>
-      @scenario.outages.push(Outage { office: read_office(office), period: read_period(from, to) })
+      @scenario.outages.push(Outage { office: @read_office(office), period: read_period(from, to) })
     ["crashes", chance] => @scenario.crashes = read_risk(chance)
     [first, ..] => fail BadLine { message: expected_form(first) }
   }
@@ -126,17 +129,19 @@ fn Reader.last_document(self) -> edit Document fails BadLine {
   @scenario.documents[@scenario.documents.size - 1]
 }
 
-fn Document.object(edit self, desk: Office, decision: Decision) {
-  edit draft = @drafts[@drafts.size - 1]
+fn Reader.object(edit self, name: Str, decision: Decision) {
+  latest = @last_document().drafts.size - 1
+  desk = @read_desk(name)
+  draft = @last_document().drafts[latest]
   if draft.objection is not none {
     fail BadLine { message: "this revision already has an objection" }
   }
 
-  if not draft.terms.needs(desk) {
-    fail BadLine { message: "{desk} isn't on this revision's route" }
+  if not @scenario.town.route_for(draft.terms).needs(desk) {
+    fail BadLine { message: "{name} isn't on this revision's route" }
   }
 
-  draft.objection = Objection { desk, decision }
+  @last_document().drafts[latest].objection = Objection { desk, decision }
 }
 
 fn Document.revise(edit self, amount: Amount, wait: Minutes) {
@@ -160,20 +165,22 @@ fn Document.withdraw(edit self, time: Minutes) {
   @withdraw_at = time
 }
 
-fn read_kind(word: Str) -> Kind {
-  Kind.from_name(word) else fail BadLine {
-    message: "a kind is one of {Kind.all.map(kind => kind.name).join(", ")}, not {word}",
+fn Reader.read_kind(self, word: Str) -> KindId {
+  kinds = @scenario.town.kinds
+  kinds.position(word)
+    else fail BadLine { message: "a kind is one of {kinds.keys().join(", ")}, not {word}" }
+}
+
+fn Reader.read_office(self, word: Str) -> Office {
+  town = @scenario.town
+  town.office_named(word) else {
+    names = town.offices().map(office => town.name_of(office))
+    fail BadLine { message: "an office is one of {names.join(", ")}, not {word}" }
   }
 }
 
-fn read_office(word: Str) -> Office {
-  Office.from_name(word) else fail BadLine {
-    message: "an office is one of {Office.all.map(office => office.name).join(", ")}, not {word}",
-  }
-}
-
-fn read_desk(word: Str) -> Office {
-  office = read_office(word)
+fn Reader.read_desk(self, word: Str) -> Office {
+  office = @read_office(word)
   if office is :author {
     fail BadLine { message: "the author doesn't review documents" }
   }
@@ -208,8 +215,8 @@ fn read_delay(shortest: Str, longest: Str) -> Delay {
   Delay { least, most }
 }
 
-fn read_cut(one: Str, other: Str, period: Period) -> Cut {
-  cut = Cut { one: read_office(one), other: read_office(other), period }
+fn Reader.read_cut(self, one: Str, other: Str, period: Period) -> Cut {
+  cut = Cut { one: @read_office(one), other: @read_office(other), period }
   if cut.one == cut.other {
     fail BadLine { message: "a cut is between two different offices" }
   }

@@ -1,5 +1,6 @@
 import random
 import ./generated
+import ./names { clerk, finance, mayor, purchase }
 
 test "a document's lines apply to its latest revision" {
   scenario = parse("""
@@ -16,20 +17,20 @@ test "a document's lines apply to its latest revision" {
       name: "roof",
       drafts: [
         Draft {
-          terms: Terms { kind: :purchase, amount: 48_000 },
+          terms: Terms { kind: purchase, amount: 48_000 },
           wait: 5,
-          objection: Objection { desk: :mayor, decision: :send_back },
+          objection: Objection { desk: mayor, decision: :send_back },
         },
         Draft {
-          terms: Terms { kind: :purchase, amount: 9_500.50 },
+          terms: Terms { kind: purchase, amount: 9_500.50 },
           wait: 60,
-          objection: Objection { desk: :finance, decision: :reject },
+          objection: Objection { desk: finance, decision: :reject },
         },
       ],
       withdraw_at: 1440,
     },
   ]
-  expect scenario.review_time(:mayor) == 120 and scenario.review_time(:clerk) == 20
+  expect scenario.review_time(mayor) == 120 and scenario.review_time(clerk) == 20
 }
 
 test "a line about a document has to follow one" {
@@ -37,6 +38,11 @@ test "a line about a document has to follow one" {
     line_number: 2,
     message: "this has to follow a document",
   }
+}
+
+expect parse("reject by cook") fails Mistake {
+  line_number: 1,
+  message: "this has to follow a document",
 }
 
 // What's wrong with these lines, after a document that needs the clerk and finance.

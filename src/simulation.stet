@@ -6,7 +6,7 @@ import random
 import ./hall { Hall, takes_nothing_back }
 import ./network { Carrier }
 import ./node { DocumentId, Message, Minute, Record, Revision, Stage }
-import ./route { Office }
+import ./route { Office, max_offices }
 import ./scenario { Outage, Scenario }
 
 // How long a node waits for an outcome before it repeats itself. A withdrawal is more urgent, since
@@ -56,7 +56,7 @@ pub type Simulation {
   rng: random.Rng,
   agenda: Heap<Appointment> = Heap(),
   scheduled: Int = 0,
-  power: [Power; Office.all.size] = [Power {}; Office.all.size],
+  power: [Power; max_offices] = [Power {}; max_offices],
   // These two wait for the author's node to be up.
   withdrawals: Deque<DocumentId> = Deque(),
   submissions: Deque<Submission> = Deque(),
@@ -156,12 +156,12 @@ fn Simulation.schedule(edit self, wait: Minute, event: Event) {
   @scheduled += 1
 }
 
-fn Simulation.is_down(self, office: Office) -> Bool { @power[Int(office)].outages > 0 }
+fn Simulation.is_down(self, office: Office) -> Bool { @power[office.index()].outages > 0 }
 
 fn Simulation.cut_power(edit self, office: Office) {
   if not @is_down(office) { @happenings.push(:went_down(office)) }
-  @power[Int(office)].outages += 1
-  @power[Int(office)].boot += 1
+  @power[office.index()].outages += 1
+  @power[office.index()].boot += 1
 }
 
 // A node that restarts has only its ledger to go by. The author's first brings that up to date with
@@ -175,7 +175,7 @@ fn Simulation.restore_power(edit self, office: Office) {
       == endless_outages(old self, other) - if other == office { 1 } else { 0 }
   }
 
-  @power[Int(office)].outages -= 1
+  @power[office.index()].outages -= 1
   if @is_down(office) { return }
   @happenings.push(:came_up(office))
   chased = if office is :author { @take_up_withdrawals() } else { Set<Revision>() }
@@ -221,7 +221,7 @@ fn Simulation.start_timer(edit self, office: Office, revision: Revision) {
     :closed(_) => return
   }
 
-  @schedule(wait, :timer(Timer { office, boot: @power[Int(office)].boot, revision, stage }))
+  @schedule(wait, :timer(Timer { office, boot: @power[office.index()].boot, revision, stage }))
 }
 
 fn Simulation.ring(edit self, timer: Timer) {
@@ -234,7 +234,7 @@ fn Simulation.ring(edit self, timer: Timer) {
   }
 
   Timer { office, boot, revision, stage } = timer
-  if boot != @power[Int(office)].boot or stage != @hall.node(office).ledger[revision].stage {
+  if boot != @power[office.index()].boot or stage != @hall.node(office).ledger[revision].stage {
     return
   }
 
@@ -279,9 +279,10 @@ fn Simulation.take_up_submissions(edit self) {
     if @may_crash(:author) { return }
     Submission { document, draft } = @submissions.pop_front() else panic("there's a submission")
     terms = @scenario.documents[document].drafts[draft].terms
+    route = @scenario.town.route_for(terms)
 
     // This is none if the author has withdrawn the document meanwhile.
-    if @hall.submit(document, terms, terms.route(), @now) is some(revision) {
+    if @hall.submit(document, terms, route, @now) is some(revision) {
       @follow_up(:author, revision)
     }
   }

@@ -1,21 +1,23 @@
 // Whole runs: of generated scenarios with every kind of fault at once, and from every small state.
 import ./generated { any_scenario, any_scenario_with_absent_author, on_paper }
 import ./minutes
+import ./names
 import ./network { Cut, Delay, Network, Period }
 import ./node { Outcome, Verdict }
 import ./reachable { cheap, costly }
 import ./scenario { Document, Draft }
+import ./town { Town }
 import ./watcher { Watcher, is_cut }
 
 // The office is on the revision's route, and no later than `last`.
 fn comes_by(revision: Revision, office: Office, last: Office) -> Bool {
-  offices = revision.route.offices
+  offices = revision.route.offices()
   offices.find(last) is some(end) and offices[..=end].has(office)
 }
 
 // Every office up to the one that ended a revision knows how, and no later one ever saw it.
-fn expect_settled(hall: Hall, revision: Revision, outcome: Outcome) {
-  for office in Office.all {
+fn expect_settled(hall: Hall, town: Town, revision: Revision, outcome: Outcome) {
+  for office in town.offices() {
     record = hall.node(office).ledger.get(revision)
     was_reached = comes_by(revision, office, outcome.by)
     expect record?.stage == if was_reached { some(Stage.closed(outcome)) } else { none }
@@ -25,23 +27,23 @@ fn expect_settled(hall: Hall, revision: Revision, outcome: Outcome) {
 }
 
 // Returns how the document's last revision ended, or none if it was withdrawn before it had one.
-fn expect_like_paper(hall: Hall, id: DocumentId, document: Document) -> Verdict? {
+fn expect_like_paper(hall: Hall, town: Town, id: DocumentId, document: Document) -> Verdict? {
   revisions = hall.node(:author).ledger.keys().filter(revision => revision.document == id)
   if document.withdraw_at is none { expect revisions.size == document.drafts.size }
   var verdicts = List<Verdict>()
   for index, revision in revisions {
     terms = document.drafts[index].terms
-    expect revision
-      == Revision { document: id, number: index + 1, terms, route: Frozen.of(terms.route()) }
+    route = town.route_for(terms)
+    expect revision == Revision { document: id, number: index + 1, terms, route: Frozen.of(route) }
     outcome = hall.node(:author).outcome(revision) else panic("the author never heard")
-    expected = on_paper(document.drafts[index])
+    expected = on_paper(document.drafts[index], route)
     if outcome.verdict is :withdrawn {
       expect document.withdraw_at is not none and comes_by(revision, outcome.by, expected.by)
     } else {
       expect outcome == expected
     }
 
-    expect_settled(hall, revision, outcome)
+    expect_settled(hall, town, revision, outcome)
     verdicts.push(outcome.verdict)
   }
 
@@ -69,7 +71,7 @@ fn play(seed: Int, draw: fn(edit random.Rng) -> Scenario = any_scenario) -> List
 
   List.filled_by(
     plan.documents.size,
-    id => expect_like_paper(simulation.hall, id, plan.documents[id]),
+    id => expect_like_paper(simulation.hall, plan.town, id, plan.documents[id]),
   )
 }
 
@@ -113,9 +115,10 @@ test "the generated cuts stop every kind of message, on every line that a route 
       for happening in simulation.happenings {
         if happening is :sent(message, copies) and is_cut(plan, message, simulation.now) {
           expect copies == 0
+          (from, to) = (plan.town.name_of(message.from), plan.town.name_of(message.to))
           stopped.add(match message.word {
-            :outcome(_) => "{message.to}-{message.from} outcome"
-            :folder | :withdrawal => "{message.from}-{message.to} {message.word}"
+            :outcome(_) => "{to}-{from} outcome"
+            :folder | :withdrawal => "{from}-{to} {message.word}"
           })
         }
       }
@@ -153,11 +156,11 @@ test "a desk can crash on either side of saving a folder, or its decision" {
   for seed in 0..30 {
     var simulation = Simulation.new(plan, seed)
     while simulation.step() {
-      has_folder = simulation.hall.node(:clerk).ledger.size > 0
+      has_folder = simulation.hall.node(names.clerk).ledger.size > 0
       match simulation.happenings {
-        [:went_down(:clerk)] =>
+        [:went_down(names.clerk)] =>
           crashes.add(if has_folder { "before decision" } else { "before folder" })
-        [:saved(:clerk, _, record), :went_down(:clerk)] =>
+        [:saved(names.clerk, _, record), :went_down(names.clerk)] =>
           crashes.add(if record.stage is :in_tray { "after folder" } else { "after decision" })
         else => {}
       }
@@ -174,8 +177,8 @@ test "a desk can crash on either side of saving a folder, or its decision" {
 fn restarted(take hall: Hall, mended_at: minutes.Minutes) -> Simulation {
   var cuts = List<Cut>()
   if mended_at > 0 {
-    for one in Office.all {
-      for other in Office.all {
+    for one in names.offices {
+      for other in names.offices {
         cuts.push(Cut { one, other, period: Period { from: 0, to: mended_at } })
       }
     }
@@ -184,13 +187,13 @@ fn restarted(take hall: Hall, mended_at: minutes.Minutes) -> Simulation {
   drafts = [costly, cheap].map(terms => Draft { terms, wait: 0 })
   plan = Scenario {
     documents: [Document { name: "a", drafts }],
-    review_times: Map.of(Office.all[1..], desk => (desk, 0)),
+    review_times: Map.of(names.offices[1..], desk => (desk, 0)),
     network: Network { delay: Delay { least: 0, most: 0 }, cuts },
   }
 
   carrier = Carrier.new(plan.network)
   var simulation = Simulation { scenario: plan, hall, carrier, rng: random.new(1) }
-  for office in Office.all {
+  for office in names.offices {
     simulation.cut_power(office)
     simulation.schedule(0, :power_returns(office))
   }

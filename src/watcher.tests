@@ -79,7 +79,7 @@ fn Watcher.expect_restart_in_order(self, happenings: [Happening]) {
 // The disks hold just what was seen to be saved, and the author made every withdrawal.
 pub fn Watcher.see_end(self, hall: Hall) {
   expect @due.is_empty() and @submit_at.is_empty() and @down_since.is_empty()
-  expect Office.all.sum(office => hall.node(office).ledger.size) == @records.size
+  expect @plan.town.offices().sum(office => hall.node(office).ledger.size) == @records.size
   for (office, revision), record in @records {
     expect hall.node(office).ledger.get(revision) == record
   }

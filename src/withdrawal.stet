@@ -34,6 +34,6 @@ spec fn is_caught_up(simulation: Simulation) -> Bool {
 // The timer was started in an earlier boot, or else its node is still up. So none rings at a node
 // that's down.
 spec fn was_started_while_up(power: [Power], timer: Timer) -> Bool {
-  own = power[Int(timer.office)]
+  own = power[timer.office.index()]
   timer.boot < own.boot or (timer.boot == own.boot and own.outages == 0)
 }

@@ -1,0 +1,13 @@
+// The standard town's desks and kinds, for tests to name.
+import ./route { KindId, Office, Route, Terms }
+import ./standard { standard_town }
+
+pub const clerk = Office.desk(0)
+pub const legal = Office.desk(2)
+pub const finance = Office.desk(3)
+pub const mayor = Office.desk(4)
+pub const offices = standard_town().offices()
+
+pub const purchase: KindId = 0
+
+pub fn standard_route(terms: Terms) -> Route { standard_town().route_for(terms) }
