@@ -389,6 +389,122 @@ test "each way of failing has its exit code" with scenarios {
   })
 }
 
+test "a town's own routes choose the desks" with scenarios {
+  input = """
+    route purchase
+      via head
+      via treasurer from 500
+      via select-board from 25000
+    route hire
+      via personnel from 0
+      via town-manager
+    review treasurer 1h
+    document toner purchase 499.99 at 0m
+    document desks purchase 500 at 0m
+    document librarian hire 52000 at 10m
+      reject by town-manager
+    """
+  expect_report("", input, """
+    toner: revision 1 is in effect
+      revision 1: purchase of 499.99
+        office  stamp  outcome   since
+        author     0m  approved    22m
+        head      21m  approved    21m
+
+    desks: revision 1 is in effect
+      revision 1: purchase of 500.00
+        office     stamp  outcome   since
+        author        0m  approved  1h24m
+        head         21m  approved  1h23m
+        treasurer  1h22m  approved  1h22m
+
+    librarian: rejected by town-manager
+      revision 1: hire of 52,000.00
+        office        stamp  outcome                   since
+        author          10m  rejected by town-manager    54m
+        personnel       31m  rejected by town-manager    53m
+        town-manager      -  rejected by town-manager    52m
+    """)
+}
+
+test "two routes may visit the same desks in opposite orders" with scenarios {
+  input = """
+    route contract
+      via legal
+      via treasurer
+    route grant
+      via treasurer
+      via legal
+    outage treasurer from 30m to 2h
+    document roof contract 8000 at 0m
+    document choir grant 900 at 0m
+    document paving contract 30000 at 15m
+      withdraw at 1h
+    """
+  expect_report("", input, """
+    roof: revision 1 is in effect
+      revision 1: contract of 8,000.00
+        office     stamp  outcome   since
+        author        0m  approved  2h22m
+        legal        21m  approved  2h21m
+        treasurer  2h20m  approved  2h20m
+
+    choir: revision 1 is in effect
+      revision 1: grant of 900.00
+        office     stamp  outcome   since
+        author        0m  approved  2h03m
+        treasurer    21m  approved  2h02m
+        legal        42m  approved    42m
+
+    paving: withdrawn at treasurer
+      revision 1: contract of 30,000.00
+        office     stamp  outcome                 since
+        author       15m  withdrawn at treasurer  2h04m
+        legal        36m  withdrawn at treasurer  2h03m
+        treasurer      -  withdrawn at treasurer  2h02m
+    """)
+}
+
+test "the trace makes room for the longest name, even of a desk that does nothing" with scenarios {
+  input = """
+    route hire
+      via head
+      via select-board from 60000
+    document intern hire 9000 at 0m
+    """
+  expect_report("--trace", input, """
+             0m  author        saves intern/1: pledged, waiting
+             0m  author        sends intern/1 to head: folder
+             1m  head          saves intern/1: in the tray
+            21m  head          saves intern/1: approved
+            21m  head          sends intern/1 to author: approved
+            22m  author        saves intern/1: approved
+
+    intern: revision 1 is in effect
+      revision 1: hire of 9,000.00
+        office  stamp  outcome   since
+        author     0m  approved    22m
+        head      21m  approved    21m
+    """)
+}
+
+test "a route that lets a cent pass with no desk is refused" with scenarios {
+  input = """
+    route purchase
+      via head
+    route grant
+      via treasurer from 0.01
+      via mayor from 10000
+    document toner purchase 80 at 0m
+    """
+  with_tool(() => {
+    expect run_command("", input: input) == CommandResult {
+      exit_code: 1,
+      stderr: "approval: line 3: this route lets a small amount pass with no desk\n",
+    }
+  })
+}
+
 // Runs the tool with these arguments, and expects the report that follows from these entries.
 fn expect_history(plan: scenario.Scenario, arguments: Str, entries: [history.Entry]) {
   run = run_command(arguments, input: generated.written(plan))

@@ -1,10 +1,12 @@
 // Reads a scenario, which says what the people do and what goes wrong. README.md has the format.
+part route_lines
+
 import ./minutes { Minutes }
 import ./network { Cut, Delay, Risk, Network, Percent, Period }
 import ./node { Decision }
-import ./route { Amount, KindId, Money, Office, Terms }
+import ./route { Amount, KindId, Money, Office, Terms, max_desks }
 import ./standard { standard_town }
-import ./town { Town }
+import ./town { Policy, Town, Via, covers_every_amount }
 
 // One revision as the author will submit it, `wait` after the start or after the last came back.
 pub data Draft { terms: Terms, wait: Minutes, objection: Objection? = none }
@@ -47,9 +49,12 @@ pub fn Draft.decision_at(self, desk: Office) -> Decision {
 pub fn parse(bytes: [u8]) -> Scenario {
   var reader = Reader {}
   for index, line in with_plain_line_breaks(bytes).split('\n').list() {
-    reader.read_line(line) catch e { fail Mistake { line_number: index + 1, message: e.message } }
+    reader.read_line(line, index + 1) catch BadLine(bad) {
+      fail Mistake { line_number: index + 1, message: bad.message }
+    }
   }
 
+  reader.end_route()
   reader.scenario
 }
 
@@ -62,14 +67,28 @@ fn with_plain_line_breaks(bytes: [u8]) -> List<u8> {
   plain
 }
 
-type Reader { scenario: Scenario = Scenario {}, names: Set<Text> = Set() }
+type Reader {
+  scenario: Scenario = Scenario {},
+  names: Set<Text> = Set(),
+  has_routes: Bool = false,
+  is_past_routes: Bool = false,
+  open_route: OpenRoute? = none,
+}
 
-fn Reader.read_line(edit self, line: [u8]) {
+fn Reader.read_line(edit self, line: [u8], line_number: Int) {
   text = line.cut('#').0.utf8() else fail BadLine { message: "this isn't UTF-8" }
 
   // A byte-order mark may begin any line, if files were joined.
-  match text.trim_prefix("\u{feff}").words().list() {
-    [] => {}
+  words = text.trim_prefix("\u{feff}").words().list()
+  first = words.first() else return
+  if first != "via" { @end_route() }
+  if first is "route" | "via" {
+    @read_route_line(words, line_number)
+    return
+  }
+
+  @is_past_routes = true
+  match words {
     ["document", name, kind, amount, "at", time] => {
       if name.char_list().any(c => c.is_unsafe_to_print()) {
         fail BadLine { message: "a name can't have a control character" }
@@ -97,7 +116,7 @@ fn Reader.read_line(edit self, line: [u8]) {
     ["outage", office, "from", from, "to", to] =>
       @scenario.outages.push(Outage { office: @read_office(office), period: read_period(from, to) })
     ["crashes", chance] => @scenario.crashes = read_risk(chance)
-    [first, ..] => fail BadLine { message: expected_form(first) }
+    else => fail BadLine { message: @expected_form(first) }
   }
 }
 
@@ -116,12 +135,15 @@ const forms: List<Text> = [
   "crashes N%",
 ]
 
-fn expected_form(first_word: Str) -> Text {
+fn Reader.expected_form(self, first_word: Str) -> Text {
   if forms.first_where(form => form.cut(' ').0 == first_word) is some(form) {
     return "expected `{form}`"
   }
 
-  "a line starts with one of {forms.map(form => form.cut(' ').0).join(", ")}, not {first_word}"
+  // A scenario without routes prints exactly what it did before there were any.
+  route_words = if @has_routes { "route, via, " } else { "" }
+  other_words = forms.map(form => form.cut(' ').0).join(", ")
+  "a line starts with one of {route_words}{other_words}, not {first_word}"
 }
 
 fn Reader.last_document(self) -> edit Document fails BadLine {

@@ -82,6 +82,63 @@ test mistake {
 expect mistake("review cook 1h").starts_with("an office is one of author, clerk, ")
 expect mistake("stamp it").starts_with("a line starts with one of document, send-back, ")
 
+// The first mistake in a whole scenario, after its line's number.
+fn first_mistake(text: Str) -> Text {
+  _ = parse(text) catch e { return "{e.line_number}: {e.message}" }
+  "nothing"
+}
+
+test first_mistake {
+  "# ours\n\nroute a\n\n# first\nvia x\nloss 1%" => "nothing"
+  "loss 1%\nroute a\nvia x"                      => "2: routes come before every other kind of line"
+  "route a\nvia x\nloss 1%\nvia y"               => "4: routes come before every other kind of line"
+  "route a\nvia x\nloss 1%\nroute b\nvia x"      => "4: routes come before every other kind of line"
+  "\nvia x"                                      => "2: this has to follow a route"
+  "route a"                                      => "1: this route has no `via`"
+  "route a\nroute b\nvia x"                      => "1: this route has no `via`"
+  "route a\nvia x\nroute b\nloss"                => "3: this route has no `via`"
+  "route a\nvia x from 0.01\n"                   => "1: this route lets a small amount pass with no desk"
+  "route a\nvia x from 5\nroute B"               => "1: this route lets a small amount pass with no desk"
+  "route a\nvia x from 5\nvia y from 0.00"       => "nothing"
+  "route a\nvia x from 5\nvia y from -1"         => "3: expected an amount such as 1200 or 99.50, not -1"
+  "route a\nvia author"                          => "2: the author doesn't review documents"
+  "route a\nvia x\nvia y\nvia x from 5"          => "4: x is already on this route"
+  "route a\nvia x\nroute a\nvia y"               => "3: a already has a route"
+  "route"                                        => "1: expected `route KIND`"
+  "route a\nvia x from"                          => "2: expected `via DESK` or `via DESK from AMOUNT`"
+  "route author\nvia from\nvia via from 1"       => "nothing"
+  "route a\nvia x\ndocument d grant 1 at 0m"     => "3: a kind is one of a, not grant"
+  "route a\nvia x\nreview clerk 1h"              => "3: an office is one of author, x, not clerk"
+  "route a\nvia x\noutage y from 0m to 1h"       => "3: an office is one of author, x, not y"
+  "route a\nvia x\ncut x y from 0m to 1h"        => "3: an office is one of author, x, not y"
+  "route a\nvia x\nroute b\nvia y\ndocument d a 1 at 0m\nreject by y" => "6: y isn't on this revision's route"
+}
+
+expect first_mistake("route a\nvia x\nvai y")
+  .starts_with("3: a line starts with one of route, via, document, ")
+
+test "a kind's or a desk's name is up to 24 of a-z, 0-9 and -, and starts with a letter" {
+  for name in ["a", "z09-", "a--b", "abcdefghijklmnopqrstuvwx"] {
+    expect first_mistake("route {name}\nvia {name}") == "nothing"
+  }
+
+  for name in [
+    "Head", "heaD", "1st", "-a", "a_b", "a.b", "café", "é", "abcdefghijklmnopqrstuvwxy",
+  ] {
+    message = "a name is a letter from a-z and up to 23 more of a-z, 0-9 and -, not {name}"
+    expect first_mistake("route {name}\nvia x") == "1: {message}"
+    expect first_mistake("route a\nvia {name}") == "2: {message}"
+    expect first_mistake("route a\nvia {name} from 0") == "2: {message}"
+  }
+}
+
+test "a scenario has at most 50 desks, however often they're named" {
+  vias = List.filled_by(50, id => "via d{id}\n").join("")
+  expect parse("route a\n{vias}route b\n{vias}").town.desks.size == 50
+  expect first_mistake("route a\n{vias}route b\nvia d0\nvia d50")
+    == "54: a scenario has at most 50 desks"
+}
+
 // The cents that a word spells in plain digits, with at most two after the point.
 fn cents_in(word: Str) -> Int? {
   var cents = 0, digits = 0, places: Int? = none

@@ -10,10 +10,11 @@ import ./town { Town }
 // A line for each thing that happened in the latest step.
 pub fn format_step(simulation: Simulation) -> Text {
   Scenario { documents, town, .. } = simulation.scenario
+  width = max(town.desks.max_by(desk => desk.size)?.size else 0, 8)
   var lines = ""
   for happening in simulation.happenings {
     (office, text) = describe(happening, documents, town)
-    name = town.name_of(office).pad_end(8)
+    name = town.name_of(office).pad_end(width)
     lines.add("{minutes.format(simulation.now).pad_start(11)}  {name}  {text}\n")
   }
 

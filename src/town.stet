@@ -48,3 +48,11 @@ pub fn Town.office_named(self, name: Str) -> Office? {
   if name == "author" { return :author }
   :desk(DeskId(try @desks.find(name)))
 }
+
+// A desk is one node, however many routes name it. Returns none if there's no room for another.
+pub fn Town.find_or_add_desk(edit self, name: Str) -> DeskId? {
+  if @desks.find(name) is some(id) { return DeskId(id) }
+  id = try DeskId.of(@desks.size)
+  @desks.push(name)
+  id
+}

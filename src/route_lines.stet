@@ -1,0 +1,70 @@
+// Reads the `route` and `via` lines with which a scenario may begin.
+part of scenario
+
+// A route that more `via` lines may still add to.
+type OpenRoute { line_number: Int, kind: Text, vias: List<Via> = [] }
+
+const max_name_size = 24
+const name_characters = ascii_set("abcdefghijklmnopqrstuvwxyz0123456789-")
+
+fn Reader.read_route_line(edit self, words: [Str], line_number: Int) {
+  if @is_past_routes {
+    fail BadLine { message: "routes come before every other kind of line" }
+  }
+
+  match words {
+    ["route", kind] => @start_route(read_name(kind), line_number)
+    ["via", desk] => @add_via(read_name(desk), 0)
+    ["via", desk, "from", amount] => @add_via(read_name(desk), read_amount(amount))
+    ["route", ..] => fail BadLine { message: "expected `route KIND`" }
+    else => fail BadLine { message: "expected `via DESK` or `via DESK from AMOUNT`" }
+  }
+}
+
+fn Reader.start_route(edit self, kind: Str, line_number: Int) {
+  if not @has_routes { @scenario.town = Town {} }
+  @has_routes = true
+  if @scenario.town.kinds.has(kind) { fail BadLine { message: "{kind} already has a route" } }
+  @open_route = OpenRoute { line_number, kind }
+}
+
+fn Reader.add_via(edit self, name: Str, from: Amount) {
+  edit route = @open_route else fail BadLine { message: "this has to follow a route" }
+  if name == "author" {
+    fail BadLine { message: "the author doesn't review documents" }
+  }
+
+  desk = @scenario.town.find_or_add_desk(name)
+    else fail BadLine { message: "a scenario has at most {max_desks} desks" }
+  if route.vias.any(via => via.desk == desk) {
+    fail BadLine { message: "{name} is already on this route" }
+  }
+
+  route.vias.push(Via { desk, from })
+}
+
+// Gives the town the open route, if there is one. A mistake in it is one in its `route` line.
+fn Reader.end_route(edit self) {
+  OpenRoute { line_number, kind, vias } = @open_route.take() else return
+  if vias.is_empty() {
+    fail Mistake { line_number, message: "this route has no `via`" }
+  }
+
+  if not covers_every_amount(vias) {
+    fail Mistake { line_number, message: "this route lets a small amount pass with no desk" }
+  }
+
+  @scenario.town.kinds[kind] = Policy { vias }
+}
+
+fn read_name(word: Str) -> Str {
+  if word.size <= max_name_size
+      and word.get(0) is some('a'..='z')
+      and word.bytes.all(c => name_characters.has(c)) {
+    return word
+  }
+
+  fail BadLine {
+    message: "a name is a letter from a-z and up to {max_name_size - 1} more of a-z, 0-9 and -, not {word}",
+  }
+}
