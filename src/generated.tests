@@ -26,7 +26,7 @@ fn any_document(name: Str, town: Town, edit rng: random.Rng) -> Document {
   var drafts = List<Draft>()
   loop {
     terms = Terms { kind, amount: any_of<route.Amount>([40, 900, 20_000, 250_000], edit rng) }
-    desk = any_of(town.route_for(terms).offices()[1..], edit rng)
+    desk = any_of(town.route_for(terms, 0).offices()[1..], edit rng)
     objection: Objection? = match rng.below(6) {
       0 => Objection { desk, decision: :reject }
       1 | 2 => Objection { desk, decision: :send_back }
@@ -44,7 +44,7 @@ fn any_document(name: Str, town: Town, edit rng: random.Rng) -> Document {
 // Most cuts are between neighbors on a document's route, where they get in its way.
 fn any_cut(documents: [Document], town: Town, edit rng: random.Rng) -> Cut {
   stops = if rng.chance(0.8) {
-    town.route_for(any_of(any_of(documents, edit rng).drafts, edit rng).terms).offices()
+    town.route_for(any_of(any_of(documents, edit rng).drafts, edit rng).terms, 0).offices()
   } else {
     var offices = town.offices()
     rng.shuffle(edit offices)

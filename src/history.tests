@@ -35,7 +35,7 @@ pub fn report_on(document: Document, town: Town, entries: [Entry]) -> List<Text>
       "revision {number}: {town.kinds.key_at(draft.terms.kind)} of {draft.terms.amount.text().with_commas()}"
     )
     tables.push("office stamp outcome since")
-    for office in town.route_for(draft.terms).offices() {
+    for office in town.route_for(draft.terms, 0).offices() {
       tables.push(row(town.name_of(office), saves))
     }
   }

@@ -505,6 +505,136 @@ test "a route that lets a cent pass with no desk is refused" with scenarios {
   })
 }
 
+test "a revision that's out keeps its route, and one in the minute of a change gets the new one"
+    with scenarios {
+  input = """
+    route purchase
+      via head
+      via treasurer from 500
+    route purchase at 2h
+      via audit from 250
+      via head
+    outage treasurer from 0m to 5h
+    document van purchase 900 at 1h59m
+    document mower purchase 900 at 2h
+    document ladder purchase 600 at 1h
+      withdraw at 3h
+    """
+  expect_report("", input, """
+    van: revision 1 is in effect
+      revision 1: purchase of 900.00
+        office     stamp  outcome   since
+        author     1h59m  approved  5h43m
+        head       2h20m  approved  5h42m
+        treasurer  5h41m  approved  5h41m
+
+    mower: revision 1 is in effect
+      revision 1: purchase of 900.00 (route of 2h00m)
+        office  stamp  outcome   since
+        author  2h00m  approved  2h44m
+        audit   2h21m  approved  2h43m
+        head    2h42m  approved  2h42m
+
+    ladder: withdrawn at treasurer
+      revision 1: purchase of 600.00
+        office     stamp  outcome                 since
+        author     1h00m  withdrawn at treasurer  5h04m
+        head       1h21m  withdrawn at treasurer  5h03m
+        treasurer      -  withdrawn at treasurer  5h02m
+    """)
+}
+
+test "after a send-back, the next revision gets the route in force" with scenarios {
+  input = """
+    route purchase
+      via head
+      via treasurer from 500
+    route purchase at 2h
+      via audit from 250
+      via head
+    document van purchase 1200 at 0m
+      send-back by treasurer
+      revise to 900 after 2h
+      send-back by audit
+      revise to 249.99 after 10m
+    """
+  expect_report("", input, """
+    van: revision 3 is in effect
+      revision 1: purchase of 1,200.00
+        office     stamp  outcome                 since
+        author        0m  sent back by treasurer    44m
+        head         21m  sent back by treasurer    43m
+        treasurer      -  sent back by treasurer    42m
+      revision 2: purchase of 900.00 (route of 2h00m)
+        office  stamp  outcome             since
+        author  2h44m  sent back by audit  3h06m
+        audit       -  sent back by audit  3h05m
+        head        -  not reached
+      revision 3: purchase of 249.99 (route of 2h00m)
+        office  stamp  outcome   since
+        author  3h16m  approved  3h38m
+        head    3h37m  approved  3h37m
+    """)
+}
+
+test "an outage can put off signing until a route that leaves out the objector" with scenarios {
+  input = """
+    route purchase
+      via head
+      via treasurer from 500
+    route purchase at 2h
+      via audit from 250
+      via head
+    outage author from 1h to 3h
+    document van purchase 900 at 1h30m
+      send-back by treasurer
+      revise to 700 after 10m
+    """
+  expect_report("", input, """
+    van: revision 1 is in effect
+      revision 1: purchase of 900.00 (route of 2h00m)
+        office  stamp  outcome   since
+        author  3h00m  approved  3h44m
+        audit   3h21m  approved  3h43m
+        head    3h42m  approved  3h42m
+    """)
+}
+
+test "a desk can't object to an amount for which no route needs it" with scenarios {
+  input = """
+    route purchase
+      via head
+      via treasurer from 500
+    route purchase at 2h
+      via head
+      via treasurer from 250
+    document toner purchase 249.99 at 0m
+      reject by treasurer
+    """
+  with_tool(() => {
+    expect run_command("", input: input) == CommandResult {
+      exit_code: 1,
+      stderr: "approval: line 8: treasurer isn't on this revision's route\n",
+    }
+  })
+}
+
+test "a crash can put off signing until the next route" with scenarios {
+  input = "route a\nvia old\nroute a at 10m\nvia new\ncrashes 50%\ndocument van a 120 at 0m"
+  expect_report("--trace --seed 5 --until 10m", input, """
+             0m  author    goes down
+            10m  author    is up again
+            10m  author    saves van/1: pledged, waiting
+            10m  author    sends van/1 to new: folder
+
+    van: undecided
+      revision 1: a of 120.00 (route of 10m)
+        office  stamp  outcome           since
+        author    10m  pledged, waiting    10m
+        new         -  not reached
+    """)
+}
+
 // Runs the tool with these arguments, and expects the report that follows from these entries.
 fn expect_history(plan: scenario.Scenario, arguments: Str, entries: [history.Entry]) {
   run = run_command(arguments, input: generated.written(plan))
@@ -523,7 +653,7 @@ fn expect_no_false_effect(document: scenario.Document, town: Town, lines: [Text]
     expect draft.objection is none
     title = lines[start..].find_where(line => line.starts_with("revision {index + 1}:"))
       else panic("the revision has a table")
-    for position, office in town.route_for(draft.terms).offices() {
+    for position, office in town.route_for(draft.terms, 0).offices() {
       row = lines[start + title + 2 + position].words().list()
       expect row[0] == town.name_of(office) and minutes.parse(row[1]) is not none
     }

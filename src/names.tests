@@ -10,4 +10,4 @@ pub const offices = standard_town().offices()
 
 pub const purchase: KindId = 0
 
-pub fn standard_route(terms: Terms) -> Route { standard_town().route_for(terms) }
+pub fn standard_route(terms: Terms) -> Route { standard_town().route_for(terms, 0) }

@@ -3,7 +3,7 @@ import unicode
 import ./hall { Hall, approval_has_every_stamp, is_latest_unless_sent_back }
 import ./minutes
 import ./node { DocumentId, Outcome, Record, Revision }
-import ./route { Office, Terms }
+import ./route { Office, Route, Terms }
 import ./simulation { Simulation }
 import ./town { Town }
 
@@ -94,7 +94,8 @@ fn format_revision(hall: Hall, revision: Revision, town: Town) -> Text {
     rows.push(format_row(office, hall.node(office).ledger.get(revision), town))
   }
 
-  var text = "  revision {revision.number}: {describe_terms(revision.terms, town)}\n"
+  terms = describe_terms(revision.terms, town)
+  var text = "  revision {revision.number}: {terms}{describe_change(revision.route)}\n"
   for line in unicode.format_table(rows, [:left, :right, :left, :right]).lines() {
     text.add("    {line}\n")
   }
@@ -110,6 +111,11 @@ fn format_row(office: Office, saved: Record?, town: Town) -> List<Text> {
 
 fn describe_terms(terms: Terms, town: Town) -> Text {
   "{town.kinds.key_at(terms.kind)} of {terms.amount.text().with_commas()}"
+}
+
+// Only a kind's first route starts at 0m, and it has no `at`.
+fn describe_change(route: Route) -> Text {
+  if route.since == 0 { "" } else { " (route of {minutes.format(route.since)})" }
 }
 
 pub fn describe_record(record: Record, town: Town) -> Text {

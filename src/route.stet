@@ -1,4 +1,5 @@
 // Which desks a revision has to visit, and in what order.
+import ./minutes { Minutes }
 
 pub const max_desks = 50
 
@@ -25,10 +26,12 @@ pub type Amount = Money where it >= 0
 // What a document asks for.
 pub data Terms { kind: KindId, amount: Amount }
 
-// The desks that one revision visits in turn, after it leaves the author. They're plain bytes,
-// since a route is part of every ledger's key, and a list of DeskIds is much slower to hash.
-pub data Route { desks: List<u8> }
-  where desks.size > 0 and desks.all(id => id < max_desks) and has_no_repeat(desks)
+// The desks that one revision visits in turn, after it leaves the author.
+pub data Route {
+  // These are plain bytes, since a route is in every ledger's keys, and DeskIds are slower to hash.
+  desks: List<u8>,
+  since: Minutes = 0,  // when the policy that chose them came into force
+} where desks.size > 0 and desks.all(id => id < max_desks) and has_no_repeat(desks)
 
 fn has_no_repeat(desks: [u8]) -> Bool {
   every later in 0..desks.size {

@@ -2,7 +2,7 @@
 part of scenario
 
 // A route that more `via` lines may still add to.
-type OpenRoute { line_number: Int, kind: Text, vias: List<Via> = [] }
+type OpenRoute { line_number: Int, kind: Text, since: Minutes, vias: List<Via> = [] }
 
 const max_name_size = 24
 const name_characters = ascii_set("abcdefghijklmnopqrstuvwxyz0123456789-")
@@ -13,19 +13,28 @@ fn Reader.read_route_line(edit self, words: [Str], line_number: Int) {
   }
 
   match words {
-    ["route", kind] => @start_route(read_name(kind), line_number)
+    ["route", kind] => @start_route(read_name(kind), none, line_number)
+    ["route", kind, "at", time] => @start_route(read_name(kind), read_time(time), line_number)
     ["via", desk] => @add_via(read_name(desk), 0)
     ["via", desk, "from", amount] => @add_via(read_name(desk), read_amount(amount))
-    ["route", ..] => fail BadLine { message: "expected `route KIND`" }
+    ["route", ..] => fail BadLine { message: "expected `route KIND` or `route KIND at TIME`" }
     else => fail BadLine { message: "expected `via DESK` or `via DESK from AMOUNT`" }
   }
 }
 
-fn Reader.start_route(edit self, kind: Str, line_number: Int) {
+fn Reader.start_route(edit self, kind: Str, at: Minutes?, line_number: Int) {
   if not @has_routes { @scenario.town = Town {} }
   @has_routes = true
-  if @scenario.town.kinds.has(kind) { fail BadLine { message: "{kind} already has a route" } }
-  @open_route = OpenRoute { line_number, kind }
+  if @scenario.town.kinds.get(kind) is some(procedure) {
+    time = at else fail BadLine { message: "{kind} already has a route, so this needs `at TIME`" }
+    if not procedure.can_add_at(time) {
+      fail BadLine { message: "this has to start later than the route that it replaces" }
+    }
+  } else if at is not none {
+    fail BadLine { message: "a kind's first route has no `at`" }
+  }
+
+  @open_route = OpenRoute { line_number, kind, since: at else 0 }
 }
 
 fn Reader.add_via(edit self, name: Str, from: Amount) {
@@ -45,7 +54,7 @@ fn Reader.add_via(edit self, name: Str, from: Amount) {
 
 // Gives the town the open route, if there is one. A mistake in it is one in its `route` line.
 fn Reader.end_route(edit self) {
-  OpenRoute { line_number, kind, vias } = @open_route.take() else return
+  OpenRoute { line_number, kind, since, vias } = @open_route.take() else return
   if vias.is_empty() {
     fail Mistake { line_number, message: "this route has no `via`" }
   }
@@ -54,7 +63,12 @@ fn Reader.end_route(edit self) {
     fail Mistake { line_number, message: "this route lets a small amount pass with no desk" }
   }
 
-  @scenario.town.kinds[kind] = Policy { vias }
+  policy = Policy { vias, since }
+  if edit @scenario.town.kinds.get(kind) is some(procedure) {
+    procedure.add(policy)
+  } else {
+    @scenario.town.kinds[kind] = Procedure.new(policy)
+  }
 }
 
 fn read_name(word: Str) -> Str {

@@ -6,7 +6,7 @@ import ./network { Cut, Delay, Risk, Network, Percent, Period }
 import ./node { Decision }
 import ./route { Amount, KindId, Money, Office, Terms, max_desks }
 import ./standard { standard_town }
-import ./town { Policy, Town, Via, covers_every_amount }
+import ./town { Policy, Procedure, Town, Via, covers_every_amount }
 
 // One revision as the author will submit it, `wait` after the start or after the last came back.
 pub data Draft { terms: Terms, wait: Minutes, objection: Objection? = none }
@@ -159,7 +159,7 @@ fn Reader.object(edit self, name: Str, decision: Decision) {
     fail BadLine { message: "this revision already has an objection" }
   }
 
-  if not @scenario.town.route_for(draft.terms).needs(desk) {
+  if not @scenario.town.may_need(draft.terms, desk) {
     fail BadLine { message: "{name} isn't on this revision's route" }
   }
 

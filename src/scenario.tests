@@ -103,8 +103,14 @@ test first_mistake {
   "route a\nvia x from 5\nvia y from -1"         => "3: expected an amount such as 1200 or 99.50, not -1"
   "route a\nvia author"                          => "2: the author doesn't review documents"
   "route a\nvia x\nvia y\nvia x from 5"          => "4: x is already on this route"
-  "route a\nvia x\nroute a\nvia y"               => "3: a already has a route"
-  "route"                                        => "1: expected `route KIND`"
+  "route a\nvia x\nroute a\nvia y"               => "3: a already has a route, so this needs `at TIME`"
+  "route a at 0m\nvia x"                         => "1: a kind's first route has no `at`"
+  "route a\nvia x\nroute b at 1h\nvia x"         => "3: a kind's first route has no `at`"
+  "route a\nvia x\nroute a at 0m\nvia y"         => "3: this has to start later than the route that it replaces"
+  "route a\nvia x\nroute a at 1m\nvia y"         => "nothing"
+  "route a\nvia x\nroute a at 1m\nvia y from 1"  => "3: this route lets a small amount pass with no desk"
+  "route a\nvia x\nroute a at noon"              => "3: expected a time such as 45m or 1d2h, not noon"
+  "route"                                        => "1: expected `route KIND` or `route KIND at TIME`"
   "route a\nvia x from"                          => "2: expected `via DESK` or `via DESK from AMOUNT`"
   "route author\nvia from\nvia via from 1"       => "nothing"
   "route a\nvia x\ndocument d grant 1 at 0m"     => "3: a kind is one of a, not grant"
@@ -116,6 +122,47 @@ test first_mistake {
 
 expect first_mistake("route a\nvia x\nvai y")
   .starts_with("3: a line starts with one of route, via, document, ")
+
+test "a change has to be later than its own kind's latest, and no other's" {
+  routes = "route a\nvia x\nroute a at 2h\nvia y\nroute b\nvia x\n"
+  expect first_mistake("{routes}route b at 1h\nvia y\nroute a at 2h1m\nvia x") == "nothing"
+  expect first_mistake("{routes}route a at {each("1h", "120m")}\nvia x")
+    == "7: this has to start later than the route that it replaces"
+}
+
+// Whether this desk may object to a second revision of this amount.
+fn may_object(desk: Str, amount: Str) -> Bool {
+  routes = """
+    route a
+      via head
+      via early from 10
+      via both from 500
+    route a at 1h
+      via both from 250
+      via head
+    route a at 2h
+      via head
+      via both from 750
+      via late from 20
+    route b
+      via other
+    """
+  document = "document d a 1000 at 5h\nsend-back by head\nrevise to {amount} after 0m"
+  answer = first_mistake("{routes}\n{document}\nreject by {desk}")
+  expect answer == "nothing" or answer == "17: {desk} isn't on this revision's route"
+  answer == "nothing"
+}
+
+test may_object {
+  "head", "0"      => true
+  "early", "9.99"  => false
+  "early", "10"    => true
+  "both", "249.99" => false
+  "both", "250"    => true
+  "late", "19.99"  => false
+  "late", "20"     => true
+  "other", "1000"  => false
+}
 
 test "a kind's or a desk's name is up to 24 of a-z, 0-9 and -, and starts with a letter" {
   for name in ["a", "z09-", "a--b", "abcdefghijklmnopqrstuvwx"] {

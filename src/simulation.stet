@@ -279,7 +279,7 @@ fn Simulation.take_up_submissions(edit self) {
     if @may_crash(:author) { return }
     Submission { document, draft } = @submissions.pop_front() else panic("there's a submission")
     terms = @scenario.documents[document].drafts[draft].terms
-    route = @scenario.town.route_for(terms)
+    route = @scenario.town.route_for(terms, @now)
 
     // This is none if the author has withdrawn the document meanwhile.
     if @hall.submit(document, terms, route, @now) is some(revision) {

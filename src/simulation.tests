@@ -33,7 +33,7 @@ fn expect_like_paper(hall: Hall, town: Town, id: DocumentId, document: Document)
   var verdicts = List<Verdict>()
   for index, revision in revisions {
     terms = document.drafts[index].terms
-    route = town.route_for(terms)
+    route = town.route_for(terms, 0)
     expect revision == Revision { document: id, number: index + 1, terms, route: Frozen.of(route) }
     outcome = hall.node(:author).outcome(revision) else panic("the author never heard")
     expected = on_paper(document.drafts[index], route)

@@ -1,6 +1,6 @@
 // The desks and routes of a town that doesn't give its own.
 import ./route { Amount, DeskId }
-import ./town { Policy, Town, Via }
+import ./town { Policy, Procedure, Town, Via }
 
 // Every route visits its desks in this order.
 type Desk = clerk | planning | legal | finance | mayor | council
@@ -30,6 +30,6 @@ fn policy_for(kind: Kind) -> Policy {
 pub fn standard_town() -> Town {
   Town {
     desks: Desk.all.map(desk => Text(desk.name)),
-    kinds: Map.of(Kind.all, kind => (Text(kind.name), policy_for(kind))),
+    kinds: Map.of(Kind.all, kind => (Text(kind.name), Procedure.new(policy_for(kind)))),
   }
 }

@@ -1,6 +1,6 @@
 fn desks(kind: Kind, amount: Amount) -> Text {
   town = standard_town()
-  town.kinds[kind.name].route_for(amount).desks.map(id => town.desks[id]).join(" ")
+  town.kinds[kind.name].policy_at(0).route_for(amount).desks.map(id => town.desks[id]).join(" ")
 }
 
 // More money is proved never to skip a desk, so each kind needs only both sides of its thresholds.

@@ -1,13 +1,23 @@
 // A town's desks, its kinds of document, and the policies that give each revision its route.
+import ./minutes { Minutes }
+import ./node { Minute }
 import ./route { Amount, DeskId, Office, Route, Terms, max_desks }
 
 // A desk that has to approve this amount or more.
 pub data Via { desk: DeskId, from: Amount = 0 }
 
 // A kind's route as the town wrote it, before an amount has chosen among its desks.
-pub data Policy { vias: List<Via> } where covers_every_amount(vias) and has_no_desk_twice(vias)
+pub data Policy { vias: List<Via>, since: Minutes = 0 }
+  where covers_every_amount(vias) and has_no_desk_twice(vias)
 
-pub data Town { desks: List<Text> = [], kinds: Map<Text, Policy> = Map() }
+// All of one kind's policies. Each is in force until the next one starts.
+pub type Procedure {
+  pub readonly policies: List<Policy>,
+  // An index of the least amount for which any of them needs each desk.
+  thresholds: Map<DeskId, Amount> = Map(),
+}
+
+pub data Town { desks: List<Text> = [], kinds: Map<Text, Procedure> = Map() }
   where desks.size <= max_desks
 
 pub fn covers_every_amount(vias: [Via]) -> Bool { vias.any(via => via.from == 0) }
@@ -19,7 +29,7 @@ fn has_no_desk_twice(vias: [Via]) -> Bool {
 }
 
 pub fn Policy.route_for(self, amount: Amount) -> Route {
-  Route { desks: @vias.filter(via => amount >= via.from).map(via => u8(via.desk)) }
+  Route { desks: @vias.filter(via => amount >= via.from).map(via => u8(via.desk)), since: @since }
 }
 
 // Asking for more money never lets a document skip a desk.
@@ -28,8 +38,40 @@ pub proof fn more_money_skips_no_desk(policy: Policy, less: Amount, more: Amount
   claim if policy.route_for(less).needs(office) { policy.route_for(more).needs(office) }
 }
 
-pub fn Town.route_for(self, terms: Terms) -> Route {
-  @kinds.value_at(terms.kind).route_for(terms.amount)
+pub fn Procedure.new(take first: Policy) -> Procedure {
+  var procedure = Procedure { policies: [] }
+  procedure.add(first)
+  procedure
+}
+
+pub fn Procedure.can_add_at(self, time: Minutes) -> Bool {
+  if @policies.last() is some(latest) { latest.since < time } else { time == 0 }
+}
+
+pub fn Procedure.add(edit self, take policy: Policy) {
+  require @can_add_at(policy.since)
+
+  for via in policy.vias {
+    @thresholds[via.desk] = min(via.from, @thresholds.get(via.desk) else via.from)
+  }
+
+  @policies.push(policy)
+}
+
+pub fn Procedure.policy_at(self, now: Minute) -> read Policy {
+  @policies[@policies.partition_point(policy => policy.since <= now) - 1]
+}
+
+// The route of a revision that's signed in this minute.
+pub fn Town.route_for(self, terms: Terms, now: Minute) -> Route {
+  @kinds.value_at(terms.kind).policy_at(now).route_for(terms.amount)
+}
+
+// Whether these terms need this desk at any time.
+pub fn Town.may_need(self, terms: Terms, office: Office) -> Bool {
+  office is :desk(id)
+    and @kinds.value_at(terms.kind).thresholds.get(id) is some(least)
+    and terms.amount >= least
 }
 
 // The author, and then the desks in the order that they were first named.
