@@ -1,11 +1,11 @@
 // Random scenarios with every kind of fault, and what a paper folder would do in them.
 import random
 import ./network { Cut, Delay, Network, Period }
-import ./node { Outcome }
-import ./route { Route, Terms }
+import ./node { Minute, Outcome }
+import ./route { Amount, Route, Terms }
 import ./scenario { Document, Draft, Objection, Outage, Scenario }
 import ./standard { standard_town }
-import ./town { Town }
+import ./town { Policy, Procedure, Town, Via }
 
 fn any_of<T: Copy>(items: [T], edit rng: random.Rng) -> T {
   rng.choice(items) else panic("there's something to choose")
@@ -21,12 +21,50 @@ fn any_delay(edit rng: random.Rng) -> Delay {
   Delay { least: if rng.chance(0.5) { 0 } else { rng.below(most + 1) }, most }
 }
 
+const amounts: List<Amount> = [40, 900, 20_000, 250_000]
+
+// A few desks in any order, with thresholds at and around the amounts that documents have.
+fn any_policy(since: Minute, edit town: Town, edit rng: random.Rng) -> Policy {
+  var names: List<Str> = ["head", "audit", "legal", "treasurer", "select-board", "x"]
+  rng.shuffle(edit names)
+  var vias = List<Via>()
+  for name in names[..1 + rng.below(5)] {
+    desk = town.find_or_add_desk(name) else panic("there's room for six desks")
+    vias.push(Via { desk, from: any_of<Amount>([0, 40, 40.01, 899.99, 900, 20_000], edit rng) })
+  }
+
+  vias[rng.below(vias.size)].from = 0
+  Policy { vias, since }
+}
+
+// Its routes change while the documents are out.
+fn any_town(edit rng: random.Rng) -> Town {
+  var town = Town {}
+  for kind in ["hire", "purchase"] {
+    var procedure = Procedure.new(any_policy(0, edit town, edit rng)), since = 0
+    for _ in 0..rng.below(6) {
+      since += 1 + rng.below(any_of([30, 300], edit rng))
+      procedure.add(any_policy(since, edit town, edit rng))
+    }
+
+    town.kinds[kind] = procedure
+  }
+
+  town
+}
+
+// The route that these terms get at some time or other.
+fn any_route(terms: Terms, town: Town, edit rng: random.Rng) -> Route {
+  policies = town.kinds.value_at(terms.kind).policies
+  route_on_paper(town, terms, if policies.size > 1 { any_of(policies, edit rng).since } else { 0 })
+}
+
 fn any_document(name: Str, town: Town, edit rng: random.Rng) -> Document {
   kind = rng.below(town.kinds.size)
   var drafts = List<Draft>()
   loop {
-    terms = Terms { kind, amount: any_of<route.Amount>([40, 900, 20_000, 250_000], edit rng) }
-    desk = any_of(town.route_for(terms, 0).offices()[1..], edit rng)
+    terms = Terms { kind, amount: any_of(amounts, edit rng) }
+    desk = any_of(any_route(terms, town, edit rng).offices()[1..], edit rng)
     objection: Objection? = match rng.below(6) {
       0 => Objection { desk, decision: :reject }
       1 | 2 => Objection { desk, decision: :send_back }
@@ -44,7 +82,8 @@ fn any_document(name: Str, town: Town, edit rng: random.Rng) -> Document {
 // Most cuts are between neighbors on a document's route, where they get in its way.
 fn any_cut(documents: [Document], town: Town, edit rng: random.Rng) -> Cut {
   stops = if rng.chance(0.8) {
-    town.route_for(any_of(any_of(documents, edit rng).drafts, edit rng).terms, 0).offices()
+    terms = any_of(any_of(documents, edit rng).drafts, edit rng).terms
+    any_route(terms, town, edit rng).offices()
   } else {
     var offices = town.offices()
     rng.shuffle(edit offices)
@@ -66,8 +105,25 @@ fn any_risk(limit: Int, edit rng: random.Rng) -> Int {
   if rng.chance(0.25) { 0 } else { rng.below(limit) }
 }
 
-pub fn any_scenario(edit rng: random.Rng) -> Scenario {
-  town = standard_town()
+// This has the standard town.
+pub fn any_scenario(edit rng: random.Rng) -> Scenario { any_scenario_in(standard_town(), edit rng) }
+
+// Some documents are due in the very minute of a change, or in the one before.
+pub fn any_scenario_with_routes(edit rng: random.Rng) -> Scenario {
+  town = any_town(edit rng)
+  var plan = any_scenario_in(town, edit rng)
+  for edit document in plan.documents {
+    policy = any_of(town.kinds.value_at(document.drafts[0].terms.kind).policies, edit rng)
+    time = policy.since - rng.below(2)
+    if rng.chance(0.3) and 0 <= time <= (document.withdraw_at else time) {
+      document.drafts[0].wait = time
+    }
+  }
+
+  plan
+}
+
+fn any_scenario_in(town: Town, edit rng: random.Rng) -> Scenario {
   documents = ["a", "b", "c", "d"].map(name => any_document(name, town, edit rng))
   Scenario {
     town,
@@ -89,7 +145,10 @@ pub fn any_scenario(edit rng: random.Rng) -> Scenario {
 
 // The author's node is down for most of the withdrawals, and may crash as it takes them up.
 pub fn any_scenario_with_absent_author(edit rng: random.Rng) -> Scenario {
-  var plan = any_scenario(edit rng)
+  with_absent_author(any_scenario(edit rng), edit rng)
+}
+
+pub fn with_absent_author(take plan: Scenario, edit rng: random.Rng) -> Scenario {
   period = Period { from: rng.below(100), to: 300 + rng.below(100) }
   plan.outages.push(Outage { office: :author, period })
   plan.crashes = any_risk(60, edit rng)
@@ -104,10 +163,27 @@ pub fn any_scenario_with_absent_author(edit rng: random.Rng) -> Scenario {
   plan
 }
 
+// The route that a clerk would look up for a revision that's signed at this time.
+pub fn route_on_paper(town: Town, terms: Terms, signed_at: Minute) -> Route {
+  var desks = List<u8>(), since = 0
+  for policy in town.kinds.value_at(terms.kind).policies {
+    if policy.since > signed_at { continue }
+    since = policy.since
+    desks.clear()
+    for via in policy.vias {
+      if via.from <= terms.amount { desks.push(via.desk) }
+    }
+  }
+
+  Route { desks, since }
+}
+
 // What would become of a paper folder that nobody withdrew.
 pub fn on_paper(draft: Draft, route: Route) -> Outcome {
   last = route.offices()[route.desks.size]
-  objection = draft.objection else return Outcome { verdict: :approved, by: last }
+  approval = Outcome { verdict: :approved, by: last }
+  objection = draft.objection else return approval
+  if not route.offices().has(objection.desk) { return approval }
   Outcome {
     verdict: if objection.decision is :reject { :rejected } else { :sent_back },
     by: objection.desk,
@@ -118,7 +194,8 @@ pub fn on_paper(draft: Draft, route: Route) -> Outcome {
 pub fn written(plan: Scenario) -> Text {
   Network { loss, repeats, delay, cuts } = plan.network
   town = plan.town
-  var text = "loss {loss}%\nrepeats {repeats}%\ncrashes {plan.crashes}%\n"
+  var text = if town == standard_town() { "" } else { written_routes(town) }
+  text.add("loss {loss}%\nrepeats {repeats}%\ncrashes {plan.crashes}%\n")
   text.add("delay {delay.least}m to {delay.most}m\n")
   for desk, time in plan.review_times { text.add("review {town.name_of(desk)} {time}m\n") }
   for cut in cuts {
@@ -130,6 +207,21 @@ pub fn written(plan: Scenario) -> Text {
   }
 
   for document in plan.documents { text.add(written_document(document, town)) }
+  text
+}
+
+fn written_routes(town: Town) -> Text {
+  var text = ""
+  for kind, procedure in town.kinds {
+    for index, policy in procedure.policies {
+      text.add(if index == 0 { "route {kind}\n" } else { "route {kind} at {policy.since}m\n" })
+      for via in policy.vias {
+        text.add("via {town.desks[via.desk]}")
+        text.add(if via.from == 0 { "\n" } else { " from {via.from}\n" })
+      }
+    }
+  }
+
   text
 }
 

@@ -1,4 +1,5 @@
 // Works out what the report should say at any minute, from nothing but the text of a run's trace.
+import ./generated { route_on_paper }
 import ./minutes
 import ./scenario { Document }
 import ./town { Town }
@@ -31,13 +32,12 @@ pub fn report_on(document: Document, town: Town, entries: [Entry]) -> List<Text>
     saves = entries.filter(entry => entry.subject == "{document.name}/{number}")
     if saves.is_empty() { break }
     headline = headline_for(number, saves, is_withdrawn)
-    tables.push(
-      "revision {number}: {town.kinds.key_at(draft.terms.kind)} of {draft.terms.amount.text().with_commas()}"
-    )
+    route = route_on_paper(town, draft.terms, saves[0].time)
+    terms = "{town.kinds.key_at(draft.terms.kind)} of {draft.terms.amount.text().with_commas()}"
+    change = if route.since > 0 { " (route of {minutes.format(route.since)})" } else { "" }
+    tables.push("revision {number}: {terms}{change}")
     tables.push("office stamp outcome since")
-    for office in town.route_for(draft.terms, 0).offices() {
-      tables.push(row(town.name_of(office), saves))
-    }
+    for office in route.offices() { tables.push(row(town.name_of(office), saves)) }
   }
 
   ["{document.name}: {headline}"] + tables

@@ -645,25 +645,26 @@ fn expect_history(plan: scenario.Scenario, arguments: Str, entries: [history.Ent
   for document in plan.documents { expect_no_false_effect(document, plan.town, lines) }
 }
 
-// A revision that's said to be in effect had no objection, and its table has a stamp in every row.
+// A revision that's said to be in effect had no objection from a desk on the route that it was
+// signed under, and its table has a stamp from each of them.
 fn expect_no_false_effect(document: scenario.Document, town: Town, lines: [Text]) {
   for index, draft in document.drafts {
     headline = "{document.name}: revision {index + 1} is in effect"
     start = lines.find_where(line => line.starts_with(headline)) else continue
-    expect draft.objection is none
     title = lines[start..].find_where(line => line.starts_with("revision {index + 1}:"))
       else panic("the revision has a table")
-    for position, office in town.route_for(draft.terms, 0).offices() {
+    signed_at = minutes.parse(lines[start + title + 2].words().list()[1]) else panic("it's signed")
+    for position, office in generated.route_on_paper(town, draft.terms, signed_at).offices() {
+      expect draft.objection?.desk != office
       row = lines[start + title + 2 + position].words().list()
       expect row[0] == town.name_of(office) and minutes.parse(row[1]) is not none
     }
   }
 }
 
-test "the report says just what has happened, at the end or under --until" (seed: Int)
-    with scenarios {
+fn expect_true_reports(seed: Int, draw: fn(edit random.Rng) -> scenario.Scenario) {
   var rng = random.new(seed)
-  plan = generated.any_scenario(edit rng)
+  plan = draw(edit rng)
   with_tool(() => {
     entries =
       history.read(run_command("--trace --seed={seed}", input: generated.written(plan)).stdout)
@@ -688,4 +689,13 @@ test "the report says just what has happened, at the end or under --until" (seed
       }
     }
   })
+}
+
+test "the report says just what has happened, at the end or under --until" (seed: Int)
+    with scenarios {
+  expect_true_reports(seed, generated.any_scenario)
+}
+
+test "so does the report on a town whose routes change" (seed: Int) with scenarios {
+  expect_true_reports(seed, generated.any_scenario_with_routes)
 }

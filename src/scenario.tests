@@ -231,8 +231,9 @@ expect parse([0xff]) fails Mistake { line_number: 1, message: "this isn't UTF-8"
 
 test "a generated scenario reads back as it's written" (seed: Int) {
   var rng = random.new(seed)
-  plan = generated.any_scenario(edit rng)
-  expect parse(generated.written(plan)) == plan
+  for plan in [generated.any_scenario(edit rng), generated.any_scenario_with_routes(edit rng)] {
+    expect parse(generated.written(plan)) == plan
+  }
 }
 
 // These lines as editors might save them, with a comment on about half. Any line may have been the

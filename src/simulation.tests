@@ -1,5 +1,8 @@
 // Whole runs: of generated scenarios with every kind of fault at once, and from every small state.
-import ./generated { any_scenario, any_scenario_with_absent_author, on_paper }
+import ./generated {
+  any_scenario, any_scenario_with_absent_author, any_scenario_with_routes, on_paper, route_on_paper,
+  with_absent_author,
+}
 import ./minutes
 import ./names
 import ./network { Cut, Delay, Network, Period }
@@ -29,11 +32,11 @@ fn expect_settled(hall: Hall, town: Town, revision: Revision, outcome: Outcome) 
 // Returns how the document's last revision ended, or none if it was withdrawn before it had one.
 fn expect_like_paper(hall: Hall, town: Town, id: DocumentId, document: Document) -> Verdict? {
   revisions = hall.node(:author).ledger.keys().filter(revision => revision.document == id)
-  if document.withdraw_at is none { expect revisions.size == document.drafts.size }
   var verdicts = List<Verdict>()
   for index, revision in revisions {
     terms = document.drafts[index].terms
-    route = town.route_for(terms, 0)
+    signed_at = hall.node(:author).ledger[revision].stamp else panic("the author signed it")
+    route = route_on_paper(town, terms, signed_at)
     expect revision == Revision { document: id, number: index + 1, terms, route: Frozen.of(route) }
     outcome = hall.node(:author).outcome(revision) else panic("the author never heard")
     expected = on_paper(document.drafts[index], route)
@@ -45,6 +48,11 @@ fn expect_like_paper(hall: Hall, town: Town, id: DocumentId, document: Document)
 
     expect_settled(hall, town, revision, outcome)
     verdicts.push(outcome.verdict)
+  }
+
+  // An approval leaves drafts unused if its route left out the desk that would have sent it back.
+  if document.withdraw_at is none {
+    expect revisions.size == document.drafts.size or verdicts.last() is some(:approved)
   }
 
   verdicts.last()
@@ -81,6 +89,43 @@ test "whatever fails, each document ends at every desk as it could have on paper
 
 test "the same goes when withdrawals pile up at the author's node" (seed: Int) {
   _ = play(seed, any_scenario_with_absent_author)
+}
+
+test "the same goes on a town's own routes, as they change" (seed: Int) {
+  _ = play(seed, any_scenario_with_routes)
+  _ = play(seed, (edit rng) => with_absent_author(any_scenario_with_routes(edit rng), edit rng))
+}
+
+// The ways in which a change of route has mattered to a revision that's ended.
+fn effects_of_changes(plan: Scenario, revision: Revision, record: Record) -> List<Text> {
+  draft = plan.documents[revision.document].drafts[revision.number - 1]
+  offices = revision.route.offices()
+  newer = route_on_paper(plan.town, revision.terms, record.since).offices()
+  planned = route_on_paper(plan.town, revision.terms, draft.wait)
+  effects = [
+    ("dropped a desk", offices.any(office => not newer.has(office))),
+    ("added a desk", newer.any(office => not offices.has(office))),
+    ("signed in its minute", revision.route.since > 0 and record.stamp == revision.route.since),
+    ("put off past it", revision.number == 1 and planned != revision.route.value),
+    ("lost its objection", draft.objection is some(objection) and not offices.has(objection.desk)),
+  ]
+  effects.filter(effect => effect.1).map(effect => Text(effect.0))
+}
+
+test "the generated changes of route meet revisions in every way" {
+  var counts = Map<Text, Int>()
+  for seed in 0..300 {
+    var rng = random.new(seed)
+    plan = any_scenario_with_routes(edit rng)
+    var simulation = Simulation.new(plan, seed)
+    while simulation.step() {}
+    for revision, record in simulation.hall.node(:author).ledger {
+      for effect in effects_of_changes(plan, revision, record) { counts.increment(effect) }
+    }
+  }
+
+  expect counts.size == 5
+  for _, count in counts { expect count >= 10 }
 }
 
 test "the generated crashes come between the withdrawals that waited" {

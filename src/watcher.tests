@@ -1,5 +1,6 @@
 // Follows a run by what a bystander would see, and holds every step to the rules in NOTES.md. The
 // times are written out again here, so that a slip in the simulation's isn't shared.
+import ./generated { route_on_paper }
 import ./hall { Hall }
 import ./node { DocumentId, Message, Minute, Record, Revision, Stage, Word }
 import ./route { Office }
@@ -185,6 +186,8 @@ fn Watcher.take_up(edit self, office: Office, revision: Revision, stage: Stage) 
 fn Watcher.see_save(edit self, office: Office, revision: Revision, record: Record) {
   @expect_up(office)
   expect record.since == @now
+  expect revision.route.offices().has(office)
+  expect office is :author or @records.has((:author, revision))
   was = @records.get((office, revision))?.stage
   is_caught = record.stage is :closed(outcome) and outcome.verdict is :withdrawn
   if was is some(:in_tray) and not is_caught { expect @due.get((office, revision)) == @now }
@@ -210,6 +213,7 @@ fn Watcher.see_authors_save(edit self, revision: Revision, was: Stage?, stage: S
   id = revision.document
   if was is none {
     expect not @is_unwanted(id)
+    expect revision.route.value == route_on_paper(@plan.town, revision.terms, @now)
     time = @submit_at.swap_remove(id) else panic("a revision is signed only if one is due")
     expect time <= @now and @submit_at.all((_, other) => time <= other)
   }
@@ -233,6 +237,9 @@ fn Watcher.see_withdrawal(edit self, document: DocumentId) {
 fn Watcher.see_send(edit self, message: Message, copies: Size) {
   Message { from, revision, word, .. } = message
   @expect_up(from)
+  offices = revision.route.offices()
+  place = offices.find(from) else panic("only an office on the route speaks of a revision")
+  expect message.to == offices[if word is :outcome(_) { place - 1 } else { place + 1 }]
   if is_cut(@plan, message, @now) {
     expect copies == 0
   } else {
