@@ -29,6 +29,13 @@ pub type Hall { nodes: Nodes, pub readonly author: Author, pub readonly sent: Se
 pub fn Hall.new() -> Hall {
   var nodes = [Node.new(:author); max_offices]
   for id in 0..max_desks {
+    invariant every office: Office {
+      identical(
+        nodes[office.index()],
+        Node.new(if office.index() <= id { office } else { :author }),
+      )
+    }
+
     desk = Office.desk(DeskId(id))
     nodes[desk.index()] = Node.new(desk)
   }
