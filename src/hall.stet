@@ -18,6 +18,7 @@ pub type Hall { nodes: Nodes, pub readonly author: Author, pub readonly sent: Se
   claim records_are_sound(@nodes)
   claim every message in @sent { is_sound_message(@nodes, message) }
   claim only_the_latest_is_open(@nodes, @author)
+  claim signs_each_number_once(@nodes)
   claim withdrawals_are_the_authors(@nodes, @author, @sent)
   claim forwards_nothing_withdrawn(@nodes, @author)
   claim every method { takes_nothing_back(old self, self) }

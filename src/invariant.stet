@@ -20,17 +20,19 @@ spec fn was_decided(nodes: Nodes, revision: Revision, outcome: Outcome) -> Bool 
 spec fn is_sound_record(nodes: Nodes, office: Office, revision: Revision, record: Record) -> Bool {
   is_stamped = record.stamp is not none
   is_last = revision.route.after(office) is none
-  has_reached(nodes, office, revision) and match record.stage {
-    :in_tray => not is_stamped and office is not :author
-    :forwarded | :chasing => is_stamped and not is_last
-    :closed(outcome) => if outcome.by == office {
-      is_stamped == (outcome.verdict is :approved) and (is_last or not is_stamped)
-    } else {
-      is_stamped
-        and revision.route.is_before(office, outcome.by)
-        and was_decided(nodes, revision, outcome)
+  has_reached(nodes, office, revision)
+    and (is_stamped or office is not :author)
+    and match record.stage {
+      :in_tray => not is_stamped
+      :forwarded | :chasing => is_stamped and not is_last
+      :closed(outcome) => if outcome.by == office {
+        is_stamped == (outcome.verdict is :approved) and (is_last or not is_stamped)
+      } else {
+        is_stamped
+          and revision.route.is_before(office, outcome.by)
+          and was_decided(nodes, revision, outcome)
+      }
     }
-  }
 }
 
 spec fn records_are_sound(nodes: Nodes) -> Bool {
@@ -64,6 +66,19 @@ spec fn only_the_latest_is_open(nodes: Nodes, author: Author) -> Bool {
           and (revision == latest or (revision.number < latest.number and was_sent_back(record)))
       }
     }
+}
+
+spec fn signs_each_number_once(nodes: Nodes) -> Bool {
+  every one: Revision {
+    every other: Revision {
+      if record_at(nodes, :author, one) is not none
+          and record_at(nodes, :author, other) is not none
+          and one.document == other.document
+          and one.number == other.number {
+        one == other
+      }
+    }
+  }
 }
 
 spec fn was_sent_back(record: Record) -> Bool {

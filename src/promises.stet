@@ -107,6 +107,40 @@ pub proof fn repeat_is_answered(hall: Hall, revision: Revision, asker: Office, r
   }
 }
 
+// Rule 10. Whatever any office has under a document's name and a revision's number is the very
+// revision that the author signed, and so has its route. No step takes back that signature.
+pub proof fn revision_keeps_its_route(
+  hall: Hall,
+  signed: Revision,
+  held: Revision,
+  office: Office,
+) {
+  require hall.node(office).ledger.has(held)
+  claim hall.node(:author).has_stamped(held)
+  claim if hall.node(:author).has_stamped(signed)
+      and signed.document == held.document
+      and signed.number == held.number {
+    held == signed
+  }
+
+  prove office is :author or held.route.is_before(:author, office)
+
+  if office is not :author { desks_come_in_order(hall, held, :author, office) }
+}
+
+// Rule 10. No other desk ever has a record of it, or is even sent word of it.
+pub proof fn stays_on_its_route(hall: Hall, revision: Revision, office: Office) {
+  require not revision.route.needs(office)
+  claim not hall.node(office).ledger.has(revision)
+  claim every message in hall.sent { message.revision != revision or message.to != office }
+}
+
+// A desk gets a revision only after every office before it on the route has stamped it.
+pub proof fn desks_come_in_order(hall: Hall, revision: Revision, earlier: Office, later: Office) {
+  require revision.route.is_before(earlier, later), hall.node(later).ledger.has(revision)
+  claim hall.node(earlier).has_stamped(revision)
+}
+
 // The author hasn't withdrawn the document, and has heard that every revision so far was sent back.
 spec fn may_have_a_revision(hall: Hall, document: DocumentId) -> Bool {
   not hall.author.withdrawn.has(document) and every revision: Revision {
