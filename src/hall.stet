@@ -77,6 +77,7 @@ pub fn Hall.submit(
   claim (result is not none) == may_have_a_revision(old self, document)
   claim if result is some(revision) { revision.document == document and revision.terms == terms }
   claim if result is some(revision) { revision.route.value == route }
+  claim if result is some(revision) { record_at(@nodes, :author, revision)?.stamp == now }
   claim if result is some(revision) { passes_on(self, :author, revision, :folder) }
   claim changes_only(old self, self, :author, result)
   claim every office: Office {

@@ -56,7 +56,11 @@ fn Route.office_after(self, steps: Int) -> Office? {
   if steps == 0 { :author } else { :desk(DeskId(try @desks.get(steps - 1))) }
 }
 
-pub fn Route.needs(self, office: Office) -> Bool { @steps_to(office) is not none }
+pub fn Route.needs(self, office: Office) -> Bool {
+  claim result == (office is not :desk(id) or @desks.has(id))
+
+  @steps_to(office) is not none
+}
 
 // Both offices are on this route, in this order.
 pub spec fn Route.is_before(self, one: Office, other: Office) -> Bool {

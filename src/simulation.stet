@@ -8,6 +8,7 @@ import ./network { Carrier }
 import ./node { DocumentId, Message, Minute, Record, Revision, Stage }
 import ./route { Office, max_offices }
 import ./scenario { Outage, Scenario }
+import ./town { Town }
 
 // How long a node waits for an outcome before it repeats itself. A withdrawal is more urgent, since
 // it has to reach a desk that has just come back before that desk finishes its review.
@@ -63,12 +64,23 @@ pub type Simulation {
 }
   claim every method { takes_nothing_back(old @hall, @hall) }    // Rule 4, through any outage.
   claim every method { signs_nothing_unwanted(old self, self) }  // Rule 9.
+  claim every method { identical(@scenario, old @scenario) }
+  claim signs_under_the_route_in_force(@hall, @scenario.town)  // Rule 10.
   claim every timer: Timer {
     if pending(@agenda, :timer(timer)) > 0 { was_started_while_up(@power, timer) }
   }
   claim every method except [step, take_next, schedule, cut_power, restore_power] {
     drops_nothing(old self, self)
   }
+
+// Each revision has the route that was in force in the minute of the author's stamp.
+spec fn signs_under_the_route_in_force(hall: Hall, town: Town) -> Bool {
+  every revision: Revision {
+    if hall.node(:author).ledger.get(revision)?.stamp is some(signed_at) {
+      town.gives(revision.terms, signed_at, revision.route)
+    }
+  }
+}
 
 pub fn Simulation.new(take scenario: Scenario, seed: Int) -> Simulation {
   claim all_is_tended(result)
@@ -275,6 +287,7 @@ fn Simulation.take_up_submissions(edit self) {
 
   while not @submissions.is_empty() and not @is_down(:author) {
     invariant drops_nothing(old self, self)
+    invariant signs_under_the_route_in_force(@hall, @scenario.town)
 
     if @may_crash(:author) { return }
     Submission { document, draft } = @submissions.pop_front() else panic("there's a submission")

@@ -16,6 +16,9 @@ pub type Procedure {
   // An index of the least amount for which any of them needs each desk.
   thresholds: Map<DeskId, Amount> = Map(),
 }
+  claim every later in 0..@policies.size {
+    every earlier in 0..later { @policies[earlier].since < @policies[later].since }
+  }
 
 pub data Town { desks: List<Text> = [], kinds: Map<Text, Procedure> = Map() }
   where desks.size <= max_desks
@@ -28,7 +31,24 @@ fn has_no_desk_twice(vias: [Via]) -> Bool {
   }
 }
 
+// The route has the author and then just the desks that this amount needs, in the order written.
+pub spec fn Policy.gives(self, amount: Amount, route: Route) -> Bool {
+  route.since == @since
+    and (every id: DeskId {
+      route.needs(:desk(id)) == any via in @vias { via.desk == id and via.from <= amount }
+    })
+    and every later in 0..@vias.size {
+      every earlier in 0..later {
+        if @vias[earlier].from <= amount and @vias[later].from <= amount {
+          route.is_before(:desk(@vias[earlier].desk), :desk(@vias[later].desk))
+        }
+      }
+    }
+}
+
 pub fn Policy.route_for(self, amount: Amount) -> Route {
+  claim @gives(amount, result)
+
   Route { desks: @vias.filter(via => amount >= via.from).map(via => u8(via.desk)), since: @since }
 }
 
@@ -39,6 +59,8 @@ pub proof fn more_money_skips_no_desk(policy: Policy, less: Amount, more: Amount
 }
 
 pub fn Procedure.new(take first: Policy) -> Procedure {
+  claim result.policies == [first]
+
   var procedure = Procedure { policies: [] }
   procedure.add(first)
   procedure
@@ -50,6 +72,7 @@ pub fn Procedure.can_add_at(self, time: Minutes) -> Bool {
 
 pub fn Procedure.add(edit self, take policy: Policy) {
   require @can_add_at(policy.since)
+  claim @policies == old @policies + [policy]
 
   for via in policy.vias {
     @thresholds[via.desk] = min(via.from, @thresholds.get(via.desk) else via.from)
@@ -58,12 +81,30 @@ pub fn Procedure.add(edit self, take policy: Policy) {
   @policies.push(policy)
 }
 
+// It has started, and none has replaced it yet.
+pub spec fn Procedure.is_in_force(self, policy: Policy, now: Minute) -> Bool {
+  policy.since <= now and every other in @policies { not (policy.since < other.since <= now) }
+}
+
 pub fn Procedure.policy_at(self, now: Minute) -> read Policy {
+  claim @policies.has(result) and @is_in_force(result, now)
+
   @policies[@policies.partition_point(policy => policy.since <= now) - 1]
+}
+
+// The policy that's in force for this kind in this minute gives this route for this amount.
+pub spec fn Town.gives(self, terms: Terms, now: Minute, route: Route) -> Bool {
+  opaque
+
+  terms.kind < @kinds.size and any policy in @kinds.value_at(terms.kind).policies {
+    @kinds.value_at(terms.kind).is_in_force(policy, now) and policy.gives(terms.amount, route)
+  }
 }
 
 // The route of a revision that's signed in this minute.
 pub fn Town.route_for(self, terms: Terms, now: Minute) -> Route {
+  claim @gives(terms, now, result)
+
   @kinds.value_at(terms.kind).policy_at(now).route_for(terms.amount)
 }
 
