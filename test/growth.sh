@@ -3,11 +3,10 @@
 # would take minutes if a step had to look through all the lines of its kind.
 set -eu
 
-# Repeats some lines, with @N@ as a count, @FROM@ as a time five hours later in each round, and @TO@
-# as half an hour after that. The report has to have the expected text once for each round.
-play() {
-  name=$1 expected=$2 first=$3 repeated=$4
-  awk -v first="$first" -v repeated="$repeated" 'BEGIN {
+# Prints the first lines, and then repeats the others, with @N@ as a count, @FROM@ as a time five
+# hours later in each round, and @TO@ as half an hour after that.
+repeat() {
+  awk -v first="$1" -v repeated="$2" 'BEGIN {
     print first
     count = split(repeated, parts, "@")
     for (i = 0; i < 100000; i++) {
@@ -15,7 +14,18 @@ play() {
       for (p = 1; p <= count; p++) printf "%s", (p % 2 ? parts[p] : value[parts[p]])
       print ""
     }
-  }' > scenario
+  }'
+}
+
+# Plays one or more pairs of first and repeated lines. The report has to have the expected text once
+# for each round.
+play() {
+  name=$1 expected=$2
+  shift 2
+  while [ $# -gt 0 ]; do
+    repeat "$1" "$2"
+    shift 2
+  done > scenario
 
   timeout 40 "$PROGRAM" scenario > out || { echo "$name: exit code $? (124 is too slow)"; exit 1; }
   test "$(grep -c "$expected" out)" = 100000 || { echo "$name: the report is wrong"; exit 1; }
@@ -37,3 +47,8 @@ play outages 'is in effect$' '' "$document\noutage clerk from @FROM@ to @TO@"
 play 'overlapping outages' 'is in effect$' '' "$document\noutage mayor from 0m to @TO@"
 play cuts 'is in effect$' '' "$document\ncut clerk legal from @FROM@ to @TO@"
 play 'overlapping cuts' 'is in effect$' '' "$document\ncut clerk mayor from 0m to @TO@"
+play kinds '^d.*: rejected by legal' '' 'route k@N@\nvia head\nvia legal from 500' \
+  '' 'document d@N@ k@N@ 900 at @FROM@\nreject by legal'
+play 'changes of route' '^  revision 1: .*(route of ' \
+  'route contract\nvia head' 'route contract at @TO@\nvia legal\nvia head from 500' \
+  'route contract at 30000d\nvia audit' 'document d@N@ contract 900 at @TO@\nreject by audit'

@@ -10,3 +10,18 @@ awk 'BEGIN {
 "$PROGRAM" scenario > out
 test "$(grep -c 'revision 1 is in effect$' out)" = 100000
 test "$(grep -c ' approved ' out)" = 600000
+
+# And 5,000 on the longest route that there can be, which is turned around while they're out.
+awk 'BEGIN {
+  print "route hire"
+  for (i = 0; i < 50; i++) print "via desk-" i
+  print "route hire at " 2500 * 30 "m"
+  for (i = 49; i >= 0; i--) print "via desk-" i
+  print "loss 10%\nrepeats 10%\ndelay 1m to 5m"
+  for (i = 0; i < 5000; i++) print "document d" i " hire 200000 at " i * 30 "m"
+}' > scenario
+
+"$PROGRAM" scenario > out
+test "$(grep -c 'revision 1 is in effect$' out)" = 5000
+test "$(grep -c '(route of 52d02h00m)$' out)" = 2500
+test "$(grep -c ' approved ' out)" = 255000
