@@ -23,10 +23,9 @@ These hold on a town's own routes just as on the standard ones.
 
 ## Other rules that a user would notice
 - One node, `author`, submits every document. Its stamp is the author's signature.
-- A scenario with routes has only the kinds and desks that they name, and the author. The author
-  isn't one of its 50 desks, and a desk that only a later route names is there from the start.
-- A revision gets the route in force in the minute that the author's node signs it, even if an outage
-  or a crash made that later than planned.
+- The author isn't one of a scenario's 50 desks, and no `via` may name it. A desk that only a later
+  route names is there from the start. A kind's first route counts as starting at `0m`.
+- The trace's office column is as wide as the longest desk name on any route, and at least 8.
 - A desk that a change drops still reviews the revisions that were out, passes on their withdrawals
   and learns their outcomes. A change of route has no line in the trace.
 - `send-back` and `reject` may name any desk that some route of that kind needs for that revision's

@@ -32,10 +32,13 @@ for a wrong option or a file that can't be read, and 3 if output was lost.
 
 Every repeated message is simulated, so a long wait or a large backlog takes time. 100,000 documents
 that keep moving take seconds, but so do 1,000 behind a year's outage, or 10,000 that are submitted
-at once with `crashes 2%`. To see a node that never comes back, use `--until`.
+at once with `crashes 2%`. 100,000 that each visit 50 desks take most of a minute, and 2 GB. To see a
+node that never comes back, use `--until`.
 
 ## Routes
-A folder starts at the `author`, and visits the desks that it needs in this order.
+A folder starts at the `author`, and visits the desks that it needs in order. The last of those
+decides. Unless a scenario gives its own, the kinds are `purchase`, `grant`, `contract` and `permit`,
+and the desks are these.
 
 | Desk | Has to approve |
 |-|-|
@@ -46,15 +49,40 @@ A folder starts at the `author`, and visits the desks that it needs in this orde
 | `mayor` | anything of 10,000 or more |
 | `council` | anything of 100,000 or more |
 
-A revision's kind and amount alone choose its route, even if that leaves out the desk that sent it
-back. A desk that wants to stop a document rejects it.
+A scenario may begin with a town's own routes instead. It then has only the kinds and desks that they
+name, and the author.
+
+    route purchase
+      via head
+      via treasurer from 500
+    route purchase at 2h
+      via audit from 250
+      via head
+
+| Line | Meaning |
+|-|-|
+| `route KIND` | Starts a kind's first route |
+| `route KIND at TIME` | Replaces its whole route from that minute on, which has to be later than the last change |
+| `via DESK` | The next desk on the route above |
+| `via DESK from AMOUNT` | The same, but only that amount or more needs it |
+
+Every amount has to need some desk, and a route names a desk only once. A desk is one node, however
+many routes name it, and there may be 50. A name is 1 to 24 characters from `a-z`, `0-9` and `-`, and
+starts with a letter.
+
+A revision gets the route in force in the minute that the author's node signs it, even if an outage
+made that later than planned, and keeps it to the end. If that route has an `at`, the report says so,
+as in `revision 2: purchase of 900.00 (route of 2h00m)`.
+
+A revision's kind and amount alone choose its desks from that route, even if that leaves out the desk
+that sent it back. A desk that wants to stop a document rejects it.
 
 ## Scenarios
 A time looks like `45m`, `2h` or `1d2h30m`, and `#` starts a comment.
 
 | Line | Meaning |
 |-|-|
-| `document NAME KIND AMOUNT at TIME` | The author submits a `purchase`, `grant`, `contract` or `permit` |
+| `document NAME KIND AMOUNT at TIME` | The author submits a document of that kind |
 | `send-back by DESK`, `reject by DESK` | That desk objects to the revision above. Otherwise every desk approves |
 | `revise to AMOUNT after TIME` | The author submits a new revision, that long after hearing of the send-back |
 | `withdraw at TIME` | The author withdraws the document above |
@@ -81,15 +109,16 @@ down. So it never signs or sends a document that's been withdrawn, and one that 
 is reported as `not submitted, and withdrawn`.
 
 src/node.stet has each node's rules, and src/author.stet the author's own. src/hall.stet joins them,
-and src/simulation.stet drives the hall.
+and src/simulation.stet drives the hall. src/town.stet chooses a route, which the revision then
+carries with it.
 
 ## What's proved
 The proofs are about calls that return, so they don't rule out a panic. They assume that a save is
 whole and lasts, and that nobody forges a message.
 
-**The nodes.** These hold of the nodes' own code, for any number of documents and revisions, and any
-order of lost, repeated and late messages and outages. The claims are in src/promises.stet and
-src/hall.stet.
+**The nodes.** These hold of the nodes' own code, for any number of documents and revisions, on any
+routes, and in any order of lost, repeated and late messages and outages. The claims are in
+src/promises.stet and src/hall.stet.
 
 - If any office has a revision as approved, every desk on its route has stamped that same revision.
 - A desk's stamp comes only from its own decision to approve, and a send-back or a rejection only
@@ -105,10 +134,15 @@ src/hall.stet.
 - The author can submit whenever the document isn't withdrawn, and every revision so far has come
   back for revising. A new folder lands in the tray. A pledged office always has something to repeat,
   the next desk's answer is the outcome if it knows it, and the pledged office accepts that answer.
-- A larger amount never skips a desk.
+- Every office that has a revision has it with the route that the author signed. It reaches that
+  route's desks in order, and no other desk has it or is sent word of it.
 
-These stop at what "its route" means. The claims use the same table as the code, and the kind and
-amount as they were read.
+**The routes.** These claims are in src/town.stet and src/simulation.stet. They go by the routes, kinds
+and amounts as they were read.
+
+- Each revision has the route that was in force for its kind in the minute of the author's stamp,
+  with just the desks that its amount needs, in the order written.
+- On any one route, a larger amount never skips a desk.
 
 **The simulation.** These hold for any scenario and seed. The claims are in src/simulation.stet and
 src/main.stet, with their terms in src/recovery.stet and src/withdrawal.stet.
@@ -133,11 +167,13 @@ they're put beside the document's name.
 ## What's checked as it runs
 - That each delivered message was really sent.
 - That a node's power never returns more often than it has failed.
+- That a route has a desk for every amount and none twice, and starts later than the one it replaces.
 
 ## What's only tested
 - That runs end. From every state of a document with three desks and two revisions, the real
   simulation restarts every node, and has to finish as soon as a repeat gets through. Generated
   scenarios, with every kind of fault and cuts on every line, have to end as a paper folder could.
+  They're played on the standard routes, and on generated ones that change while folders are out.
 - That the simulation follows the scenario and keeps time: it hands each node its messages, the
   desks' decisions and the author's errands when they're due, a node that's down does nothing, and a
   node repeats itself at a restart and at the right intervals. Every step of the generated scenarios
@@ -146,7 +182,8 @@ they're put beside the document's name.
   order, each in its turn and once, even if it crashes among them.
 - The rest of the printed text. The whole report on a generated scenario is compared with that run's
   trace, at the end, and under `--until` on either side of each approval.
-- That the routes are those in the table above, for each kind on both sides of every threshold.
-- Reading scenarios, including oddly written amounts and every kind of line break.
+- That the standard routes are those in the table, for each kind on both sides of every threshold.
+- Reading scenarios, including their routes, which desks may object, oddly written amounts and every
+  kind of line break.
 - When the cuts and the random faults strike, and the exit codes.
-- That 100,000 lines of any one kind don't slow a run to minutes.
+- That 100,000 lines of any one kind don't slow a run to minutes, and that a route of 50 desks works.
