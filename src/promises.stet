@@ -122,10 +122,6 @@ pub proof fn revision_keeps_its_route(
       and signed.number == held.number {
     held == signed
   }
-
-  prove office is :author or held.route.is_before(:author, office)
-
-  if office is not :author { desks_come_in_order(hall, held, :author, office) }
 }
 
 // Rule 10. No other desk ever has a record of it, or is even sent word of it.
