@@ -28,6 +28,8 @@ pub type Hall { nodes: Nodes, pub readonly author: Author, pub readonly sent: Se
   claim every method except [withdraw] { identical(@author.withdrawn, old @author.withdrawn) }
 
 pub fn Hall.new() -> Hall {
+  claim every office: Office { result.node(office).ledger.is_empty() }
+
   var nodes = [Node.new(:author); max_offices]
   for id in 0..max_desks {
     invariant every office: Office {
