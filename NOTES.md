@@ -1,7 +1,9 @@
 # Notes
 
 ## Open questions about the spec
-None.
+- Should an expiry end the wait behind an outage or a cut? The ticket on expiry mentions that wait, and
+  says that the revision "goes no further". But an office that has forwarded a folder can't know whether
+  it was approved in time, so rules 2 and 3 win: it still waits, and repeats the folder to the next desk.
 
 ## Rules that must always hold
 These hold on a town's own routes just as on the standard ones.
@@ -15,11 +17,15 @@ These hold on a town's own routes just as on the standard ones.
 6. Only the author can withdraw a document. The withdrawal chases it down the line, and once it has
    caught the document, that never takes effect.
 7. Once the outages are over, every desk that saw a revision learns how it ended.
-8. A desk's decision on a folder in its tray is carried out, and nothing else sends back or rejects one.
+8. A desk's decision on a folder in its tray is carried out if it comes before the document expires,
+   and nothing else sends back or rejects one.
 9. Once the author has made a withdrawal, the author's node never signs another revision of that
    document and never sends its folder, whatever outages and crashes come between.
 10. A revision keeps the route that it was signed under, through every change, outage and crash. It
     takes effect only when every desk on that route has stamped it, and no other desk ever gets it.
+11. No office stamps a document from the minute that it expires, so it never takes effect then or later.
+    That includes the author's signature on a revision.
+12. Nothing expires before its time.
 
 ## Other rules that a user would notice
 - One node, `author`, submits every document. Its stamp is the author's signature.
@@ -33,8 +39,7 @@ These hold on a town's own routes just as on the standard ones.
   `revise` lines after it aren't used.
 - A route ends at the next line that doesn't start with `via`. If it lets some amount pass with no
   desk, that's reported before any mistake in that next line, but after one in its own `via` lines.
-- The message for an unknown first word lists `route` and `via` only in a scenario that has routes,
-  since one without them prints exactly what it always did.
+- The message for an unknown first word lists every word, with `route` and `via` first.
 - Any desk that holds the folder may reject it for good, which allows no revision.
 - A document takes effect when the last desk saves its approval, even if the author hears of it much
   later. That desk doesn't ask the author first, so a withdrawal that hasn't reached it is too late.
@@ -58,6 +63,17 @@ These hold on a town's own routes just as on the standard ones.
 - A withdrawal in the minute that a scenario's outage ends didn't wait, and comes after all that did.
   One in the minute that the node restarts from a crash is made before the restart, so it waited.
 - A `withdraw` earlier than its document's own time is a mistake in the scenario.
+- A folder that's in a tray expires there in the very minute. If that desk is down, it expires in the
+  minute that the desk comes back, with no new review. The status is `undecided` until then.
+- A folder that's between two offices, or was lost there, expires at the second, as soon as the folder
+  or its withdrawal arrives. It never lands in that tray, and nothing expires at the author.
+- The expiry wins a tie with any decision, and with a withdrawal's catch. From then on a withdrawal
+  is still saved and passed on, but the revision that it finds ends as expired.
+- A status of `not submitted` or `sent back by DESK` gains `, and expired` by the clock alone, even if
+  the author's node is down or no revision was planned. Without `--until`, that minute always comes.
+  `, and withdrawn` takes its place, even if the withdrawal came later. The trace has no line for it.
+- An `expires` may come anywhere among its document's lines, once, and has to be later than the
+  document's own time. It may be earlier than the `withdraw`.
 - An outage or a cut includes its first minute and not its last. In any one minute, the scenario's
   outages start and end first, and the rest happens in the order that it was scheduled.
 - `--until` includes its own minute. Without it, a run goes on until every desk knows its outcomes, so
