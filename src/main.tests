@@ -635,6 +635,16 @@ test "a crash can put off signing until the next route" with scenarios {
     """)
 }
 
+test "a document can't expire in the minute that it's submitted" with scenarios {
+  with_tool(() => {
+    expect run_command("", input: "document van purchase 24000 at 1h\n  expires at 60m\n")
+      == CommandResult {
+        exit_code: 1,
+        stderr: "approval: line 2: a document has to expire later than it's submitted\n",
+      }
+  })
+}
+
 // Runs the tool with these arguments, and expects the report that follows from these entries.
 fn expect_history(plan: scenario.Scenario, arguments: Str, entries: [history.Entry]) {
   run = run_command(arguments, input: generated.written(plan))

@@ -13,8 +13,12 @@ pub data Draft { terms: Terms, wait: Minutes, objection: Objection? = none }
 
 pub data Objection { desk: Office, decision: Decision }
 
-pub data Document { name: Text, drafts: List<Draft>, withdraw_at: Minutes? = none }
-  where drafts.size > 0
+pub data Document {
+  name: Text,
+  drafts: List<Draft>,
+  withdraw_at: Minutes? = none,
+  expires_at: Minutes? = none,
+} where drafts.size > 0
 
 pub data Outage { office: Office, period: Period }
 
@@ -107,6 +111,7 @@ fn Reader.read_line(edit self, line: [u8], line_number: Int) {
     ["revise", "to", amount, "after", time] =>
       @last_document().revise(read_amount(amount), read_time(time))
     ["withdraw", "at", time] => @last_document().withdraw(read_time(time))
+    ["expires", "at", time] => @last_document().set_expiry(read_time(time))
     ["review", desk, time] => @scenario.review_times[@read_desk(desk)] = read_time(time)
     ["loss", chance] => @scenario.network.loss = read_risk(chance)
     ["repeats", chance] => @scenario.network.repeats = read_percent(chance)
@@ -116,7 +121,7 @@ fn Reader.read_line(edit self, line: [u8], line_number: Int) {
     ["outage", office, "from", from, "to", to] =>
       @scenario.outages.push(Outage { office: @read_office(office), period: read_period(from, to) })
     ["crashes", chance] => @scenario.crashes = read_risk(chance)
-    else => fail BadLine { message: @expected_form(first) }
+    else => fail BadLine { message: expected_form(first) }
   }
 }
 
@@ -126,6 +131,7 @@ const forms: List<Text> = [
   "reject by DESK",
   "revise to AMOUNT after TIME",
   "withdraw at TIME",
+  "expires at TIME",
   "review DESK TIME",
   "loss N%",
   "repeats N%",
@@ -135,15 +141,13 @@ const forms: List<Text> = [
   "crashes N%",
 ]
 
-fn Reader.expected_form(self, first_word: Str) -> Text {
+fn expected_form(first_word: Str) -> Text {
   if forms.first_where(form => form.cut(' ').0 == first_word) is some(form) {
     return "expected `{form}`"
   }
 
-  // A scenario without routes prints exactly what it did before there were any.
-  route_words = if @has_routes { "route, via, " } else { "" }
   other_words = forms.map(form => form.cut(' ').0).join(", ")
-  "a line starts with one of {route_words}{other_words}, not {first_word}"
+  "a line starts with one of route, via, {other_words}, not {first_word}"
 }
 
 fn Reader.last_document(self) -> edit Document fails BadLine {
@@ -185,6 +189,18 @@ fn Document.withdraw(edit self, time: Minutes) {
   }
 
   @withdraw_at = time
+}
+
+fn Document.set_expiry(edit self, time: Minutes) {
+  if @expires_at is not none {
+    fail BadLine { message: "this document already has an expiry" }
+  }
+
+  if time <= @drafts[0].wait {
+    fail BadLine { message: "a document has to expire later than it's submitted" }
+  }
+
+  @expires_at = time
 }
 
 fn Reader.read_kind(self, word: Str) -> KindId {

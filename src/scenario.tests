@@ -8,6 +8,7 @@ test "a document's lines apply to its latest revision" {
 
     document roof purchase 48000 at 5m
       send-back by mayor
+      expires at 3h
       revise to 9500.50 after 1h
       reject by finance
       withdraw at 1d
@@ -28,13 +29,14 @@ test "a document's lines apply to its latest revision" {
         },
       ],
       withdraw_at: 1440,
+      expires_at: 180,
     },
   ]
   expect scenario.review_time(mayor) == 120 and scenario.review_time(clerk) == 20
 }
 
 test "a line about a document has to follow one" {
-  expect parse("\nwithdraw at 1h") fails Mistake {
+  expect parse("\n{each("withdraw", "expires")} at 1h") fails Mistake {
     line_number: 2,
     message: "this has to follow a document",
   }
@@ -77,10 +79,21 @@ test mistake {
   "withdraw at 59m"                       => "that's before the document is submitted"
   "withdraw at 1h"                        => "nothing"
   "withdraw at 1h\nwithdraw at 2h"        => "this document is already withdrawn"
+  "expires at 59m"                        => "a document has to expire later than it's submitted"
+  "expires at 1h"                         => "a document has to expire later than it's submitted"
+  "expires at 61m"                        => "nothing"
+  "expires at 2h\nexpires at 2h"          => "this document already has an expiry"
+  "expires at noon"                       => "expected a time such as 45m or 1d2h, not noon"
+  "expires 2h"                            => "expected `expires at TIME`"
 }
 
 expect mistake("review cook 1h").starts_with("an office is one of author, clerk, ")
-expect mistake("stamp it").starts_with("a line starts with one of document, send-back, ")
+
+test "the message for an unknown first word lists every word" {
+  words = "route, via, document, send-back, reject, revise, withdraw, expires, review, loss, "
+    + "repeats, delay, cut, outage, crashes"
+  expect mistake("stamp it") == "a line starts with one of {words}, not stamp"
+}
 
 // The first mistake in a whole scenario, after its line's number.
 fn first_mistake(text: Str) -> Text {
