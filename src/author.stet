@@ -1,4 +1,5 @@
 // The extra rules of the author's node, which starts each revision and each withdrawal.
+import ./minutes { Minutes }
 import ./node { DocumentId, Minute, Node, Revision }
 import ./route { Route, Terms }
 
@@ -26,10 +27,11 @@ pub fn Author.submit(
   document: DocumentId,
   terms: Terms,
   take route: Route,
+  expires_at: Minutes?,
   now: Minute,
 ) -> Revision? {
   number = try @next_number(node, document)
-  revision = Revision { document, number, terms, route: Frozen.of(route) }
+  revision = Revision { document, number, terms, route: Frozen.of(route), expires_at }
   @latest[document] = revision
   node.handle(revision, :signed, now)
   revision

@@ -7,6 +7,7 @@
 part invariant, promises
 
 import ./author { Author }
+import ./minutes { Minutes }
 import ./node { Decision, DocumentId, Message, Minute, Node, Outcome, Record, Revision, Word }
 import ./route { DeskId, Office, Route, Terms, max_desks, max_offices }
 
@@ -73,6 +74,7 @@ pub fn Hall.submit(
   document: DocumentId,
   terms: Terms,
   take route: Route,
+  expires_at: Minutes?,
   now: Minute,
 ) -> Revision? {
   claim if old @author.withdrawn.has(document) { result is none }
@@ -88,7 +90,7 @@ pub fn Hall.submit(
     }
   }
 
-  @author.submit(edit @nodes[Office.author.index()], document, terms, route, now)
+  @author.submit(edit @nodes[Office.author.index()], document, terms, route, expires_at, now)
 }
 
 // The author asks for a document back. Returns its latest revision, if it has one.
@@ -133,6 +135,11 @@ pub fn Hall.decide(edit self, office: Office, revision: Revision, decision: Deci
   }
 
   @nodes[office.index()].handle(revision, :decided(decision), now)
+}
+
+// A desk looks at the clock. Nothing happens unless the folder is in its tray, and has expired.
+pub fn Hall.expire(edit self, office: Office, revision: Revision, now: Minute) {
+  @nodes[office.index()].handle(revision, :checked_clock, now)
 }
 
 // A node says what it has to about a revision, if anything.

@@ -635,6 +635,153 @@ test "a crash can put off signing until the next route" with scenarios {
     """)
 }
 
+test "a folder expires at the desk that holds it" with scenarios {
+  input = """
+    document van purchase 24000 at 0m
+      expires at 50m
+    """
+  expect_report("", input, """
+    van: expired at mayor
+      revision 1: purchase of 24,000.00
+        office   stamp  outcome           since
+        author      0m  expired at mayor    53m
+        clerk      21m  expired at mayor    52m
+        finance    42m  expired at mayor    51m
+        mayor        -  expired at mayor    50m
+    """)
+}
+
+test "the expiry wins a tie with a review, and leaves an earlier ending alone" with scenarios {
+  input = """
+    delay 0m to 0m
+    document desks purchase 900 at 0m
+      expires at 40m
+    document chairs purchase 900 at 0m
+      expires at 41m
+    document piano purchase 900 at 0m
+      reject by clerk
+      expires at 30m
+    """
+  expect_report("", input, """
+    desks: expired at finance
+      revision 1: purchase of 900.00
+        office   stamp  outcome             since
+        author      0m  expired at finance    40m
+        clerk      20m  expired at finance    40m
+        finance      -  expired at finance    40m
+
+    chairs: revision 1 is in effect
+      revision 1: purchase of 900.00
+        office   stamp  outcome   since
+        author      0m  approved    40m
+        clerk      20m  approved    40m
+        finance    40m  approved    40m
+
+    piano: rejected by clerk
+      revision 1: purchase of 900.00
+        office   stamp  outcome            since
+        author      0m  rejected by clerk    20m
+        clerk        -  rejected by clerk    20m
+        finance      -  not reached
+    """)
+}
+
+test "a review that an outage started again doesn't outlast the expiry" with scenarios {
+  input = """
+    outage finance from 30m to 50m
+    document van purchase 24000 at 0m
+      expires at 1h
+    """
+  expect_report("", input, """
+    van: expired at finance
+      revision 1: purchase of 24,000.00
+        office   stamp  outcome             since
+        author      0m  expired at finance  1h02m
+        clerk      21m  expired at finance  1h01m
+        finance      -  expired at finance  1h00m
+        mayor        -  not reached
+    """)
+}
+
+test "the expiry wins a tie with a withdrawal" with scenarios {
+  input = """
+    document mower purchase 900 at 0m
+      withdraw at 28m
+      expires at 30m
+    document plow purchase 900 at 0m
+      withdraw at 28m
+      expires at 2h
+    """
+  expect_report("", input, """
+    mower: expired at finance
+      revision 1: purchase of 900.00
+        office   stamp  outcome             since
+        author      0m  expired at finance    32m
+        clerk      21m  expired at finance    31m
+        finance      -  expired at finance    30m
+
+    plow: withdrawn at finance
+      revision 1: purchase of 900.00
+        office   stamp  outcome               since
+        author      0m  withdrawn at finance    32m
+        clerk      21m  withdrawn at finance    31m
+        finance      -  withdrawn at finance    30m
+    """)
+}
+
+test "a trace shows the expiry travel back" with scenarios {
+  input = """
+    route hire
+      via head
+      via board
+    review board 3d
+    document librarian hire 52000 at 0m
+      expires at 45m
+    """
+  expect_report("--trace", input, """
+             0m  author    saves librarian/1: pledged, waiting
+             0m  author    sends librarian/1 to head: folder
+             1m  head      saves librarian/1: in the tray
+            21m  head      saves librarian/1: pledged, waiting
+            21m  head      sends librarian/1 to board: folder
+            22m  board     saves librarian/1: in the tray
+            45m  board     saves librarian/1: expired at board
+            45m  board     sends librarian/1 to head: expired at board
+            46m  head      saves librarian/1: expired at board
+            46m  head      sends librarian/1 to author: expired at board
+            47m  author    saves librarian/1: expired at board
+
+    librarian: expired at board
+      revision 1: hire of 52,000.00
+        office  stamp  outcome           since
+        author     0m  expired at board    47m
+        head      21m  expired at board    46m
+        board       -  expired at board    45m
+    """)
+}
+
+test "a folder that isn't in a running desk's tray expires as soon as one has it" with scenarios {
+  (lines, row) = each(
+    ("expires at 22m", "finance - expired at finance 22m"),
+    ("expires at 30m\ncut clerk finance from 0m to 1h", "finance - expired at finance 1h22m"),
+    (
+      "expires at 30m\ncut clerk finance from 0m to 1h\nwithdraw at 1h",
+      "finance - expired at finance 1h02m",
+    ),
+    ("expires at 30m\noutage finance from 25m to 3d", "finance - expired at finance 3d00h00m"),
+    ("expires at 30m\noutage finance from 30m to 31m", "finance - expired at finance 31m"),
+  )
+  with_tool(() => {
+    report = history.unpadded(run_command("", input: "document a grant 1 at 0m\n{lines}").stdout)
+    expect report[0] == "a: expired at finance" and report.last() == row
+  })
+}
+
+test "an approval stands, even if the other offices only hear of it after the expiry"
+    with scenarios {
+  expect status("expires at 43m\ncut clerk finance from 30m to 1d") == "a: revision 1 is in effect"
+}
+
 test "a document can't expire in the minute that it's submitted" with scenarios {
   with_tool(() => {
     expect run_command("", input: "document van purchase 24000 at 1h\n  expires at 60m\n")

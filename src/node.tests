@@ -76,3 +76,33 @@ test "a withdrawal that overtakes its folder stops it" {
   desk = after(clerk, [:heard(:withdrawal), :heard(:folder), :decided(:approve)])
   expect desk.ledger[chairs()] == Record { stage: closed(:withdrawn, clerk), since: 0 }
 }
+
+// The record that a new node has after these inputs, a minute apart, if the revision expires at 2m.
+fn expiring(office: Office, inputs: [Input]) -> Record? {
+  revision = Revision { ..chairs(), expires_at: 2 }
+  var node = Node.new(office)
+  for minute, input in inputs { node.handle(revision, input, minute) }
+  node.ledger.get(revision)
+}
+
+test "a folder in the tray expires in its minute, whatever else happens in it" {
+  desk = each(clerk, finance)
+  input = each<Input>(:checked_clock, :heard(:withdrawal), :decided(each(Decision.all)))
+  expect expiring(desk, [:heard(:folder), :checked_clock]) == Record { stage: :in_tray, since: 0 }
+  expect expiring(desk, [:heard(:folder), :checked_clock, input, :decided(:approve)])
+    == Record { stage: closed(:expired, desk), since: 2 }
+}
+
+test "a folder or a withdrawal that comes too late ends the revision as expired" {
+  word = each(Word.folder, Word.withdrawal)
+  expect expiring(clerk, [:checked_clock, :checked_clock, :checked_clock]) is none
+  expect expiring(clerk, [:checked_clock, :checked_clock, :heard(word)])
+    == Record { stage: closed(:expired, clerk), since: 2 }
+}
+
+test "a desk that stamped in time stays pledged, and an approval stands" {
+  inputs: List<Input> = [:heard(:folder), :decided(:approve), :checked_clock, :heard(:folder)]
+  expect expiring(clerk, inputs) == Record { stage: :forwarded, since: 1, stamp: 1 }
+  expect expiring(finance, inputs)
+    == Record { stage: closed(:approved, finance), since: 1, stamp: 1 }
+}

@@ -32,7 +32,7 @@ fn successors(from: Hall) -> List<Hall> {
   if (latest?.number else 0) < 2 {
     next.push(changed(from, (edit hall) => {
       terms = if latest is none { costly } else { cheap }
-      _ = hall.submit(0, terms, standard_route(terms), 0)
+      _ = hall.submit(0, terms, standard_route(terms), none, 0)
     }))
   }
 

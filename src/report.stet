@@ -76,7 +76,7 @@ fn status(hall: Hall, document: DocumentId, town: Town) -> Text {
       "revision {revision.number} is in effect (the withdrawal came too late)"
     :approved => "revision {revision.number} is in effect"
     :sent_back if is_withdrawn => "{describe_outcome(outcome, town)}, and withdrawn"
-    :sent_back | :rejected | :withdrawn => describe_outcome(outcome, town)
+    :sent_back | :rejected | :withdrawn | :expired => describe_outcome(outcome, town)
   }
 }
 
@@ -133,5 +133,6 @@ pub fn describe_outcome(outcome: Outcome, town: Town) -> Text {
     :sent_back => "sent back by {town.name_of(outcome.by)}"
     :rejected => "rejected by {town.name_of(outcome.by)}"
     :withdrawn => "withdrawn at {town.name_of(outcome.by)}"
+    :expired => "expired at {town.name_of(outcome.by)}"
   }
 }

@@ -5,7 +5,7 @@ part recovery, withdrawal
 import random
 import ./hall { Hall, takes_nothing_back }
 import ./network { Carrier }
-import ./node { DocumentId, Message, Minute, Record, Revision, Stage }
+import ./node { DocumentId, Message, Minute, Record, Revision, Stage, has_expired }
 import ./route { Office, max_offices }
 import ./scenario { Outage, Scenario }
 import ./town { Town }
@@ -227,13 +227,20 @@ fn Simulation.start_timer(edit self, office: Office, revision: Revision) {
 
   stage = @hall.node(office).ledger[revision].stage
   wait = match stage {
-    :in_tray => @scenario.review_time(office)
+    :in_tray => @time_in_tray(office, revision)
     :forwarded => folder_interval
     :chasing => withdrawal_interval
     :closed(_) => return
   }
 
   @schedule(wait, :timer(Timer { office, boot: @power[office.index()].boot, revision, stage }))
+}
+
+// A folder stays until its review ends or it expires, which it may have while the desk was down.
+fn Simulation.time_in_tray(self, desk: Office, revision: Revision) -> Minute {
+  review_time = @scenario.review_time(desk)
+  expiry = revision.expires_at else return review_time
+  if expiry <= @now { 0 } else { min(review_time, expiry - @now) }
 }
 
 fn Simulation.ring(edit self, timer: Timer) {
@@ -250,7 +257,7 @@ fn Simulation.ring(edit self, timer: Timer) {
     return
   }
 
-  if stage is :in_tray { @decide(office, revision) } else { @remind(office, revision) }
+  if stage is :in_tray { @end_review(office, revision) } else { @remind(office, revision) }
 }
 
 // Saves the withdrawals that are waiting, for as long as the author's node is up. Returns the
@@ -293,9 +300,10 @@ fn Simulation.take_up_submissions(edit self) {
     Submission { document, draft } = @submissions.pop_front() else panic("there's a submission")
     terms = @scenario.documents[document].drafts[draft].terms
     route = @scenario.town.route_for(terms, @now)
+    expires_at = @scenario.documents[document].expires_at
 
     // This is none if the author has withdrawn the document meanwhile.
-    if @hall.submit(document, terms, route, @now) is some(revision) {
+    if @hall.submit(document, terms, route, expires_at, @now) is some(revision) {
       @follow_up(:author, revision)
     }
   }
@@ -336,7 +344,7 @@ fn Simulation.receive(edit self, message: Message) {
   @follow_up(office, revision)
 }
 
-fn Simulation.decide(edit self, desk: Office, revision: Revision) {
+fn Simulation.end_review(edit self, desk: Office, revision: Revision) {
   proved require not @is_down(desk)
   proved require is_caught_up(self)
   claim is_caught_up(self)
@@ -344,7 +352,12 @@ fn Simulation.decide(edit self, desk: Office, revision: Revision) {
 
   draft = @scenario.documents[revision.document].drafts[revision.number - 1]
   if @may_crash(desk) { return }
-  @hall.decide(desk, revision, draft.decision_at(desk), @now)
+  if has_expired(revision.expires_at, @now) {
+    @hall.expire(desk, revision, @now)
+  } else {
+    @hall.decide(desk, revision, draft.decision_at(desk), @now)
+  }
+
   @follow_up(desk, revision)
 }
 
