@@ -1,6 +1,6 @@
 // The extra rules of the author's node, which starts each revision and each withdrawal.
 import ./minutes { Minutes }
-import ./node { DocumentId, Minute, Node, Revision }
+import ./node { DocumentId, Minute, Node, Revision, has_expired }
 import ./route { Route, Terms }
 
 // This is saved in the same write as the author's ledger.
@@ -30,6 +30,7 @@ pub fn Author.submit(
   expires_at: Minutes?,
   now: Minute,
 ) -> Revision? {
+  if has_expired(expires_at, now) { return none }
   number = try @next_number(node, document)
   revision = Revision { document, number, terms, route: Frozen.of(route), expires_at }
   @latest[document] = revision

@@ -97,6 +97,13 @@ test "a withdrawal that crosses a send-back still stops the next revision" {
   expect hall.submit(0, cheap, standard_route(cheap), none, 0) is none
 }
 
+test "the author signs nothing from the minute of the expiry" {
+  var hall = Hall.new()
+  expect hall.submit(0, cheap, standard_route(cheap), 5, each(5, 6)) is none
+  expect hall.node(:author).ledger.is_empty()
+  expect hall.submit(0, cheap, standard_route(cheap), 5, 4)?.number == 1
+}
+
 // Whatever was on its way is lost, and from then on nothing is. Each open desk acts once.
 fn Hall.recover(edit self) {
   for (office, revision) in open_records(self) {

@@ -34,14 +34,14 @@ fn play(take simulation: Simulation, until: Int?, is_traced: Bool, print: fn([u8
   proved require all_is_tended(simulation)
 
   // Without --until, the report is of a hall where every desk knows its outcomes.
-  claim before report.format(reported) { until is not none or is_settled(reported.hall) }
+  claim before report.format(reported, _) { until is not none or is_settled(reported.hall) }
 
   while simulation.step(until) {
     if is_traced { print(timeline.format_step(simulation)) }
   }
 
   if is_traced { print("\n") }
-  print(report.format(simulation))
+  print(report.format(simulation, until))
 }
 
 fn main() -> u8 {

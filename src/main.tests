@@ -363,6 +363,8 @@ test "a document that never takes effect says why" with scenarios {
       "sent back by clerk, and withdrawn",
     ),
     ("withdraw at 0m", "withdrawn at clerk"),
+    ("withdraw at 0m\nexpires at 2m", "withdrawn at clerk"),
+    ("send-back by clerk\nexpires at 1h\nwithdraw at 2h", "sent back by clerk, and withdrawn"),
   )
   expect status(lines) == "a: {expected}"
 }
@@ -780,6 +782,75 @@ test "a folder that isn't in a running desk's tray expires as soon as one has it
 test "an approval stands, even if the other offices only hear of it after the expiry"
     with scenarios {
   expect status("expires at 43m\ncut clerk finance from 30m to 1d") == "a: revision 1 is in effect"
+}
+
+test "no revision is signed from the minute of the expiry, and one that's out expires"
+    with scenarios {
+  input = """
+    document roof purchase 900 at 0m
+      expires at 1h
+      send-back by finance
+      revise to 800 after 16m
+    document fence purchase 900 at 0m
+      send-back by finance
+      revise to 800 after 5m
+      send-back by clerk
+      revise to 700 after 5m
+      expires at 1h
+    """
+  expect_report("", input, """
+    roof: sent back by finance, and expired
+      revision 1: purchase of 900.00
+        office   stamp  outcome               since
+        author      0m  sent back by finance    44m
+        clerk      21m  sent back by finance    43m
+        finance      -  sent back by finance    42m
+
+    fence: expired at clerk
+      revision 1: purchase of 900.00
+        office   stamp  outcome               since
+        author      0m  sent back by finance    44m
+        clerk      21m  sent back by finance    43m
+        finance      -  sent back by finance    42m
+      revision 2: purchase of 800.00
+        office   stamp  outcome           since
+        author     49m  expired at clerk  1h01m
+        clerk        -  expired at clerk  1h00m
+        finance      -  not reached
+    """)
+}
+
+test "a document that expires while the author's node is down is never submitted" with scenarios {
+  input = """
+    outage author from 0m to 2h
+    document salt purchase 40 at 10m
+      expires at 1h
+    document sand purchase 40 at 10m
+      expires at 1h
+      withdraw at 90m
+    """
+  expect_report("", input, """
+    salt: not submitted, and expired
+
+    sand: not submitted, and withdrawn
+    """)
+}
+
+test "a status gains its expiry in that minute, even if nothing happens in it" with scenarios {
+  unsigned = "outage author from 0m to 2h\ndocument a grant 1 at 0m\nexpires at 1h\nwithdraw at 90m"
+  sent_back = "document a grant 1 at 0m\nsend-back by clerk\nexpires at 4294967295m"
+  (input, arguments, expected) = each(
+    (unsigned, "--until 59m", "not submitted"),
+    (unsigned, "--until 1h", "not submitted, and expired"),
+    (unsigned, "--until 119m", "not submitted, and expired"),
+    (unsigned, "--until 2h", "not submitted, and withdrawn"),
+    (sent_back, "--until 4294967294m", "sent back by clerk"),
+    (sent_back, "--until 4294967295m", "sent back by clerk, and expired"),
+    (sent_back, "", "sent back by clerk, and expired"),
+  )
+  with_tool(() => {
+    expect run_command(arguments, input: input).stdout.cut('\n').0 == "a: {expected}"
+  })
 }
 
 test "a document can't expire in the minute that it's submitted" with scenarios {

@@ -2,18 +2,20 @@
 import unicode
 import ./hall { Hall, approval_has_every_stamp, is_latest_unless_sent_back }
 import ./minutes
-import ./node { DocumentId, Outcome, Record, Revision }
+import ./node { DocumentId, Minute, Outcome, Record, Revision }
 import ./route { Office, Route, Terms }
 import ./simulation { Simulation }
 import ./town { Town }
 
-pub fn format(simulation: Simulation) -> Text {
+// The report is as of the minute `until`, or else as of the end of time.
+pub fn format(simulation: Simulation, until: Minute?) -> Text {
   hall = simulation.hall
   town = simulation.scenario.town
   revisions = hall.node(:author).ledger.keys().group_by(revision => revision.document)
   var sections = List<Text>()
   for id, document in simulation.scenario.documents {
-    var section = "{document.name}: {status(hall, id, town)}\n"
+    is_expired = document.expires_at is some(time) and (until is not some(end) or time <= end)
+    var section = "{document.name}: {status(hall, id, is_expired, town)}\n"
     if revisions.get(id) is some(submitted) {
       for revision in submitted { section.add(format_revision(hall, revision, town)) }
     }
@@ -24,7 +26,7 @@ pub fn format(simulation: Simulation) -> Text {
   sections.join("\n")
 }
 
-fn status(hall: Hall, document: DocumentId, town: Town) -> Text {
+fn status(hall: Hall, document: DocumentId, is_expired: Bool, town: Town) -> Text {
   // It names a revision as in effect only if every desk on its route has stamped that revision.
   claim if result.starts_with("revision") {
     hall.author.latest.get(document) is some(revision)
@@ -58,10 +60,8 @@ fn status(hall: Hall, document: DocumentId, town: Town) -> Text {
   }
 
   is_withdrawn = hall.author.withdrawn.has(document)
-  revision = hall.author.latest.get(document) else {
-    return if is_withdrawn { "not submitted, and withdrawn" } else { "not submitted" }
-  }
-
+  remark = why_no_revision_follows(is_withdrawn, is_expired)
+  revision = hall.author.latest.get(document) else return "not submitted{remark}"
   outcome = hall.outcome(revision) else return "undecided"
   prove every desk: Office {
     if outcome.verdict is :approved and revision.route.needs(desk) {
@@ -75,9 +75,15 @@ fn status(hall: Hall, document: DocumentId, town: Town) -> Text {
     :approved if is_withdrawn =>
       "revision {revision.number} is in effect (the withdrawal came too late)"
     :approved => "revision {revision.number} is in effect"
-    :sent_back if is_withdrawn => "{describe_outcome(outcome, town)}, and withdrawn"
-    :sent_back | :rejected | :withdrawn | :expired => describe_outcome(outcome, town)
+    :sent_back => "{describe_outcome(outcome, town)}{remark}"
+    :rejected | :withdrawn | :expired => describe_outcome(outcome, town)
   }
+}
+
+table why_no_revision_follows(is_withdrawn: Bool, is_expired: Bool) -> Str {
+  true  | _     => ", and withdrawn"
+  false | true  => ", and expired"
+  false | false => ""
 }
 
 spec fn says_in_effect(words: Str, hall: Hall, revision: Revision) -> Bool {

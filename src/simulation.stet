@@ -302,7 +302,7 @@ fn Simulation.take_up_submissions(edit self) {
     route = @scenario.town.route_for(terms, @now)
     expires_at = @scenario.documents[document].expires_at
 
-    // This is none if the author has withdrawn the document meanwhile.
+    // This is none if the author has withdrawn the document meanwhile, or it has expired.
     if @hall.submit(document, terms, route, expires_at, @now) is some(revision) {
       @follow_up(:author, revision)
     }
