@@ -163,6 +163,22 @@ pub fn with_absent_author(take plan: Scenario, edit rng: random.Rng) -> Scenario
   plan
 }
 
+// This is any of the kinds above, in which every document but the first expires.
+pub fn any_scenario_with_expiries(edit rng: random.Rng) -> Scenario {
+  var plan = if rng.chance(0.5) {
+    any_scenario(edit rng)
+  } else {
+    any_scenario_with_routes(edit rng)
+  }
+
+  if rng.chance(0.25) { plan = with_absent_author(plan, edit rng) }
+  for edit document in plan.documents[1..] {
+    document.expires_at = document.drafts[0].wait + 1 + rng.below(any_of([60, 400, 2000], edit rng))
+  }
+
+  plan
+}
+
 // The route that a clerk would look up for a revision that's signed at this time.
 pub fn route_on_paper(town: Town, terms: Terms, signed_at: Minute) -> Route {
   var desks = List<u8>(), since = 0
@@ -178,7 +194,7 @@ pub fn route_on_paper(town: Town, terms: Terms, signed_at: Minute) -> Route {
   Route { desks, since }
 }
 
-// What would become of a paper folder that nobody withdrew.
+// What would become of a paper folder that nobody withdrew, and that didn't expire.
 pub fn on_paper(draft: Draft, route: Route) -> Outcome {
   last = route.offices()[route.desks.size]
   approval = Outcome { verdict: :approved, by: last }
@@ -246,5 +262,6 @@ fn written_document(document: Document, town: Town) -> Text {
   }
 
   if document.withdraw_at is some(time) { text.add("withdraw at {time}m\n") }
+  if document.expires_at is some(time) { text.add("expires at {time}m\n") }
   text
 }

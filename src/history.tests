@@ -22,8 +22,10 @@ pub fn unpadded(report: Str) -> List<Text> {
   report.lines().filter(line => not line.is_blank()).map(line => line.words().list().join(" "))
 }
 
-// The unpadded report on a document, once these entries have happened.
-pub fn report_on(document: Document, town: Town, entries: [Entry]) -> List<Text> {
+// The unpadded report on a document, at the minute `until` or else at the very end.
+pub fn report_on(document: Document, town: Town, whole_run: [Entry], until: Int?) -> List<Text> {
+  now = until else Int.max_value()
+  entries = whole_run.filter(entry => entry.time <= now)
   is_withdrawn = entries.any(entry => entry.subject == document.name)
   var headline = if is_withdrawn { "not submitted, and withdrawn" } else { "not submitted" }
   var tables = List<Text>()
@@ -38,6 +40,13 @@ pub fn report_on(document: Document, town: Town, entries: [Entry]) -> List<Text>
     tables.push("revision {number}: {terms}{change}")
     tables.push("office stamp outcome since")
     for office in route.offices() { tables.push(row(town.name_of(office), saves)) }
+  }
+
+  if document.expires_at is some(time)
+      and now >= time
+      and not headline.ends_with(", and withdrawn")
+      and (headline == "not submitted" or headline.starts_with("sent back by ")) {
+    headline.add(", and expired")
   }
 
   ["{document.name}: {headline}"] + tables

@@ -863,13 +863,14 @@ test "a document can't expire in the minute that it's submitted" with scenarios 
   })
 }
 
-// Runs the tool with these arguments, and expects the report that follows from these entries.
-fn expect_history(plan: scenario.Scenario, arguments: Str, entries: [history.Entry]) {
-  run = run_command(arguments, input: generated.written(plan))
+// Runs the tool, and expects the report that follows from the whole run's entries.
+fn expect_history(plan: scenario.Scenario, seed: Int, until: Int?, entries: [history.Entry]) {
+  stop = until.map(time => " --until {time}m") else ""
+  run = run_command("--seed={seed}{stop}", input: generated.written(plan))
   expect run.exit_code == 0
   lines = history.unpadded(run.stdout)
   expect lines
-    == plan.documents.flat_map(document => history.report_on(document, plan.town, entries))
+    == plan.documents.flat_map(document => history.report_on(document, plan.town, entries, until))
   for document in plan.documents { expect_no_false_effect(document, plan.town, lines) }
 }
 
@@ -896,9 +897,10 @@ fn expect_true_reports(seed: Int, draw: fn(edit random.Rng) -> scenario.Scenario
   with_tool(() => {
     entries =
       history.read(run_command("--trace --seed={seed}", input: generated.written(plan)).stdout)
-    expect_history(plan, "--seed={seed}", entries)
+    expect_history(plan, seed, none, entries)
 
-    // Stop on either side of some save, and of each minute in which a revision takes effect.
+    // Stop on either side of some save, and of each minute in which a revision takes effect or a
+    // document expires.
     chosen = rng.choice(entries) else panic("something is saved")
     var stops: List<Int> = [chosen.time]
     for _, approvals in entries
@@ -907,14 +909,9 @@ fn expect_true_reports(seed: Int, draw: fn(edit random.Rng) -> scenario.Scenario
       stops.push(approvals[0].time)
     }
 
+    stops.append(plan.documents.filter_map(document => document.expires_at.map(time => Int(time))))
     for stop in stops {
-      for until in [max(stop - 1, 0), stop] {
-        expect_history(
-          plan,
-          "--seed={seed} --until {until}m",
-          entries.filter(entry => entry.time <= until),
-        )
-      }
+      for until in [max(stop - 1, 0), stop] { expect_history(plan, seed, until, entries) }
     }
   })
 }
@@ -926,4 +923,8 @@ test "the report says just what has happened, at the end or under --until" (seed
 
 test "so does the report on a town whose routes change" (seed: Int) with scenarios {
   expect_true_reports(seed, generated.any_scenario_with_routes)
+}
+
+test "so does the report on documents that expire" (seed: Int) with scenarios {
+  expect_true_reports(seed, generated.any_scenario_with_expiries)
 }

@@ -244,7 +244,11 @@ expect parse([0xff]) fails Mistake { line_number: 1, message: "this isn't UTF-8"
 
 test "a generated scenario reads back as it's written" (seed: Int) {
   var rng = random.new(seed)
-  for plan in [generated.any_scenario(edit rng), generated.any_scenario_with_routes(edit rng)] {
+  for plan in [
+    generated.any_scenario(edit rng),
+    generated.any_scenario_with_routes(edit rng),
+    generated.any_scenario_with_expiries(edit rng),
+  ] {
     expect parse(generated.written(plan)) == plan
   }
 }

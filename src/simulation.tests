@@ -1,7 +1,7 @@
 // Whole runs: of generated scenarios with every kind of fault at once, and from every small state.
 import ./generated {
-  any_scenario, any_scenario_with_absent_author, any_scenario_with_routes, on_paper, route_on_paper,
-  with_absent_author,
+  any_scenario, any_scenario_with_absent_author, any_scenario_with_expiries,
+  any_scenario_with_routes, on_paper, route_on_paper, with_absent_author,
 }
 import ./minutes
 import ./names
@@ -9,6 +9,7 @@ import ./network { Cut, Delay, Network, Period }
 import ./node { Outcome, Verdict }
 import ./reachable { cheap, costly }
 import ./scenario { Document, Draft }
+import ./timeline
 import ./town { Town }
 import ./watcher { Watcher, is_cut }
 
@@ -29,7 +30,7 @@ fn expect_settled(hall: Hall, town: Town, revision: Revision, outcome: Outcome) 
   }
 }
 
-// Returns how the document's last revision ended, or none if it was withdrawn before it had one.
+// Returns how the document's last revision ended, or none if it never had one.
 fn expect_like_paper(hall: Hall, town: Town, id: DocumentId, document: Document) -> Verdict? {
   revisions = hall.node(:author).ledger.keys().filter(revision => revision.document == id)
   var verdicts = List<Verdict>()
@@ -37,11 +38,20 @@ fn expect_like_paper(hall: Hall, town: Town, id: DocumentId, document: Document)
     terms = document.drafts[index].terms
     signed_at = hall.node(:author).ledger[revision].stamp else panic("the author signed it")
     route = route_on_paper(town, terms, signed_at)
-    expect revision == Revision { document: id, number: index + 1, terms, route: Frozen.of(route) }
+    expect revision == Revision {
+      document: id,
+      number: index + 1,
+      terms,
+      route: Frozen.of(route),
+      expires_at: document.expires_at,
+    }
+
     outcome = hall.node(:author).outcome(revision) else panic("the author never heard")
     expected = on_paper(document.drafts[index], route)
     if outcome.verdict is :withdrawn {
       expect document.withdraw_at is not none and comes_by(revision, outcome.by, expected.by)
+    } else if outcome.verdict is :expired {
+      expect document.expires_at is not none and comes_by(revision, outcome.by, expected.by)
     } else {
       expect outcome == expected
     }
@@ -51,7 +61,8 @@ fn expect_like_paper(hall: Hall, town: Town, id: DocumentId, document: Document)
   }
 
   // An approval leaves drafts unused if its route left out the desk that would have sent it back.
-  if document.withdraw_at is none {
+  // The watcher knows which drafts were due before a withdrawal or an expiry.
+  if document.withdraw_at is none and document.expires_at is none {
     expect revisions.size == document.drafts.size or verdicts.last() is some(:approved)
   }
 
@@ -61,7 +72,10 @@ fn expect_like_paper(hall: Hall, town: Town, id: DocumentId, document: Document)
 // Plays a scenario to its end, and returns how each document ended.
 fn play(seed: Int, draw: fn(edit random.Rng) -> Scenario = any_scenario) -> List<Verdict?> {
   var rng = random.new(seed)
-  plan = draw(edit rng)
+  play_out(draw(edit rng), seed)
+}
+
+fn play_out(plan: Scenario, seed: Int) -> List<Verdict?> {
   var simulation = Simulation.new(plan, seed), bystander = Watcher.new(plan)
   while simulation.step() {
     expect simulation.now < 100 * 24 * 60  // A run that never ends fails here, and doesn't hang.
@@ -94,6 +108,75 @@ test "the same goes when withdrawals pile up at the author's node" (seed: Int) {
 test "the same goes on a town's own routes, as they change" (seed: Int) {
   _ = play(seed, any_scenario_with_routes)
   _ = play(seed, (edit rng) => with_absent_author(any_scenario_with_routes(edit rng), edit rng))
+}
+
+test "the same goes when documents expire" (seed: Int) {
+  _ = play(seed, any_scenario_with_expiries)
+}
+
+fn trace_of(plan: Scenario, seed: Int, until: Minute) -> Text {
+  var simulation = Simulation.new(plan, seed), trace = ""
+  while simulation.step(until) { trace.add(timeline.format_step(simulation)) }
+  trace
+}
+
+test "an expiry in the minute of any save wins the tie, and changes nothing before it" (seed: Int) {
+  var rng = random.new(seed)
+  plan = any_scenario_with_routes(edit rng)
+  var simulation = Simulation.new(plan, seed), ties = Set<(DocumentId, Minute)>()
+  while simulation.step() {
+    for happening in simulation.happenings {
+      if happening is :saved(_, revision, _)
+          and simulation.now > plan.documents[revision.document].drafts[0].wait {
+        ties.add((revision.document, simulation.now))
+      }
+    }
+  }
+
+  (id, minute) = rng.choice(ties.keys()) else return
+  var tied = copy plan
+  tied.documents[id].expires_at = minute
+  expect trace_of(tied, seed, minute - 1) == trace_of(plan, seed, minute - 1)
+  _ = play_out(tied, seed)
+}
+
+// The ways in which an expiry has met a document, as they show at the end of a run.
+fn effects_of_expiry(simulation: Simulation, id: DocumentId) -> List<Text> {
+  Simulation { hall, scenario: plan, .. } = simulation
+  expiry = plan.documents[id].expires_at else return []
+  is_withdrawn = plan.documents[id].withdraw_at is some(time) and time <= expiry
+  revision = hall.author.latest.get(id) else return if is_withdrawn { [] } else { ["unsigned"] }
+  outcome = hall.outcome(revision) else panic("it has ended")
+  ended_at = hall.node(outcome.by).ledger[revision].since
+  is_expired = outcome.verdict is :expired
+  has_more = revision.number < plan.documents[id].drafts.size
+  effects = [
+    ("on the minute", is_expired and ended_at == expiry),
+    ("later", is_expired and ended_at > expiry),
+    ("a later revision", is_expired and revision.number > 1),
+    ("beat a withdrawal", is_expired and is_withdrawn),
+    ("unrevised", outcome.verdict is :sent_back and has_more and not is_withdrawn),
+    (
+      "approved, and heard later",
+      outcome.verdict is :approved and hall.node(:author).ledger[revision].since >= expiry,
+    ),
+  ]
+  effects.filter(effect => effect.1).map(effect => Text(effect.0))
+}
+
+test "the generated expiries meet documents in every way" {
+  var counts = Map<Text, Int>()
+  for seed in 0..300 {
+    var rng = random.new(seed)
+    var simulation = Simulation.new(any_scenario_with_expiries(edit rng), seed)
+    while simulation.step() {}
+    for id in 0..simulation.scenario.documents.size {
+      for effect in effects_of_expiry(simulation, id) { counts.increment(effect) }
+    }
+  }
+
+  expect counts.size == 7
+  for _, count in counts { expect count >= 10 }
 }
 
 // The ways in which a change of route has mattered to a revision that's ended.
@@ -144,7 +227,7 @@ test "the generated crashes come between the withdrawals that waited" {
   expect interruptions >= 10
 }
 
-test "the generated scenarios end in every way" {
+test "the generated scenarios with no expiry end in every other way" {
   endings = List.filled_by(100, seed => play(seed)).flat_map(verdicts => verdicts)
   for verdict in Verdict.all.filter(verdict => verdict is not :expired) {
     expect endings.count(ending => ending == verdict) >= 10

@@ -2,9 +2,9 @@
 // times are written out again here, so that a slip in the simulation's isn't shared.
 import ./generated { route_on_paper }
 import ./hall { Hall }
-import ./node { DocumentId, Message, Minute, Record, Revision, Stage, Word }
+import ./node { DocumentId, Message, Minute, Outcome, Record, Revision, Stage, Word }
 import ./route { Office }
-import ./scenario { Scenario }
+import ./scenario { Document, Scenario }
 import ./simulation { Happening }
 
 pub type Watcher {
@@ -38,11 +38,16 @@ pub fn is_cut(plan: Scenario, message: Message, now: Minute) -> Bool {
   )
 }
 
+fn is_good_at(document: Document, time: Minute) -> Bool {
+  document.expires_at is not some(expiry) or time < expiry
+}
+
 pub fn Watcher.see_step(edit self, now: Minute, happenings: [Happening]) {
   expect now >= @now
   @now = now
   @expect_nothing_overdue()
   @on_their_way.retain(trip => now <= trip.latest)
+  @submit_at.retain((id, _) => is_good_at(@plan.documents[id], now))
   for happening in happenings {
     match happening {
       :saved(office, revision, record) => @see_save(office, revision, record)
@@ -121,7 +126,11 @@ fn Watcher.may_have_missed(self, trip: Trip) -> Bool {
 }
 
 fn Watcher.expect_arrival(self, office: Office, revision: Revision, word: Word) {
-  expect @on_their_way.any(
+  expect @may_arrive(office, revision, word)
+}
+
+fn Watcher.may_arrive(self, office: Office, revision: Revision, word: Word) -> Bool {
+  @on_their_way.any(
     trip => (trip.message.to, trip.message.revision, trip.message.word) == (office, revision, word)
       and trip.earliest <= @now
   )
@@ -174,10 +183,18 @@ fn Watcher.is_unwanted(self, document: DocumentId) -> Bool {
   @withdrawn.has(document) or @waited.has(document)
 }
 
-// A review starts from the beginning, and a pledged office speaks at once.
+// A review starts from the beginning and stops at the expiry, and a pledged office speaks at once.
 fn Watcher.take_up(edit self, office: Office, revision: Revision, stage: Stage) {
   match stage {
-    :in_tray => @due[(office, revision)] = @now + @plan.review_time(office)
+    :in_tray => {
+      var end = @now
+      while end < @now + @plan.review_time(office)
+          and is_good_at(@plan.documents[revision.document], end) {
+        end += 1
+      }
+
+      @due[(office, revision)] = end
+    }
     :forwarded | :chasing => @due[(office, revision)] = @now
     :closed(_) => _ = @due.swap_remove((office, revision))
   }
@@ -193,9 +210,32 @@ fn Watcher.see_save(edit self, office: Office, revision: Revision, record: Recor
   if was is some(:in_tray) and not is_caught { expect @due.get((office, revision)) == @now }
   if is_caught or record.stage is :chasing { expect @withdrawn.has(revision.document) }
   if word_behind(office, record.stage) is some(word) { @expect_arrival(office, revision, word) }
+  @expect_expiry_kept(office, revision, was, record)
   if office is :author { @see_authors_save(revision, was, record.stage) }
   @records[(office, revision)] = record
   @take_up(office, revision, record.stage)
+}
+
+// From the minute of the expiry, and never before, a desk that hasn't decided can only expire it.
+fn Watcher.expect_expiry_kept(
+  self,
+  office: Office,
+  revision: Revision,
+  was: Stage?,
+  record: Record,
+) {
+  document = @plan.documents[revision.document]
+  if record.stamp is some(time) { expect is_good_at(document, time) }
+  is_expired = record.stage is :closed(outcome) and outcome.verdict is :expired
+  if is_good_at(document, @now) {
+    expect not is_expired
+  } else if was is none | some(:in_tray) {
+    expect office is not :author
+      and record.stage == :closed(Outcome { verdict: :expired, by: office })
+    if was is none {
+      expect @may_arrive(office, revision, :folder) or @may_arrive(office, revision, :withdrawal)
+    }
+  }
 }
 
 // What an office must have just heard, to save this stage.
@@ -221,7 +261,8 @@ fn Watcher.see_authors_save(edit self, revision: Revision, was: Stage?, stage: S
   is_sent_back = stage is :closed(outcome) and outcome.verdict is :sent_back
   if is_sent_back
       and not @withdrawn.has(id)
-      and @plan.documents[id].drafts.get(revision.number) is some(next) {
+      and @plan.documents[id].drafts.get(revision.number) is some(next)
+      and is_good_at(@plan.documents[id], @now + next.wait) {
     @submit_at[id] = @now + next.wait
   }
 }
