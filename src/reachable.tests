@@ -1,5 +1,6 @@
 // Every state that one document can reach, with a costly revision and then a cheap one.
 import ./hall { Hall }
+import ./minutes { Minutes }
 import ./names { purchase, standard_route }
 import ./node { Decision, Revision }
 import ./route { Office, Terms }
@@ -7,10 +8,11 @@ import ./route { Office, Terms }
 pub const cheap = Terms { kind: purchase, amount: 900 }      // author, clerk, finance
 pub const costly = Terms { kind: purchase, amount: 20_000 }  // author, clerk, finance, mayor
 
-pub fn halls() -> List<Hall> {
+// Every step is taken at minute 0.
+pub fn halls(expires_at: Minutes? = none) -> List<Hall> {
   var found: List<Hall> = [Hall.new()], seen = Set.of([fingerprint(Hall.new())]), explored = 0
   while explored < found.size {
-    for next in take successors(found[explored]) {
+    for next in take successors(found[explored], expires_at) {
       state = fingerprint(next)
       if not seen.has(state) {
         seen.add(state)
@@ -26,13 +28,13 @@ pub fn halls() -> List<Hall> {
 
 // Every state that's one step away. A message that has been sent may arrive again at any time, or
 // never, so sending everything at once leaves out no order of events.
-fn successors(from: Hall) -> List<Hall> {
+fn successors(from: Hall, expires_at: Minutes?) -> List<Hall> {
   var next = List<Hall>()
   latest = from.author.latest.get(0)
   if (latest?.number else 0) < 2 {
     next.push(changed(from, (edit hall) => {
       terms = if latest is none { costly } else { cheap }
-      _ = hall.submit(0, terms, standard_route(terms), none, 0)
+      _ = hall.submit(0, terms, standard_route(terms), expires_at, 0)
     }))
   }
 

@@ -302,10 +302,14 @@ test "a desk can crash on either side of saving a folder, or its decision" {
     == Set.of<Text>(["before folder", "after folder", "before decision", "after decision"])
 }
 
-// Every node comes up at minute 0 with these disks, and nothing is on its way. The lines are all
-// cut until `mended_at`. Reviews and messages take no time, so only the nodes' repeats set the
-// pace.
-fn restarted(take hall: Hall, mended_at: minutes.Minutes) -> Simulation {
+// Every node comes up with these disks, at minute 0 or else as the document expires, and nothing is
+// on its way. The lines are all cut until `mended_at`. Reviews and messages take no time, so only
+// the nodes' repeats set the pace.
+fn restarted(
+  take hall: Hall,
+  mended_at: minutes.Minutes,
+  expires_at: minutes.Minutes? = none,
+) -> Simulation {
   var cuts = List<Cut>()
   if mended_at > 0 {
     for one in names.offices {
@@ -317,7 +321,7 @@ fn restarted(take hall: Hall, mended_at: minutes.Minutes) -> Simulation {
 
   drafts = [costly, cheap].map(terms => Draft { terms, wait: 0 })
   plan = Scenario {
-    documents: [Document { name: "a", drafts }],
+    documents: [Document { name: "a", drafts, expires_at }],
     review_times: Map.of(names.offices[1..], desk => (desk, 0)),
     network: Network { delay: Delay { least: 0, most: 0 }, cuts },
   }
@@ -326,7 +330,7 @@ fn restarted(take hall: Hall, mended_at: minutes.Minutes) -> Simulation {
   var simulation = Simulation { scenario: plan, hall, carrier, rng: random.new(1) }
   for office in names.offices {
     simulation.cut_power(office)
-    simulation.schedule(0, :power_returns(office))
+    simulation.schedule(expires_at else 0, :power_returns(office))
   }
 
   simulation
@@ -339,6 +343,29 @@ test "restarted in any state, every desk learns the outcome once a repeat gets t
       var simulation = restarted(hall, mended_at)
       while simulation.step(until: deadline) {}
       expect reachable.open_records(simulation.hall).is_empty()
+    }
+  }
+}
+
+fn count_stamps(hall: Hall) -> Int {
+  names.offices.sum(
+    office => hall.node(office).ledger.count((_, record) => record.stamp is not none)
+  )
+}
+
+test "restarted in any state as it expires, a document gets no more stamps, and is settled at once" {
+  for hall in reachable.halls(expires_at: 1) {
+    var simulation = restarted(hall, 0, expires_at: 1)
+    while simulation.step(until: 1) {}
+    expect reachable.open_records(simulation.hall).is_empty()
+    expect count_stamps(simulation.hall) == count_stamps(hall)
+    for revision in hall.node(:author).ledger.keys() {
+      outcome = simulation.hall.outcome(revision) else panic("it's settled")
+      if hall.outcome(revision) is some(earlier) {
+        expect outcome == earlier
+      } else {
+        expect outcome.verdict is :expired
+      }
     }
   }
 }

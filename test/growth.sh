@@ -42,6 +42,11 @@ play 'withdrawals of unsigned documents' '^d.*: not submitted, and withdrawn' \
 play 'withdrawals of signed documents' '^d.*: withdrawn at clerk' \
   'outage author from 1m to 2h\noutage clerk from 0m to 2h' \
   'document d@N@ contract 900 at 0m\nwithdraw at 1h'
+play expiries '^d.*: expired at legal' '' "$document\nexpires at @TO@"
+play 'expiries behind an outage' '^d.*: expired at clerk' \
+  'outage clerk from 10m to 2h' 'document d@N@ contract 900 at 0m\nexpires at 1h'
+play 'expiries of unsigned documents' '^d.*: not submitted, and expired' \
+  'crashes 50%\noutage author from 0m to 30000d' "$document\nexpires at @TO@"
 play settings 'is in effect$' '' "$document\nreview legal 5m\nloss 1%\ndelay 1m to 2m"
 play outages 'is in effect$' '' "$document\noutage clerk from @FROM@ to @TO@"
 play 'overlapping outages' 'is in effect$' '' "$document\noutage mayor from 0m to @TO@"
