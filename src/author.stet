@@ -1,6 +1,5 @@
 // The extra rules of the author's node, which starts each revision and each withdrawal.
-import ./minutes { Minutes }
-import ./node { DocumentId, Minute, Node, Revision, has_expired }
+import ./node { DocumentId, Minute, Node, Revision }
 import ./route { Route, Terms }
 
 // This is saved in the same write as the author's ledger.
@@ -27,12 +26,11 @@ pub fn Author.submit(
   document: DocumentId,
   terms: Terms,
   take route: Route,
-  expires_at: Minutes?,
   now: Minute,
 ) -> Revision? {
-  if has_expired(expires_at, now) { return none }
+  if route.has_expired(now) { return none }
   number = try @next_number(node, document)
-  revision = Revision { document, number, terms, route: Frozen.of(route), expires_at }
+  revision = Revision { document, number, terms, route: Frozen.of(route) }
   @latest[document] = revision
   node.handle(revision, :signed, now)
   revision

@@ -7,7 +7,6 @@
 part invariant, promises
 
 import ./author { Author }
-import ./minutes { Minutes }
 import ./node { Decision, DocumentId, Message, Minute, Node, Outcome, Record, Revision, Word }
 import ./route { DeskId, Office, Route, Terms, max_desks, max_offices }
 
@@ -74,7 +73,6 @@ pub fn Hall.submit(
   document: DocumentId,
   terms: Terms,
   take route: Route,
-  expires_at: Minutes?,
   now: Minute,
 ) -> Revision? {
   claim if old @author.withdrawn.has(document) { result is none }
@@ -90,7 +88,7 @@ pub fn Hall.submit(
     }
   }
 
-  @author.submit(edit @nodes[Office.author.index()], document, terms, route, expires_at, now)
+  @author.submit(edit @nodes[Office.author.index()], document, terms, route, now)
 }
 
 // The author asks for a document back. Returns its latest revision, if it has one.

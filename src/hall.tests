@@ -3,7 +3,7 @@ import ./node { Outcome }
 import ./reachable { cheap, costly, open_records }
 
 fn Hall.start(edit self, terms: Terms) -> Revision {
-  @submit(0, terms, standard_route(terms), none, 0) else panic("the document can have a revision")
+  @submit(0, terms, standard_route(terms), 0) else panic("the document can have a revision")
 }
 
 // Each of these offices in turn sends its message, and it arrives.
@@ -35,7 +35,7 @@ test "a folder travels to the last desk, and its outcome travels back" {
 
   hall.pass(revision, [mayor, finance, clerk])
   expect hall.offices_with(revision, approved) == [:author, clerk, finance, mayor]
-  expect hall.submit(0, cheap, standard_route(cheap), none, 0) is none
+  expect hall.submit(0, cheap, standard_route(cheap), 0) is none
 }
 
 test "a revision waits for the last one to come back, and starts with no stamps" {
@@ -45,7 +45,7 @@ test "a revision waits for the last one to come back, and starts with no stamps"
   hall.pass(first, [finance])
   hall.decide(mayor, first, :send_back, 0)
   hall.pass(first, [mayor, finance])
-  expect hall.submit(0, cheap, standard_route(cheap), none, 0) is none
+  expect hall.submit(0, cheap, standard_route(cheap), 0) is none
 
   hall.pass(first, [clerk])
   second = hall.start(cheap)
@@ -65,7 +65,7 @@ test "a rejected document can't be revised" {
   hall.pass(revision, [:author])
   hall.decide(clerk, revision, :reject, 0)
   hall.pass(revision, [clerk])
-  expect hall.submit(0, cheap, standard_route(cheap), none, 0) is none
+  expect hall.submit(0, cheap, standard_route(cheap), 0) is none
 }
 
 test "a withdrawal that races the final approval ends the same way at every desk" {
@@ -94,14 +94,15 @@ test "a withdrawal that crosses a send-back still stops the next revision" {
   expect hall.withdraw(0, 0) == revision
   hall.pass(revision, [:author, clerk])
   expect hall.node(:author).outcome(revision) == Outcome { verdict: :sent_back, by: clerk }
-  expect hall.submit(0, cheap, standard_route(cheap), none, 0) is none
+  expect hall.submit(0, cheap, standard_route(cheap), 0) is none
 }
 
 test "the author signs nothing from the minute of the expiry" {
+  route = Route { ..standard_route(cheap), expires_at: 5 }
   var hall = Hall.new()
-  expect hall.submit(0, cheap, standard_route(cheap), 5, each(5, 6)) is none
+  expect hall.submit(0, cheap, route, each(5, 6)) is none
   expect hall.node(:author).ledger.is_empty()
-  expect hall.submit(0, cheap, standard_route(cheap), 5, 4)?.number == 1
+  expect hall.submit(0, cheap, route, 4)?.number == 1
 }
 
 // Whatever was on its way is lost, and from then on nothing is. Each open desk acts once.

@@ -5,21 +5,14 @@
 //
 // A node is nothing but its ledger, which stands for its disk. `handle` writes to the ledger, and
 // `message_about` reads from it, so a node can't say anything that an outage would make it forget.
-import ./minutes { Minutes }
 import ./route { Office, Route, Terms }
 
 pub type DocumentId = Size
 pub type Minute = Int
 
 // The terms and the route are part of a revision's identity, so a stamp can't be carried over to
-// others. Every record and message has the route and the expiry with it, and no node looks them up.
-pub data Revision {
-  document: DocumentId,
-  number: Int,
-  terms: Terms,
-  route: Frozen<Route>,
-  expires_at: Minutes? = none,
-}
+// others. Every record and message has the route with it, and no node looks one up.
+pub data Revision { document: DocumentId, number: Int, terms: Terms, route: Frozen<Route> }
 
 pub type Verdict = approved | sent_back | rejected | withdrawn | expired
 
@@ -58,11 +51,6 @@ pub type Node {
 
 pub fn Node.new(office: Office) -> Node { Node { office } }
 
-// The minute of the expiry is already too late, so the expiry wins a tie.
-pub fn has_expired(expires_at: Minutes?, now: Minute) -> Bool {
-  expires_at is some(time) and time <= now
-}
-
 pub fn Record.is_waiting(self) -> Bool { @stage is :forwarded | :chasing }
 
 pub fn Node.outcome(self, revision: Revision) -> Outcome? {
@@ -74,20 +62,14 @@ pub fn Node.has_stamped(self, revision: Revision) -> Bool {
 }
 
 // The stage that an input leads to, or none if it changes nothing, as a repeat doesn't.
-fn next_stage(
-  office: Office,
-  revision: Revision,
-  stage: Stage?,
-  input: Input,
-  now: Minute,
-) -> Stage? {
+fn next_stage(office: Office, route: Route, stage: Stage?, input: Input, now: Minute) -> Stage? {
   match (stage, input) {
     // A pledged office can't expire a revision, since a later desk may have approved it in time.
-    (none, :heard(:folder | :withdrawal)) | (some(:in_tray), _)
-      if has_expired(revision.expires_at, now) => closed(:expired, office)
+    (none, :heard(:folder | :withdrawal)) | (some(:in_tray), _) if route.has_expired(now) =>
+      closed(:expired, office)
     (none, :signed) => :forwarded
     (none, :heard(:folder)) => :in_tray
-    (some(:in_tray), :decided(:approve)) => if revision.route.after(office) is none {
+    (some(:in_tray), :decided(:approve)) => if route.after(office) is none {
       closed(:approved, office)
     } else {
       :forwarded
@@ -107,7 +89,7 @@ fn closed(verdict: Verdict, by: Office) -> Stage { :closed(Outcome { verdict, by
 // The record that an input would have this node save, or none if there's nothing to save.
 pub fn Node.next_record(self, revision: Revision, input: Input, now: Minute) -> Record? {
   record = @ledger.get(revision)
-  stage = try next_stage(@office, revision, record?.stage, input, now)
+  stage = try next_stage(@office, revision.route, record?.stage, input, now)
   is_stamping = input is :signed | :decided(:approve) and stage != closed(:expired, @office)
   stamp = if is_stamping { some(now) } else { record?.stamp }
   Record { stage, since: now, stamp }

@@ -79,7 +79,11 @@ test "a withdrawal that overtakes its folder stops it" {
 
 // The record that a new node has after these inputs, a minute apart, if the revision expires at 2m.
 fn expiring(office: Office, inputs: [Input]) -> Record? {
-  revision = Revision { ..chairs(), expires_at: 2 }
+  revision = Revision {
+    ..chairs(),
+    route: Frozen.of(Route { ..chairs().route.value, expires_at: 2 }),
+  }
+
   var node = Node.new(office)
   for minute, input in inputs { node.handle(revision, input, minute) }
   node.ledger.get(revision)

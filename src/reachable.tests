@@ -3,7 +3,7 @@ import ./hall { Hall }
 import ./minutes { Minutes }
 import ./names { purchase, standard_route }
 import ./node { Decision, Revision }
-import ./route { Office, Terms }
+import ./route { Office, Route, Terms }
 
 pub const cheap = Terms { kind: purchase, amount: 900 }      // author, clerk, finance
 pub const costly = Terms { kind: purchase, amount: 20_000 }  // author, clerk, finance, mayor
@@ -34,7 +34,7 @@ fn successors(from: Hall, expires_at: Minutes?) -> List<Hall> {
   if (latest?.number else 0) < 2 {
     next.push(changed(from, (edit hall) => {
       terms = if latest is none { costly } else { cheap }
-      _ = hall.submit(0, terms, standard_route(terms), expires_at, 0)
+      _ = hall.submit(0, terms, Route { ..standard_route(terms), expires_at }, 0)
     }))
   }
 

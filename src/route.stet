@@ -26,11 +26,13 @@ pub type Amount = Money where it >= 0
 // What a document asks for.
 pub data Terms { kind: KindId, amount: Amount }
 
-// The desks that one revision visits in turn, after it leaves the author.
+// The desks that one revision visits in turn, after it leaves the author, and how long it has.
 pub data Route {
   // These are plain bytes, since a route is in every ledger's keys, and DeskIds are slower to hash.
   desks: List<u8>,
   since: Minutes = 0,  // when the policy that chose them came into force
+  // This is here, and not in the Revision, so that its records and messages all share one copy.
+  expires_at: Minutes? = none,
 } where desks.size > 0 and desks.all(id => id < max_desks) and has_no_repeat(desks)
 
 fn has_no_repeat(desks: [u8]) -> Bool {
@@ -38,6 +40,9 @@ fn has_no_repeat(desks: [u8]) -> Bool {
     every earlier in 0..later { desks[earlier] != desks[later] }
   }
 }
+
+// The minute of the expiry is already too late, so the expiry wins a tie.
+pub fn Route.has_expired(self, now: Int) -> Bool { @expires_at is some(time) and time <= now }
 
 // The author, and then each desk in turn.
 pub fn Route.offices(self) -> List<Office> {

@@ -5,7 +5,7 @@ part recovery, withdrawal
 import random
 import ./hall { Hall, takes_nothing_back }
 import ./network { Carrier }
-import ./node { DocumentId, Message, Minute, Record, Revision, Stage, has_expired }
+import ./node { DocumentId, Message, Minute, Record, Revision, Stage }
 import ./route { Office, max_offices }
 import ./scenario { Outage, Scenario }
 import ./town { Town }
@@ -239,7 +239,7 @@ fn Simulation.start_timer(edit self, office: Office, revision: Revision) {
 // A folder stays until its review ends or it expires, which it may have while the desk was down.
 fn Simulation.time_in_tray(self, desk: Office, revision: Revision) -> Minute {
   review_time = @scenario.review_time(desk)
-  expiry = revision.expires_at else return review_time
+  expiry = revision.route.expires_at else return review_time
   if expiry <= @now { 0 } else { min(review_time, expiry - @now) }
 }
 
@@ -299,11 +299,10 @@ fn Simulation.take_up_submissions(edit self) {
     if @may_crash(:author) { return }
     Submission { document, draft } = @submissions.pop_front() else panic("there's a submission")
     terms = @scenario.documents[document].drafts[draft].terms
-    route = @scenario.town.route_for(terms, @now)
-    expires_at = @scenario.documents[document].expires_at
+    route = @scenario.town.route_for(terms, @now, @scenario.documents[document].expires_at)
 
     // This is none if the author has withdrawn the document meanwhile, or it has expired.
-    if @hall.submit(document, terms, route, expires_at, @now) is some(revision) {
+    if @hall.submit(document, terms, route, @now) is some(revision) {
       @follow_up(:author, revision)
     }
   }
@@ -352,7 +351,7 @@ fn Simulation.end_review(edit self, desk: Office, revision: Revision) {
 
   draft = @scenario.documents[revision.document].drafts[revision.number - 1]
   if @may_crash(desk) { return }
-  if has_expired(revision.expires_at, @now) {
+  if revision.route.has_expired(@now) {
     @hall.expire(desk, revision, @now)
   } else {
     @hall.decide(desk, revision, draft.decision_at(desk), @now)

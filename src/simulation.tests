@@ -8,6 +8,7 @@ import ./names
 import ./network { Cut, Delay, Network, Period }
 import ./node { Outcome, Verdict }
 import ./reachable { cheap, costly }
+import ./route { Route }
 import ./scenario { Document, Draft }
 import ./timeline
 import ./town { Town }
@@ -37,15 +38,8 @@ fn expect_like_paper(hall: Hall, town: Town, id: DocumentId, document: Document)
   for index, revision in revisions {
     terms = document.drafts[index].terms
     signed_at = hall.node(:author).ledger[revision].stamp else panic("the author signed it")
-    route = route_on_paper(town, terms, signed_at)
-    expect revision == Revision {
-      document: id,
-      number: index + 1,
-      terms,
-      route: Frozen.of(route),
-      expires_at: document.expires_at,
-    }
-
+    route = Route { ..route_on_paper(town, terms, signed_at), expires_at: document.expires_at }
+    expect revision == Revision { document: id, number: index + 1, terms, route: Frozen.of(route) }
     outcome = hall.node(:author).outcome(revision) else panic("the author never heard")
     expected = on_paper(document.drafts[index], route)
     if outcome.verdict is :withdrawn {

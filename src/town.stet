@@ -46,10 +46,14 @@ pub spec fn Policy.gives(self, amount: Amount, route: Route) -> Bool {
     }
 }
 
-pub fn Policy.route_for(self, amount: Amount) -> Route {
-  claim @gives(amount, result)
+pub fn Policy.route_for(self, amount: Amount, expires_at: Minutes? = none) -> Route {
+  claim @gives(amount, result) and result.expires_at == expires_at
 
-  Route { desks: @vias.filter(via => amount >= via.from).map(via => u8(via.desk)), since: @since }
+  Route {
+    desks: @vias.filter(via => amount >= via.from).map(via => u8(via.desk)),
+    since: @since,
+    expires_at,
+  }
 }
 
 // Asking for more money never lets a document skip a desk.
@@ -102,10 +106,10 @@ pub spec fn Town.gives(self, terms: Terms, now: Minute, route: Route) -> Bool {
 }
 
 // The route of a revision that's signed in this minute.
-pub fn Town.route_for(self, terms: Terms, now: Minute) -> Route {
-  claim @gives(terms, now, result)
+pub fn Town.route_for(self, terms: Terms, now: Minute, expires_at: Minutes? = none) -> Route {
+  claim @gives(terms, now, result) and result.expires_at == expires_at
 
-  @kinds.value_at(terms.kind).policy_at(now).route_for(terms.amount)
+  @kinds.value_at(terms.kind).policy_at(now).route_for(terms.amount, expires_at)
 }
 
 // Whether these terms need this desk at any time.

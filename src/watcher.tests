@@ -3,7 +3,7 @@
 import ./generated { route_on_paper }
 import ./hall { Hall }
 import ./node { DocumentId, Message, Minute, Outcome, Record, Revision, Stage, Word }
-import ./route { Office }
+import ./route { Office, Route }
 import ./scenario { Document, Scenario }
 import ./simulation { Happening }
 
@@ -253,7 +253,8 @@ fn Watcher.see_authors_save(edit self, revision: Revision, was: Stage?, stage: S
   id = revision.document
   if was is none {
     expect not @is_unwanted(id)
-    expect revision.route.value == route_on_paper(@plan.town, revision.terms, @now)
+    route = route_on_paper(@plan.town, revision.terms, @now)
+    expect revision.route.value == Route { ..route, expires_at: @plan.documents[id].expires_at }
     time = @submit_at.swap_remove(id) else panic("a revision is signed only if one is due")
     expect time <= @now and @submit_at.all((_, other) => time <= other)
   }
