@@ -24,7 +24,7 @@ pub type Hall { nodes: Nodes, pub readonly author: Author, pub readonly sent: Se
   claim every method { takes_nothing_back(old self, self) }
   claim every method { gives_up_no_chase(old self, self) }
   claim every method except [submit, decide] { adds_no_stamp(old self, self) }
-  claim every method except [decide, deliver] { ends_nothing(old self, self) }
+  claim every method except [decide, expire, deliver] { ends_nothing(old self, self) }
   claim every method except [withdraw] { identical(@author.withdrawn, old @author.withdrawn) }
 
 pub fn Hall.new() -> Hall {
@@ -76,7 +76,7 @@ pub fn Hall.submit(
   now: Minute,
 ) -> Revision? {
   claim if old @author.withdrawn.has(document) { result is none }
-  claim (result is not none) == may_have_a_revision(old self, document)
+  claim (result is not none) == (may_have_a_revision(old self, document) and is_in_time(route, now))
   claim if result is some(revision) { revision.document == document and revision.terms == terms }
   claim if result is some(revision) { revision.route.value == route }
   claim if result is some(revision) { record_at(@nodes, :author, revision)?.stamp == now }
@@ -129,7 +129,11 @@ pub fn Hall.decide(edit self, office: Office, revision: Revision, decision: Deci
   }
 
   claim if is_in_tray(old self, office, revision) {
-    is_carried_out(self, office, revision, decision, now)
+    if is_in_time(revision.route, now) {
+      is_carried_out(self, office, revision, decision, now)
+    } else {
+      has_just_expired(self, office, revision, now)
+    }
   }
 
   @nodes[office.index()].handle(revision, :decided(decision), now)
@@ -137,6 +141,13 @@ pub fn Hall.decide(edit self, office: Office, revision: Revision, decision: Deci
 
 // A desk looks at the clock. Nothing happens unless the folder is in its tray, and has expired.
 pub fn Hall.expire(edit self, office: Office, revision: Revision, now: Minute) {
+  claim changes_only(old self, self, office, revision)
+  claim if is_in_tray(old self, office, revision) and not is_in_time(revision.route, now) {
+    has_just_expired(self, office, revision, now)
+  } else {
+    identical(@nodes, old @nodes)
+  }
+
   @nodes[office.index()].handle(revision, :checked_clock, now)
 }
 
@@ -160,16 +171,29 @@ pub fn Hall.deliver(edit self, message: Message, now: Minute) {
   claim every desk: Office {
     every ended: Revision {
       if is_new_ending(old self, self, desk, ended) {
-        message.word is :withdrawal
-          and desk == message.to
+        desk == message.to
           and ended == message.revision
-          and @node(desk).outcome(ended) == Outcome { verdict: :withdrawn, by: desk }
+          and if is_in_time(ended.route, now) {
+            message.word is :withdrawal
+              and @node(desk).outcome(ended) == Outcome { verdict: :withdrawn, by: desk }
+          } else {
+            has_just_expired(self, desk, ended, now)
+          }
       }
     }
   }
 
-  // A withdrawal catches a revision at any desk that hasn't decided on it.
-  claim if message.word is :withdrawal and is_undecided(old self, message.to, message.revision) {
+  // From the expiry on, a folder or a withdrawal ends a revision at any desk that hasn't decided.
+  claim if message.word is :folder | :withdrawal
+      and is_undecided(old self, message.to, message.revision)
+      and not is_in_time(message.revision.route, now) {
+    has_just_expired(self, message.to, message.revision, now)
+  }
+
+  // Until then, a withdrawal catches it there.
+  claim if message.word is :withdrawal
+      and is_undecided(old self, message.to, message.revision)
+      and is_in_time(message.revision.route, now) {
     @node(message.to).outcome(message.revision) == Outcome { verdict: :withdrawn, by: message.to }
   }
 
@@ -179,7 +203,9 @@ pub fn Hall.deliver(edit self, message: Message, now: Minute) {
   }
 
   // A new folder lands in the tray, and an office that's waiting takes the outcome that it's told.
-  claim if message.word is :folder and is_undecided(old self, message.to, message.revision) {
+  claim if message.word is :folder
+      and is_undecided(old self, message.to, message.revision)
+      and is_in_time(message.revision.route, now) {
     is_in_tray(self, message.to, message.revision)
   }
 

@@ -146,6 +146,16 @@ spec fn may_have_a_revision(hall: Hall, document: DocumentId) -> Bool {
   }
 }
 
+// This minute is before the route's expiry, if it has one.
+spec fn is_in_time(route: Route, time: Minute) -> Bool {
+  if route.expires_at is some(expiry) { time < expiry }
+}
+
+spec fn has_just_expired(hall: Hall, desk: Office, revision: Revision, now: Minute) -> Bool {
+  record_at(hall.nodes, desk, revision)
+    == Record { stage: :closed(Outcome { verdict: :expired, by: desk }), since: now, stamp: none }
+}
+
 spec fn is_undecided(hall: Hall, desk: Office, revision: Revision) -> Bool {
   not hall.node(desk).has_stamped(revision) and hall.node(desk).outcome(revision) is none
 }
