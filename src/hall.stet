@@ -21,6 +21,7 @@ pub type Hall { nodes: Nodes, pub readonly author: Author, pub readonly sent: Se
   claim signs_each_number_once(@nodes)
   claim withdrawals_are_the_authors(@nodes, @author, @sent)
   claim forwards_nothing_withdrawn(@nodes, @author)
+  claim keeps_to_the_expiry(@nodes)
   claim every method { takes_nothing_back(old self, self) }
   claim every method { gives_up_no_chase(old self, self) }
   claim every method except [submit, decide] { adds_no_stamp(old self, self) }

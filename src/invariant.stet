@@ -109,3 +109,18 @@ spec fn forwards_nothing_withdrawn(nodes: Nodes, author: Author) -> Bool {
     }
   }
 }
+
+// Every stamp was in time. A desk ends a revision as expired exactly when it's too late for the
+// rest.
+spec fn keeps_to_the_expiry(nodes: Nodes) -> Bool {
+  every office: Office {
+    every revision: Revision {
+      if record_at(nodes, office, revision) is some(record) {
+        (if record.stamp is some(time) { is_in_time(revision.route, time) })
+          and if record.stage is :closed(outcome) and outcome.by == office {
+            (outcome.verdict is :expired) == not is_in_time(revision.route, record.since)
+          }
+      }
+    }
+  }
+}

@@ -1,6 +1,6 @@
 // Plays a scenario on a hall, in simulated time. It chooses which step comes next, and the nodes
 // decide what each step does.
-part recovery, withdrawal
+part expiry, recovery, withdrawal
 
 import random
 import ./hall { Hall, takes_nothing_back }
@@ -66,6 +66,7 @@ pub type Simulation {
   claim every method { signs_nothing_unwanted(old self, self) }  // Rule 9.
   claim every method { identical(@scenario, old @scenario) }
   claim signs_under_the_route_in_force(@hall, @scenario.town)  // Rule 10.
+  claim signs_with_the_expiry(@hall, @scenario)                // Rules 11 and 12.
   claim every timer: Timer {
     if pending(@agenda, :timer(timer)) > 0 { was_started_while_up(@power, timer) }
   }
@@ -295,6 +296,7 @@ fn Simulation.take_up_submissions(edit self) {
   while not @submissions.is_empty() and not @is_down(:author) {
     invariant drops_nothing(old self, self)
     invariant signs_under_the_route_in_force(@hall, @scenario.town)
+    invariant signs_with_the_expiry(@hall, @scenario)
 
     if @may_crash(:author) { return }
     Submission { document, draft } = @submissions.pop_front() else panic("there's a submission")

@@ -1,0 +1,43 @@
+// Rules 11 and 12, for every state of a simulation, by the time that the scenario gives.
+part of simulation
+
+// Each revision carries its document's expiry, which is all that the nodes go by.
+spec fn signs_with_the_expiry(hall: Hall, plan: Scenario) -> Bool {
+  every revision: Revision {
+    if hall.node(:author).has_stamped(revision) {
+      revision.document < plan.documents.size
+        and revision.route.expires_at == plan.documents[revision.document].expires_at
+    }
+  }
+}
+
+// The minute in which the desk that ended a revision did so, if this office knows that it has.
+spec fn ended_at(hall: Hall, revision: Revision, office: Office) -> Minute? {
+  outcome = try hall.node(office).outcome(revision)
+  hall.node(outcome.by).ledger.get(revision)?.since
+}
+
+// Rule 11. The author's signature is a stamp too.
+pub proof fn nothing_is_stamped_late(simulation: Simulation, revision: Revision, office: Office) {
+  claim if simulation.hall.node(office).ledger.get(revision)?.stamp is some(stamped_at)
+      and simulation.scenario.documents[revision.document].expires_at is some(expiry) {
+    stamped_at < expiry
+  }
+}
+
+// Rule 11. Nor does a revision take effect from that minute on, or end in any other way.
+pub proof fn late_ending_is_an_expiry(simulation: Simulation, revision: Revision, office: Office) {
+  claim if simulation.hall.node(office).outcome(revision) is some(outcome)
+      and outcome.verdict is not :expired
+      and simulation.scenario.documents[revision.document].expires_at is some(expiry) {
+    ended_at(simulation.hall, revision, office) is some(time) and time < expiry
+  }
+}
+
+// Rule 12.
+pub proof fn nothing_expires_early(simulation: Simulation, revision: Revision, office: Office) {
+  require simulation.hall.node(office).outcome(revision)?.verdict is some(:expired)
+  claim simulation.scenario.documents[revision.document].expires_at is some(expiry)
+    and ended_at(simulation.hall, revision, office) is some(time)
+    and expiry <= time
+}
