@@ -86,6 +86,7 @@ A time looks like `45m`, `2h` or `1d2h30m`, and `#` starts a comment.
 | `send-back by DESK`, `reject by DESK` | That desk objects to the revision above. Otherwise every desk approves |
 | `revise to AMOUNT after TIME` | The author submits a new revision, that long after hearing of the send-back |
 | `withdraw at TIME` | The author withdraws the document above |
+| `expires at TIME` | The document above expires, with all of its revisions. That has to be later than its own time |
 | `review DESK TIME` | How long that desk takes to decide (20m by default) |
 | `outage OFFICE from TIME to TIME` | That node is down, and keeps only what it had saved |
 | `crashes N%` | The chance that a node crashes just before a save, and again just after it |
@@ -108,9 +109,17 @@ When the author's node comes back, it first takes up the withdrawals that were m
 down. So it never signs or sends a document that's been withdrawn, and one that it hadn't signed yet
 is reported as `not submitted, and withdrawn`.
 
+From the minute that a document expires, no office stamps it, and a review or a withdrawal that would
+end it in that minute is too late. A revision that's still out ends as `expired at DESK`, and that
+outcome travels back like any other. A folder in a tray expires there on the minute, or as soon as
+that desk is up. One that's between two offices expires at the second, once it or its withdrawal gets
+there. An expiry doesn't end the wait behind an outage: an office that has forwarded the folder can't
+know whether a later desk approved it in time. The author signs no more revisions, so a status of
+`not submitted` or `sent back by DESK` gains `, and expired`, unless it has `, and withdrawn`.
+
 src/node.stet has each node's rules, and src/author.stet the author's own. src/hall.stet joins them,
 and src/simulation.stet drives the hall. src/town.stet chooses a route, which the revision then
-carries with it.
+carries with it, along with its expiry.
 
 ## What's proved
 The proofs are about calls that return, so they don't rule out a panic. They assume that a save is
@@ -122,18 +131,23 @@ src/promises.stet and src/hall.stet.
 
 - If any office has a revision as approved, every desk on its route has stamped that same revision.
 - A desk's stamp comes only from its own decision to approve, and a send-back or a rejection only
-  from that decision by the desk that it names. A decision on a folder in the tray is always carried out.
+  from that decision by the desk that it names. A decision on a folder in the tray is always carried
+  out, if it comes before the expiry.
 - No two offices have different outcomes for a revision, whatever a withdrawal races.
 - A revision that a desk has stamped can only be cancelled by a later desk.
 - A folder is forwarded only after its stamp is saved, and no stamp or outcome is ever changed.
-- At most one revision of a document is approved, and none if another was rejected or withdrawn.
+- At most one revision of a document is approved, and none if another was rejected, withdrawn or
+  expired.
 - A revision ends as withdrawn only if the author withdrew it, and no revision follows a withdrawal.
 - When the author withdraws a revision that's still out, or a pledged desk gets the withdrawal, that
   becomes its message for the next desk until it hears the outcome. A withdrawal that's delivered to
   a desk that hasn't decided always ends the revision.
-- The author can submit whenever the document isn't withdrawn, and every revision so far has come
-  back for revising. A new folder lands in the tray. A pledged office always has something to repeat,
-  the next desk's answer is the outcome if it knows it, and the pledged office accepts that answer.
+- The author can submit whenever the document isn't withdrawn or expired, and every revision so far
+  has come back for revising. A new folder lands in the tray, unless it has expired. A pledged office
+  always has something to repeat, the next desk's answer is the outcome if it knows it, and the
+  pledged office accepts that answer.
+- From the minute of the expiry, a desk that hasn't decided ends the revision as expired when it gets
+  the folder or the withdrawal, or when it has the folder and decides or looks at the clock.
 - Every office that has a revision has it with the route that the author signed. It reaches that
   route's desks in order, and no other desk has it or is sent word of it.
 
@@ -145,8 +159,13 @@ and amounts as they were read.
 - On any one route, a larger amount never skips a desk.
 
 **The simulation.** These hold for any scenario and seed. The claims are in src/simulation.stet and
-src/main.stet, with their terms in src/recovery.stet and src/withdrawal.stet.
+src/main.stet, with their terms in src/recovery.stet and src/withdrawal.stet, and in src/expiry.stet.
 
+- No office has a stamp from the minute of the document's expiry or later, and that includes the
+  author's signature. A revision that takes effect, or ends in any way but by expiring, does so
+  before that minute.
+- A revision ends as expired only if its document has an expiry, and not before that minute. This
+  and the last go by the expiry as it was read, and by the times that the nodes saved.
 - No step, outage or restart takes back a stamp or an outcome.
 - Once a withdrawal is waiting for the author's node, or is saved there, it's never forgotten. That
   node signs no more revisions of the document, and never sends its folder. A withdrawal only waits
@@ -173,17 +192,21 @@ they're put beside the document's name.
 - That runs end. From every state of a document with three desks and two revisions, the real
   simulation restarts every node, and has to finish as soon as a repeat gets through. Generated
   scenarios, with every kind of fault and cuts on every line, have to end as a paper folder could.
-  They're played on the standard routes, and on generated ones that change while folders are out.
+  They're played on the standard routes, and on generated ones that change while folders are out,
+  with and without expiries.
+- That a folder in a tray expires in the very minute, or in the one that its desk comes back, and
+  that an expiry changes nothing in the trace before its minute.
 - That the simulation follows the scenario and keeps time: it hands each node its messages, the
   desks' decisions and the author's errands when they're due, a node that's down does nothing, and a
   node repeats itself at a restart and at the right intervals. Every step of the generated scenarios
   is checked.
 - That the author's node comes back to its withdrawals, its repeats and its submissions in that
   order, each in its turn and once, even if it crashes among them.
-- The rest of the printed text. The whole report on a generated scenario is compared with that run's
-  trace, at the end, and under `--until` on either side of each approval.
+- The rest of the printed text, including `, and expired`. The whole report on a generated scenario is
+  compared with that run's trace, at the end, and under `--until` on either side of each approval and
+  each expiry.
 - That the standard routes are those in the table, for each kind on both sides of every threshold.
-- Reading scenarios, including their routes, which desks may object, oddly written amounts and every
-  kind of line break.
+- Reading scenarios, including their routes and expiries, which desks may object, oddly written
+  amounts and every kind of line break.
 - When the cuts and the random faults strike, and the exit codes.
 - That 100,000 lines of any one kind don't slow a run to minutes, and that a route of 50 desks works.
