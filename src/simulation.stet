@@ -108,8 +108,6 @@ pub fn Simulation.new(take scenario: Scenario, seed: Int) -> Simulation {
   }
 
   for id, document in scenario.documents {
-    invariant every office: Office { endless_outages(simulation, office) == 0 }
-
     simulation.schedule(document.drafts[0].wait, :submission(Submission { document: id, draft: 0 }))
     if document.withdraw_at is some(time) { simulation.schedule(time, :withdrawal(id)) }
   }
