@@ -172,6 +172,14 @@ pub fn any_scenario_with_expiries(edit rng: random.Rng) -> Scenario {
   }
 
   if rng.chance(0.25) { plan = with_absent_author(plan, edit rng) }
+
+  // A change of route may have put a document off past the withdrawal that the absent author makes.
+  for edit document in plan.documents {
+    if document.withdraw_at is some(time) and time < document.drafts[0].wait {
+      document.withdraw_at = document.drafts[0].wait
+    }
+  }
+
   for edit document in plan.documents[1..] {
     document.expires_at = document.drafts[0].wait + 1 + rng.below(any_of([60, 400, 2000], edit rng))
   }
