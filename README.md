@@ -125,9 +125,14 @@ carries with it, along with its expiry.
 The proofs are about calls that return, so they don't rule out a panic. They assume that a save is
 whole and lasts, and that nobody forges a message.
 
+They don't say that a run follows your scenario. Reading it is only tested, and so is that each revision
+has the kind and amount that you wrote, each desk decides as you wrote, and the author withdraws just
+what you wrote. Timing is only tested too: that things happen when they're due, that the time on a stamp
+or an outcome is the clock's, and that a run ends.
+
 **The nodes.** These hold of the nodes' own code, for any number of documents and revisions, on any
 routes, and in any order of lost, repeated and late messages and outages. The claims are in
-src/promises.stet and src/hall.stet.
+src/promises.stet and src/hall.stet. An office is *pledged* from its stamp until it learns the outcome.
 
 - If any office has a revision as approved, every desk on its route has stamped that same revision.
 - A desk's stamp comes only from its own decision to approve, and a send-back or a rejection only
@@ -139,20 +144,19 @@ src/promises.stet and src/hall.stet.
 - At most one revision of a document is approved, and none if another was rejected, withdrawn or
   expired.
 - A revision ends as withdrawn only if the author withdrew it, and no revision follows a withdrawal.
-- When the author withdraws a revision that's still out, or a pledged desk gets the withdrawal, that
-  becomes its message for the next desk until it hears the outcome. A withdrawal that's delivered to
-  a desk that hasn't decided always ends the revision.
+- Once a pledged office has the withdrawal, it sends that in place of the folder until it hears the
+  outcome. A withdrawal that reaches a desk that hasn't decided always ends the revision.
 - The author can submit whenever the document isn't withdrawn or expired, and every revision so far
-  has come back for revising. A new folder lands in the tray, unless it has expired. A pledged office
-  always has something to repeat, the next desk's answer is the outcome if it knows it, and the
-  pledged office accepts that answer.
+  has come back for revising. A new folder lands in the tray, unless it has expired.
+- A pledged office always has a message to repeat to the next desk. If that desk knows the outcome,
+  that's its answer, and the pledged office accepts it.
 - From the minute of the expiry, a desk that hasn't decided ends the revision as expired when it gets
   the folder or the withdrawal, or when it has the folder and decides or looks at the clock.
 - Every office that has a revision has it with the route that the author signed. It reaches that
   route's desks in order, and no other desk has it or is sent word of it.
 
-**The routes.** These claims are in src/town.stet and src/simulation.stet. They go by the routes, kinds
-and amounts as they were read.
+**The routes.** These claims are in src/town.stet and src/simulation.stet. They go by the routes as
+they were read, and by the kind and amount that the author's node signed.
 
 - Each revision has the route that was in force for its kind in the minute of the author's stamp,
   with just the desks that its amount needs, in the order written.
@@ -164,24 +168,24 @@ src/main.stet, with their terms in src/recovery.stet and src/withdrawal.stet, an
 - No office has a stamp from the minute of the document's expiry or later, and that includes the
   author's signature. A revision that takes effect, or ends in any way but by expiring, does so
   before that minute.
-- A revision ends as expired only if its document has an expiry, and not before that minute. This
-  and the last go by the expiry as it was read, and by the times that the nodes saved.
+- A revision ends as expired only if its document has an expiry, and not before that minute.
 - No step, outage or restart takes back a stamp or an outcome.
 - Once a withdrawal is waiting for the author's node, or is saved there, it's never forgotten. That
   node signs no more revisions of the document, and never sends its folder. A withdrawal only waits
-  while the node is down. That each one gets there at the scenario's time is only tested.
-- Every open record has a timer running, or its node is down with a restart to come. So without
-  `--until`, the report is only printed once every desk that saw a revision knows how it ended.
-- A node that's up answers each repeat that it's handed, if it knows the outcome. Unless it crashes,
-  it saves any news in a message and sends what follows from it, and it sends when its timer rings.
+  while the node is down.
+- No office forgets an unfinished revision: it has a timer running for it, or it's down and will restart.
+  So without `--until`, the report is only printed once every desk that saw a revision knows how it ended.
+- A node that's up answers each repeated message, if it knows the outcome. Unless it crashes, it saves
+  any news that it gets and passes it on, and it sends its own message when its timer rings.
 
-These don't say that a run ends, when anything happens, or that a node crashes only when it should.
+These don't say that a node crashes only when it should. REVIEWS.md has a case where one crashes with
+nothing to save.
 
 **The report.** The status of a document is "revision N is in effect" exactly when some office has
 revision N as approved, and then every desk on its route has stamped it. It adds that the withdrawal
 came too late exactly when the author's node has saved a withdrawal of the document. That holds in any
-state, so also under `--until`. The claims are in src/report.stet, and stop at those words, before
-they're put beside the document's name.
+state, so also under `--until`. The claims are in src/report.stet. That the status is printed beside
+the right name is only tested, as are the other statuses and the tables.
 
 ## What's checked as it runs
 - That each delivered message was really sent.
@@ -209,4 +213,5 @@ they're put beside the document's name.
 - Reading scenarios, including their routes and expiries, which desks may object, oddly written
   amounts and every kind of line break.
 - When the cuts and the random faults strike, and the exit codes.
-- That 100,000 lines of any one kind don't slow a run to minutes, and that a route of 50 desks works.
+- That a route of 50 desks works, and that 100,000 lines of any one kind don't slow a run to minutes.
+  A backlog still can: 100,000 documents, one each minute, with `crashes 2%`, take over 9 minutes.
