@@ -61,3 +61,60 @@ README.md or NOTES.md names each of these, so none is counted as a bug. Each was
    One minute apart, they hadn't finished after 9 minutes. With `review council 14d`, 3,000 purchases of
    200,000, three hours apart, take 1 s without crashes and 85 s with `crashes 2%`. Should a review
    survive a crash?
+
+## 2027-01-07, again, at d33a572
+Two very small bugs were found, and neither gives a wrong outcome. Nothing broke the rules in SPEC.md or
+the ticket. The code hasn't changed since the review above, so its bug and its questions still stand.
+
+### What was tried
+- The tickets' promise that older scenarios print just what they did. 5,000 with no `expires` matched a
+  build of 10b4aee, and 5,000 with no routes either matched one of 6043939, byte for byte. They had every
+  kind of fault, `--trace`, and negative and extreme seeds, and a third had `--until`.
+- The trace's timing under random faults. In 5,000 scenarios, each save and each repeat had its cause, and
+  no review, repeat, signature or withdrawal was overdue at a node that was up. `--until` gave exactly the
+  start of the whole trace, and `--trace` never changed the report.
+- 5,000 scenarios with no random faults. Each document ended just as it does when it's played alone.
+- How often the faults strike. Over 20,000 documents, loss, repeats, crashes and delays were as written.
+- Desks and kinds named like the format's own words, a Windows-1252 comment, no-break spaces, NULs, terminal
+  escapes, a route cut short, a 10 MB name, links, a named pipe, odd file names, and closed or full output.
+- Ten years of nightly outages, reviews and delays of days, and traces of 100,000 kinds or revisions.
+
+### Bug: a node never crashes just after it saves a withdrawal that has nothing to chase
+With `--trace` and any seed from 1 to 200:
+
+    crashes 99%
+    document van purchase 40 at 0m
+      withdraw at 300d
+
+**Right:** `author goes down` nearly always follows `author withdraws van`. README.md gives that chance
+just before a save "and again just after it", and NOTES.md says that the node saves a withdrawal.
+
+**Seen:** it follows on none of the 200 seeds, though it follows the author's save of `approved` on all
+200. So a few crashes go unsimulated. A fix will change some seeds' output, as one for the bug above will.
+
+### Bug: help that can't be written exits with 101
+`tmp/main --help > /dev/full`
+
+**Right:** exit code 3, which README.md gives for lost output, and which a lost report gets.
+
+**Seen:** `The program couldn't write its standard output.`, and exit code 101.
+
+### For the owner to decide
+These follow from what README.md or NOTES.md says, so they aren't counted as bugs. Each was run.
+
+7. **A crash or a short outage can make a document expire, by restarting a long review.** Question 6 is
+   about the running time, but the outcomes change too. Take `review council 14d` and 1,000 purchases of
+   200,000, six hours apart, each of which expires after 21 days. All take effect, but with `crashes 2%`
+   only 21 do, since a crash over one folder restarts the review of all the others. For the first of them
+   alone, `outage council from 14d to 14d1m` is enough. Should a review survive an outage?
+8. **One missed folder costs an hour, and so may cost the offer.** With `outage clerk from 1m to 2m`,
+   `document van purchase 120 at 0m` and `expires at 1h`, it's `expired at clerk`, though the clerk was
+   up for the last 58 minutes and needs 20. Should a folder be repeated sooner as its expiry nears?
+9. **A setting that looks like one document's applies to all, with no warning.**
+   `document van purchase 900 at 0m` with `expires at 2h` takes effect at 42m. Add
+   `document roof contract 8000 at 30d`, with `review finance 3d` indented under it, and the van is
+   `expired at finance`. Should an indented setting, or a second one of a kind, be a mistake?
+10. **Slow reviews make a large run take minutes, with no faults at all,** since each office that waits
+    repeats its folder every hour. With `review council 14d` and `2d` at the other desks, 10,000 purchases
+    of 200,000, an hour apart, take 10 s, and 100,000 take 87 s. 10,000 that expire behind a year's outage
+    of finance take about 2 minutes. Is that fast enough?
