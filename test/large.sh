@@ -25,3 +25,19 @@ awk 'BEGIN {
 test "$(grep -c 'revision 1 is in effect$' out)" = 5000
 test "$(grep -c '(route of 52d02h00m)$' out)" = 2500
 test "$(grep -c ' approved ' out)" = 255000
+
+# And 3,000 whose reviews take two weeks, so that each is interrupted by crashes over the others.
+# That mustn't make any of them expire.
+awk 'BEGIN {
+  print "review council 14d\ncrashes 2%"
+  for (i = 0; i < 3000; i++) {
+    print "document d" i " purchase 200000 at " i * 3 "h\nexpires at " i * 3 + 21 * 24 "h"
+  }
+}' > scenario
+
+"$PROGRAM" scenario > out
+test "$(grep -c 'revision 1 is in effect$' out)" = 3000
+
+# Nor may it slow the run to minutes, when there's no expiry to end them.
+grep -v '^expires' scenario | timeout 40 "$PROGRAM" > out
+test "$(grep -c 'revision 1 is in effect$' out)" = 3000
