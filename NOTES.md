@@ -26,6 +26,8 @@ These hold on a town's own routes just as on the standard ones.
 11. No office stamps a document from the minute that it expires, so it never takes effect then or later.
     That includes the author's signature on a revision.
 12. Nothing expires before its time.
+13. No desk decides before the folder has been in its tray for its whole review time. Once that's over
+    and the desk has been up for the last 20 minutes, the folder waits no longer.
 
 ## Other rules that a user would notice
 - One node, `author`, submits every document. Its stamp is the author's signature.

@@ -187,6 +187,23 @@ pub fn any_scenario_with_expiries(edit rng: random.Rng) -> Scenario {
   plan
 }
 
+// Reviews take up to ten hours, or close to 20 minutes, and the desks have many short outages.
+pub fn any_scenario_with_long_reviews(edit rng: random.Rng) -> Scenario {
+  var plan = any_scenario_with_expiries(edit rng)
+  for desk in plan.town.offices()[1..] {
+    plan.review_times[desk] = if rng.chance(0.3) { 19 + rng.below(3) } else { rng.below(600) }
+    for _ in 0..rng.below(4) {
+      from = rng.below(1000)
+      plan.outages.push(Outage {
+        office: desk,
+        period: Period { from, to: from + 1 + rng.below(60) },
+      })
+    }
+  }
+
+  plan
+}
+
 // The route that a clerk would look up for a revision that's signed at this time.
 pub fn route_on_paper(town: Town, terms: Terms, signed_at: Minute) -> Route {
   var desks = List<u8>(), since = 0

@@ -1,6 +1,6 @@
 // Plays a scenario on a hall, in simulated time. It chooses which step comes next, and the nodes
 // decide what each step does.
-part expiry, recovery, withdrawal
+part expiry, recovery, review, withdrawal
 
 import random
 import ./hall { Hall, takes_nothing_back }
@@ -67,6 +67,7 @@ pub type Simulation {
   claim every method { identical(@scenario, old @scenario) }
   claim signs_under_the_route_in_force(@hall, @scenario.town)  // Rule 10.
   claim signs_with_the_expiry(@hall, @scenario)                // Rules 11 and 12.
+  claim waits_out_every_review(@agenda, @hall, @scenario)      // Rule 13.
   claim every timer: Timer {
     if pending(@agenda, :timer(timer)) > 0 { was_started_while_up(@power, timer) }
   }
@@ -120,7 +121,8 @@ pub fn Simulation.step(edit self, until: Minute? = none) -> Bool {
   proved require all_is_tended(self)
   claim all_is_tended(self)
   claim if until is none and not result { is_settled(@hall) }
-  claim never uses Hall.send except [Simulation.send]  // So rule 9 covers every message.
+  claim never uses Hall.send except [Simulation.send]          // So rule 9 covers every message.
+  claim never uses Hall.decide except [Simulation.end_review]  // And rule 13 every decision.
 
   if until is some(end) and @agenda.peek() is some(first) and first.at > end { return false }
   next = @take_next() else return false
@@ -154,11 +156,16 @@ fn Simulation.take_next(edit self) -> Appointment? {
     }
   }
 
+  claim if result is some(taken) {
+    cuts_no_review_short(@hall, @scenario, taken.event, taken.at)
+  }
+
   @agenda.pop(is_sooner)
 }
 
 fn Simulation.schedule(edit self, wait: Minute, event: Event) {
   proved require if event is :timer(timer) { was_started_while_up(@power, timer) }
+  proved require cuts_no_review_short(@hall, @scenario, event, @now + wait)
   claim every other: Event {
     pending(@agenda, other) == pending(old @agenda, other) + if other == event { 1 } else { 0 }
   }
@@ -237,6 +244,11 @@ fn Simulation.start_timer(edit self, office: Office, revision: Revision) {
 
 // A folder stays until its review ends or it expires, which it may have while the desk was down.
 fn Simulation.time_in_tray(self, desk: Office, revision: Revision) -> Minute {
+  // Rule 13. The desk is up, so only what's left of the review may hold it for over 20 minutes.
+  claim if @hall.node(desk).ledger.get(revision) is some(record) {
+    @now + result <= max(record.since + @scenario.review_time(desk), @now + 20)
+  }
+
   review_time = @scenario.review_time(desk)
   expiry = revision.route.expires_at else return review_time
   if expiry <= @now { 0 } else { min(review_time, expiry - @now) }
@@ -244,6 +256,7 @@ fn Simulation.time_in_tray(self, desk: Office, revision: Revision) -> Minute {
 
 fn Simulation.ring(edit self, timer: Timer) {
   proved require was_started_while_up(@power, timer)
+  proved require cuts_no_review_short(@hall, @scenario, :timer(timer), @now)
   proved require is_caught_up(self)
   claim is_caught_up(self)
   claim if is_current(old self, timer) { is_tended(self, timer.office, timer.revision) }
@@ -344,6 +357,7 @@ fn Simulation.receive(edit self, message: Message) {
 }
 
 fn Simulation.end_review(edit self, desk: Office, revision: Revision) {
+  proved require is_due(@hall, @scenario, desk, revision, @now)  // Rule 13.
   proved require not @is_down(desk)
   proved require is_caught_up(self)
   claim is_caught_up(self)

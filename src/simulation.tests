@@ -1,7 +1,8 @@
 // Whole runs: of generated scenarios with every kind of fault at once, and from every small state.
 import ./generated {
   any_scenario, any_scenario_with_absent_author, any_scenario_with_expiries,
-  any_scenario_with_routes, on_paper, route_on_paper, with_absent_author,
+  any_scenario_with_long_reviews, any_scenario_with_routes, on_paper, route_on_paper,
+  with_absent_author,
 }
 import ./minutes
 import ./names
@@ -106,6 +107,38 @@ test "the same goes on a town's own routes, as they change" (seed: Int) {
 
 test "the same goes when documents expire" (seed: Int) {
   _ = play(seed, any_scenario_with_expiries)
+}
+
+test "the same goes when outages interrupt long reviews" (seed: Int) {
+  _ = play(seed, any_scenario_with_long_reviews)
+}
+
+// How far along a review is, when its desk comes back in this minute.
+fn progress_of_review(plan: Scenario, desk: Office, record: Record, now: Minute) -> Text {
+  time = plan.review_time(desk)
+  left = record.since + time - now
+  if time <= 20 { return "short" }
+  if left <= 0 { "overdue" } else if left < 20 { "nearly done" } else { "far from done" }
+}
+
+test "the generated outages interrupt reviews at every point" {
+  var counts = Map<Text, Int>()
+  for seed in 0..100 {
+    var rng = random.new(seed)
+    plan = any_scenario_with_long_reviews(edit rng)
+    var simulation = Simulation.new(plan, seed)
+    while simulation.step(until: 2000) {
+      [:came_up(desk), ..] = simulation.happenings else continue
+      for _, record in simulation.hall.node(desk).ledger {
+        if record.stage is :in_tray {
+          counts.increment(progress_of_review(plan, desk, record, simulation.now))
+        }
+      }
+    }
+  }
+
+  expect counts.size == 4
+  for _, count in counts { expect count >= 10 }
 }
 
 fn trace_of(plan: Scenario, seed: Int, until: Minute) -> Text {

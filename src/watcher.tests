@@ -97,6 +97,7 @@ pub fn Watcher.see_end(self, hall: Hall) {
 
 fn Watcher.expect_nothing_overdue(self) {
   for (office, _), due in @due { expect @now <= due or @down_since.has(office) }
+  for (desk, revision), _ in @due { expect not @has_waited_too_long(desk, revision) }
   for office, since in @down_since { expect @now <= since + 10 or @is_in_outage(office, @now - 1) }
 
   for id, document in @plan.documents {
@@ -109,6 +110,15 @@ fn Watcher.expect_nothing_overdue(self) {
   for trip in @on_their_way {
     expect @now <= trip.latest or not @is_news(trip.message) or @may_have_missed(trip)
   }
+}
+
+// A minute ago, the folder had had its review time, and its desk had been up for 20 minutes.
+fn Watcher.has_waited_too_long(self, desk: Office, revision: Revision) -> Bool {
+  record = @records[(desk, revision)]
+  record.stage is :in_tray
+    and record.since + @plan.review_time(desk) < @now
+    and not @down_since.has(desk)
+    and (@restarted_at.get(desk) else 0) + 20 < @now
 }
 
 fn Watcher.is_news(self, message: Message) -> Bool {
@@ -157,7 +167,7 @@ fn Watcher.see_restart(edit self, office: Office) {
   expect @now == since + 10 or @is_in_outage(office, @now - 1)
   @restarted_at[office] = @now
   for (holder, revision), record in copy @records {
-    if holder == office { @take_up(office, revision, record.stage) }
+    if holder == office { @take_up(office, revision, record) }
   }
 
   // An outage ends before this minute's withdrawals are made, and a crash ends after them.
@@ -183,16 +193,15 @@ fn Watcher.is_unwanted(self, document: DocumentId) -> Bool {
   @withdrawn.has(document) or @waited.has(document)
 }
 
-// A review starts from the beginning and stops at the expiry, and a pledged office speaks at once.
-fn Watcher.take_up(edit self, office: Office, revision: Revision, stage: Stage) {
-  match stage {
+// A short review starts from the beginning, and a long one ends when it would have, but not within
+// 20 minutes. Either stops at the expiry. A pledged office speaks at once.
+fn Watcher.take_up(edit self, office: Office, revision: Revision, record: Record) {
+  match record.stage {
     :in_tray => {
+      time = @plan.review_time(office)
+      reviewed = if time <= 20 { @now + time } else { max(record.since + time, @now + 20) }
       var end = @now
-      while end < @now + @plan.review_time(office)
-          and is_good_at(@plan.documents[revision.document], end) {
-        end += 1
-      }
-
+      while end < reviewed and is_good_at(@plan.documents[revision.document], end) { end += 1 }
       @due[(office, revision)] = end
     }
     :forwarded | :chasing => @due[(office, revision)] = @now
@@ -208,12 +217,17 @@ fn Watcher.see_save(edit self, office: Office, revision: Revision, record: Recor
   was = @records.get((office, revision))?.stage
   is_caught = record.stage is :closed(outcome) and outcome.verdict is :withdrawn
   if was is some(:in_tray) and not is_caught { expect @due.get((office, revision)) == @now }
+  if office is not :author and is_decision(office, record.stage) {
+    expect was is some(:in_tray)
+    expect @records[(office, revision)].since + @plan.review_time(office) <= @now
+  }
+
   if is_caught or record.stage is :chasing { expect @withdrawn.has(revision.document) }
   if word_behind(office, record.stage) is some(word) { @expect_arrival(office, revision, word) }
   @expect_expiry_kept(office, revision, was, record)
   if office is :author { @see_authors_save(revision, was, record.stage) }
   @records[(office, revision)] = record
-  @take_up(office, revision, record.stage)
+  @take_up(office, revision, record)
 }
 
 // From the minute of the expiry, and never before, a desk that hasn't decided can only expire it.
@@ -235,6 +249,13 @@ fn Watcher.expect_expiry_kept(
     if was is none {
       expect @may_arrive(office, revision, :folder) or @may_arrive(office, revision, :withdrawal)
     }
+  }
+}
+
+fn is_decision(desk: Office, stage: Stage) -> Bool {
+  match stage {
+    :closed(outcome) => outcome.by == desk and outcome.verdict is :approved | :sent_back | :rejected
+    else => stage is :forwarded
   }
 }
 
