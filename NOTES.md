@@ -52,7 +52,7 @@ These hold on a town's own routes just as on the standard ones.
 - Desks after the one that ended a revision are never told of it.
 - If a withdrawal crosses a send-back or a rejection, that outcome stands, and no revision follows.
 - A waiting node repeats a folder every hour, a withdrawal every 10 minutes, and either when it restarts.
-- A crash keeps a node down for 10 minutes. After any outage, its reviews start again from the beginning.
+- A crash keeps a node down for 10 minutes.
 - A desk reviews all the folders in its tray at once.
 - What the author does while that node is down waits until it's up. The node then takes up the
   withdrawals in the order they were made, repeats its other messages, and submits what waited, in

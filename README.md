@@ -105,6 +105,10 @@ first. So a desk that comes back from an outage and decides quickly can beat a w
 made long before. A withdrawal is repeated every 10 minutes, and a last desk with a 5-minute review
 may approve before it hears of one that's a year old.
 
+A review that an outage or a crash interrupts ends when it would have anyway, but no sooner than 20
+minutes after the desk is back, so that a waiting withdrawal has its chance. A review of 20 minutes or
+less starts again.
+
 When the author's node comes back, it first takes up the withdrawals that were made while it was
 down. So it never signs or sends a document that's been withdrawn, and one that it hadn't signed yet
 is reported as `not submitted, and withdrawn`.

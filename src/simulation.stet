@@ -18,6 +18,10 @@ const withdrawal_interval = 10
 // How long a node is down after a crash.
 const restart_time = 10
 
+// How long a desk that has just come back waits to end a review, so that a withdrawal has its
+// chance. A review that's shorter than this just starts again.
+const grace_time = 20
+
 // A revision that the author means to submit. The draft is an index into the document's drafts.
 data Submission { document: DocumentId, draft: Size }
 
@@ -250,8 +254,10 @@ fn Simulation.time_in_tray(self, desk: Office, revision: Revision) -> Minute {
   }
 
   review_time = @scenario.review_time(desk)
-  expiry = revision.route.expires_at else return review_time
-  if expiry <= @now { 0 } else { min(review_time, expiry - @now) }
+  time_spent = @now - @hall.node(desk).ledger[revision].since
+  time_left = max(review_time - time_spent, min(review_time, grace_time))
+  expiry = revision.route.expires_at else return time_left
+  if expiry <= @now { 0 } else { min(time_left, expiry - @now) }
 }
 
 fn Simulation.ring(edit self, timer: Timer) {
