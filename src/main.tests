@@ -913,6 +913,50 @@ test "a document that expires while the author's node is down is never submitted
     """)
 }
 
+test "the author's node doesn't crash over a document that has expired" with scenarios {
+  input = """
+    crashes 99%
+    outage author from 0m to 2h
+    document salt purchase 40 at 10m
+      expires at 1h
+    """
+  expect_report("--trace --seed 2", input, """
+             0m  author    goes down
+          2h00m  author    is up again
+
+    salt: not submitted, and expired
+    """)
+}
+
+test "nor does it crash over one that's withdrawn" with scenarios {
+  input = """
+    crashes 50%
+    outage author from 0m to 2h
+    document salt purchase 40 at 10m
+      withdraw at 1h
+    """
+  with_tool(() => {
+    // A crash may follow the save of the withdrawal, but then there's nothing more to save.
+    for seed in 1..=20 {
+      trace = run_command("--trace --seed {seed}", input: input).stdout
+      expect trace.cut_text("withdraws salt").1 is some(rest) and rest.count("goes down") <= 1
+    }
+  })
+}
+
+test "documents that have expired don't hold up one that hasn't" with scenarios {
+  faults = "crashes 10%\noutage author from 0m to 2h\n"
+  expired = List.filled_by(100, id => "document d{id} purchase 40 at 10m\nexpires at 1h\n").join("")
+  live = "document sand purchase 40 at 20m\nexpires at 4h\n"
+  with_tool(() => {
+    for seed in 1..=10 {
+      alone = run_command("--seed {seed}", input: faults + live).stdout
+      behind = run_command("--seed {seed}", input: faults + expired + live).stdout
+      expect alone.starts_with("sand: ") and behind.ends_with(alone)
+    }
+  })
+}
+
 test "a status gains its expiry in that minute, even if nothing happens in it" with scenarios {
   unsigned = "outage author from 0m to 2h\ndocument a grant 1 at 0m\nexpires at 1h\nwithdraw at 90m"
   sent_back = "document a grant 1 at 0m\nsend-back by clerk\nexpires at 4294967295m"
