@@ -28,6 +28,7 @@ These hold on a town's own routes just as on the standard ones.
 12. Nothing expires before its time.
 13. No desk decides before the folder has been in its tray for its whole review time. Once that's over
     and the desk has been up for the last 20 minutes, the folder waits no longer.
+14. A node has one chance to crash just before each save and one just after it, and none at any other time.
 
 ## Other rules that a user would notice
 - One node, `author`, submits every document. Its stamp is the author's signature.

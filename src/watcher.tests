@@ -48,7 +48,7 @@ pub fn Watcher.see_step(edit self, now: Minute, happenings: [Happening]) {
   @expect_nothing_overdue()
   @on_their_way.retain(trip => now <= trip.latest)
   @submit_at.retain((id, _) => is_good_at(@plan.documents[id], now))
-  for happening in happenings {
+  for at, happening in happenings {
     match happening {
       :saved(office, revision, record) => @see_save(office, revision, record)
       :withdrew(document) => @see_withdrawal(document)
@@ -57,7 +57,7 @@ pub fn Watcher.see_step(edit self, now: Minute, happenings: [Happening]) {
         expect @down_since.has(message.to)
         @expect_arrival(message.to, message.revision, message.word)
       }
-      :went_down(office) => @see_outage(office)
+      :went_down(office) => @see_outage(office, happenings[..at].last())
       :came_up(office) => @see_restart(office)
     }
   }
@@ -156,9 +156,33 @@ fn Watcher.expect_up(self, office: Office) {
   expect not @down_since.has(office) and not @is_in_outage(office, @now)
 }
 
-fn Watcher.see_outage(edit self, office: Office) {
-  expect not @down_since.has(office) and (@plan.crashes > 0 or @is_in_outage(office, @now))
+fn Watcher.see_outage(edit self, office: Office, previous: Happening?) {
+  expect not @down_since.has(office)
+  if not @is_in_outage(office, @now) {
+    has_just_saved = previous is some(happening) and saver(happening) == office
+    expect @plan.crashes > 0 and (has_just_saved or @has_something_to_save(office))
+  }
+
   @down_since[office] = @now
+}
+
+// The office whose save this is, if it's one.
+pub fn saver(happening: Happening) -> Office? {
+  match happening {
+    :saved(office, _, _) => office
+    :withdrew(_) => :author
+    else => none
+  }
+}
+
+fn Watcher.has_something_to_save(self, office: Office) -> Bool {
+  has_news = @on_their_way.any(
+    trip => trip.message.to == office and trip.earliest <= @now and @is_news(trip.message)
+  )
+  has_errand = @submit_at.any((_, time) => time <= @now) or @unsaved_withdrawals(@now).size > 0
+  ends_review =
+    @due.any((key, due) => key.0 == office and due == @now and @records[key].stage is :in_tray)
+  has_news or if office is :author { has_errand } else { ends_review }
 }
 
 fn Watcher.see_restart(edit self, office: Office) {
