@@ -182,9 +182,6 @@ src/main.stet, with their terms in src/recovery.stet and src/withdrawal.stet, an
 - A node that's up answers each repeated message, if it knows the outcome. Unless it crashes, it saves
   any news that it gets and passes it on, and it sends its own message when its timer rings.
 
-These don't say that a node crashes only when it should. REVIEWS.md has a case where one crashes with
-nothing to save.
-
 **The report.** The status of a document is "revision N is in effect" exactly when some office has
 revision N as approved, and then every desk on its route has stamped it. It adds that the withdrawal
 came too late exactly when the author's node has saved a withdrawal of the document. That holds in any

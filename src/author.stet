@@ -19,6 +19,19 @@ pub fn Author.next_number(self, node: Node, document: DocumentId) -> Int? {
   if outcome.verdict is :sent_back { latest.number + 1 } else { none }
 }
 
+// The revision that the author would sign, or none if the document can't have one now.
+pub fn Author.next_revision(
+  self,
+  node: Node,
+  document: DocumentId,
+  terms: Terms,
+  take route: Route,
+  now: Minute,
+) -> Revision? {
+  if route.has_expired(now) { return none }
+  Revision { document, number: try @next_number(node, document), terms, route: Frozen.of(route) }
+}
+
 // Signs a document's first or next revision. Returns none if it can't have one now.
 pub fn Author.submit(
   edit self,
@@ -28,9 +41,7 @@ pub fn Author.submit(
   take route: Route,
   now: Minute,
 ) -> Revision? {
-  if route.has_expired(now) { return none }
-  number = try @next_number(node, document)
-  revision = Revision { document, number, terms, route: Frozen.of(route) }
+  revision = try @next_revision(node, document, terms, route, now)
   @latest[document] = revision
   node.handle(revision, :signed, now)
   revision

@@ -422,6 +422,28 @@ test "the seed chooses the faults" with scenarios {
   })
 }
 
+// The network shares its random numbers with the crashes, so a change to those can shift its own.
+test "without crashes, a seed keeps its losses and delays from one release to the next"
+    with scenarios {
+  (ending, seed, last_row) = each(
+    ("expires", 1, "clerk 2h25m approved 2h25m"),
+    ("expires", 2, "clerk 2h28m approved 2h28m"),
+    ("withdraw", 1, "clerk 2h23m approved 2h23m"),
+    ("withdraw", 2, "clerk 2h40m approved 2h40m"),
+  )
+  input = """
+    loss 30%
+    delay 1m to 30m
+    outage author from 0m to 2h
+    document salt purchase 40 at 10m
+      {ending} at 1h
+    document sand purchase 40 at 20m
+    """
+  with_tool(() => {
+    expect history.unpadded(run_command("--seed {seed}", input: input).stdout).last() == last_row
+  })
+}
+
 fn status(lines: Str) -> Text {
   var first_line = ""
   with_tool(() => {

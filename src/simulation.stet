@@ -315,16 +315,32 @@ fn Simulation.take_up_submissions(edit self) {
     invariant signs_under_the_route_in_force(@hall, @scenario.town)
     invariant signs_with_the_expiry(@hall, @scenario)
 
-    if @may_crash(:author) { return }
-    Submission { document, draft } = @submissions.pop_front() else panic("there's a submission")
-    terms = @scenario.documents[document].drafts[draft].terms
-    route = @scenario.town.route_for(terms, @now, @scenario.documents[document].expires_at)
-
-    // This is none if the author has withdrawn the document meanwhile, or it has expired.
-    if @hall.submit(document, terms, route, @now) is some(revision) {
-      @follow_up(:author, revision)
-    }
+    @take_up_next_submission()
   }
+}
+
+fn Simulation.take_up_next_submission(edit self) {
+  proved require not @is_down(:author)
+  proved require is_caught_up(self)
+  claim is_caught_up(self)
+
+  Submission { document, draft } = @submissions.first() else panic("there's a submission")
+  terms = @scenario.documents[document].drafts[draft].terms
+  route = @scenario.town.route_for(terms, @now, @scenario.documents[document].expires_at)
+
+  // There's nothing to save if the author has withdrawn the document meanwhile, or it has expired.
+  if @hall.author.next_revision(@hall.node(:author), document, terms, route, @now) is none {
+    _ = @submissions.pop_front()
+
+    // Without crashes, a seed has to keep its losses and delays, and those count on a draw here.
+    if @scenario.crashes == 0 { _ = network.happens(0, edit @rng) }
+    return
+  }
+
+  if @may_crash(:author) { return }
+  _ = @submissions.pop_front()
+  revision = @hall.submit(document, terms, route, @now) else panic("there's a revision to sign")
+  @follow_up(:author, revision)
 }
 
 fn Simulation.receive(edit self, message: Message) {
