@@ -303,6 +303,27 @@ test "a withdrawal in the minute that a crash ends has waited" with scenarios {
     """)
 }
 
+test "a crash can follow the save of a withdrawal that has nothing to chase" with scenarios {
+  // The document has long been in effect, or else it was never signed.
+  outage = each("", "outage author from 0m to 301d")
+  input = """
+    crashes 99%
+    {outage}
+    document van purchase 40 at 0m
+      withdraw at 300d
+    """
+  with_tool(() => {
+    var crashes = 0
+    for seed in 1..=10 {
+      trace = history.unpadded(run_command("--trace --seed {seed}", input: input).stdout)
+      at = trace.find_where(line => line.ends_with("author withdraws van")) else panic("it's saved")
+      if trace[at + 1].ends_with("author goes down") { crashes += 1 }
+    }
+
+    expect crashes >= 9
+  })
+}
+
 test "a withdrawal that waited can still come too late" with scenarios {
   input = """
     outage author from 10m to 3h
