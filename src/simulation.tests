@@ -13,7 +13,7 @@ import ./route { Route }
 import ./scenario { Document, Draft }
 import ./timeline
 import ./town { Town }
-import ./watcher { Watcher, is_cut }
+import ./watcher { Watcher, is_cut, is_in_outage, saver }
 
 // The office is on the revision's route, and no later than `last`.
 fn comes_by(revision: Revision, office: Office, last: Office) -> Bool {
@@ -327,6 +327,47 @@ test "a desk can crash on either side of saving a folder, or its decision" {
 
   expect crashes
     == Set.of<Text>(["before folder", "after folder", "before decision", "after decision"])
+}
+
+// Draws the latest step's random numbers again, from where they stood before it: one on each side
+// of a save, and the network's for each message. They have to give just the crashes that it had.
+fn expect_chances_to_crash(simulation: Simulation, take rng: random.Rng) {
+  Simulation { scenario: plan, happenings, now, .. } = simulation
+  var has_crashed = false
+  for at, happening in happenings {
+    match happening {
+      :sent(message, _) => _ = simulation.carrier.carry(message, now, edit rng)
+      :went_down(office) if not has_crashed and not is_in_outage(plan, office, now) =>
+        expect network.happens(plan.crashes, edit rng)
+      else => {}
+    }
+
+    // A withdrawal is in one write with the record of its chase.
+    office = saver(happening) else continue
+    if happening is :withdrew(_)
+        and happenings[at + 1..] is [:saved(_, _, record), ..]
+        and record.stage is :chasing {
+      continue
+    }
+
+    expect not network.happens(plan.crashes, edit rng)
+    has_crashed = network.happens(plan.crashes, edit rng)
+    if has_crashed { expect happenings[at + 1..] == [:went_down(office)] }
+  }
+
+  expect rng.stand_in() == simulation.rng.stand_in()
+}
+
+test "a node has one chance to crash on each side of every save, and no other" (seed: Int) {
+  var rng = random.new(seed)
+  var plan = any_scenario_with_expiries(edit rng)
+  plan.crashes = 1 + rng.below(50)
+  var simulation = Simulation.new(plan, seed)
+  loop {
+    before = copy simulation.rng
+    if not simulation.step() { break }
+    expect_chances_to_crash(simulation, before)
+  }
 }
 
 // Every node comes up with these disks, at minute 0 or else as the document expires, and nothing is

@@ -38,6 +38,12 @@ pub fn is_cut(plan: Scenario, message: Message, now: Minute) -> Bool {
   )
 }
 
+pub fn is_in_outage(plan: Scenario, office: Office, time: Minute) -> Bool {
+  plan.outages.any(
+    outage => outage.office == office and outage.period.from <= time < outage.period.to
+  )
+}
+
 fn is_good_at(document: Document, time: Minute) -> Bool {
   document.expires_at is not some(expiry) or time < expiry
 }
@@ -98,7 +104,9 @@ pub fn Watcher.see_end(self, hall: Hall) {
 fn Watcher.expect_nothing_overdue(self) {
   for (office, _), due in @due { expect @now <= due or @down_since.has(office) }
   for (desk, revision), _ in @due { expect not @has_waited_too_long(desk, revision) }
-  for office, since in @down_since { expect @now <= since + 10 or @is_in_outage(office, @now - 1) }
+  for office, since in @down_since {
+    expect @now <= since + 10 or is_in_outage(@plan, office, @now - 1)
+  }
 
   for id, document in @plan.documents {
     if document.withdraw_at is some(time) and time < @now {
@@ -146,19 +154,13 @@ fn Watcher.may_arrive(self, office: Office, revision: Revision, word: Word) -> B
   )
 }
 
-fn Watcher.is_in_outage(self, office: Office, time: Minute) -> Bool {
-  @plan.outages.any(
-    outage => outage.office == office and outage.period.from <= time < outage.period.to
-  )
-}
-
 fn Watcher.expect_up(self, office: Office) {
-  expect not @down_since.has(office) and not @is_in_outage(office, @now)
+  expect not @down_since.has(office) and not is_in_outage(@plan, office, @now)
 }
 
 fn Watcher.see_outage(edit self, office: Office, previous: Happening?) {
   expect not @down_since.has(office)
-  if not @is_in_outage(office, @now) {
+  if not is_in_outage(@plan, office, @now) {
     has_just_saved = previous is some(happening) and saver(happening) == office
     expect @plan.crashes > 0 and (has_just_saved or @has_something_to_save(office))
   }
@@ -188,7 +190,7 @@ fn Watcher.has_something_to_save(self, office: Office) -> Bool {
 fn Watcher.see_restart(edit self, office: Office) {
   since = @down_since.swap_remove(office) else panic("only a node that's down comes up")
   @expect_up(office)
-  expect @now == since + 10 or @is_in_outage(office, @now - 1)
+  expect @now == since + 10 or is_in_outage(@plan, office, @now - 1)
   @restarted_at[office] = @now
   for (holder, revision), record in copy @records {
     if holder == office { @take_up(office, revision, record) }
@@ -196,7 +198,7 @@ fn Watcher.see_restart(edit self, office: Office) {
 
   // An outage ends before this minute's withdrawals are made, and a crash ends after them.
   if office is :author {
-    is_crash = @now == since + 10 and not @is_in_outage(office, since)
+    is_crash = @now == since + 10 and not is_in_outage(@plan, office, since)
     @waited = @unsaved_withdrawals(through: if is_crash { @now } else { @now - 1 })
   }
 }
