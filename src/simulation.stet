@@ -296,10 +296,13 @@ fn Simulation.take_up_withdrawals(edit self) -> Set<Revision> {
     latest = @hall.withdraw(document, @now)
     @happenings.push(:withdrew(document))
 
-    // If nothing was signed, or it has already ended, there's nothing to chase.
+    // If nothing was signed, or it has already ended, there's nothing to chase. It's still a save.
     if latest is some(revision) and @hall.node(:author).ledger[revision].is_waiting() {
       @follow_up(:author, revision)
       chased.add(revision)
+    } else if @scenario.crashes > 0 {
+      // Without crashes, a draw here would change a seed's losses and delays.
+      _ = @may_crash(:author)
     }
   }
 
