@@ -741,6 +741,64 @@ test "a desk can't object to an amount for which no route needs it" with scenari
   })
 }
 
+test "a desk can't object if it was dropped by the document's own time" with scenarios {
+  input = """
+    route purchase
+      via treasurer
+    route purchase at 2h
+      via head
+    document van purchase 900 at {each("2h", "3h")}
+      {each("reject", "send-back")} by treasurer
+    """
+  with_tool(() => {
+    expect run_command("", input: input) == CommandResult {
+      exit_code: 1,
+      stderr: "approval: line 6: treasurer isn't on this revision's route\n",
+    }
+  })
+}
+
+test "a desk on the route at the document's own time may object, as may one on a later route"
+    with scenarios {
+  input = """
+    route purchase
+      via treasurer
+    route purchase at 2h
+      via head
+    document van purchase 900 at 1h59m
+      reject by treasurer
+    document mower purchase 900 at 1h
+      send-back by treasurer
+      revise to 800 after 1h
+      reject by treasurer
+    document plow purchase 900 at 0m
+      reject by head
+    """
+  expect_report("", input, """
+    van: rejected by treasurer
+      revision 1: purchase of 900.00
+        office     stamp  outcome                since
+        author     1h59m  rejected by treasurer  2h21m
+        treasurer      -  rejected by treasurer  2h20m
+
+    mower: revision 2 is in effect
+      revision 1: purchase of 900.00
+        office     stamp  outcome                 since
+        author     1h00m  sent back by treasurer  1h22m
+        treasurer      -  sent back by treasurer  1h21m
+      revision 2: purchase of 800.00 (route of 2h00m)
+        office  stamp  outcome   since
+        author  2h22m  approved  2h44m
+        head    2h43m  approved  2h43m
+
+    plow: revision 1 is in effect
+      revision 1: purchase of 900.00
+        office     stamp  outcome   since
+        author        0m  approved    22m
+        treasurer    21m  approved    21m
+    """)
+}
+
 test "a crash can put off signing until the next route" with scenarios {
   input = "route a\nvia old\nroute a at 10m\nvia new\ncrashes 50%\ndocument van a 120 at 0m"
   expect_report("--trace --seed 5 --until 10m", input, """
