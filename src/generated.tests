@@ -21,7 +21,7 @@ fn any_delay(edit rng: random.Rng) -> Delay {
   Delay { least: if rng.chance(0.5) { 0 } else { rng.below(most + 1) }, most }
 }
 
-const amounts: List<Amount> = [40, 900, 20_000, 250_000]
+pub const amounts: List<Amount> = [40, 900, 20_000, 250_000]
 
 // A few desks in any order, with thresholds at and around the amounts that documents have.
 fn any_policy(since: Minute, edit town: Town, edit rng: random.Rng) -> Policy {
@@ -38,7 +38,7 @@ fn any_policy(since: Minute, edit town: Town, edit rng: random.Rng) -> Policy {
 }
 
 // Its routes change while the documents are out.
-fn any_town(edit rng: random.Rng) -> Town {
+pub fn any_town(edit rng: random.Rng) -> Town {
   var town = Town {}
   for kind in ["hire", "purchase"] {
     var procedure = Procedure.new(any_policy(0, edit town, edit rng)), since = 0
@@ -251,7 +251,7 @@ pub fn written(plan: Scenario) -> Text {
   text
 }
 
-fn written_routes(town: Town) -> Text {
+pub fn written_routes(town: Town) -> Text {
   var text = ""
   for kind, procedure in town.kinds {
     for index, policy in procedure.policies {

@@ -177,6 +177,36 @@ test may_object {
   "other", "1000"  => false
 }
 
+// The document is due in the minute of a change or next to it, and the objection is on its first
+// revision or its second.
+test "a desk may object exactly if the revision could be signed with it on its route" (seed: Int) {
+  var rng = random.new(seed)
+  town = generated.any_town(edit rng)
+  kind = rng.below(town.kinds.size)
+  policies = town.kinds.value_at(kind).policies
+  time = max(policies[rng.below(policies.size)].since + rng.between(-1, 1), 0)
+  start = "{generated.written_routes(town)}document d {town.kinds.key_at(kind)}"
+  first_desk = generated.route_on_paper(town, Terms { kind, amount: 0 }, time).offices()[1]
+  for amount in generated.amounts {
+    var reachable = Set<Office>()
+    for signed_at in time..=policies[policies.size - 1].since + 1 {
+      reachable.extend(generated.route_on_paper(town, Terms { kind, amount }, signed_at).offices())
+    }
+
+    first = "{start} {amount} at {time}m"
+    second = "{start} 0 at {time}m\nsend-back by {town.name_of(first_desk)}\n"
+      + "revise to {amount} after {rng.below(600)}m"
+    for desk in town.offices()[1..] {
+      name = town.name_of(desk)
+      for lines in [first, second] {
+        text = "{lines}\n{if rng.chance(0.5) { "reject" } else { "send-back" }} by {name}"
+        refusal = "{text.lines().size}: {name} isn't on this revision's route"
+        expect first_mistake(text) == if reachable.has(desk) { "nothing" } else { refusal }
+      }
+    }
+  }
+}
+
 test "a kind's or a desk's name is up to 24 of a-z, 0-9 and -, and starts with a letter" {
   for name in ["a", "z09-", "a--b", "abcdefghijklmnopqrstuvwx"] {
     expect first_mistake("route {name}\nvia {name}") == "nothing"
