@@ -37,9 +37,8 @@ These hold on a town's own routes just as on the standard ones.
 - The trace's office column is as wide as the longest desk name on any route, and at least 8.
 - A desk that a change drops still reviews the revisions that were out, passes on their withdrawals
   and learns their outcomes. A change of route has no line in the trace.
-- `send-back` and `reject` may name any desk that some route of that kind needs for that revision's
-  amount. If the revision's own route leaves the desk out, the objection has no effect, and the
-  `revise` lines after it aren't used.
+- If a revision's own route leaves out the desk that a `send-back` or a `reject` names, the objection
+  has no effect, and the `revise` lines after it aren't used.
 - A route ends at the next line that doesn't start with `via`. If it lets some amount pass with no
   desk, that's reported before any mistake in that next line, but after one in its own `via` lines.
 - The message for an unknown first word lists every word, with `route` and `via` first.

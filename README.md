@@ -77,6 +77,9 @@ as in `revision 2: purchase of 900.00 (route of 2h00m)`.
 A revision's kind and amount alone choose its desks from that route, even if that leaves out the desk
 that sent it back. A desk that wants to stop a document rejects it.
 
+A `send-back` or a `reject` has to name a desk that the revision's amount needs on the route in force at
+the document's own time, or on a later one. That goes for every revision, and any other desk is a mistake.
+
 ## Scenarios
 A time looks like `45m`, `2h` or `1d2h30m`, and `#` starts a comment.
 

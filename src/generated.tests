@@ -118,9 +118,23 @@ pub fn any_scenario_with_routes(edit rng: random.Rng) -> Scenario {
     if rng.chance(0.3) and 0 <= time <= (document.withdraw_at else time) {
       document.drafts[0].wait = time
     }
+
+    replace_dropped_objectors(edit document, town, edit rng)
   }
 
   plan
+}
+
+// It's a mistake for a desk to object if the document comes too late ever to need it.
+fn replace_dropped_objectors(edit document: Document, town: Town, edit rng: random.Rng) {
+  start = document.drafts[0].wait
+  for edit draft in document.drafts {
+    edit objection = draft.objection else continue
+    desks = town.kinds.value_at(draft.terms.kind).policies
+      .flat_map(policy => route_on_paper(town, draft.terms, max(policy.since, start)).offices())
+      .filter(office => office is not :author)
+    if not desks.has(objection.desk) { objection.desk = any_of(desks, edit rng) }
+  }
 }
 
 fn any_scenario_in(town: Town, edit rng: random.Rng) -> Scenario {

@@ -163,7 +163,8 @@ fn Reader.object(edit self, name: Str, decision: Decision) {
     fail BadLine { message: "this revision already has an objection" }
   }
 
-  if not @scenario.town.may_need(draft.terms, desk) {
+  // No revision is signed before the document's own time, but an outage can put any of them off.
+  if not @scenario.town.may_need(draft.terms, desk, @last_document().drafts[0].wait) {
     fail BadLine { message: "{name} isn't on this revision's route" }
   }
 

@@ -143,8 +143,8 @@ test "a change has to be later than its own kind's latest, and no other's" {
     == "7: this has to start later than the route that it replaces"
 }
 
-// Whether this desk may object to a second revision of this amount.
-fn may_object(desk: Str, amount: Str) -> Bool {
+// Whether this desk may object to a second revision of this amount, of a document with this time.
+fn may_object(desk: Str, amount: Str, time: Str) -> Bool {
   routes = """
     route a
       via head
@@ -160,21 +160,26 @@ fn may_object(desk: Str, amount: Str) -> Bool {
     route b
       via other
     """
-  document = "document d a 1000 at 5h\nsend-back by head\nrevise to {amount} after 0m"
+  document = "document d a 1000 at {time}\nsend-back by head\nrevise to {amount} after 5h"
   answer = first_mistake("{routes}\n{document}\nreject by {desk}")
   expect answer == "nothing" or answer == "17: {desk} isn't on this revision's route"
   answer == "nothing"
 }
 
 test may_object {
-  "head", "0"      => true
-  "early", "9.99"  => false
-  "early", "10"    => true
-  "both", "249.99" => false
-  "both", "250"    => true
-  "late", "19.99"  => false
-  "late", "20"     => true
-  "other", "1000"  => false
+  "head", "0", "5h"      => true
+  "early", "9.99", "59m" => false
+  "early", "10", "59m"   => true
+  "early", "10", "1h"    => false
+  "both", "249.99", "0m" => false
+  "both", "250", "0m"    => true
+  "both", "250", "119m"  => true
+  "both", "749.99", "2h" => false
+  "both", "750", "2h"    => true
+  "late", "19.99", "0m"  => false
+  "late", "20", "0m"     => true
+  "late", "20", "5h"     => true
+  "other", "1000", "0m"  => false
 }
 
 // The document is due in the minute of a change or next to it, and the objection is on its first

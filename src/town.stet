@@ -10,11 +10,15 @@ pub data Via { desk: DeskId, from: Amount = 0 }
 pub data Policy { vias: List<Via>, since: Minutes = 0 }
   where covers_every_amount(vias) and has_no_desk_twice(vias)
 
+// The least amount that needs some desk, under the policy that starts at this time.
+data Threshold { since: Minutes, from: Amount }
+
 // All of one kind's policies. Each is in force until the next one starts.
 pub type Procedure {
   pub readonly policies: List<Policy>,
-  // An index of the least amount for which any of them needs each desk.
-  thresholds: Map<DeskId, Amount> = Map(),
+  // An index of each desk's thresholds, in order of time. It leaves one out if a later one is as
+  // low, so the first from any time on is the lowest from then on.
+  thresholds: Map<DeskId, List<Threshold>> = Map(),
 }
   claim every later in 0..@policies.size {
     every earlier in 0..later { @policies[earlier].since < @policies[later].since }
@@ -79,7 +83,9 @@ pub fn Procedure.add(edit self, take policy: Policy) {
   claim @policies == old @policies + [policy]
 
   for via in policy.vias {
-    @thresholds[via.desk] = min(via.from, @thresholds.get(via.desk) else via.from)
+    edit thresholds = @thresholds.get_or_insert(via.desk, [])
+    thresholds.truncate(thresholds.partition_point(earlier => earlier.from < via.from))
+    thresholds.push(Threshold { since: policy.since, from: via.from })
   }
 
   @policies.push(policy)
@@ -112,11 +118,15 @@ pub fn Town.route_for(self, terms: Terms, now: Minute, expires_at: Minutes? = no
   @kinds.value_at(terms.kind).policy_at(now).route_for(terms.amount, expires_at)
 }
 
-// Whether these terms need this desk at any time.
-pub fn Town.may_need(self, terms: Terms, office: Office) -> Bool {
-  office is :desk(id)
-    and @kinds.value_at(terms.kind).thresholds.get(id) is some(least)
-    and terms.amount >= least
+// Whether these terms need this desk under the policy that's in force in this minute, or a later
+// one.
+pub fn Town.may_need(self, terms: Terms, office: Office, now: Minute) -> Bool {
+  :desk(id) = office else return false
+  procedure = @kinds.value_at(terms.kind)
+  thresholds = procedure.thresholds.get(id) else return false
+  since = procedure.policy_at(now).since
+  replaced = thresholds.partition_point(threshold => threshold.since < since)
+  thresholds.get(replaced) is some(lowest) and terms.amount >= lowest.from
 }
 
 // The author, and then the desks in the order that they were first named.

@@ -57,3 +57,6 @@ play kinds '^d.*: rejected by legal' '' 'route k@N@\nvia head\nvia legal from 50
 play 'changes of route' '^  revision 1: .*(route of ' \
   'route contract\nvia head' 'route contract at @TO@\nvia legal\nvia head from 500' \
   'route contract at 30000d\nvia audit' 'document d@N@ contract 900 at @TO@\nreject by audit'
+play 'rising thresholds' '^d.*: rejected by legal' \
+  'route contract\nvia head' 'route contract at @TO@\nvia head\nvia legal from @N@' \
+  '' 'document d@N@ contract @N@ at @TO@\nreject by legal'
