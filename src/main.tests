@@ -500,6 +500,38 @@ test "a scenario may begin with a byte-order mark" with scenarios {
   })
 }
 
+test "a name is a repeat if it's the same as an earlier one in NFC" with scenarios {
+  (first, second) = each(
+    ("caf\u{e9}", "cafe\u{301}"),
+    ("cafe\u{301}", "caf\u{e9}"),
+    ("\u{c5}", "\u{212b}"),  // the angstrom sign
+    ("q\u{307}\u{323}", "q\u{323}\u{307}"),
+    ("\u{d55c}", "\u{1112}\u{1161}\u{11ab}"),
+  )
+  input = "document {first} purchase 9 at 0m\ndocument {second} purchase 9 at 0m\n"
+  with_tool(() => {
+    expect run_command("", input: input) == CommandResult {
+      exit_code: 1,
+      stderr: "approval: line 2: there's already a document named {second}\n",
+    }
+  })
+}
+
+test "other names are distinct, and each prints as it was written" with scenarios {
+  names: List<Str> = ["van", "Van", "va\u{301}n", "\u{ff56}an", "v\u{430}n"]
+  rows = """
+      revision 1: purchase of 9.00
+        office  stamp  outcome   since
+        author     0m  approved    22m
+        clerk     21m  approved    21m
+    """
+  expect_report(
+    "",
+    names.map(name => "document {name} purchase 9 at 0m\n").join(""),
+    names.map(name => "{name}: revision 1 is in effect\n{rows}").join("\n\n"),
+  )
+}
+
 test "each way of failing has its exit code" with scenarios {
   with_tool(() => {
     expect run_command("", input: "\nreview clerk")
