@@ -67,8 +67,8 @@ name, and the author.
 | `via DESK from AMOUNT` | The same, but only that amount or more needs it |
 
 Every amount has to need some desk, and a route names a desk only once. A desk is one node, however
-many routes name it, and there may be 50. A name is 1 to 24 characters from `a-z`, `0-9` and `-`, and
-starts with a letter.
+many routes name it, and there may be 50. A kind's or a desk's name is 1 to 24 characters from `a-z`,
+`0-9` and `-`, and starts with a letter.
 
 A revision gets the route in force in the minute that the author's node signs it, even if an outage
 made that later than planned, and keeps it to the end. If that route has an `at`, the report says so,
@@ -96,6 +96,11 @@ A time looks like `45m`, `2h` or `1d2h30m`, and `#` starts a comment.
 | `cut OFFICE OFFICE from TIME to TIME` | What those two send each other is lost |
 | `loss N%`, `repeats N%` | The chance that a message is lost, or arrives twice |
 | `delay TIME to TIME` | How long a message takes (1m by default), so one may overtake another |
+
+No two documents may have the same name. Names are the same when they're equal in Unicode's form NFC, so
+`café` is one name whether its accent is a character of its own or not. That's the limit: `van`, `Van` and
+`ván` are distinct, and so are names that merely look alike, such as with a Latin and a Cyrillic `a`. A
+name prints as it was written.
 
 ## The protocol
 Only the desk that holds the folder may end a revision, and it gives up that right when it forwards

@@ -1,6 +1,7 @@
 // Reads a scenario, which says what the people do and what goes wrong. README.md has the format.
 part route_lines
 
+import unicode
 import ./minutes { Minutes }
 import ./network { Cut, Delay, Risk, Network, Percent, Period }
 import ./node { Decision }
@@ -73,7 +74,7 @@ fn with_plain_line_breaks(bytes: [u8]) -> List<u8> {
 
 type Reader {
   scenario: Scenario = Scenario {},
-  names: Set<Text> = Set(),
+  names: Set<Text> = Set(),  // the documents' names, in NFC
   has_routes: Bool = false,
   is_past_routes: Bool = false,
   open_route: OpenRoute? = none,
@@ -98,11 +99,12 @@ fn Reader.read_line(edit self, line: [u8], line_number: Int) {
         fail BadLine { message: "a name can't have a control character" }
       }
 
-      if @names.has(name) {
+      key = unicode.nfc(name)
+      if @names.has(key) {
         fail BadLine { message: "there's already a document named {name}" }
       }
 
-      @names.add(name)
+      @names.add(key)
       terms = Terms { kind: @read_kind(kind), amount: read_amount(amount) }
       @scenario.documents.push(Document { name, drafts: [Draft { terms, wait: read_time(time) }] })
     }
