@@ -1,10 +1,5 @@
 # Notes
 
-## Open questions about the spec
-- Should an expiry end the wait behind an outage or a cut? The ticket on expiry mentions that wait, and
-  says that the revision "goes no further". But an office that has forwarded a folder can't know whether
-  it was approved in time, so rules 2 and 3 win: it still waits, and repeats the folder to the next desk.
-
 ## Rules that must always hold
 These hold on a town's own routes just as on the standard ones.
 

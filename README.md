@@ -125,8 +125,8 @@ From the minute that a document expires, no office stamps it, and a review or a 
 end it in that minute is too late. A revision that's still out ends as `expired at DESK`, and that
 outcome travels back like any other. A folder in a tray expires there on the minute, or as soon as
 that desk is up. One that's between two offices expires at the second, once it or its withdrawal gets
-there. An expiry doesn't end the wait behind an outage: an office that has forwarded the folder can't
-know whether a later desk approved it in time. The author signs no more revisions, so a status of
+there. An expiry doesn't end the wait behind an outage or a cut: an office that has forwarded the folder
+can't know whether a later desk approved it in time. The author signs no more revisions, so a status of
 `not submitted` or `sent back by DESK` gains `, and expired`, unless it has `, and withdrawn`.
 
 src/node.stet has each node's rules, and src/author.stet the author's own. src/hall.stet joins them,
