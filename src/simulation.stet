@@ -1,6 +1,6 @@
 // Plays a scenario on a hall, in simulated time. It chooses which step comes next, and the nodes
 // decide what each step does.
-part expiry, recovery, review, withdrawal
+part crashes, expiry, recovery, review, withdrawal
 
 import random
 import ./hall { Hall, takes_nothing_back }
@@ -125,8 +125,20 @@ pub fn Simulation.step(edit self, until: Minute? = none) -> Bool {
   proved require all_is_tended(self)
   claim all_is_tended(self)
   claim if until is none and not result { is_settled(@hall) }
-  claim never uses Hall.send except [Simulation.send]          // So rule 9 covers every message.
-  claim never uses Hall.decide except [Simulation.end_review]  // And rule 13 every decision.
+  claim never uses Hall.send except [Simulation.send]  // So rule 9 covers every message.
+
+  // So rule 13 covers every decision, and rule 14 every save and every chance to crash.
+  claim never uses Hall.submit except [Simulation.take_up_next_submission]
+  claim never uses Hall.withdraw except [Simulation.take_up_next_withdrawal]
+  claim never uses Hall.deliver except [Simulation.receive]
+  claim never uses Hall.decide except [Simulation.end_review]
+  claim never uses Hall.expire except [Simulation.end_review]
+  claim never uses Simulation.may_crash except [
+    Simulation.take_up_next_submission,
+    Simulation.take_up_next_withdrawal,
+    Simulation.receive,
+    Simulation.end_review,
+  ]
 
   if until is some(end) and @agenda.peek() is some(first) and first.at > end { return false }
   next = @take_next() else return false
@@ -291,22 +303,33 @@ fn Simulation.take_up_withdrawals(edit self) -> Set<Revision> {
     invariant signs_nothing_unwanted(old self, self)
     invariant every revision in chased { is_tended(self, :author, revision) }
 
-    if @may_crash(:author) { break }
-    document = @withdrawals.pop_front() else panic("there's a withdrawal")
-    latest = @hall.withdraw(document, @now)
-    @happenings.push(:withdrew(document))
-
-    // If nothing was signed, or it has already ended, there's nothing to chase. It's still a save.
-    if latest is some(revision) and @hall.node(:author).ledger[revision].is_waiting() {
-      @follow_up(:author, revision)
-      chased.add(revision)
-    } else if @scenario.crashes > 0 {
-      // Without crashes, a draw here would change a seed's losses and delays.
-      _ = @may_crash(:author)
-    }
+    if @take_up_next_withdrawal() is some(revision) { chased.add(revision) }
   }
 
   chased
+}
+
+// Returns the revision that it has begun to chase, if any.
+fn Simulation.take_up_next_withdrawal(edit self) -> Revision? {
+  proved require not @is_down(:author)
+  claim if result is some(revision) { is_tended(self, :author, revision) }
+  claim before Simulation.may_crash(_, crashing) { crashing is :author }
+  claim before Hall.withdraw(_) { has_survived_one_chance() }
+  claim if @scenario.crashes > 0 { had_just_its_chances() }
+
+  if @may_crash(:author) { return none }
+  document = @withdrawals.pop_front() else panic("there's a withdrawal")
+  latest = @hall.withdraw(document, @now)
+  @happenings.push(:withdrew(document))
+  if latest is some(revision) and @hall.node(:author).ledger[revision].is_waiting() {
+    @follow_up(:author, revision)
+    return revision
+  }
+
+  // If nothing was signed, or it has already ended, there's nothing to chase, but it's still a
+  // save. Without crashes, a draw here would change a seed's losses and delays.
+  if @scenario.crashes > 0 { _ = @may_crash(:author) }
+  none
 }
 
 fn Simulation.take_up_submissions(edit self) {
@@ -326,6 +349,9 @@ fn Simulation.take_up_next_submission(edit self) {
   proved require not @is_down(:author)
   proved require is_caught_up(self)
   claim is_caught_up(self)
+  claim before Simulation.may_crash(_, crashing) { crashing is :author }
+  claim before Hall.submit(_) { has_survived_one_chance() }
+  claim had_just_its_chances()
 
   Submission { document, draft } = @submissions.first() else panic("there's a submission")
   terms = @scenario.documents[document].drafts[draft].terms
@@ -349,6 +375,9 @@ fn Simulation.take_up_next_submission(edit self) {
 fn Simulation.receive(edit self, message: Message) {
   proved require is_caught_up(self)
   claim is_caught_up(self)
+  claim before Simulation.may_crash(_, crashing) { crashing == message.to }
+  claim before Hall.deliver(_) { has_survived_one_chance() }
+  claim had_just_its_chances()
 
   // A node that's up answers a repeat if it knows the outcome.
   claim if not (old self).is_down(message.to)
@@ -387,6 +416,10 @@ fn Simulation.end_review(edit self, desk: Office, revision: Revision) {
   proved require is_caught_up(self)
   claim is_caught_up(self)
   claim is_tended(self, desk, revision)
+  claim before Simulation.may_crash(_, crashing) { crashing == desk }
+  claim before Hall.decide(_) { has_survived_one_chance() }
+  claim before Hall.expire(_) { has_survived_one_chance() }
+  claim had_just_its_chances()
 
   draft = @scenario.documents[revision.document].drafts[revision.number - 1]
   if @may_crash(desk) { return }
@@ -423,6 +456,8 @@ fn Simulation.follow_up(edit self, office: Office, revision: Revision) {
   proved require not is_unwanted_folder(self, office, revision)
   claim @is_down(office) or has_just_sent(self, office, revision)
   claim is_tended(self, office, revision)
+  claim before Simulation.may_crash(_, crashing) { crashing == office }
+  claim Simulation.may_crash.calls.size == 1
 
   @happenings.push(:saved(office, revision, @hall.node(office).ledger[revision]))
   if @may_crash(office) { return }
