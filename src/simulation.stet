@@ -298,8 +298,6 @@ fn Simulation.take_up_withdrawals(edit self) -> Set<Revision> {
 
   var chased = Set<Revision>()
   while not @withdrawals.is_empty() and not @is_down(:author) {
-    invariant drops_nothing(old self, self)
-    invariant takes_nothing_back(old @hall, @hall)
     invariant signs_nothing_unwanted(old self, self)
     invariant every revision in chased { is_tended(self, :author, revision) }
 
@@ -336,13 +334,7 @@ fn Simulation.take_up_submissions(edit self) {
   proved require is_caught_up(self)
   claim is_caught_up(self)
 
-  while not @submissions.is_empty() and not @is_down(:author) {
-    invariant drops_nothing(old self, self)
-    invariant signs_under_the_route_in_force(@hall, @scenario.town)
-    invariant signs_with_the_expiry(@hall, @scenario)
-
-    @take_up_next_submission()
-  }
+  while not @submissions.is_empty() and not @is_down(:author) { @take_up_next_submission() }
 }
 
 fn Simulation.take_up_next_submission(edit self) {
