@@ -247,9 +247,9 @@ fn Simulation.start_timer(edit self, office: Office, revision: Revision) {
   proved require not @is_down(office)
   claim is_tended(self, office, revision)
 
-  stage = @hall.node(office).ledger[revision].stage
+  Record { stage, since, .. } = @hall.node(office).ledger[revision]
   wait = match stage {
-    :in_tray => @time_in_tray(office, revision)
+    :in_tray => @time_in_tray(office, revision, since)
     :forwarded => folder_interval
     :chasing => withdrawal_interval
     :closed(_) => return
@@ -259,15 +259,14 @@ fn Simulation.start_timer(edit self, office: Office, revision: Revision) {
 }
 
 // A folder stays until its review ends or it expires, which it may have while the desk was down.
-fn Simulation.time_in_tray(self, desk: Office, revision: Revision) -> Minute {
+fn Simulation.time_in_tray(self, desk: Office, revision: Revision, since: Minute) -> Minute {
+  proved require @hall.node(desk).ledger.get(revision)?.since == since
+
   // Rule 13. The desk is up, so only what's left of the review may hold it for over 20 minutes.
-  claim if @hall.node(desk).ledger.get(revision) is some(record) {
-    @now + result <= max(record.since + @scenario.review_time(desk), @now + 20)
-  }
+  claim @now + result <= max(since + @scenario.review_time(desk), @now + 20)
 
   review_time = @scenario.review_time(desk)
-  time_spent = @now - @hall.node(desk).ledger[revision].since
-  time_left = max(review_time - time_spent, min(review_time, grace_time))
+  time_left = max(since + review_time - @now, min(review_time, grace_time))
   expiry = revision.route.expires_at else return time_left
   if expiry <= @now { 0 } else { min(time_left, expiry - @now) }
 }
