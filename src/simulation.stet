@@ -407,6 +407,7 @@ fn Simulation.end_review(edit self, desk: Office, revision: Revision) {
   proved require is_caught_up(self)
   claim is_caught_up(self)
   claim is_tended(self, desk, revision)
+  claim @is_down(desk) or has_just_sent(self, desk, revision)
   claim before Simulation.may_crash(_, crashing) { crashing == desk }
   claim before Hall.decide(_) { has_survived_one_chance() }
   claim before Hall.expire(_) { has_survived_one_chance() }
@@ -429,6 +430,7 @@ fn Simulation.remind(edit self, office: Office, revision: Revision) {
   proved require is_caught_up(self)
   claim is_caught_up(self)
   claim is_tended(self, office, revision)
+  claim has_just_sent(self, office, revision)
 
   @send(office, revision)
   @start_timer(office, revision)
