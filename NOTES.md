@@ -48,6 +48,10 @@ These hold on a town's own routes just as on the standard ones.
 - If a withdrawal crosses a send-back or a rejection, that outcome stands, and no revision follows.
 - A waiting node repeats a folder every hour, a withdrawal every 10 minutes, and either when it restarts.
 - A crash keeps a node down for 10 minutes.
+- A withdrawal is one save, whether or not it has a revision to chase. A document that the author's node
+  won't sign needs no save.
+- A scenario with no `crashes`, or with `crashes 0%`, keeps the losses, repeats and delays that its seed
+  gave in earlier releases.
 - A desk reviews all the folders in its tray at once.
 - What the author does while that node is down waits until it's up. The node then takes up the
   withdrawals in the order they were made, repeats its other messages, and submits what waited, in

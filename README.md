@@ -139,8 +139,8 @@ whole and lasts, and that nobody forges a message.
 
 They don't say that a run follows your scenario. Reading it is only tested, and so is that each revision
 has the kind and amount that you wrote, each desk decides as you wrote, and the author withdraws just
-what you wrote. Timing is only tested too: that things happen when they're due, that the time on a stamp
-or an outcome is the clock's, and that a run ends.
+what you wrote. Most timing is only tested too: that things happen when they're due, that the time on a
+folder's arrival, a stamp or an outcome is the clock's, and that a run ends.
 
 **The nodes.** These hold of the nodes' own code, for any number of documents and revisions, on any
 routes, and in any order of lost, repeated and late messages and outages. The claims are in
@@ -175,7 +175,8 @@ they were read, and by the kind and amount that the author's node signed.
 - On any one route, a larger amount never skips a desk.
 
 **The simulation.** These hold for any scenario and seed. The claims are in src/simulation.stet and
-src/main.stet, with their terms in src/recovery.stet and src/withdrawal.stet, and in src/expiry.stet.
+src/main.stet, with their terms in src/recovery.stet, src/withdrawal.stet, src/review.stet and
+src/crashes.stet, and in src/expiry.stet.
 
 - No office has a stamp from the minute of the document's expiry or later, and that includes the
   author's signature. A revision that takes effect, or ends in any way but by expiring, does so
@@ -189,6 +190,13 @@ src/main.stet, with their terms in src/recovery.stet and src/withdrawal.stet, an
   So without `--until`, the report is only printed once every desk that saw a revision knows how it ended.
 - A node that's up answers each repeated message, if it knows the outcome. Unless it crashes, it saves
   any news that it gets and passes it on, and it sends its own message when its timer rings.
+- No desk decides before the folder has been in its tray for its whole review time, whatever outages
+  and crashes come between.
+- When a desk gets a folder or comes back to one, the wait that it works out ends by the end of that
+  review time, or else within 20 minutes. That the folder then leaves the tray is only tested.
+- With `crashes`, a node has one chance to crash just before it signs, withdraws, takes in a message or
+  ends a review, one just after, and no other. That it does those only when there's something to save
+  is only tested.
 
 **The report.** The status of a document is "revision N is in effect" exactly when some office has
 revision N as approved, and then every desk on its route has stamped it. It adds that the withdrawal
@@ -213,14 +221,16 @@ the right name is only tested, as are the other statuses and the tables.
   desks' decisions and the author's errands when they're due, a node that's down does nothing, and a
   node repeats itself at a restart and at the right intervals. Every step of the generated scenarios
   is checked.
+- That an interrupted review ends in just the minute that it should, whether it's long or short.
+- That a node crashes only beside a save. Every chance to crash in the generated scenarios is counted.
 - That the author's node comes back to its withdrawals, its repeats and its submissions in that
   order, each in its turn and once, even if it crashes among them.
 - The rest of the printed text, including `, and expired`. The whole report on a generated scenario is
   compared with that run's trace, at the end, and under `--until` on either side of each approval and
   each expiry.
 - That the standard routes are those in the table, for each kind on both sides of every threshold.
-- Reading scenarios, including their routes and expiries, which desks may object, oddly written
-  amounts and every kind of line break.
+- Reading scenarios, including their routes and expiries, which desks may object, repeated names,
+  oddly written amounts and every kind of line break.
 - When the cuts and the random faults strike, and the exit codes.
 - That a route of 50 desks works, and that 100,000 lines of any one kind don't slow a run to minutes.
   A backlog still can: 100,000 documents, one each minute, with `crashes 2%`, take over 9 minutes.
