@@ -1,29 +1,27 @@
 # Notes
 
 ## Rules that must always hold
-These hold on a town's own routes just as on the standard ones.
+The code's comments refer to these by number.
 
-1. A document takes effect only when every desk on its route has approved the same revision.
+1. A document takes effect only when every desk on its route has approved the same revision. A revision
+   keeps the route that it was signed under, through every change, outage and crash, and no other desk
+   ever gets it.
 2. A revision ends the same way at every desk, even if a withdrawal races the final approval.
 3. A desk that has forwarded a document never cancels it on its own, however long it waits. Nor does
    an author who has signed a revision.
 4. No outage takes back a stamp or an outcome, and a desk forwards only what it has saved a stamp for.
 5. At most one revision of a document takes effect.
-6. Only the author can withdraw a document. The withdrawal chases it down the line, and once it has
-   caught the document, that never takes effect.
+6. Only the author can withdraw a document. From then on, the author's node never signs another revision
+   of it and never sends its folder, whatever outages and crashes come between. The withdrawal chases
+   the document down the line, and once it has caught it, the document never takes effect.
 7. Once the outages are over, every desk that saw a revision learns how it ended.
 8. A desk's decision on a folder in its tray is carried out if it comes before the document expires,
    and nothing else sends back or rejects one.
-9. Once the author has made a withdrawal, the author's node never signs another revision of that
-   document and never sends its folder, whatever outages and crashes come between.
-10. A revision keeps the route that it was signed under, through every change, outage and crash. It
-    takes effect only when every desk on that route has stamped it, and no other desk ever gets it.
-11. No office stamps a document from the minute that it expires, so it never takes effect then or later.
-    That includes the author's signature on a revision.
-12. Nothing expires before its time.
-13. No desk decides before the folder has been in its tray for its whole review time. Once that's over
+9. Nothing expires before its time. From the minute that a document expires, no office stamps it, so it
+   never takes effect then or later. That includes the author's signature on a revision.
+10. No desk decides before the folder has been in its tray for its whole review time. Once that's over
     and the desk has been up for the last 20 minutes, the folder waits no longer.
-14. A node has one chance to crash just before each save and one just after it, and none at any other time.
+11. A node has one chance to crash just before each save and one just after it, and none at any other time.
 
 ## Other rules that a user would notice
 - One node, `author`, submits every document. Its stamp is the author's signature.

@@ -1,4 +1,4 @@
-// Rule 14: a node has one chance to crash on each side of a save, and no other. These are about the
+// Rule 11: a node has one chance to crash on each side of a save, and no other. These are about the
 // calls that one method has made so far, where that method makes one save at most.
 part of simulation
 

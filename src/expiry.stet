@@ -1,4 +1,4 @@
-// Rules 11 and 12, for every state of a simulation, by the time that the scenario gives.
+// Rule 9, for every state of a simulation, by the time that the scenario gives.
 part of simulation
 
 // Each revision carries its document's expiry, which is all that the nodes go by.
@@ -17,7 +17,7 @@ spec fn ended_at(hall: Hall, revision: Revision, office: Office) -> Minute? {
   hall.node(outcome.by).ledger.get(revision)?.since
 }
 
-// Rule 11. The author's signature is a stamp too.
+// Rule 9. The author's signature is a stamp too.
 pub proof fn nothing_is_stamped_late(simulation: Simulation, revision: Revision, office: Office) {
   claim if simulation.hall.node(office).ledger.get(revision)?.stamp is some(stamped_at)
       and simulation.scenario.documents[revision.document].expires_at is some(expiry) {
@@ -25,7 +25,7 @@ pub proof fn nothing_is_stamped_late(simulation: Simulation, revision: Revision,
   }
 }
 
-// Rule 11. Nor does a revision take effect from that minute on, or end in any other way.
+// Rule 9. Nor does a revision take effect from that minute on, or end in any other way.
 pub proof fn late_ending_is_an_expiry(simulation: Simulation, revision: Revision, office: Office) {
   claim if simulation.hall.node(office).outcome(revision) is some(outcome)
       and outcome.verdict is not :expired
@@ -34,7 +34,7 @@ pub proof fn late_ending_is_an_expiry(simulation: Simulation, revision: Revision
   }
 }
 
-// Rule 12.
+// Rule 9.
 pub proof fn nothing_expires_early(simulation: Simulation, revision: Revision, office: Office) {
   require simulation.hall.node(office).outcome(revision)?.verdict is some(:expired)
   claim simulation.scenario.documents[revision.document].expires_at is some(expiry)

@@ -107,7 +107,7 @@ pub proof fn repeat_is_answered(hall: Hall, revision: Revision, asker: Office, r
   }
 }
 
-// Rule 10. Whatever any office has under a document's name and a revision's number is the very
+// Rule 1. Whatever any office has under a document's name and a revision's number is the very
 // revision that the author signed, and so has its route. No step takes back that signature.
 pub proof fn revision_keeps_its_route(
   hall: Hall,
@@ -124,7 +124,7 @@ pub proof fn revision_keeps_its_route(
   }
 }
 
-// Rule 10. No other desk ever has a record of it, or is even sent word of it.
+// Rule 1. No other desk ever has a record of it, or is even sent word of it.
 pub proof fn stays_on_its_route(hall: Hall, revision: Revision, office: Office) {
   require not revision.route.needs(office)
   claim not hall.node(office).ledger.has(revision)

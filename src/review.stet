@@ -1,4 +1,4 @@
-// Rule 13: no review is cut short, whatever outages and crashes come between.
+// Rule 10: no review is cut short, whatever outages and crashes come between.
 part of simulation
 
 // By this time the folder has been in the desk's tray for its whole review time, or it has expired.

@@ -67,11 +67,11 @@ pub type Simulation {
   submissions: Deque<Submission> = Deque(),
 }
   claim every method { takes_nothing_back(old @hall, @hall) }    // Rule 4, through any outage.
-  claim every method { signs_nothing_unwanted(old self, self) }  // Rule 9.
+  claim every method { signs_nothing_unwanted(old self, self) }  // Rule 6.
   claim every method { identical(@scenario, old @scenario) }
-  claim signs_under_the_route_in_force(@hall, @scenario.town)  // Rule 10.
-  claim signs_with_the_expiry(@hall, @scenario)                // Rules 11 and 12.
-  claim waits_out_every_review(@agenda, @hall, @scenario)      // Rule 13.
+  claim signs_under_the_route_in_force(@hall, @scenario.town)  // Rule 1.
+  claim signs_with_the_expiry(@hall, @scenario)                // Rule 9.
+  claim waits_out_every_review(@agenda, @hall, @scenario)      // Rule 10.
   claim every timer: Timer {
     if pending(@agenda, :timer(timer)) > 0 { was_started_while_up(@power, timer) }
   }
@@ -125,9 +125,9 @@ pub fn Simulation.step(edit self, until: Minute? = none) -> Bool {
   proved require all_is_tended(self)
   claim all_is_tended(self)
   claim if until is none and not result { is_settled(@hall) }
-  claim never uses Hall.send except [Simulation.send]  // So rule 9 covers every message.
+  claim never uses Hall.send except [Simulation.send]  // So rule 6 covers every message.
 
-  // So rule 13 covers every decision, and rule 14 every save and every chance to crash.
+  // So rule 10 covers every decision, and rule 11 every save and every chance to crash.
   claim never uses Hall.submit except [Simulation.take_up_next_submission]
   claim never uses Hall.withdraw except [Simulation.take_up_next_withdrawal]
   claim never uses Hall.deliver except [Simulation.receive]
@@ -262,7 +262,7 @@ fn Simulation.start_timer(edit self, office: Office, revision: Revision) {
 fn Simulation.time_in_tray(self, desk: Office, revision: Revision, since: Minute) -> Minute {
   proved require @hall.node(desk).ledger.get(revision)?.since == since
 
-  // Rule 13. The desk is up, so only what's left of the review may hold it for over 20 minutes.
+  // Rule 10. The desk is up, so only what's left of the review may hold it for over 20 minutes.
   claim @now + result <= max(since + @scenario.review_time(desk), @now + 20)
 
   review_time = @scenario.review_time(desk)
@@ -402,7 +402,7 @@ fn Simulation.receive(edit self, message: Message) {
 }
 
 fn Simulation.end_review(edit self, desk: Office, revision: Revision) {
-  proved require is_due(@hall, @scenario, desk, revision, @now)  // Rule 13.
+  proved require is_due(@hall, @scenario, desk, revision, @now)  // Rule 10.
   proved require not @is_down(desk)
   proved require is_caught_up(self)
   claim is_caught_up(self)
@@ -459,7 +459,7 @@ fn Simulation.follow_up(edit self, office: Office, revision: Revision) {
 }
 
 fn Simulation.send(edit self, office: Office, revision: Revision) {
-  proved require not is_unwanted_folder(self, office, revision)  // Rule 9.
+  proved require not is_unwanted_folder(self, office, revision)  // Rule 6.
   claim has_just_sent(self, office, revision)
   claim identical(@hall.node(office), (old @hall).node(office))
 

@@ -1,4 +1,4 @@
-// Rule 9: a withdrawal binds the author's node from the moment that it's made, even if the node is
+// Rule 6: a withdrawal binds the author's node from the moment that it's made, even if the node is
 // down then.
 part of simulation
 
