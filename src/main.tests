@@ -1117,6 +1117,278 @@ test "a document can't expire in the minute that it's submitted" with scenarios 
   })
 }
 
+test "a file that was saved on Windows is read, and each amount chooses its desks" with scenarios {
+  lines: List<Str> = [
+    "\u{feff}# Saved on Windows.",
+    "document choir grant 4999.99 at 0m",
+    "document library grant 5000 at 0m  # This one needs legal.",
+    "document pool permit 100000 at 10m",
+    "  send-back by council",
+    "  revise to 99999.99 after 1d",
+  ]
+  report = """
+    choir: revision 1 is in effect
+      revision 1: grant of 4,999.99
+        office   stamp  outcome   since
+        author      0m  approved    44m
+        clerk      21m  approved    43m
+        finance    42m  approved    42m
+
+    library: revision 1 is in effect
+      revision 1: grant of 5,000.00
+        office   stamp  outcome   since
+        author      0m  approved  1h06m
+        clerk      21m  approved  1h05m
+        legal      42m  approved  1h04m
+        finance  1h03m  approved  1h03m
+
+    pool: revision 2 is in effect
+      revision 1: permit of 100,000.00
+        office    stamp  outcome               since
+        author      10m  sent back by council  2h00m
+        clerk       31m  sent back by council  1h59m
+        planning    52m  sent back by council  1h58m
+        finance   1h13m  sent back by council  1h57m
+        mayor     1h34m  sent back by council  1h56m
+        council       -  sent back by council  1h55m
+      revision 2: permit of 99,999.99
+        office       stamp  outcome      since
+        author    1d02h00m  approved  1d03h28m
+        clerk     1d02h21m  approved  1d03h27m
+        planning  1d02h42m  approved  1d03h26m
+        finance   1d03h03m  approved  1d03h25m
+        mayor     1d03h24m  approved  1d03h24m
+    """
+  with_tool(() => {
+    scenarios.write_file("week.txt", lines.map(line => "{line}\r\n").join(""))
+    expect run_command("week.txt") == CommandResult { stdout: "{report}\n" }
+  })
+}
+
+test "--until shows who's still waiting behind a cut, even past an expiry" with scenarios {
+  input = """
+    cut finance mayor from 50m to 1d
+    review mayor 2h
+    document van purchase 24000 at 0m
+      withdraw at 1h
+    document truck purchase 30000 at 20m
+      expires at 90m
+    """
+  expect_report("--until 2h", input, """
+    van: undecided
+      revision 1: purchase of 24,000.00
+        office   stamp  outcome                             since
+        author      0m  pledged, passing on the withdrawal  1h00m
+        clerk      21m  pledged, passing on the withdrawal  1h01m
+        finance    42m  pledged, passing on the withdrawal  1h02m
+        mayor        -  in the tray                           43m
+
+    truck: undecided
+      revision 1: purchase of 30,000.00
+        office   stamp  outcome           since
+        author     20m  pledged, waiting    20m
+        clerk      41m  pledged, waiting    41m
+        finance  1h02m  pledged, waiting  1h02m
+        mayor        -  not reached
+    """)
+}
+
+test "an expiry doesn't end the wait behind a cut" with scenarios {
+  input = """
+    cut clerk finance from 30m to 5d
+    document desks purchase 900 at 0m
+      expires at 50m
+    document chairs purchase 900 at 10m
+      expires at 2h
+    """
+  expect_report("", input, """
+    desks: revision 1 is in effect
+      revision 1: purchase of 900.00
+        office   stamp  outcome      since
+        author      0m  approved  5d00h24m
+        clerk      21m  approved  5d00h23m
+        finance    42m  approved       42m
+
+    chairs: expired at finance
+      revision 1: purchase of 900.00
+        office   stamp  outcome                since
+        author     10m  expired at finance  5d00h34m
+        clerk      31m  expired at finance  5d00h33m
+        finance      -  expired at finance  5d00h32m
+    """)
+}
+
+test "a missed folder waits an hour though it expires, and an indented setting is for the whole run"
+    with scenarios {
+  input = """
+    outage clerk from 1m to 2m
+    review finance 5m
+    document salt purchase 120 at 0m
+      expires at 1h
+    document van purchase 900 at 5m
+      expires at 2h
+    document roof contract 8000 at 30d
+      review finance 3d
+    """
+  expect_report("", input, """
+    salt: expired at clerk
+      revision 1: purchase of 120.00
+        office  stamp  outcome           since
+        author     0m  expired at clerk  1h02m
+        clerk       -  expired at clerk  1h01m
+
+    van: expired at finance
+      revision 1: purchase of 900.00
+        office   stamp  outcome             since
+        author      5m  expired at finance  2h02m
+        clerk      26m  expired at finance  2h01m
+        finance      -  expired at finance  2h00m
+
+    roof: revision 1 is in effect
+      revision 1: contract of 8,000.00
+        office       stamp  outcome       since
+        author   30d00h00m  approved  33d00h46m
+        clerk    30d00h21m  approved  33d00h45m
+        legal    30d00h42m  approved  33d00h44m
+        finance  33d00h43m  approved  33d00h43m
+    """)
+}
+
+test "a trace shows each copy of a repeated folder being answered" with scenarios {
+  input = """
+    repeats 100%
+    cut author clerk from 21m to 22m
+    document pens purchase 5 at 0m
+    """
+  expect_report("--trace", input, """
+             0m  author    saves pens/1: pledged, waiting
+             0m  author    sends pens/1 to clerk: folder (repeated)
+             1m  clerk     saves pens/1: in the tray
+            21m  clerk     saves pens/1: approved
+            21m  clerk     sends pens/1 to author: approved (lost)
+          1h00m  author    sends pens/1 to clerk: folder (repeated)
+          1h01m  clerk     sends pens/1 to author: approved (repeated)
+          1h01m  clerk     sends pens/1 to author: approved (repeated)
+          1h02m  author    saves pens/1: approved
+
+    pens: revision 1 is in effect
+      revision 1: purchase of 5.00
+        office  stamp  outcome   since
+        author     0m  approved  1h02m
+        clerk     21m  approved    21m
+    """)
+}
+
+test "a seed gives the same trace as ever when the author's node drops two documents"
+    with scenarios {
+  input = """
+    loss 30%
+    delay 1m to 30m
+    outage author from 0m to 2h
+    document salt purchase 40 at 10m
+      expires at 1h
+    document grit purchase 40 at 15m
+      withdraw at 1h
+    document sand purchase 900 at 20m
+    """
+  expect_report("--trace --seed 3", input, """
+             0m  author    goes down
+          2h00m  author    is up again
+          2h00m  author    withdraws grit
+          2h00m  author    saves sand/1: pledged, waiting
+          2h00m  author    sends sand/1 to clerk: folder
+          2h22m  clerk     saves sand/1: in the tray
+          2h42m  clerk     saves sand/1: pledged, waiting
+          2h42m  clerk     sends sand/1 to finance: folder
+          3h00m  author    sends sand/1 to clerk: folder (lost)
+          3h03m  finance   saves sand/1: in the tray
+          3h23m  finance   saves sand/1: approved
+          3h23m  finance   sends sand/1 to clerk: approved
+          3h39m  clerk     saves sand/1: approved
+          3h39m  clerk     sends sand/1 to author: approved
+          4h00m  author    sends sand/1 to clerk: folder (lost)
+          4h07m  author    saves sand/1: approved
+
+    salt: not submitted, and expired
+
+    grit: not submitted, and withdrawn
+
+    sand: revision 1 is in effect
+      revision 1: purchase of 900.00
+        office   stamp  outcome   since
+        author   2h00m  approved  4h07m
+        clerk    2h42m  approved  3h39m
+        finance  3h23m  approved  3h23m
+    """)
+}
+
+test "a seed gives the same trace as ever when crashes come among the losses" with scenarios {
+  input = """
+    crashes 20%
+    loss 30%
+    delay 1m to 30m
+    outage author from 0m to 2h
+    document salt purchase 40 at 10m
+      expires at 1h
+    document grit purchase 40 at 15m
+      withdraw at 1h
+    document sand purchase 900 at 20m
+    """
+  expect_report("--trace --seed 3", input, """
+             0m  author    goes down
+          2h00m  author    is up again
+          2h00m  author    withdraws grit
+          2h00m  author    saves sand/1: pledged, waiting
+          2h00m  author    sends sand/1 to clerk: folder
+          2h07m  clerk     saves sand/1: in the tray
+          2h27m  clerk     goes down
+          2h37m  clerk     is up again
+          2h57m  clerk     saves sand/1: pledged, waiting
+          2h57m  clerk     sends sand/1 to finance: folder
+          3h00m  author    sends sand/1 to clerk: folder (lost)
+          3h18m  finance   goes down
+          3h28m  finance   is up again
+          3h57m  clerk     sends sand/1 to finance: folder (lost)
+          4h00m  author    sends sand/1 to clerk: folder
+          4h57m  clerk     sends sand/1 to finance: folder
+          4h59m  finance   saves sand/1: in the tray
+          5h00m  author    sends sand/1 to clerk: folder
+          5h19m  finance   saves sand/1: approved
+          5h19m  finance   goes down
+          5h29m  finance   is up again
+          5h57m  clerk     sends sand/1 to finance: folder
+          6h00m  author    sends sand/1 to clerk: folder
+          6h04m  finance   sends sand/1 to clerk: approved
+          6h15m  clerk     saves sand/1: approved
+          6h15m  clerk     sends sand/1 to author: approved
+          6h34m  author    saves sand/1: approved
+
+    salt: not submitted, and expired
+
+    grit: not submitted, and withdrawn
+
+    sand: revision 1 is in effect
+      revision 1: purchase of 900.00
+        office   stamp  outcome   since
+        author   2h00m  approved  6h34m
+        clerk    2h57m  approved  6h15m
+        finance  5h19m  approved  5h19m
+    """)
+}
+
+test "a line that starts with an unknown word is refused, with a list of the known ones"
+    with scenarios {
+  words = "route, via, document, send-back, reject, revise, withdraw, expires, review, loss, "
+    + "repeats, delay, cut, outage, crashes"
+  with_tool(() => {
+    expect run_command("", input: "document van purchase 900 at 0m\n  approve by clerk\n")
+      == CommandResult {
+        exit_code: 1,
+        stderr: "approval: line 2: a line starts with one of {words}, not approve\n",
+      }
+  })
+}
+
 // Runs the tool, and expects the report that follows from the whole run's entries.
 fn expect_history(plan: scenario.Scenario, seed: Int, until: Int?, entries: [history.Entry]) {
   stop = until.map(time => " --until {time}m") else ""
