@@ -2,15 +2,6 @@
 // while a desk is still waiting.
 part of simulation
 
-// How many times an event is on the agenda.
-spec fn pending(agenda: Heap<Appointment>, event: Event) -> Int {
-  opaque
-
-  claim result >= 0
-
-  agenda.items().count(appointment => appointment.event == event)
-}
-
 // If this record is open, a timer for its present stage and boot is running, or else its node is
 // down.
 spec fn is_tended(simulation: Simulation, office: Office, revision: Revision) -> Bool {
@@ -23,11 +14,6 @@ spec fn is_tended(simulation: Simulation, office: Office, revision: Revision) ->
   }
 }
 
-spec fn is_current(simulation: Simulation, timer: Timer) -> Bool {
-  timer.boot == simulation.power[timer.office.index()].boot
-    and simulation.hall.node(timer.office).ledger.get(timer.revision)?.stage == timer.stage
-}
-
 // If the office has anything to say about the revision, the last thing that it did was to send
 // that, and each copy that the network didn't lose is on its way.
 spec fn has_just_sent(simulation: Simulation, office: Office, revision: Revision) -> Bool {
@@ -36,17 +22,6 @@ spec fn has_just_sent(simulation: Simulation, office: Office, revision: Revision
       and sent == message
       and pending(simulation.agenda, :arrival(message)) >= copies
   }
-}
-
-// How many of a node's outages, present and to come, have no end on the agenda.
-spec fn endless_outages(simulation: Simulation, office: Office) -> Int {
-  simulation.power[office.index()].outages
-    + pending(simulation.agenda, :power_fails(office))
-    - pending(simulation.agenda, :power_returns(office))
-}
-
-spec fn outages_at(outages: [Outage], office: Office) -> Int {
-  outages.count(outage => outage.office == office)
 }
 
 pub spec fn all_is_tended(simulation: Simulation) -> Bool {

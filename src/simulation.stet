@@ -1,6 +1,7 @@
 // Plays a scenario on a hall, in simulated time. It chooses which step comes next, and the nodes
 // decide what each step does.
 part crashes, expiry, recovery, review, withdrawal
+part simulation/agenda, simulation/power, simulation/timers
 
 import random
 import ./hall { Hall, takes_nothing_back }
@@ -9,11 +10,6 @@ import ./node { DocumentId, Message, Minute, Record, Revision, Stage }
 import ./route { Office, max_offices }
 import ./scenario { Outage, Scenario }
 import ./town { Town }
-
-// How long a node waits for an outcome before it repeats itself. A withdrawal is more urgent, since
-// it has to reach a desk that has just come back before that desk finishes its review.
-const folder_interval = 60
-const withdrawal_interval = 10
 
 // How long a node is down after a crash.
 const restart_time = 10
@@ -24,24 +20,6 @@ const grace_time = 20
 
 // A revision that the author means to submit. The draft is an index into the document's drafts.
 data Submission { document: DocumentId, draft: Size }
-
-type Event =
-  | submission(Submission)
-  | withdrawal(DocumentId)
-  | arrival(Message)
-  | timer(Timer)
-  | power_fails(Office)
-  | power_returns(Office)
-
-// A timer is only in memory, so it's lost if its node's power fails before it goes off. It's also
-// dropped if its record has moved on to another stage.
-data Timer { office: Office, boot: Int, revision: Revision, stage: Stage }
-
-// Outages may overlap, and a node is up when none is going on. Each one starts a new boot.
-data Power { outages: Size = 0, boot: Int = 0 }
-
-// Events in the same minute happen in the order that they were scheduled.
-data Appointment { at: Minute, order: Int, event: Event }
 
 // What someone who watched the hall would see.
 pub type Happening =
@@ -162,100 +140,12 @@ pub fn Simulation.step(edit self, until: Minute? = none) -> Bool {
   true
 }
 
-fn is_sooner(a: Appointment, b: Appointment) -> Bool { (a.at, a.order) < (b.at, b.order) }
-
-fn Simulation.take_next(edit self) -> Appointment? {
-  claim every event: Event {
-    pending(@agenda, event) == match result {
-      some(taken) => pending(old @agenda, event) - if event == taken.event { 1 } else { 0 }
-      none => 0
-    }
-  }
-
-  claim if result is some(taken) {
-    cuts_no_review_short(@hall, @scenario, taken.event, taken.at)
-  }
-
-  @agenda.pop(is_sooner)
-}
-
-fn Simulation.schedule(edit self, wait: Minute, event: Event) {
-  proved require if event is :timer(timer) { was_started_while_up(@power, timer) }
-  proved require cuts_no_review_short(@hall, @scenario, event, @now + wait)
-  claim every other: Event {
-    pending(@agenda, other) == pending(old @agenda, other) + if other == event { 1 } else { 0 }
-  }
-
-  @agenda.push(Appointment { at: @now + wait, order: @scheduled, event }, is_sooner)
-  @scheduled += 1
-}
-
-fn Simulation.is_down(self, office: Office) -> Bool { @power[office.index()].outages > 0 }
-
-fn Simulation.cut_power(edit self, office: Office) {
-  if not @is_down(office) { @happenings.push(:went_down(office)) }
-  @power[office.index()].outages += 1
-  @power[office.index()].boot += 1
-}
-
-// A node that restarts has only its ledger to go by. The author's first brings that up to date with
-// the withdrawals that waited, so that it doesn't repeat or sign what's no longer wanted.
-fn Simulation.restore_power(edit self, office: Office) {
-  proved require is_caught_up(self)
-  claim is_caught_up(self)
-  claim keeps_tending(old self, self)
-  claim every other: Office {
-    endless_outages(self, other)
-      == endless_outages(old self, other) - if other == office { 1 } else { 0 }
-  }
-
-  @power[office.index()].outages -= 1
-  if @is_down(office) { return }
-  @happenings.push(:came_up(office))
-  chased = if office is :author { @take_up_withdrawals() } else { Set<Revision>() }
-  if @is_down(office) { return }  // It has crashed again.
-
-  spec restarted = self
-  open = @hall.node(office).open.keys()
-  for done, revision in open {
-    invariant not @is_down(office) and is_caught_up(self)
-    invariant drops_nothing(restarted, self)
-    invariant takes_nothing_back(old @hall, @hall)
-    invariant signs_nothing_unwanted(old self, self)
-    invariant every earlier in open[..done] { is_tended(self, office, earlier) }
-
-    if chased.has(revision) { continue }
-    @start_timer(office, revision)
-    @send(office, revision)
-  }
-
-  prove every revision: Revision { is_tended(self, office, revision) }
-  prove keeps_tending(old self, self)
-  if office is :author { @take_up_submissions() }
-}
-
 // Gives a node its chance to crash, and returns whether it did.
 fn Simulation.may_crash(edit self, office: Office) -> Bool {
   if not network.happens(@scenario.crashes, edit @rng) { return false }
   @cut_power(office)
   @schedule(restart_time, :power_returns(office))
   true
-}
-
-// Starts the timer that a record needs in its present stage.
-fn Simulation.start_timer(edit self, office: Office, revision: Revision) {
-  proved require not @is_down(office)
-  claim is_tended(self, office, revision)
-
-  Record { stage, since, .. } = @hall.node(office).ledger[revision]
-  wait = match stage {
-    :in_tray => @time_in_tray(office, revision, since)
-    :forwarded => folder_interval
-    :chasing => withdrawal_interval
-    :closed(_) => return
-  }
-
-  @schedule(wait, :timer(Timer { office, boot: @power[office.index()].boot, revision, stage }))
 }
 
 // A folder stays until its review ends or it expires, which it may have while the desk was down.
@@ -269,24 +159,6 @@ fn Simulation.time_in_tray(self, desk: Office, revision: Revision, since: Minute
   time_left = max(since + review_time - @now, min(review_time, grace_time))
   expiry = revision.route.expires_at else return time_left
   if expiry <= @now { 0 } else { min(time_left, expiry - @now) }
-}
-
-fn Simulation.ring(edit self, timer: Timer) {
-  proved require was_started_while_up(@power, timer)
-  proved require cuts_no_review_short(@hall, @scenario, :timer(timer), @now)
-  proved require is_caught_up(self)
-  claim is_caught_up(self)
-  claim if is_current(old self, timer) { is_tended(self, timer.office, timer.revision) }
-  claim if is_current(old self, timer) {
-    @is_down(timer.office) or has_just_sent(self, timer.office, timer.revision)
-  }
-
-  Timer { office, boot, revision, stage } = timer
-  if boot != @power[office.index()].boot or stage != @hall.node(office).ledger[revision].stage {
-    return
-  }
-
-  if stage is :in_tray { @end_review(office, revision) } else { @remind(office, revision) }
 }
 
 // Saves the withdrawals that are waiting, for as long as the author's node is up. Returns the
@@ -422,18 +294,6 @@ fn Simulation.end_review(edit self, desk: Office, revision: Revision) {
   }
 
   @follow_up(desk, revision)
-}
-
-// A pledged node has no timeout. All that it may do about silence is to ask again.
-fn Simulation.remind(edit self, office: Office, revision: Revision) {
-  proved require not @is_down(office)
-  proved require is_caught_up(self)
-  claim is_caught_up(self)
-  claim is_tended(self, office, revision)
-  claim has_just_sent(self, office, revision)
-
-  @send(office, revision)
-  @start_timer(office, revision)
 }
 
 // The author has heard how a revision ended, and starts on the next if there's to be one.

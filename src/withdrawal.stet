@@ -30,10 +30,3 @@ spec fn is_unwanted_folder(simulation: Simulation, office: Office, revision: Rev
 spec fn is_caught_up(simulation: Simulation) -> Bool {
   simulation.withdrawals.is_empty() or simulation.is_down(:author)
 }
-
-// The timer was started in an earlier boot, or else its node is still up. So none rings at a node
-// that's down.
-spec fn was_started_while_up(power: [Power], timer: Timer) -> Bool {
-  own = power[timer.office.index()]
-  timer.boot < own.boot or (timer.boot == own.boot and own.outages == 0)
-}
