@@ -1,7 +1,7 @@
 // Plays a scenario on a hall, in simulated time. It chooses which step comes next, and the nodes
 // decide what each step does.
-part crashes, expiry, recovery, review, withdrawal
-part simulation/agenda, simulation/power, simulation/timers
+part expiry, recovery, review
+part simulation/agenda, simulation/power, simulation/crashes, simulation/timers, simulation/errands
 
 import random
 import ./hall { Hall, takes_nothing_back }
@@ -11,15 +11,9 @@ import ./route { Office, max_offices }
 import ./scenario { Outage, Scenario }
 import ./town { Town }
 
-// How long a node is down after a crash.
-const restart_time = 10
-
 // How long a desk that has just come back waits to end a review, so that a withdrawal has its
 // chance. A review that's shorter than this just starts again.
 const grace_time = 20
-
-// A revision that the author means to submit. The draft is an index into the document's drafts.
-data Submission { document: DocumentId, draft: Size }
 
 // What someone who watched the hall would see.
 pub type Happening =
@@ -140,14 +134,6 @@ pub fn Simulation.step(edit self, until: Minute? = none) -> Bool {
   true
 }
 
-// Gives a node its chance to crash, and returns whether it did.
-fn Simulation.may_crash(edit self, office: Office) -> Bool {
-  if not network.happens(@scenario.crashes, edit @rng) { return false }
-  @cut_power(office)
-  @schedule(restart_time, :power_returns(office))
-  true
-}
-
 // A folder stays until its review ends or it expires, which it may have while the desk was down.
 fn Simulation.time_in_tray(self, desk: Office, revision: Revision, since: Minute) -> Minute {
   proved require @hall.node(desk).ledger.get(revision)?.since == since
@@ -159,80 +145,6 @@ fn Simulation.time_in_tray(self, desk: Office, revision: Revision, since: Minute
   time_left = max(since + review_time - @now, min(review_time, grace_time))
   expiry = revision.route.expires_at else return time_left
   if expiry <= @now { 0 } else { min(time_left, expiry - @now) }
-}
-
-// Saves the withdrawals that are waiting, for as long as the author's node is up. Returns the
-// revisions that it has begun to chase.
-fn Simulation.take_up_withdrawals(edit self) -> Set<Revision> {
-  claim is_caught_up(self)
-  claim every revision in result { is_tended(self, :author, revision) }
-
-  var chased = Set<Revision>()
-  while not @withdrawals.is_empty() and not @is_down(:author) {
-    invariant signs_nothing_unwanted(old self, self)
-    invariant every revision in chased { is_tended(self, :author, revision) }
-
-    if @take_up_next_withdrawal() is some(revision) { chased.add(revision) }
-  }
-
-  chased
-}
-
-// Returns the revision that it has begun to chase, if any.
-fn Simulation.take_up_next_withdrawal(edit self) -> Revision? {
-  proved require not @is_down(:author)
-  claim if result is some(revision) { is_tended(self, :author, revision) }
-  claim before Simulation.may_crash(_, crashing) { crashing is :author }
-  claim before Hall.withdraw(_) { has_survived_one_chance() }
-  claim if @scenario.crashes > 0 { had_just_its_chances() }
-
-  if @may_crash(:author) { return none }
-  document = @withdrawals.pop_front() else panic("there's a withdrawal")
-  latest = @hall.withdraw(document, @now)
-  @happenings.push(:withdrew(document))
-  if latest is some(revision) and @hall.node(:author).ledger[revision].is_waiting() {
-    @follow_up(:author, revision)
-    return revision
-  }
-
-  // If nothing was signed, or it has already ended, there's nothing to chase, but it's still a
-  // save. Without crashes, a draw here would change a seed's losses and delays.
-  if @scenario.crashes > 0 { _ = @may_crash(:author) }
-  none
-}
-
-fn Simulation.take_up_submissions(edit self) {
-  proved require is_caught_up(self)
-  claim is_caught_up(self)
-
-  while not @submissions.is_empty() and not @is_down(:author) { @take_up_next_submission() }
-}
-
-fn Simulation.take_up_next_submission(edit self) {
-  proved require not @is_down(:author)
-  proved require is_caught_up(self)
-  claim is_caught_up(self)
-  claim before Simulation.may_crash(_, crashing) { crashing is :author }
-  claim before Hall.submit(_) { has_survived_one_chance() }
-  claim had_just_its_chances()
-
-  Submission { document, draft } = @submissions.first() else panic("there's a submission")
-  terms = @scenario.documents[document].drafts[draft].terms
-  route = @scenario.town.route_for(terms, @now, @scenario.documents[document].expires_at)
-
-  // There's nothing to save if the author has withdrawn the document meanwhile, or it has expired.
-  if @hall.author.next_revision(@hall.node(:author), document, terms, route, @now) is none {
-    _ = @submissions.pop_front()
-
-    // Without crashes, a seed has to keep its losses and delays, and those count on a draw here.
-    if @scenario.crashes == 0 { _ = network.happens(0, edit @rng) }
-    return
-  }
-
-  if @may_crash(:author) { return }
-  _ = @submissions.pop_front()
-  revision = @hall.submit(document, terms, route, @now) else panic("there's a revision to sign")
-  @follow_up(:author, revision)
 }
 
 fn Simulation.receive(edit self, message: Message) {
@@ -294,13 +206,6 @@ fn Simulation.end_review(edit self, desk: Office, revision: Revision) {
   }
 
   @follow_up(desk, revision)
-}
-
-// The author has heard how a revision ended, and starts on the next if there's to be one.
-fn Simulation.plan_next_draft(edit self, ended: Revision) {
-  number = @hall.author.next_number(@hall.node(:author), ended.document) else return
-  draft = @scenario.documents[ended.document].drafts.get(number - 1) else return
-  @schedule(draft.wait, :submission(Submission { document: ended.document, draft: number - 1 }))
 }
 
 // What an office does once it has saved a record.

@@ -1,7 +1,19 @@
-// Rule 11: a node has one chance to crash on each side of a save, and no other. These are about the
-// calls that one method has made so far, where that method makes one save at most.
+// Random crashes. By rule 11, a node has one chance to crash on each side of a save, and no other.
 part of simulation
 
+// How long a node is down after a crash.
+const restart_time = 10
+
+// Gives a node its chance to crash, and returns whether it did.
+fn Simulation.may_crash(edit self, office: Office) -> Bool {
+  if not network.happens(@scenario.crashes, edit @rng) { return false }
+  @cut_power(office)
+  @schedule(restart_time, :power_returns(office))
+  true
+}
+
+// This and the terms below are about the calls that one method has made so far, where that method
+// makes one save at most.
 spec fn saves() -> Int {
   Hall.submit.calls.size
     + Hall.withdraw.calls.size
