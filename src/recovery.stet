@@ -14,16 +14,6 @@ spec fn is_tended(simulation: Simulation, office: Office, revision: Revision) ->
   }
 }
 
-// If the office has anything to say about the revision, the last thing that it did was to send
-// that, and each copy that the network didn't lose is on its way.
-spec fn has_just_sent(simulation: Simulation, office: Office, revision: Revision) -> Bool {
-  if simulation.hall.node(office).message_about(revision) is some(message) {
-    simulation.happenings.last() is some(:sent(sent, copies))
-      and sent == message
-      and pending(simulation.agenda, :arrival(message)) >= copies
-  }
-}
-
 pub spec fn all_is_tended(simulation: Simulation) -> Bool {
   is_caught_up(simulation) and every office: Office {
     endless_outages(simulation, office) == 0

@@ -1,7 +1,8 @@
 // Plays a scenario on a hall, in simulated time. It chooses which step comes next, and the nodes
 // decide what each step does.
-part expiry, recovery, review
-part simulation/agenda, simulation/power, simulation/crashes, simulation/timers, simulation/errands
+part expiry, recovery
+part simulation/agenda, simulation/power, simulation/crashes, simulation/timers
+part simulation/errands, simulation/reviews, simulation/messages
 
 import random
 import ./hall { Hall, takes_nothing_back }
@@ -10,10 +11,6 @@ import ./node { DocumentId, Message, Minute, Record, Revision, Stage }
 import ./route { Office, max_offices }
 import ./scenario { Outage, Scenario }
 import ./town { Town }
-
-// How long a desk that has just come back waits to end a review, so that a withdrawal has its
-// chance. A review that's shorter than this just starts again.
-const grace_time = 20
 
 // What someone who watched the hall would see.
 pub type Happening =
@@ -132,108 +129,4 @@ pub fn Simulation.step(edit self, until: Minute? = none) -> Bool {
   }
 
   true
-}
-
-// A folder stays until its review ends or it expires, which it may have while the desk was down.
-fn Simulation.time_in_tray(self, desk: Office, revision: Revision, since: Minute) -> Minute {
-  proved require @hall.node(desk).ledger.get(revision)?.since == since
-
-  // Rule 10. The desk is up, so only what's left of the review may hold it for over 20 minutes.
-  claim @now + result <= max(since + @scenario.review_time(desk), @now + 20)
-
-  review_time = @scenario.review_time(desk)
-  time_left = max(since + review_time - @now, min(review_time, grace_time))
-  expiry = revision.route.expires_at else return time_left
-  if expiry <= @now { 0 } else { min(time_left, expiry - @now) }
-}
-
-fn Simulation.receive(edit self, message: Message) {
-  proved require is_caught_up(self)
-  claim is_caught_up(self)
-  claim before Simulation.may_crash(_, crashing) { crashing == message.to }
-  claim before Hall.deliver(_) { has_survived_one_chance() }
-  claim had_just_its_chances()
-
-  // A node that's up answers a repeat if it knows the outcome.
-  claim if not (old self).is_down(message.to)
-      and (old @hall).node(message.to).owes_answer(message) {
-    has_just_sent(self, message.to, message.revision)
-  }
-
-  // Unless it's down or crashes, it saves what's new and passes that on.
-  claim if (old @hall).node(message.to).next_record(message.revision, :heard(message.word), @now)
-      is some(record) {
-    @is_down(message.to)
-      or (@hall.node(message.to).ledger.get(message.revision) == record
-        and has_just_sent(self, message.to, message.revision))
-  }
-
-  Message { to: office, revision, word, .. } = message
-  if @is_down(office) {
-    @happenings.push(:missed(message))
-    return
-  }
-
-  if @hall.node(office).next_record(revision, :heard(word), @now) is none {
-    if @hall.node(office).owes_answer(message) { @send(office, revision) }
-    return
-  }
-
-  if @may_crash(office) { return }
-  @hall.deliver(message, @now)
-  if office is :author { @plan_next_draft(revision) }
-  @follow_up(office, revision)
-}
-
-fn Simulation.end_review(edit self, desk: Office, revision: Revision) {
-  proved require is_due(@hall, @scenario, desk, revision, @now)  // Rule 10.
-  proved require not @is_down(desk)
-  proved require is_caught_up(self)
-  claim is_caught_up(self)
-  claim is_tended(self, desk, revision)
-  claim @is_down(desk) or has_just_sent(self, desk, revision)
-  claim before Simulation.may_crash(_, crashing) { crashing == desk }
-  claim before Hall.decide(_) { has_survived_one_chance() }
-  claim before Hall.expire(_) { has_survived_one_chance() }
-  claim had_just_its_chances()
-
-  draft = @scenario.documents[revision.document].drafts[revision.number - 1]
-  if @may_crash(desk) { return }
-  if revision.route.has_expired(@now) {
-    @hall.expire(desk, revision, @now)
-  } else {
-    @hall.decide(desk, revision, draft.decision_at(desk), @now)
-  }
-
-  @follow_up(desk, revision)
-}
-
-// What an office does once it has saved a record.
-fn Simulation.follow_up(edit self, office: Office, revision: Revision) {
-  proved require not @is_down(office)
-  proved require not is_unwanted_folder(self, office, revision)
-  claim @is_down(office) or has_just_sent(self, office, revision)
-  claim is_tended(self, office, revision)
-  claim before Simulation.may_crash(_, crashing) { crashing == office }
-  claim Simulation.may_crash.calls.size == 1
-
-  @happenings.push(:saved(office, revision, @hall.node(office).ledger[revision]))
-  if @may_crash(office) { return }
-  @start_timer(office, revision)
-  @send(office, revision)
-}
-
-fn Simulation.send(edit self, office: Office, revision: Revision) {
-  proved require not is_unwanted_folder(self, office, revision)  // Rule 6.
-  claim has_just_sent(self, office, revision)
-  claim identical(@hall.node(office), (old @hall).node(office))
-
-  message = @hall.send(office, revision) else return
-  delays = @carrier.carry(message, @now, edit @rng)
-  @happenings.push(:sent(message, delays.size))
-  for copies, delay in delays {
-    invariant pending(@agenda, :arrival(message)) >= copies
-
-    @schedule(delay, :arrival(message))
-  }
 }
