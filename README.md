@@ -175,8 +175,7 @@ they were read, and by the kind and amount that the author's node signed.
 - On any one route, a larger amount never skips a desk.
 
 **The simulation.** These hold for any scenario and seed. The claims are in src/simulation.stet and
-src/main.stet, with their terms in src/recovery.stet, src/withdrawal.stet, src/review.stet and
-src/crashes.stet, and in src/expiry.stet.
+its parts in src/simulation/, and in src/main.stet.
 
 - No office has a stamp from the minute of the document's expiry or later, and that includes the
   author's signature. A revision that takes effect, or ends in any way but by expiring, does so

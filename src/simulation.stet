@@ -1,8 +1,11 @@
 // Plays a scenario on a hall, in simulated time. It chooses which step comes next, and the nodes
 // decide what each step does.
-part expiry, recovery
+//
+// Each part has the code for one job, and below that the terms of its claims. The last two parts
+// have no code, only the terms and proofs that are about the whole.
 part simulation/agenda, simulation/power, simulation/crashes, simulation/timers
 part simulation/errands, simulation/reviews, simulation/messages
+part simulation/invariant, simulation/promises
 
 import random
 import ./hall { Hall, takes_nothing_back }
@@ -47,15 +50,6 @@ pub type Simulation {
   claim every method except [step, take_next, schedule, cut_power, restore_power] {
     drops_nothing(old self, self)
   }
-
-// Each revision has the route that was in force in the minute of the author's stamp.
-spec fn signs_under_the_route_in_force(hall: Hall, town: Town) -> Bool {
-  every revision: Revision {
-    if hall.node(:author).ledger.get(revision)?.stamp is some(signed_at) {
-      town.gives(revision.terms, signed_at, revision.route)
-    }
-  }
-}
 
 pub fn Simulation.new(take scenario: Scenario, seed: Int) -> Simulation {
   claim all_is_tended(result)

@@ -1,6 +1,24 @@
-// Rule 7, as far as it's up to the simulation: open work is never forgotten, so a run can't end
-// while a desk is still waiting.
+// What every step keeps true across the other parts, and the simulation's promises follow from.
 part of simulation
+
+// Each revision has the route that was in force in the minute of the author's stamp.
+spec fn signs_under_the_route_in_force(hall: Hall, town: Town) -> Bool {
+  every revision: Revision {
+    if hall.node(:author).ledger.get(revision)?.stamp is some(signed_at) {
+      town.gives(revision.terms, signed_at, revision.route)
+    }
+  }
+}
+
+// Each revision carries its document's expiry, which is all that the nodes go by.
+spec fn signs_with_the_expiry(hall: Hall, plan: Scenario) -> Bool {
+  every revision: Revision {
+    if hall.node(:author).has_stamped(revision) {
+      revision.document < plan.documents.size
+        and revision.route.expires_at == plan.documents[revision.document].expires_at
+    }
+  }
+}
 
 // If this record is open, a timer for its present stage and boot is running, or else its node is
 // down.
@@ -14,6 +32,8 @@ spec fn is_tended(simulation: Simulation, office: Office, revision: Revision) ->
   }
 }
 
+// Rule 7, as far as it's up to the simulation. Open work is never forgotten, so a run can't end
+// while a desk is still waiting.
 pub spec fn all_is_tended(simulation: Simulation) -> Bool {
   is_caught_up(simulation) and every office: Office {
     endless_outages(simulation, office) == 0
@@ -33,13 +53,4 @@ spec fn keeps_tending(was: Simulation, now: Simulation) -> Bool {
 spec fn drops_nothing(was: Simulation, now: Simulation) -> Bool {
   keeps_tending(was, now)
     and every office: Office { endless_outages(now, office) == endless_outages(was, office) }
-}
-
-// Every office that saw a revision knows how it ended.
-pub spec fn is_settled(hall: Hall) -> Bool {
-  every office: Office {
-    every revision: Revision {
-      if hall.node(office).ledger.get(revision) is some(record) { record.stage is :closed(_) }
-    }
-  }
 }

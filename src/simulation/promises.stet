@@ -1,12 +1,12 @@
-// Rule 9, for every state of a simulation, by the time that the scenario gives.
+// What holds in every state of a simulation, by the times that the scenario gives, and at the end
+// of a run. The numbers are those in NOTES.md.
 part of simulation
 
-// Each revision carries its document's expiry, which is all that the nodes go by.
-spec fn signs_with_the_expiry(hall: Hall, plan: Scenario) -> Bool {
-  every revision: Revision {
-    if hall.node(:author).has_stamped(revision) {
-      revision.document < plan.documents.size
-        and revision.route.expires_at == plan.documents[revision.document].expires_at
+// Rule 7. Every office that saw a revision knows how it ended.
+pub spec fn is_settled(hall: Hall) -> Bool {
+  every office: Office {
+    every revision: Revision {
+      if hall.node(office).ledger.get(revision) is some(record) { record.stage is :closed(_) }
     }
   }
 }
