@@ -12,6 +12,25 @@ fn Simulation.may_crash(edit self, office: Office) -> Bool {
   true
 }
 
+// An errand of the author's that leaves no new record to follow up.
+type QuietErrand =
+  | unchased_withdrawal  // It's saved, but nothing was signed, or the revision has ended.
+  | unsigned_submission  // The document is withdrawn or expired, so nothing is saved.
+
+// With crashes, a chance to crash follows a quiet errand only if that was a save.
+//
+// Without them, a seed has to keep its losses and delays from one release to the next. A chance
+// draws one of the network's random numbers, even at 0%, so one draw more or less would shift all
+// the rest. Such a run therefore draws just where the first releases gave a chance, which was for
+// an unsigned submission, and not after an unchased withdrawal.
+fn Simulation.end_quiet_errand(edit self, errand: QuietErrand) {
+  if @scenario.crashes > 0 {
+    if errand is :unchased_withdrawal { _ = @may_crash(:author) }
+  } else if errand is :unsigned_submission {
+    _ = network.happens(0, edit @rng)
+  }
+}
+
 // This and the terms below are about the calls that one method has made so far, where that method
 // makes one save at most.
 spec fn saves() -> Int {

@@ -39,9 +39,7 @@ fn Simulation.take_up_next_withdrawal(edit self) -> Revision? {
     return revision
   }
 
-  // If nothing was signed, or it has already ended, there's nothing to chase, but it's still a
-  // save. Without crashes, a draw here would change a seed's losses and delays.
-  if @scenario.crashes > 0 { _ = @may_crash(:author) }
+  @end_quiet_errand(:unchased_withdrawal)
   none
 }
 
@@ -67,9 +65,7 @@ fn Simulation.take_up_next_submission(edit self) {
   // There's nothing to save if the author has withdrawn the document meanwhile, or it has expired.
   if @hall.author.next_revision(@hall.node(:author), document, terms, route, @now) is none {
     _ = @submissions.pop_front()
-
-    // Without crashes, a seed has to keep its losses and delays, and those count on a draw here.
-    if @scenario.crashes == 0 { _ = network.happens(0, edit @rng) }
+    @end_quiet_errand(:unsigned_submission)
     return
   }
 
