@@ -1,7 +1,8 @@
-// Random scenarios with every kind of fault, and what a paper folder would do in them.
+// Random scenarios with every kind of fault.
 import random
 import ./network { Cut, Delay, Network, Period }
-import ./node { Minute, Outcome }
+import ./node { Minute }
+import ./paper { route_on_paper }
 import ./route { Amount, Route, Terms }
 import ./scenario { Document, Draft, Objection, Outage, Scenario }
 import ./standard { standard_town }
@@ -216,91 +217,4 @@ pub fn any_scenario_with_long_reviews(edit rng: random.Rng) -> Scenario {
   }
 
   plan
-}
-
-// The route that a clerk would look up for a revision that's signed at this time.
-pub fn route_on_paper(town: Town, terms: Terms, signed_at: Minute) -> Route {
-  var desks = List<u8>(), since = 0
-  for policy in town.kinds.value_at(terms.kind).policies {
-    if policy.since > signed_at { continue }
-    since = policy.since
-    desks.clear()
-    for via in policy.vias {
-      if via.from <= terms.amount { desks.push(via.desk) }
-    }
-  }
-
-  Route { desks, since }
-}
-
-// What would become of a paper folder that nobody withdrew, and that didn't expire.
-pub fn on_paper(draft: Draft, route: Route) -> Outcome {
-  last = route.offices()[route.desks.size]
-  approval = Outcome { verdict: :approved, by: last }
-  objection = draft.objection else return approval
-  if not route.offices().has(objection.desk) { return approval }
-  Outcome {
-    verdict: if objection.decision is :reject { :rejected } else { :sent_back },
-    by: objection.desk,
-  }
-}
-
-// The scenario as a user would write it.
-pub fn written(plan: Scenario) -> Text {
-  Network { loss, repeats, delay, cuts } = plan.network
-  town = plan.town
-  var text = if town == standard_town() { "" } else { written_routes(town) }
-  text.add("loss {loss}%\nrepeats {repeats}%\ncrashes {plan.crashes}%\n")
-  text.add("delay {delay.least}m to {delay.most}m\n")
-  for desk, time in plan.review_times { text.add("review {town.name_of(desk)} {time}m\n") }
-  for cut in cuts {
-    text.add("cut {town.name_of(cut.one)} {town.name_of(cut.other)} {written_period(cut.period)}\n")
-  }
-
-  for outage in plan.outages {
-    text.add("outage {town.name_of(outage.office)} {written_period(outage.period)}\n")
-  }
-
-  for document in plan.documents { text.add(written_document(document, town)) }
-  text
-}
-
-pub fn written_routes(town: Town) -> Text {
-  var text = ""
-  for kind, procedure in town.kinds {
-    for index, policy in procedure.policies {
-      text.add(if index == 0 { "route {kind}\n" } else { "route {kind} at {policy.since}m\n" })
-      for via in policy.vias {
-        text.add("via {town.desks[via.desk]}")
-        text.add(if via.from == 0 { "\n" } else { " from {via.from}\n" })
-      }
-    }
-  }
-
-  text
-}
-
-fn written_period(period: Period) -> Text { "from {period.from}m to {period.to}m" }
-
-fn written_document(document: Document, town: Town) -> Text {
-  var text = ""
-  for index, draft in document.drafts {
-    Terms { kind, amount } = draft.terms
-    text.add(
-      if index == 0 {
-        "document {document.name} {town.kinds.key_at(kind)} {amount} at {draft.wait}m\n"
-      } else {
-        "revise to {amount} after {draft.wait}m\n"
-      }
-    )
-
-    if draft.objection is some(objection) {
-      verb = if objection.decision is :reject { "reject" } else { "send-back" }
-      text.add("{verb} by {town.name_of(objection.desk)}\n")
-    }
-  }
-
-  if document.withdraw_at is some(time) { text.add("withdraw at {time}m\n") }
-  if document.expires_at is some(time) { text.add("expires at {time}m\n") }
-  text
 }

@@ -1,6 +1,6 @@
 // Works out what the report should say at any minute, from nothing but the text of a run's trace.
-import ./generated { route_on_paper }
 import ./minutes
+import ./paper { route_on_paper }
 import ./scenario { Document }
 import ./town { Town }
 

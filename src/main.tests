@@ -3,7 +3,9 @@ import random
 import server/scenarios { CommandResult, run_command }
 import ./generated
 import ./history
+import ./paper
 import ./town { Town }
+import ./writer
 
 fn with_tool(scene: fn()) { scenarios.run(main, autostart: false, scene) }
 
@@ -1392,7 +1394,7 @@ test "a line that starts with an unknown word is refused, with a list of the kno
 // Runs the tool, and expects the report that follows from the whole run's entries.
 fn expect_history(plan: scenario.Scenario, seed: Int, until: Int?, entries: [history.Entry]) {
   stop = until.map(time => " --until {time}m") else ""
-  run = run_command("--seed={seed}{stop}", input: generated.written(plan))
+  run = run_command("--seed={seed}{stop}", input: writer.written(plan))
   expect run.exit_code == 0
   lines = history.unpadded(run.stdout)
   expect lines
@@ -1409,7 +1411,7 @@ fn expect_no_false_effect(document: scenario.Document, town: Town, lines: [Text]
     title = lines[start..].find_where(line => line.starts_with("revision {index + 1}:"))
       else panic("the revision has a table")
     signed_at = minutes.parse(lines[start + title + 2].words().list()[1]) else panic("it's signed")
-    for position, office in generated.route_on_paper(town, draft.terms, signed_at).offices() {
+    for position, office in paper.route_on_paper(town, draft.terms, signed_at).offices() {
       expect draft.objection?.desk != office
       row = lines[start + title + 2 + position].words().list()
       expect row[0] == town.name_of(office) and minutes.parse(row[1]) is not none
@@ -1421,8 +1423,7 @@ fn expect_true_reports(seed: Int, draw: fn(edit random.Rng) -> scenario.Scenario
   var rng = random.new(seed)
   plan = draw(edit rng)
   with_tool(() => {
-    entries =
-      history.read(run_command("--trace --seed={seed}", input: generated.written(plan)).stdout)
+    entries = history.read(run_command("--trace --seed={seed}", input: writer.written(plan)).stdout)
     expect_history(plan, seed, none, entries)
 
     // Stop on either side of some save, and of each minute in which a revision takes effect or a

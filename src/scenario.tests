@@ -1,6 +1,8 @@
 import random
 import ./generated
 import ./names { clerk, finance, mayor, purchase }
+import ./paper
+import ./writer
 
 test "a document's lines apply to its latest revision" {
   scenario = parse("""
@@ -190,12 +192,12 @@ test "a desk may object exactly if the revision could be signed with it on its r
   kind = rng.below(town.kinds.size)
   policies = town.kinds.value_at(kind).policies
   time = max(policies[rng.below(policies.size)].since + rng.between(-1, 1), 0)
-  start = "{generated.written_routes(town)}document d {town.kinds.key_at(kind)}"
-  first_desk = generated.route_on_paper(town, Terms { kind, amount: 0 }, time).offices()[1]
+  start = "{writer.written_routes(town)}document d {town.kinds.key_at(kind)}"
+  first_desk = paper.route_on_paper(town, Terms { kind, amount: 0 }, time).offices()[1]
   for amount in generated.amounts {
     var reachable = Set<Office>()
     for signed_at in time..=policies[policies.size - 1].since + 1 {
-      reachable.extend(generated.route_on_paper(town, Terms { kind, amount }, signed_at).offices())
+      reachable.extend(paper.route_on_paper(town, Terms { kind, amount }, signed_at).offices())
     }
 
     first = "{start} {amount} at {time}m"
@@ -284,7 +286,7 @@ test "a generated scenario reads back as it's written" (seed: Int) {
     generated.any_scenario_with_routes(edit rng),
     generated.any_scenario_with_expiries(edit rng),
   ] {
-    expect parse(generated.written(plan)) == plan
+    expect parse(writer.written(plan)) == plan
   }
 }
 
@@ -305,7 +307,7 @@ fn saved(lines: [Str], edit rng: random.Rng) -> Text {
 test "however a scenario is saved, every line is read and counted" (seed: Int) {
   var rng = random.new(seed)
   plan = generated.any_scenario(edit rng)
-  text = generated.written(plan)
+  text = writer.written(plan)
   var lines = text.lines()
   expect parse(saved(lines, edit rng)) == plan
 

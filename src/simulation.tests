@@ -1,13 +1,13 @@
 // Whole runs: of generated scenarios with every kind of fault at once, and from every small state.
 import ./generated {
   any_scenario, any_scenario_with_absent_author, any_scenario_with_expiries,
-  any_scenario_with_long_reviews, any_scenario_with_routes, on_paper, route_on_paper,
-  with_absent_author,
+  any_scenario_with_long_reviews, any_scenario_with_routes, with_absent_author,
 }
 import ./minutes
 import ./names
 import ./network { Cut, Delay, Network, Period }
 import ./node { Outcome, Verdict }
+import ./paper { on_paper, route_on_paper }
 import ./reachable { cheap, costly }
 import ./route { Route }
 import ./scenario { Document, Draft }

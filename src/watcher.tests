@@ -1,8 +1,8 @@
 // Follows a run by what a bystander would see, and holds every step to the rules in NOTES.md. The
 // times are written out again here, so that a slip in the simulation's isn't shared.
-import ./generated { route_on_paper }
 import ./hall { Hall }
 import ./node { DocumentId, Message, Minute, Outcome, Record, Revision, Stage, Word }
+import ./paper { route_on_paper }
 import ./route { Office, Route }
 import ./scenario { Document, Scenario }
 import ./simulation { Happening }
