@@ -218,3 +218,60 @@ pub fn any_scenario_with_long_reviews(edit rng: random.Rng) -> Scenario {
 
   plan
 }
+
+// What's unusual about a document, of the things that the generators are meant to draw.
+fn oddities_of_document(document: Document, plan: Scenario) -> List<(Str, Bool)> {
+  Document { drafts, withdraw_at, expires_at, .. } = document
+  start = drafts[0].wait
+  policies = plan.town.kinds.value_at(drafts[0].terms.kind).policies
+  changes = policies[1..].map(policy => Int(policy.since))
+  objects_off_route = drafts.any(
+    draft => draft.objection is some(objection)
+      and not route_on_paper(plan.town, draft.terms, start).needs(objection.desk)
+  )
+  returns = plan.outages.filter(outage => outage.office is :author).map(outage => outage.period.to)
+  [
+    ("due in the minute of a change", changes.has(start)),
+    ("due in the minute before a change", changes.has(start + 1)),
+    ("due after a change", changes.any(time => time < start)),
+    ("objected to by a desk on a later route", objects_off_route),
+    ("revised twice", drafts.size > 2),
+    ("sent back for good", drafts[drafts.size - 1].objection?.decision is some(:send_back)),
+    ("withdrawn in its own minute", withdraw_at == start),
+    ("withdrawn as the author's outage ends", returns.any(time => withdraw_at == time)),
+    ("withdrawn as a crash after it would end", returns.any(time => withdraw_at == time + 10)),
+    ("withdrawn after its expiry", withdraw_at is some(time) and (expires_at else time) < time),
+    ("expires a minute after its own", expires_at == start + 1),
+    ("expires a day later", expires_at is some(time) and time > start + 1440),
+    ("never expires", expires_at is none),
+  ]
+}
+
+fn oddities_of_faults(plan: Scenario) -> List<(Str, Bool)> {
+  is_standard = plan.town == standard_town()
+  times = plan.review_times.values()
+  [
+    ("no random faults", plan.crashes == 0 and plan.network.loss == 0),
+    ("messages that take no time", plan.network.delay.most == 0),
+    ("no cuts", plan.network.cuts.is_empty()),
+    ("frequent crashes in the standard town", plan.crashes >= 30 and is_standard),
+    ("frequent crashes on a town's own routes", plan.crashes >= 30 and not is_standard),
+    ("a review that takes no time", times.has(0)),
+    ("reviews on both sides of 20 minutes", times.has(20) and times.has(21)),
+    ("a review of over nine hours", times.any(time => time > 540)),
+  ]
+}
+
+test "the generated scenarios have every tie and extreme that they're meant to" {
+  var counts = Map<Text, Int>()
+  for seed in 0..3000 {
+    var rng = random.new(seed)
+    plan = any_scenario_with_long_reviews(edit rng)
+    of_documents = plan.documents.flat_map(document => oddities_of_document(document, plan))
+    for (oddity, is_there) in oddities_of_faults(plan) + of_documents {
+      counts.get_or_insert(oddity, 0) += if is_there { 1 } else { 0 }
+    }
+  }
+
+  expect counts.filter((_, count) => count < 10).keys() == []
+}
