@@ -1,4 +1,5 @@
-// Random scenarios with every kind of fault.
+// Random scenarios with every kind of fault. Each part is drawn after those that it depends on, so
+// the whole is one that a user could have written.
 import random
 import ./network { Cut, Delay, Network, Period }
 import ./node { Minute }
@@ -8,34 +9,45 @@ import ./scenario { Document, Draft, Objection, Outage, Scenario }
 import ./standard { standard_town }
 import ./town { Policy, Procedure, Town, Via }
 
-fn any_of<T: Copy>(items: [T], edit rng: random.Rng) -> T {
-  rng.choice(items) else panic("there's something to choose")
-}
-
-fn any_period(edit rng: random.Rng) -> Period {
-  from = rng.below(300)
-  Period { from, to: from + 1 + rng.below(600) }
-}
-
-fn any_delay(edit rng: random.Rng) -> Delay {
-  most = rng.below(90)
-  Delay { least: if rng.chance(0.5) { 0 } else { rng.below(most + 1) }, most }
+// What a scenario has besides its faults. The first two columns are chances. An absent author's
+// node is down for most of the withdrawals, and may crash as it takes them up.
+pub table Mix                  | routes: F64 | absence: F64 | has_expiries: Bool | has_long_reviews: Bool {
+  standard_town                | 0           | 0            | false              | false
+  absent_author                | 0           | 1            | false              | false
+  own_routes                   | 1           | 0            | false              | false
+  own_routes_and_absent_author | 1           | 1            | false              | false
+  anything_with_expiries       | 0.5         | 0.25         | true               | false
+  anything_with_long_reviews   | 0.5         | 0.25         | true               | true
 }
 
 pub const amounts: List<Amount> = [40, 900, 20_000, 250_000]
 
-// A few desks in any order, with thresholds at and around the amounts that documents have.
-fn any_policy(since: Minute, edit town: Town, edit rng: random.Rng) -> Policy {
-  var names: List<Str> = ["head", "audit", "legal", "treasurer", "select-board", "x"]
-  rng.shuffle(edit names)
-  var vias = List<Via>()
-  for name in names[..1 + rng.below(5)] {
-    desk = town.find_or_add_desk(name) else panic("there's room for six desks")
-    vias.push(Via { desk, from: any_of<Amount>([0, 40, 40.01, 899.99, 900, 20_000], edit rng) })
-  }
+pub fn any_scenario(mix: Mix, edit rng: random.Rng) -> Scenario {
+  town = if rng.chance(mix.routes) { any_town(edit rng) } else { standard_town() }
+  absence = if rng.chance(mix.absence) { some(any_absence(edit rng)) } else { none }
 
-  vias[rng.below(vias.size)].from = 0
-  Policy { vias, since }
+  // The first never expires, so that something is always signed.
+  documents = ["a", "b", "c", "d"].map(
+    name => any_document(name, town, absence, mix.has_expiries and name != "a", edit rng)
+  )
+
+  Scenario {
+    town,
+    documents,
+    review_times: Map.of(town.offices()[1..], desk => (desk, any_review_time(mix, edit rng))),
+    network: Network {
+      loss: any_risk(50, edit rng),
+      repeats: rng.below(101),
+      delay: any_delay(edit rng),
+      cuts: List.filled_by(rng.below(6), _ => any_cut(documents, town, edit rng)),
+    },
+    outages: any_outages(mix, town, absence, edit rng),
+    crashes: any_risk(if absence is none { 30 } else { 60 }, edit rng),
+  }
+}
+
+fn any_of<T: Copy>(items: [T], edit rng: random.Rng) -> T {
+  rng.choice(items) else panic("there's something to choose")
 }
 
 // Its routes change while the documents are out.
@@ -54,37 +66,110 @@ pub fn any_town(edit rng: random.Rng) -> Town {
   town
 }
 
-// The route that these terms get at some time or other.
-fn any_route(terms: Terms, town: Town, edit rng: random.Rng) -> Route {
-  policies = town.kinds.value_at(terms.kind).policies
-  route_on_paper(town, terms, if policies.size > 1 { any_of(policies, edit rng).since } else { 0 })
+// A few desks in any order, with thresholds at and around the amounts that documents have.
+fn any_policy(since: Minute, edit town: Town, edit rng: random.Rng) -> Policy {
+  var names: List<Str> = ["head", "audit", "legal", "treasurer", "select-board", "x"]
+  rng.shuffle(edit names)
+  var vias = List<Via>()
+  for name in names[..1 + rng.below(5)] {
+    desk = town.find_or_add_desk(name) else panic("there's room for six desks")
+    vias.push(Via { desk, from: any_of<Amount>([0, 40, 40.01, 899.99, 900, 20_000], edit rng) })
+  }
+
+  vias[rng.below(vias.size)].from = 0
+  Policy { vias, since }
 }
 
-fn any_document(name: Str, town: Town, edit rng: random.Rng) -> Document {
+// The route that these terms get in some minute from this one on.
+fn any_route(terms: Terms, town: Town, earliest: Minute, edit rng: random.Rng) -> Route {
+  policy = any_of(town.kinds.value_at(terms.kind).policies, edit rng)
+  route_on_paper(town, terms, max(policy.since, earliest))
+}
+
+fn any_document(
+  name: Str,
+  town: Town,
+  absence: Period?,
+  has_expiry: Bool,
+  edit rng: random.Rng,
+) -> Document {
   kind = rng.below(town.kinds.size)
+  start = any_start(town.kinds.value_at(kind), edit rng)
   var drafts = List<Draft>()
   loop {
     terms = Terms { kind, amount: any_of(amounts, edit rng) }
-    desk = any_of(any_route(terms, town, edit rng).offices()[1..], edit rng)
-    objection: Objection? = match rng.below(6) {
-      0 => Objection { desk, decision: :reject }
-      1 | 2 => Objection { desk, decision: :send_back }
-      else => none
-    }
-
-    drafts.push(Draft { terms, wait: rng.below(60), objection })
+    objection = any_objection(any_route(terms, town, start, edit rng), edit rng)
+    wait = if drafts.is_empty() { start } else { rng.below(60) }
+    drafts.push(Draft { terms, wait, objection })
     if objection?.decision is not some(:send_back) or rng.chance(0.2) { break }
   }
 
-  if rng.chance(0.5) { return Document { name, drafts } }
-  Document { name, drafts, withdraw_at: drafts[0].wait + rng.below(400) }
+  withdraw_at = any_withdrawal(start, absence, edit rng)
+  if not has_expiry { return Document { name, drafts, withdraw_at } }
+  expires_at = start + 1 + rng.below(any_of([60, 400, 2000], edit rng))
+  Document { name, drafts, withdraw_at, expires_at }
+}
+
+// Some documents are due in the very minute that a route starts, or in the one before.
+fn any_start(procedure: Procedure, edit rng: random.Rng) -> Minute {
+  time = any_of(procedure.policies, edit rng).since - rng.below(2)
+  if time >= 0 and rng.chance(0.3) { time } else { rng.below(60) }
+}
+
+fn any_objection(route: Route, edit rng: random.Rng) -> Objection? {
+  desk = any_of(route.offices()[1..], edit rng)
+  match rng.below(6) {
+    0 => Objection { desk, decision: :reject }
+    1 | 2 => Objection { desk, decision: :send_back }
+    else => none
+  }
+}
+
+// An absent author withdraws more, and some of those come just as the node is back from its outage,
+// or from a crash that follows it.
+fn any_withdrawal(start: Minute, absence: Period?, edit rng: random.Rng) -> Minute? {
+  if absence is some(period) {
+    if rng.chance(0.2) { return max(period.to + 10 * rng.below(2), start) }
+    if rng.chance(0.5) { return start + rng.below(300) }
+  }
+
+  if rng.chance(0.5) { start + rng.below(400) } else { none }
+}
+
+// Long reviews take up to ten hours, or close to 20 minutes.
+fn any_review_time(mix: Mix, edit rng: random.Rng) -> Minute {
+  if not mix.has_long_reviews { return rng.below(40) }
+  if rng.chance(0.3) { 19 + rng.below(3) } else { rng.below(600) }
+}
+
+fn any_absence(edit rng: random.Rng) -> Period {
+  Period { from: rng.below(100), to: 300 + rng.below(100) }
+}
+
+// Desks with long reviews also have many short outages, to interrupt those.
+fn any_outages(mix: Mix, town: Town, absence: Period?, edit rng: random.Rng) -> List<Outage> {
+  var outages = List.filled_by(rng.below(5), _ => Outage {
+    office: any_of(town.offices(), edit rng),
+    period: any_period(edit rng),
+  })
+
+  if absence is some(period) { outages.push(Outage { office: :author, period }) }
+  if not mix.has_long_reviews { return outages }
+  for desk in town.offices()[1..] {
+    for _ in 0..rng.below(4) {
+      from = rng.below(1000)
+      outages.push(Outage { office: desk, period: Period { from, to: from + 1 + rng.below(60) } })
+    }
+  }
+
+  outages
 }
 
 // Most cuts are between neighbors on a document's route, where they get in its way.
 fn any_cut(documents: [Document], town: Town, edit rng: random.Rng) -> Cut {
   stops = if rng.chance(0.8) {
     terms = any_of(any_of(documents, edit rng).drafts, edit rng).terms
-    any_route(terms, town, edit rng).offices()
+    any_route(terms, town, 0, edit rng).offices()
   } else {
     var offices = town.offices()
     rng.shuffle(edit offices)
@@ -101,122 +186,19 @@ fn any_cut(documents: [Document], town: Town, edit rng: random.Rng) -> Cut {
   Cut { one, other, period: any_period(edit rng) }
 }
 
+fn any_period(edit rng: random.Rng) -> Period {
+  from = rng.below(300)
+  Period { from, to: from + 1 + rng.below(600) }
+}
+
+fn any_delay(edit rng: random.Rng) -> Delay {
+  most = rng.below(90)
+  Delay { least: if rng.chance(0.5) { 0 } else { rng.below(most + 1) }, most }
+}
+
 // This is often 0, since the absence of a random fault lets a test expect more.
 fn any_risk(limit: Int, edit rng: random.Rng) -> Int {
   if rng.chance(0.25) { 0 } else { rng.below(limit) }
-}
-
-// This has the standard town.
-pub fn any_scenario(edit rng: random.Rng) -> Scenario { any_scenario_in(standard_town(), edit rng) }
-
-// Some documents are due in the very minute of a change, or in the one before.
-pub fn any_scenario_with_routes(edit rng: random.Rng) -> Scenario {
-  town = any_town(edit rng)
-  var plan = any_scenario_in(town, edit rng)
-  for edit document in plan.documents {
-    policy = any_of(town.kinds.value_at(document.drafts[0].terms.kind).policies, edit rng)
-    time = policy.since - rng.below(2)
-    if rng.chance(0.3) and 0 <= time <= (document.withdraw_at else time) {
-      document.drafts[0].wait = time
-    }
-
-    replace_dropped_objectors(edit document, town, edit rng)
-  }
-
-  plan
-}
-
-// It's a mistake for a desk to object if the document comes too late ever to need it.
-fn replace_dropped_objectors(edit document: Document, town: Town, edit rng: random.Rng) {
-  start = document.drafts[0].wait
-  for edit draft in document.drafts {
-    edit objection = draft.objection else continue
-    desks = town.kinds.value_at(draft.terms.kind).policies
-      .flat_map(policy => route_on_paper(town, draft.terms, max(policy.since, start)).offices())
-      .filter(office => office is not :author)
-    if not desks.has(objection.desk) { objection.desk = any_of(desks, edit rng) }
-  }
-}
-
-fn any_scenario_in(town: Town, edit rng: random.Rng) -> Scenario {
-  documents = ["a", "b", "c", "d"].map(name => any_document(name, town, edit rng))
-  Scenario {
-    town,
-    documents,
-    review_times: Map.of(town.offices()[1..], desk => (desk, rng.below(40))),
-    network: Network {
-      loss: any_risk(50, edit rng),
-      repeats: rng.below(101),
-      delay: any_delay(edit rng),
-      cuts: List.filled_by(rng.below(6), _ => any_cut(documents, town, edit rng)),
-    },
-    outages: List.filled_by(rng.below(5), _ => Outage {
-      office: any_of(town.offices(), edit rng),
-      period: any_period(edit rng),
-    }),
-    crashes: any_risk(30, edit rng),
-  }
-}
-
-// The author's node is down for most of the withdrawals, and may crash as it takes them up.
-pub fn any_scenario_with_absent_author(edit rng: random.Rng) -> Scenario {
-  with_absent_author(any_scenario(edit rng), edit rng)
-}
-
-pub fn with_absent_author(take plan: Scenario, edit rng: random.Rng) -> Scenario {
-  period = Period { from: rng.below(100), to: 300 + rng.below(100) }
-  plan.outages.push(Outage { office: :author, period })
-  plan.crashes = any_risk(60, edit rng)
-  for edit document in plan.documents {
-    if rng.chance(0.5) {
-      document.withdraw_at = document.drafts[0].wait + rng.below(300)
-    }
-
-    if rng.chance(0.2) { document.withdraw_at = period.to + 10 * rng.below(2) }
-  }
-
-  plan
-}
-
-// This is any of the kinds above, in which every document but the first expires.
-pub fn any_scenario_with_expiries(edit rng: random.Rng) -> Scenario {
-  var plan = if rng.chance(0.5) {
-    any_scenario(edit rng)
-  } else {
-    any_scenario_with_routes(edit rng)
-  }
-
-  if rng.chance(0.25) { plan = with_absent_author(plan, edit rng) }
-
-  // A change of route may have put a document off past the withdrawal that the absent author makes.
-  for edit document in plan.documents {
-    if document.withdraw_at is some(time) and time < document.drafts[0].wait {
-      document.withdraw_at = document.drafts[0].wait
-    }
-  }
-
-  for edit document in plan.documents[1..] {
-    document.expires_at = document.drafts[0].wait + 1 + rng.below(any_of([60, 400, 2000], edit rng))
-  }
-
-  plan
-}
-
-// Reviews take up to ten hours, or close to 20 minutes, and the desks have many short outages.
-pub fn any_scenario_with_long_reviews(edit rng: random.Rng) -> Scenario {
-  var plan = any_scenario_with_expiries(edit rng)
-  for desk in plan.town.offices()[1..] {
-    plan.review_times[desk] = if rng.chance(0.3) { 19 + rng.below(3) } else { rng.below(600) }
-    for _ in 0..rng.below(4) {
-      from = rng.below(1000)
-      plan.outages.push(Outage {
-        office: desk,
-        period: Period { from, to: from + 1 + rng.below(60) },
-      })
-    }
-  }
-
-  plan
 }
 
 // What's unusual about a document, of the things that the generators are meant to draw.
@@ -266,7 +248,7 @@ test "the generated scenarios have every tie and extreme that they're meant to" 
   var counts = Map<Text, Int>()
   for seed in 0..3000 {
     var rng = random.new(seed)
-    plan = any_scenario_with_long_reviews(edit rng)
+    plan = any_scenario(:anything_with_long_reviews, edit rng)
     of_documents = plan.documents.flat_map(document => oddities_of_document(document, plan))
     for (oddity, is_there) in oddities_of_faults(plan) + of_documents {
       counts.get_or_insert(oddity, 0) += if is_there { 1 } else { 0 }

@@ -1419,9 +1419,9 @@ fn expect_no_false_effect(document: scenario.Document, town: Town, lines: [Text]
   }
 }
 
-fn expect_true_reports(seed: Int, draw: fn(edit random.Rng) -> scenario.Scenario) {
+fn expect_true_reports(seed: Int, mix: generated.Mix) {
   var rng = random.new(seed)
-  plan = draw(edit rng)
+  plan = generated.any_scenario(mix, edit rng)
   with_tool(() => {
     entries = history.read(run_command("--trace --seed={seed}", input: writer.written(plan)).stdout)
     expect_history(plan, seed, none, entries)
@@ -1445,13 +1445,13 @@ fn expect_true_reports(seed: Int, draw: fn(edit random.Rng) -> scenario.Scenario
 
 test "the report says just what has happened, at the end or under --until" (seed: Int)
     with scenarios {
-  expect_true_reports(seed, generated.any_scenario)
+  expect_true_reports(seed, :standard_town)
 }
 
 test "so does the report on a town whose routes change" (seed: Int) with scenarios {
-  expect_true_reports(seed, generated.any_scenario_with_routes)
+  expect_true_reports(seed, :own_routes)
 }
 
 test "so does the report on documents that expire" (seed: Int) with scenarios {
-  expect_true_reports(seed, generated.any_scenario_with_expiries)
+  expect_true_reports(seed, :anything_with_expiries)
 }

@@ -281,11 +281,8 @@ expect parse([0xff]) fails Mistake { line_number: 1, message: "this isn't UTF-8"
 
 test "a generated scenario reads back as it's written" (seed: Int) {
   var rng = random.new(seed)
-  for plan in [
-    generated.any_scenario(edit rng),
-    generated.any_scenario_with_routes(edit rng),
-    generated.any_scenario_with_expiries(edit rng),
-  ] {
+  for mix in generated.Mix.all {
+    plan = generated.any_scenario(mix, edit rng)
     expect parse(writer.written(plan)) == plan
   }
 }
@@ -306,7 +303,7 @@ fn saved(lines: [Str], edit rng: random.Rng) -> Text {
 
 test "however a scenario is saved, every line is read and counted" (seed: Int) {
   var rng = random.new(seed)
-  plan = generated.any_scenario(edit rng)
+  plan = generated.any_scenario(:standard_town, edit rng)
   text = writer.written(plan)
   var lines = text.lines()
   expect parse(saved(lines, edit rng)) == plan

@@ -1,8 +1,5 @@
 // Whole runs: of generated scenarios with every kind of fault at once, and from every small state.
-import ./generated {
-  any_scenario, any_scenario_with_absent_author, any_scenario_with_expiries,
-  any_scenario_with_long_reviews, any_scenario_with_routes, with_absent_author,
-}
+import ./generated { Mix, any_scenario }
 import ./minutes
 import ./names
 import ./network { Cut, Delay, Network, Period }
@@ -65,9 +62,9 @@ fn expect_like_paper(hall: Hall, town: Town, id: DocumentId, document: Document)
 }
 
 // Plays a scenario to its end, and returns how each document ended.
-fn play(seed: Int, draw: fn(edit random.Rng) -> Scenario = any_scenario) -> List<Verdict?> {
+fn play(seed: Int, mix: Mix) -> List<Verdict?> {
   var rng = random.new(seed)
-  play_out(draw(edit rng), seed)
+  play_out(any_scenario(mix, edit rng), seed)
 }
 
 fn play_out(plan: Scenario, seed: Int) -> List<Verdict?> {
@@ -93,24 +90,39 @@ fn play_out(plan: Scenario, seed: Int) -> List<Verdict?> {
 }
 
 test "whatever fails, each document ends at every desk as it could have on paper" (seed: Int) {
-  _ = play(seed)
+  _ = play(seed, :standard_town)
 }
 
 test "the same goes when withdrawals pile up at the author's node" (seed: Int) {
-  _ = play(seed, any_scenario_with_absent_author)
+  _ = play(seed, :absent_author)
 }
 
 test "the same goes on a town's own routes, as they change" (seed: Int) {
-  _ = play(seed, any_scenario_with_routes)
-  _ = play(seed, (edit rng) => with_absent_author(any_scenario_with_routes(edit rng), edit rng))
+  _ = play(seed, :own_routes)
+  _ = play(seed, :own_routes_and_absent_author)
 }
 
-test "the same goes when documents expire" (seed: Int) {
-  _ = play(seed, any_scenario_with_expiries)
+// The reader refuses such a scenario, so the generators don't draw it.
+test "a document that's withdrawn before its own time is never signed" (seed: Int) {
+  var rng = random.new(seed)
+  var plan = any_scenario(:own_routes_and_absent_author, edit rng)
+  for id, document in copy plan.documents {
+    start = document.drafts[0].wait
+    if start > 0 and rng.chance(0.5) { plan.documents[id].withdraw_at = rng.below(start) }
+  }
+
+  for id, verdict in play_out(plan, seed) {
+    document = plan.documents[id]
+    if document.withdraw_at is some(time) and time < document.drafts[0].wait {
+      expect verdict is none
+    }
+  }
 }
+
+test "the same goes when documents expire" (seed: Int) { _ = play(seed, :anything_with_expiries) }
 
 test "the same goes when outages interrupt long reviews" (seed: Int) {
-  _ = play(seed, any_scenario_with_long_reviews)
+  _ = play(seed, :anything_with_long_reviews)
 }
 
 // How far along a review is, when its desk comes back in this minute.
@@ -123,9 +135,9 @@ fn progress_of_review(plan: Scenario, desk: Office, record: Record, now: Minute)
 
 test "the generated outages interrupt reviews at every point" {
   var counts = Map<Text, Int>()
-  for seed in 0..100 {
+  for seed in 0..300 {
     var rng = random.new(seed)
-    plan = any_scenario_with_long_reviews(edit rng)
+    plan = any_scenario(:anything_with_long_reviews, edit rng)
     var simulation = Simulation.new(plan, seed)
     while simulation.step(until: 2000) {
       [:came_up(desk), ..] = simulation.happenings else continue
@@ -138,7 +150,7 @@ test "the generated outages interrupt reviews at every point" {
   }
 
   expect counts.size == 4
-  for _, count in counts { expect count >= 10 }
+  for _, count in counts { expect count >= 30 }
 }
 
 fn trace_of(plan: Scenario, seed: Int, until: Minute) -> Text {
@@ -149,7 +161,7 @@ fn trace_of(plan: Scenario, seed: Int, until: Minute) -> Text {
 
 test "an expiry in the minute of any save wins the tie, and changes nothing before it" (seed: Int) {
   var rng = random.new(seed)
-  plan = any_scenario_with_routes(edit rng)
+  plan = any_scenario(:own_routes, edit rng)
   var simulation = Simulation.new(plan, seed), ties = Set<(DocumentId, Minute)>()
   while simulation.step() {
     for happening in simulation.happenings {
@@ -195,7 +207,7 @@ test "the generated expiries meet documents in every way" {
   var counts = Map<Text, Int>()
   for seed in 0..300 {
     var rng = random.new(seed)
-    var simulation = Simulation.new(any_scenario_with_expiries(edit rng), seed)
+    var simulation = Simulation.new(any_scenario(:anything_with_expiries, edit rng), seed)
     while simulation.step() {}
     for id in 0..simulation.scenario.documents.size {
       for effect in effects_of_expiry(simulation, id) { counts.increment(effect) }
@@ -226,7 +238,7 @@ test "the generated changes of route meet revisions in every way" {
   var counts = Map<Text, Int>()
   for seed in 0..300 {
     var rng = random.new(seed)
-    plan = any_scenario_with_routes(edit rng)
+    plan = any_scenario(:own_routes, edit rng)
     var simulation = Simulation.new(plan, seed)
     while simulation.step() {}
     for revision, record in simulation.hall.node(:author).ledger {
@@ -242,7 +254,7 @@ test "the generated crashes come between the withdrawals that waited" {
   var interruptions = 0
   for seed in 0..100 {
     var rng = random.new(seed)
-    var simulation = Simulation.new(any_scenario_with_absent_author(edit rng), seed)
+    var simulation = Simulation.new(any_scenario(:absent_author, edit rng), seed)
     while simulation.step(until: 1000) {
       if simulation.happenings is [:came_up(:author), :withdrew(_), ..]
           and not simulation.withdrawals.is_empty() {
@@ -255,7 +267,7 @@ test "the generated crashes come between the withdrawals that waited" {
 }
 
 test "the generated scenarios with no expiry end in every other way" {
-  endings = List.filled_by(100, seed => play(seed)).flat_map(verdicts => verdicts)
+  endings = List.filled_by(100, seed => play(seed, :standard_town)).flat_map(verdicts => verdicts)
   for verdict in Verdict.all.filter(verdict => verdict is not :expired) {
     expect endings.count(ending => ending == verdict) >= 10
   }
@@ -267,7 +279,7 @@ test "the generated cuts stop every kind of message, on every line that a route 
   var stopped = Set<Text>()
   for seed in 0..1000 {
     var rng = random.new(seed)
-    plan = any_scenario(edit rng)
+    plan = any_scenario(:standard_town, edit rng)
     var simulation = Simulation.new(plan, seed)
     while simulation.step(until: 1000) {
       for happening in simulation.happenings {
@@ -360,7 +372,7 @@ fn expect_chances_to_crash(simulation: Simulation, take rng: random.Rng) {
 
 test "a node has one chance to crash on each side of every save, and no other" (seed: Int) {
   var rng = random.new(seed)
-  var plan = any_scenario_with_expiries(edit rng)
+  var plan = any_scenario(:anything_with_expiries, edit rng)
   plan.crashes = 1 + rng.below(50)
   var simulation = Simulation.new(plan, seed)
   loop {
