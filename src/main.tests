@@ -15,6 +15,24 @@ fn expect_report(arguments: Str, input: Str, expected: Str) {
   })
 }
 
+// The scenario is refused with exit code 1 and this mistake, and nothing else is printed.
+fn expect_refusal(input: Str, mistake: Str) {
+  with_tool(() => {
+    expect run_command("", input: input)
+      == CommandResult { exit_code: 1, stderr: "approval: {mistake}\n" }
+  })
+}
+
+// The report's first line, when these lines follow a grant that needs the clerk and finance.
+fn status(lines: Str) -> Text {
+  var first_line = ""
+  with_tool(() => {
+    first_line = run_command("", input: "document a grant 1 at 0m\n{lines}").stdout.cut('\n').0
+  })
+
+  first_line
+}
+
 test "a revision takes the route for its new amount, and collects every stamp again"
     with scenarios {
   input = """
@@ -467,15 +485,6 @@ test "without crashes, a seed keeps its losses and delays from one release to th
   })
 }
 
-fn status(lines: Str) -> Text {
-  var first_line = ""
-  with_tool(() => {
-    first_line = run_command("", input: "document a grant 1 at 0m\n{lines}").stdout.cut('\n').0
-  })
-
-  first_line
-}
-
 test "a document that never takes effect says why" with scenarios {
   (lines, expected) = each(
     ("reject by finance", "rejected by finance"),
@@ -511,15 +520,10 @@ test "a name is a repeat if it's the same as an earlier one in NFC" with scenari
     ("\u{d55c}", "\u{1112}\u{1161}\u{11ab}"),
   )
   input = "document {first} purchase 9 at 0m\ndocument {second} purchase 9 at 0m\n"
-  with_tool(() => {
-    expect run_command("", input: input) == CommandResult {
-      exit_code: 1,
-      stderr: "approval: line 2: there's already a document named {second}\n",
-    }
-  })
+  expect_refusal(input, "line 2: there's already a document named {second}")
 }
 
-test "other names are distinct, and each prints as it was written" with scenarios {
+test "names that differ in NFC are distinct, and each prints as it was written" with scenarios {
   names: List<Str> = ["van", "Van", "va\u{301}n", "\u{ff56}an", "v\u{430}n"]
   rows = """
       revision 1: purchase of 9.00
@@ -535,9 +539,8 @@ test "other names are distinct, and each prints as it was written" with scenario
 }
 
 test "each way of failing has its exit code" with scenarios {
+  expect_refusal("\nreview clerk", "line 2: expected `review DESK TIME`")
   with_tool(() => {
-    expect run_command("", input: "\nreview clerk")
-      == CommandResult { exit_code: 1, stderr: "approval: line 2: expected `review DESK TIME`\n" }
     expect run_command("x")
       == CommandResult { exit_code: 2, stderr: "approval: \"x\": no such file or folder\n" }
     expect run_command("--until noon").exit_code == 2
@@ -653,12 +656,7 @@ test "a route that lets a cent pass with no desk is refused" with scenarios {
       via mayor from 10000
     document toner purchase 80 at 0m
     """
-  with_tool(() => {
-    expect run_command("", input: input) == CommandResult {
-      exit_code: 1,
-      stderr: "approval: line 3: this route lets a small amount pass with no desk\n",
-    }
-  })
+  expect_refusal(input, "line 3: this route lets a small amount pass with no desk")
 }
 
 test "a revision that's out keeps its route, and one in the minute of a change gets the new one"
@@ -767,12 +765,7 @@ test "a desk can't object to an amount for which no route needs it" with scenari
     document toner purchase 249.99 at 0m
       reject by treasurer
     """
-  with_tool(() => {
-    expect run_command("", input: input) == CommandResult {
-      exit_code: 1,
-      stderr: "approval: line 8: treasurer isn't on this revision's route\n",
-    }
-  })
+  expect_refusal(input, "line 8: treasurer isn't on this revision's route")
 }
 
 test "a desk can't object if it was dropped by the document's own time" with scenarios {
@@ -784,12 +777,7 @@ test "a desk can't object if it was dropped by the document's own time" with sce
     document van purchase 900 at {each("2h", "3h")}
       {each("reject", "send-back")} by treasurer
     """
-  with_tool(() => {
-    expect run_command("", input: input) == CommandResult {
-      exit_code: 1,
-      stderr: "approval: line 6: treasurer isn't on this revision's route\n",
-    }
-  })
+  expect_refusal(input, "line 6: treasurer isn't on this revision's route")
 }
 
 test "a desk on the route at the document's own time may object, as may one on a later route"
@@ -1063,7 +1051,7 @@ test "the author's node doesn't crash over a document that has expired" with sce
     """)
 }
 
-test "nor does it crash over one that's withdrawn" with scenarios {
+test "the author's node doesn't crash over a submission that's been withdrawn" with scenarios {
   input = """
     crashes 50%
     outage author from 0m to 2h
@@ -1110,13 +1098,10 @@ test "a status gains its expiry in that minute, even if nothing happens in it" w
 }
 
 test "a document can't expire in the minute that it's submitted" with scenarios {
-  with_tool(() => {
-    expect run_command("", input: "document van purchase 24000 at 1h\n  expires at 60m\n")
-      == CommandResult {
-        exit_code: 1,
-        stderr: "approval: line 2: a document has to expire later than it's submitted\n",
-      }
-  })
+  expect_refusal(
+    "document van purchase 24000 at 1h\n  expires at 60m\n",
+    "line 2: a document has to expire later than it's submitted",
+  )
 }
 
 test "a file that was saved on Windows is read, and each amount chooses its desks" with scenarios {
@@ -1382,13 +1367,10 @@ test "a line that starts with an unknown word is refused, with a list of the kno
     with scenarios {
   words = "route, via, document, send-back, reject, revise, withdraw, expires, review, loss, "
     + "repeats, delay, cut, outage, crashes"
-  with_tool(() => {
-    expect run_command("", input: "document van purchase 900 at 0m\n  approve by clerk\n")
-      == CommandResult {
-        exit_code: 1,
-        stderr: "approval: line 2: a line starts with one of {words}, not approve\n",
-      }
-  })
+  expect_refusal(
+    "document van purchase 900 at 0m\n  approve by clerk\n",
+    "line 2: a line starts with one of {words}, not approve",
+  )
 }
 
 // Runs the tool, and expects the report that follows from the whole run's entries.
@@ -1448,10 +1430,11 @@ test "the report says just what has happened, at the end or under --until" (seed
   expect_true_reports(seed, :standard_town)
 }
 
-test "so does the report on a town whose routes change" (seed: Int) with scenarios {
+test "the report says just what has happened in a town whose routes change" (seed: Int)
+    with scenarios {
   expect_true_reports(seed, :own_routes)
 }
 
-test "so does the report on documents that expire" (seed: Int) with scenarios {
+test "the report says just what has happened to documents that expire" (seed: Int) with scenarios {
   expect_true_reports(seed, :anything_with_expiries)
 }

@@ -93,11 +93,13 @@ test "whatever fails, each document ends at every desk as it could have on paper
   _ = play(seed, :standard_town)
 }
 
-test "the same goes when withdrawals pile up at the author's node" (seed: Int) {
+test "documents end as they could on paper when withdrawals pile up at the author's node" (
+  seed: Int,
+) {
   _ = play(seed, :absent_author)
 }
 
-test "the same goes on a town's own routes, as they change" (seed: Int) {
+test "documents end as they could on paper on a town's own routes, as they change" (seed: Int) {
   _ = play(seed, :own_routes)
   _ = play(seed, :own_routes_and_absent_author)
 }
@@ -119,9 +121,11 @@ test "a document that's withdrawn before its own time is never signed" (seed: In
   }
 }
 
-test "the same goes when documents expire" (seed: Int) { _ = play(seed, :anything_with_expiries) }
+test "documents end as they could on paper when some expire" (seed: Int) {
+  _ = play(seed, :anything_with_expiries)
+}
 
-test "the same goes when outages interrupt long reviews" (seed: Int) {
+test "documents end as they could on paper when outages interrupt long reviews" (seed: Int) {
   _ = play(seed, :anything_with_long_reviews)
 }
 
