@@ -1,22 +1,18 @@
-// These tests run the real main on a simulated machine.
-import random
+// These helpers run the real main on a simulated machine. The tests that use them are in command/,
+// with a file for each subject.
 import server/scenarios { CommandResult, run_command }
-import ./generated
 import ./history
-import ./paper
-import ./town { Town }
-import ./writer
 
-fn with_tool(scene: fn()) { scenarios.run(main, autostart: false, scene) }
+pub fn with_tool(scene: fn()) { scenarios.run(main, autostart: false, scene) }
 
-fn expect_report(arguments: Str, input: Str, expected: Str) {
+pub fn expect_report(arguments: Str, input: Str, expected: Str) {
   with_tool(() => {
     expect run_command(arguments, input: input) == CommandResult { stdout: "{expected}\n" }
   })
 }
 
 // The scenario is refused with exit code 1 and this mistake, and nothing else is printed.
-fn expect_refusal(input: Str, mistake: Str) {
+pub fn expect_refusal(input: Str, mistake: Str) {
   with_tool(() => {
     expect run_command("", input: input)
       == CommandResult { exit_code: 1, stderr: "approval: {mistake}\n" }
@@ -24,7 +20,7 @@ fn expect_refusal(input: Str, mistake: Str) {
 }
 
 // The report's first line, when these lines follow a grant that needs the clerk and finance.
-fn status(lines: Str) -> Text {
+pub fn status(lines: Str) -> Text {
   var first_line = ""
   with_tool(() => {
     first_line = run_command("", input: "document a grant 1 at 0m\n{lines}").stdout.cut('\n').0
@@ -498,44 +494,6 @@ test "a document that never takes effect says why" with scenarios {
     ("send-back by clerk\nexpires at 1h\nwithdraw at 2h", "sent back by clerk, and withdrawn"),
   )
   expect status(lines) == "a: {expected}"
-}
-
-test "a comment ends with its line, even if that's a lone carriage return" with scenarios {
-  expect status("# Finance won't have it.\rreject by finance\r") == "a: rejected by finance"
-}
-
-test "a scenario may begin with a byte-order mark" with scenarios {
-  with_tool(() => {
-    run = run_command("--until 0m", input: "\u{feff}document pens purchase 5 at 1h\r\n")
-    expect run == CommandResult { stdout: "pens: not submitted\n" }
-  })
-}
-
-test "a name is a repeat if it's the same as an earlier one in NFC" with scenarios {
-  (first, second) = each(
-    ("caf\u{e9}", "cafe\u{301}"),
-    ("cafe\u{301}", "caf\u{e9}"),
-    ("\u{c5}", "\u{212b}"),  // the angstrom sign
-    ("q\u{307}\u{323}", "q\u{323}\u{307}"),
-    ("\u{d55c}", "\u{1112}\u{1161}\u{11ab}"),
-  )
-  input = "document {first} purchase 9 at 0m\ndocument {second} purchase 9 at 0m\n"
-  expect_refusal(input, "line 2: there's already a document named {second}")
-}
-
-test "names that differ in NFC are distinct, and each prints as it was written" with scenarios {
-  names: List<Str> = ["van", "Van", "va\u{301}n", "\u{ff56}an", "v\u{430}n"]
-  rows = """
-      revision 1: purchase of 9.00
-        office  stamp  outcome   since
-        author     0m  approved    22m
-        clerk     21m  approved    21m
-    """
-  expect_report(
-    "",
-    names.map(name => "document {name} purchase 9 at 0m\n").join(""),
-    names.map(name => "{name}: revision 1 is in effect\n{rows}").join("\n\n"),
-  )
 }
 
 test "each way of failing has its exit code" with scenarios {
@@ -1104,54 +1062,6 @@ test "a document can't expire in the minute that it's submitted" with scenarios 
   )
 }
 
-test "a file that was saved on Windows is read, and each amount chooses its desks" with scenarios {
-  lines: List<Str> = [
-    "\u{feff}# Saved on Windows.",
-    "document choir grant 4999.99 at 0m",
-    "document library grant 5000 at 0m  # This one needs legal.",
-    "document pool permit 100000 at 10m",
-    "  send-back by council",
-    "  revise to 99999.99 after 1d",
-  ]
-  report = """
-    choir: revision 1 is in effect
-      revision 1: grant of 4,999.99
-        office   stamp  outcome   since
-        author      0m  approved    44m
-        clerk      21m  approved    43m
-        finance    42m  approved    42m
-
-    library: revision 1 is in effect
-      revision 1: grant of 5,000.00
-        office   stamp  outcome   since
-        author      0m  approved  1h06m
-        clerk      21m  approved  1h05m
-        legal      42m  approved  1h04m
-        finance  1h03m  approved  1h03m
-
-    pool: revision 2 is in effect
-      revision 1: permit of 100,000.00
-        office    stamp  outcome               since
-        author      10m  sent back by council  2h00m
-        clerk       31m  sent back by council  1h59m
-        planning    52m  sent back by council  1h58m
-        finance   1h13m  sent back by council  1h57m
-        mayor     1h34m  sent back by council  1h56m
-        council       -  sent back by council  1h55m
-      revision 2: permit of 99,999.99
-        office       stamp  outcome      since
-        author    1d02h00m  approved  1d03h28m
-        clerk     1d02h21m  approved  1d03h27m
-        planning  1d02h42m  approved  1d03h26m
-        finance   1d03h03m  approved  1d03h25m
-        mayor     1d03h24m  approved  1d03h24m
-    """
-  with_tool(() => {
-    scenarios.write_file("week.txt", lines.map(line => "{line}\r\n").join(""))
-    expect run_command("week.txt") == CommandResult { stdout: "{report}\n" }
-  })
-}
-
 test "--until shows who's still waiting behind a cut, even past an expiry" with scenarios {
   input = """
     cut finance mayor from 50m to 1d
@@ -1361,80 +1271,4 @@ test "a seed gives the same trace as ever when crashes come among the losses" wi
         clerk    2h57m  approved  6h15m
         finance  5h19m  approved  5h19m
     """)
-}
-
-test "a line that starts with an unknown word is refused, with a list of the known ones"
-    with scenarios {
-  words = "route, via, document, send-back, reject, revise, withdraw, expires, review, loss, "
-    + "repeats, delay, cut, outage, crashes"
-  expect_refusal(
-    "document van purchase 900 at 0m\n  approve by clerk\n",
-    "line 2: a line starts with one of {words}, not approve",
-  )
-}
-
-// Runs the tool, and expects the report that follows from the whole run's entries.
-fn expect_history(plan: scenario.Scenario, seed: Int, until: Int?, entries: [history.Entry]) {
-  stop = until.map(time => " --until {time}m") else ""
-  run = run_command("--seed={seed}{stop}", input: writer.written(plan))
-  expect run.exit_code == 0
-  lines = history.unpadded(run.stdout)
-  expect lines
-    == plan.documents.flat_map(document => history.report_on(document, plan.town, entries, until))
-  for document in plan.documents { expect_no_false_effect(document, plan.town, lines) }
-}
-
-// A revision that's said to be in effect had no objection from a desk on the route that it was
-// signed under, and its table has a stamp from each of them.
-fn expect_no_false_effect(document: scenario.Document, town: Town, lines: [Text]) {
-  for index, draft in document.drafts {
-    headline = "{document.name}: revision {index + 1} is in effect"
-    start = lines.find_where(line => line.starts_with(headline)) else continue
-    title = lines[start..].find_where(line => line.starts_with("revision {index + 1}:"))
-      else panic("the revision has a table")
-    signed_at = minutes.parse(lines[start + title + 2].words().list()[1]) else panic("it's signed")
-    for position, office in paper.route_on_paper(town, draft.terms, signed_at).offices() {
-      expect draft.objection?.desk != office
-      row = lines[start + title + 2 + position].words().list()
-      expect row[0] == town.name_of(office) and minutes.parse(row[1]) is not none
-    }
-  }
-}
-
-fn expect_true_reports(seed: Int, mix: generated.Mix) {
-  var rng = random.new(seed)
-  plan = generated.any_scenario(mix, edit rng)
-  with_tool(() => {
-    entries = history.read(run_command("--trace --seed={seed}", input: writer.written(plan)).stdout)
-    expect_history(plan, seed, none, entries)
-
-    // Stop on either side of some save, and of each minute in which a revision takes effect or a
-    // document expires.
-    chosen = rng.choice(entries) else panic("something is saved")
-    var stops: List<Int> = [chosen.time]
-    for _, approvals in entries
-        .filter(entry => entry.state == "approved")
-        .group_by(entry => entry.subject) {
-      stops.push(approvals[0].time)
-    }
-
-    stops.append(plan.documents.filter_map(document => document.expires_at.map(time => Int(time))))
-    for stop in stops {
-      for until in [max(stop - 1, 0), stop] { expect_history(plan, seed, until, entries) }
-    }
-  })
-}
-
-test "the report says just what has happened, at the end or under --until" (seed: Int)
-    with scenarios {
-  expect_true_reports(seed, :standard_town)
-}
-
-test "the report says just what has happened in a town whose routes change" (seed: Int)
-    with scenarios {
-  expect_true_reports(seed, :own_routes)
-}
-
-test "the report says just what has happened to documents that expire" (seed: Int) with scenarios {
-  expect_true_reports(seed, :anything_with_expiries)
 }
