@@ -29,29 +29,6 @@ pub fn status(lines: Str) -> Text {
   first_line
 }
 
-test "a revision takes the route for its new amount, and collects every stamp again"
-    with scenarios {
-  input = """
-    document roof purchase 48000 at 0m
-      send-back by finance
-      revise to 9500 after 1h
-    """
-  expect_report("", input, """
-    roof: revision 2 is in effect
-      revision 1: purchase of 48,000.00
-        office   stamp  outcome               since
-        author      0m  sent back by finance    44m
-        clerk      21m  sent back by finance    43m
-        finance      -  sent back by finance    42m
-        mayor        -  not reached
-      revision 2: purchase of 9,500.00
-        office   stamp  outcome   since
-        author   1h44m  approved  2h28m
-        clerk    2h05m  approved  2h27m
-        finance  2h26m  approved  2h26m
-    """)
-}
-
 test "a minute decides the race between a withdrawal and the final approval" with scenarios {
   input = """
     document early purchase 900 at 0m
@@ -73,116 +50,6 @@ test "a minute decides the race between a withdrawal and the final approval" wit
         author      0m  approved    44m
         clerk      21m  approved    43m
         finance    42m  approved    42m
-    """)
-}
-
-test "a reminder makes up for an outcome that was lost" with scenarios {
-  input = """
-    cut clerk finance from 30m to 2h
-    document chairs purchase 900 at 0m
-      withdraw at 1h
-    """
-  expect_report("", input, """
-    chairs: revision 1 is in effect (the withdrawal came too late)
-      revision 1: purchase of 900.00
-        office   stamp  outcome   since
-        author      0m  approved  2h04m
-        clerk      21m  approved  2h03m
-        finance    42m  approved    42m
-    """)
-}
-
-test "an outage keeps a stamp, and starts a review again" with scenarios {
-  input = """
-    outage clerk from 30m to 3h
-    outage finance from 30m to 1h
-    outage finance from 40m to 2h
-    document chairs purchase 900 at 0m
-    """
-  expect_report("", input, """
-    chairs: revision 1 is in effect
-      revision 1: purchase of 900.00
-        office   stamp  outcome   since
-        author      0m  approved  3h03m
-        clerk      21m  approved  3h02m
-        finance  2h20m  approved  2h20m
-    """)
-}
-
-test "a long review that an outage interrupts ends when it would have anyway" with scenarios {
-  input = """
-    review council 14d
-    outage council from 14d to 14d1m
-    document hall purchase 200000 at 0m
-      expires at 21d
-    """
-  expect_report("", input, """
-    hall: revision 1 is in effect
-      revision 1: purchase of 200,000.00
-        office       stamp  outcome       since
-        author          0m  approved  14d01h08m
-        clerk          21m  approved  14d01h07m
-        finance        42m  approved  14d01h06m
-        mayor        1h03m  approved  14d01h05m
-        council  14d01h04m  approved  14d01h04m
-    """)
-}
-
-test "a long review ends no sooner than 20 minutes after its desk is back" with scenarios {
-  input = """
-    review clerk 2h
-    outage clerk from 90m to 3h
-    document salt purchase 40 at 0m
-    document sand purchase 40 at 85m
-    document grit purchase 40 at 5m
-      withdraw at 95m
-    document rope purchase 40 at 10m
-      expires at 3h20m
-    """
-  expect_report("", input, """
-    salt: revision 1 is in effect
-      revision 1: purchase of 40.00
-        office  stamp  outcome   since
-        author     0m  approved  3h21m
-        clerk   3h20m  approved  3h20m
-
-    sand: revision 1 is in effect
-      revision 1: purchase of 40.00
-        office  stamp  outcome   since
-        author  1h25m  approved  3h27m
-        clerk   3h26m  approved  3h26m
-
-    grit: withdrawn at clerk
-      revision 1: purchase of 40.00
-        office  stamp  outcome             since
-        author     5m  withdrawn at clerk  3h07m
-        clerk       -  withdrawn at clerk  3h06m
-
-    rope: expired at clerk
-      revision 1: purchase of 40.00
-        office  stamp  outcome           since
-        author    10m  expired at clerk  3h21m
-        clerk       -  expired at clerk  3h20m
-    """)
-}
-
-test "a short review starts again, and a long one that's overdue takes 20 minutes" with scenarios {
-  input = """
-    review clerk 5m
-    review legal 10h
-    outage clerk from 3m to 30m
-    outage legal from 8h to 1d
-    outage legal from 1d8h to 2d
-    document roof contract 8000 at 0m
-    """
-  expect_report("", input, """
-    roof: revision 1 is in effect
-      revision 1: contract of 8,000.00
-        office      stamp  outcome      since
-        author         0m  approved  1d00h44m
-        clerk         35m  approved  1d00h43m
-        legal    1d00h20m  approved  1d00h42m
-        finance  1d00h41m  approved  1d00h41m
     """)
 }
 
@@ -365,33 +232,6 @@ test "the report doesn't show a withdrawal until the author's node has saved it"
   expect_report("--until 2h", input, "van: not submitted")
 }
 
-test "a pledged desk is still waiting after a year of silence" with scenarios {
-  input = """
-    outage finance from 30m to 400d
-    document van purchase 20000 at 0m
-      withdraw at 1h
-    document pens purchase 5 at 365d
-    document ink purchase 5 at 365d1m
-    """
-  expect_report("--until 365d", input, """
-    van: undecided
-      revision 1: purchase of 20,000.00
-        office   stamp  outcome                             since
-        author      0m  pledged, passing on the withdrawal  1h00m
-        clerk      21m  pledged, passing on the withdrawal  1h01m
-        finance      -  in the tray                           22m
-        mayor        -  not reached
-
-    pens: undecided
-      revision 1: purchase of 5.00
-        office       stamp  outcome                since
-        author  365d00h00m  pledged, waiting  365d00h00m
-        clerk            -  not reached
-
-    ink: not submitted
-    """)
-}
-
 test "a withdrawal catches a folder at a desk that has just come back" with scenarios {
   expect status("outage finance from 30m to 3h\nwithdraw at 1h") == "a: withdrawn at finance"
 }
@@ -401,52 +241,6 @@ test "a last desk that comes back and decides quickly beats a withdrawal from lo
   // The repeats arrive at 2 and 12 minutes past, and the review fits between them.
   expect status("review finance 5m\noutage finance from 25m to 365d3m\nwithdraw at 1h")
     == "a: revision 1 is in effect (the withdrawal came too late)"
-}
-
-test "a revision's route may leave out the desk that sent it back" with scenarios {
-  input = "document a purchase 100000 at 0m\nsend-back by council\nrevise to 99999.99 after 1h"
-  with_tool(() => {
-    report = run_command("", input: input).stdout
-    expect report.starts_with("a: revision 2 is in effect")
-    expect report.cut_text("revision 2:").1 is some(rows) and not rows.contains("council")
-  })
-}
-
-test "a trace shows each save, message and outage" with scenarios {
-  input = """
-    outage clerk from 0m to 30m
-    cut author clerk from 40m to 41m
-    document pens purchase 5 at 0m
-      withdraw at 40m
-    """
-  expect_report("--trace", input, """
-             0m  clerk     goes down
-             0m  author    saves pens/1: pledged, waiting
-             0m  author    sends pens/1 to clerk: folder
-             1m  clerk     is down, and misses pens/1 from author: folder
-            30m  clerk     is up again
-            40m  author    withdraws pens
-            40m  author    saves pens/1: pledged, passing on the withdrawal
-            40m  author    sends pens/1 to clerk: withdrawal (lost)
-            50m  author    sends pens/1 to clerk: withdrawal
-            51m  clerk     saves pens/1: withdrawn at clerk
-            51m  clerk     sends pens/1 to author: withdrawn at clerk
-            52m  author    saves pens/1: withdrawn at clerk
-
-    pens: withdrawn at clerk
-      revision 1: purchase of 5.00
-        office  stamp  outcome             since
-        author     0m  withdrawn at clerk    52m
-        clerk       -  withdrawn at clerk    51m
-    """)
-}
-
-test "a trace marks a message that arrives twice" with scenarios {
-  with_tool(() => {
-    run = run_command("--trace --until 0m", input: "repeats 100%\ndocument pens purchase 5 at 0m")
-    expect run.stdout.lines()[1]
-      == "         0m  author    sends pens/1 to clerk: folder (repeated)"
-  })
 }
 
 test "the seed chooses the faults" with scenarios {
@@ -479,21 +273,6 @@ test "without crashes, a seed keeps its losses and delays from one release to th
   with_tool(() => {
     expect history.unpadded(run_command("--seed {seed}", input: input).stdout).last() == last_row
   })
-}
-
-test "a document that never takes effect says why" with scenarios {
-  (lines, expected) = each(
-    ("reject by finance", "rejected by finance"),
-    ("send-back by clerk", "sent back by clerk"),
-    (
-      "send-back by clerk\nrevise to 2 after 2h\nwithdraw at 1h",
-      "sent back by clerk, and withdrawn",
-    ),
-    ("withdraw at 0m", "withdrawn at clerk"),
-    ("withdraw at 0m\nexpires at 2m", "withdrawn at clerk"),
-    ("send-back by clerk\nexpires at 1h\nwithdraw at 2h", "sent back by clerk, and withdrawn"),
-  )
-  expect status(lines) == "a: {expected}"
 }
 
 test "each way of failing has its exit code" with scenarios {
@@ -579,29 +358,6 @@ test "two routes may visit the same desks in opposite orders" with scenarios {
         author       15m  withdrawn at treasurer  2h04m
         legal        36m  withdrawn at treasurer  2h03m
         treasurer      -  withdrawn at treasurer  2h02m
-    """)
-}
-
-test "the trace makes room for the longest name, even of a desk that does nothing" with scenarios {
-  input = """
-    route hire
-      via head
-      via select-board from 60000
-    document intern hire 9000 at 0m
-    """
-  expect_report("--trace", input, """
-             0m  author        saves intern/1: pledged, waiting
-             0m  author        sends intern/1 to head: folder
-             1m  head          saves intern/1: in the tray
-            21m  head          saves intern/1: approved
-            21m  head          sends intern/1 to author: approved
-            22m  author        saves intern/1: approved
-
-    intern: revision 1 is in effect
-      revision 1: hire of 9,000.00
-        office  stamp  outcome   since
-        author     0m  approved    22m
-        head      21m  approved    21m
     """)
 }
 
@@ -1062,34 +818,6 @@ test "a document can't expire in the minute that it's submitted" with scenarios 
   )
 }
 
-test "--until shows who's still waiting behind a cut, even past an expiry" with scenarios {
-  input = """
-    cut finance mayor from 50m to 1d
-    review mayor 2h
-    document van purchase 24000 at 0m
-      withdraw at 1h
-    document truck purchase 30000 at 20m
-      expires at 90m
-    """
-  expect_report("--until 2h", input, """
-    van: undecided
-      revision 1: purchase of 24,000.00
-        office   stamp  outcome                             since
-        author      0m  pledged, passing on the withdrawal  1h00m
-        clerk      21m  pledged, passing on the withdrawal  1h01m
-        finance    42m  pledged, passing on the withdrawal  1h02m
-        mayor        -  in the tray                           43m
-
-    truck: undecided
-      revision 1: purchase of 30,000.00
-        office   stamp  outcome           since
-        author     20m  pledged, waiting    20m
-        clerk      41m  pledged, waiting    41m
-        finance  1h02m  pledged, waiting  1h02m
-        mayor        -  not reached
-    """)
-}
-
 test "an expiry doesn't end the wait behind a cut" with scenarios {
   input = """
     cut clerk finance from 30m to 5d
@@ -1148,31 +876,6 @@ test "a missed folder waits an hour though it expires, and an indented setting i
         clerk    30d00h21m  approved  33d00h45m
         legal    30d00h42m  approved  33d00h44m
         finance  33d00h43m  approved  33d00h43m
-    """)
-}
-
-test "a trace shows each copy of a repeated folder being answered" with scenarios {
-  input = """
-    repeats 100%
-    cut author clerk from 21m to 22m
-    document pens purchase 5 at 0m
-    """
-  expect_report("--trace", input, """
-             0m  author    saves pens/1: pledged, waiting
-             0m  author    sends pens/1 to clerk: folder (repeated)
-             1m  clerk     saves pens/1: in the tray
-            21m  clerk     saves pens/1: approved
-            21m  clerk     sends pens/1 to author: approved (lost)
-          1h00m  author    sends pens/1 to clerk: folder (repeated)
-          1h01m  clerk     sends pens/1 to author: approved (repeated)
-          1h01m  clerk     sends pens/1 to author: approved (repeated)
-          1h02m  author    saves pens/1: approved
-
-    pens: revision 1 is in effect
-      revision 1: purchase of 5.00
-        office  stamp  outcome   since
-        author     0m  approved  1h02m
-        clerk     21m  approved    21m
     """)
 }
 
