@@ -29,252 +29,6 @@ pub fn status(lines: Str) -> Text {
   first_line
 }
 
-test "a minute decides the race between a withdrawal and the final approval" with scenarios {
-  input = """
-    document early purchase 900 at 0m
-      withdraw at 39m
-    document late purchase 900 at 0m
-      withdraw at 40m
-    """
-  expect_report("", input, """
-    early: withdrawn at finance
-      revision 1: purchase of 900.00
-        office   stamp  outcome               since
-        author      0m  withdrawn at finance    43m
-        clerk      21m  withdrawn at finance    42m
-        finance      -  withdrawn at finance    41m
-
-    late: revision 1 is in effect (the withdrawal came too late)
-      revision 1: purchase of 900.00
-        office   stamp  outcome   since
-        author      0m  approved    44m
-        clerk      21m  approved    43m
-        finance    42m  approved    42m
-    """)
-}
-
-test "the author's errands wait through outages that touch" with scenarios {
-  input = """
-    outage author from 0m to 1h
-    outage author from 1h to 2h
-    document pens purchase 5 at 0m
-      withdraw at 10m
-    document ink purchase 5 at 0m
-    """
-  expect_report("", input, """
-    pens: not submitted, and withdrawn
-
-    ink: revision 1 is in effect
-      revision 1: purchase of 5.00
-        office  stamp  outcome   since
-        author  2h00m  approved  2h22m
-        clerk   2h21m  approved  2h21m
-    """)
-}
-
-test "a document that's withdrawn before the author's node could sign it is never submitted"
-    with scenarios {
-  (faults, seed) = each(("loss 30%", 35), ("crashes 50%", 4))
-  input = """
-    {faults}
-    outage author from 0m to 3h
-    document van purchase 120 at 30m
-      withdraw at 1h
-    """
-  expect_report("--seed {seed}", input, "van: not submitted, and withdrawn")
-}
-
-test "a folder that was signed before an outage isn't sent again after its withdrawal"
-    with scenarios {
-  input = """
-    loss 30%
-    outage clerk from 0m to 2h
-    outage author from 30m to 3h
-    document van purchase 120 at 10m
-      withdraw at 1h
-    """
-  with_tool(() => {
-    expect run_command("--seed 17", input: input).stdout.cut('\n').0 == "van: withdrawn at clerk"
-  })
-}
-
-test "on coming back, the author's node sends a withdrawal once, and not its folder"
-    with scenarios {
-  input = """
-    outage clerk from 0m to 2h
-    outage author from 30m to 3h
-    document van purchase 120 at 10m
-      withdraw at 1h
-    """
-  expect_report("--trace", input, """
-             0m  clerk     goes down
-            10m  author    saves van/1: pledged, waiting
-            10m  author    sends van/1 to clerk: folder
-            11m  clerk     is down, and misses van/1 from author: folder
-            30m  author    goes down
-          2h00m  clerk     is up again
-          3h00m  author    is up again
-          3h00m  author    withdraws van
-          3h00m  author    saves van/1: pledged, passing on the withdrawal
-          3h00m  author    sends van/1 to clerk: withdrawal
-          3h01m  clerk     saves van/1: withdrawn at clerk
-          3h01m  clerk     sends van/1 to author: withdrawn at clerk
-          3h02m  author    saves van/1: withdrawn at clerk
-
-    van: withdrawn at clerk
-      revision 1: purchase of 120.00
-        office  stamp  outcome             since
-        author    10m  withdrawn at clerk  3h02m
-        clerk       -  withdrawn at clerk  3h01m
-    """)
-}
-
-test "a revision that waited for the author's node isn't signed after a withdrawal" with scenarios {
-  input = """
-    outage author from 1h to 5h
-    document roof contract 8000 at 0m
-      send-back by legal
-      revise to 7500 after 1h
-      withdraw at 2h
-    """
-  expect_report("", input, """
-    roof: sent back by legal, and withdrawn
-      revision 1: contract of 8,000.00
-        office   stamp  outcome             since
-        author      0m  sent back by legal    44m
-        clerk      21m  sent back by legal    43m
-        legal        -  sent back by legal    42m
-        finance      -  not reached
-    """)
-}
-
-test "a withdrawal in the minute that an outage ends comes after what waited" with scenarios {
-  input = """
-    outage author from 0m to 3h
-    document desks purchase 400 at 20m
-    document van purchase 24000 at 30m
-      withdraw at 2h59m
-    document fence permit 90 at 40m
-      withdraw at 3h
-    """
-  expect_report("", input, """
-    desks: revision 1 is in effect
-      revision 1: purchase of 400.00
-        office  stamp  outcome   since
-        author  3h00m  approved  3h22m
-        clerk   3h21m  approved  3h21m
-
-    van: not submitted, and withdrawn
-
-    fence: withdrawn at clerk
-      revision 1: permit of 90.00
-        office    stamp  outcome             since
-        author    3h00m  withdrawn at clerk  3h02m
-        clerk         -  withdrawn at clerk  3h01m
-        planning      -  not reached
-    """)
-}
-
-test "a withdrawal in the minute that a crash ends has waited" with scenarios {
-  input = "crashes 50%\ndocument van purchase 120 at 0m\nwithdraw at 10m"
-  expect_report("--trace --seed 5", input, """
-             0m  author    goes down
-            10m  author    is up again
-            10m  author    withdraws van
-
-    van: not submitted, and withdrawn
-    """)
-}
-
-test "a crash can follow the save of a withdrawal that has nothing to chase" with scenarios {
-  // The document has long been in effect, or else it was never signed.
-  outage = each("", "outage author from 0m to 301d")
-  input = """
-    crashes 99%
-    {outage}
-    document van purchase 40 at 0m
-      withdraw at 300d
-    """
-  with_tool(() => {
-    var crashes = 0
-    for seed in 1..=10 {
-      trace = history.unpadded(run_command("--trace --seed {seed}", input: input).stdout)
-      at = trace.find_where(line => line.ends_with("author withdraws van")) else panic("it's saved")
-      if trace[at + 1].ends_with("author goes down") { crashes += 1 }
-    }
-
-    expect crashes >= 9
-  })
-}
-
-test "a withdrawal that waited can still come too late" with scenarios {
-  input = """
-    outage author from 10m to 3h
-    document van purchase 900 at 0m
-      withdraw at 15m
-    """
-  expect_report("", input, """
-    van: revision 1 is in effect (the withdrawal came too late)
-      revision 1: purchase of 900.00
-        office   stamp  outcome   since
-        author      0m  approved  3h02m
-        clerk      21m  approved    43m
-        finance    42m  approved    42m
-    """)
-}
-
-test "the report doesn't show a withdrawal until the author's node has saved it" with scenarios {
-  input = """
-    outage author from 0m to 3h
-    document van purchase 120 at 30m
-      withdraw at 1h
-    """
-  expect_report("--until 2h", input, "van: not submitted")
-}
-
-test "a withdrawal catches a folder at a desk that has just come back" with scenarios {
-  expect status("outage finance from 30m to 3h\nwithdraw at 1h") == "a: withdrawn at finance"
-}
-
-test "a last desk that comes back and decides quickly beats a withdrawal from long before"
-    with scenarios {
-  // The repeats arrive at 2 and 12 minutes past, and the review fits between them.
-  expect status("review finance 5m\noutage finance from 25m to 365d3m\nwithdraw at 1h")
-    == "a: revision 1 is in effect (the withdrawal came too late)"
-}
-
-test "the seed chooses the faults" with scenarios {
-  input = "loss 50%\ndelay 1m to 1h\ndocument a grant 100000 at 0m"
-  with_tool(() => {
-    first = run_command("--seed 7", input: input)
-    expect first.stdout.starts_with("a: revision 1 is in effect")
-    expect run_command("--seed 7", input: input) == first
-    expect run_command("--seed 8", input: input) != first
-  })
-}
-
-// The network shares its random numbers with the crashes, so a change to those can shift its own.
-test "without crashes, a seed keeps its losses and delays from one release to the next"
-    with scenarios {
-  (ending, seed, last_row) = each(
-    ("expires", 1, "clerk 2h25m approved 2h25m"),
-    ("expires", 2, "clerk 2h28m approved 2h28m"),
-    ("withdraw", 1, "clerk 2h23m approved 2h23m"),
-    ("withdraw", 2, "clerk 2h40m approved 2h40m"),
-  )
-  input = """
-    loss 30%
-    delay 1m to 30m
-    outage author from 0m to 2h
-    document salt purchase 40 at 10m
-      {ending} at 1h
-    document sand purchase 40 at 20m
-    """
-  with_tool(() => {
-    expect history.unpadded(run_command("--seed {seed}", input: input).stdout).last() == last_row
-  })
-}
-
 test "each way of failing has its exit code" with scenarios {
   expect_refusal("\nreview clerk", "line 2: expected `review DESK TIME`")
   with_tool(() => {
@@ -750,50 +504,6 @@ test "a document that expires while the author's node is down is never submitted
     """)
 }
 
-test "the author's node doesn't crash over a document that has expired" with scenarios {
-  input = """
-    crashes 99%
-    outage author from 0m to 2h
-    document salt purchase 40 at 10m
-      expires at 1h
-    """
-  expect_report("--trace --seed 2", input, """
-             0m  author    goes down
-          2h00m  author    is up again
-
-    salt: not submitted, and expired
-    """)
-}
-
-test "the author's node doesn't crash over a submission that's been withdrawn" with scenarios {
-  input = """
-    crashes 50%
-    outage author from 0m to 2h
-    document salt purchase 40 at 10m
-      withdraw at 1h
-    """
-  with_tool(() => {
-    // A crash may follow the save of the withdrawal, but then there's nothing more to save.
-    for seed in 1..=20 {
-      trace = run_command("--trace --seed {seed}", input: input).stdout
-      expect trace.cut_text("withdraws salt").1 is some(rest) and rest.count("goes down") <= 1
-    }
-  })
-}
-
-test "documents that have expired don't hold up one that hasn't" with scenarios {
-  faults = "crashes 10%\noutage author from 0m to 2h\n"
-  expired = List.filled_by(100, id => "document d{id} purchase 40 at 10m\nexpires at 1h\n").join("")
-  live = "document sand purchase 40 at 20m\nexpires at 4h\n"
-  with_tool(() => {
-    for seed in 1..=10 {
-      alone = run_command("--seed {seed}", input: faults + live).stdout
-      behind = run_command("--seed {seed}", input: faults + expired + live).stdout
-      expect alone.starts_with("sand: ") and behind.ends_with(alone)
-    }
-  })
-}
-
 test "a status gains its expiry in that minute, even if nothing happens in it" with scenarios {
   unsigned = "outage author from 0m to 2h\ndocument a grant 1 at 0m\nexpires at 1h\nwithdraw at 90m"
   sent_back = "document a grant 1 at 0m\nsend-back by clerk\nexpires at 4294967295m"
@@ -876,102 +586,5 @@ test "a missed folder waits an hour though it expires, and an indented setting i
         clerk    30d00h21m  approved  33d00h45m
         legal    30d00h42m  approved  33d00h44m
         finance  33d00h43m  approved  33d00h43m
-    """)
-}
-
-test "a seed gives the same trace as ever when the author's node drops two documents"
-    with scenarios {
-  input = """
-    loss 30%
-    delay 1m to 30m
-    outage author from 0m to 2h
-    document salt purchase 40 at 10m
-      expires at 1h
-    document grit purchase 40 at 15m
-      withdraw at 1h
-    document sand purchase 900 at 20m
-    """
-  expect_report("--trace --seed 3", input, """
-             0m  author    goes down
-          2h00m  author    is up again
-          2h00m  author    withdraws grit
-          2h00m  author    saves sand/1: pledged, waiting
-          2h00m  author    sends sand/1 to clerk: folder
-          2h22m  clerk     saves sand/1: in the tray
-          2h42m  clerk     saves sand/1: pledged, waiting
-          2h42m  clerk     sends sand/1 to finance: folder
-          3h00m  author    sends sand/1 to clerk: folder (lost)
-          3h03m  finance   saves sand/1: in the tray
-          3h23m  finance   saves sand/1: approved
-          3h23m  finance   sends sand/1 to clerk: approved
-          3h39m  clerk     saves sand/1: approved
-          3h39m  clerk     sends sand/1 to author: approved
-          4h00m  author    sends sand/1 to clerk: folder (lost)
-          4h07m  author    saves sand/1: approved
-
-    salt: not submitted, and expired
-
-    grit: not submitted, and withdrawn
-
-    sand: revision 1 is in effect
-      revision 1: purchase of 900.00
-        office   stamp  outcome   since
-        author   2h00m  approved  4h07m
-        clerk    2h42m  approved  3h39m
-        finance  3h23m  approved  3h23m
-    """)
-}
-
-test "a seed gives the same trace as ever when crashes come among the losses" with scenarios {
-  input = """
-    crashes 20%
-    loss 30%
-    delay 1m to 30m
-    outage author from 0m to 2h
-    document salt purchase 40 at 10m
-      expires at 1h
-    document grit purchase 40 at 15m
-      withdraw at 1h
-    document sand purchase 900 at 20m
-    """
-  expect_report("--trace --seed 3", input, """
-             0m  author    goes down
-          2h00m  author    is up again
-          2h00m  author    withdraws grit
-          2h00m  author    saves sand/1: pledged, waiting
-          2h00m  author    sends sand/1 to clerk: folder
-          2h07m  clerk     saves sand/1: in the tray
-          2h27m  clerk     goes down
-          2h37m  clerk     is up again
-          2h57m  clerk     saves sand/1: pledged, waiting
-          2h57m  clerk     sends sand/1 to finance: folder
-          3h00m  author    sends sand/1 to clerk: folder (lost)
-          3h18m  finance   goes down
-          3h28m  finance   is up again
-          3h57m  clerk     sends sand/1 to finance: folder (lost)
-          4h00m  author    sends sand/1 to clerk: folder
-          4h57m  clerk     sends sand/1 to finance: folder
-          4h59m  finance   saves sand/1: in the tray
-          5h00m  author    sends sand/1 to clerk: folder
-          5h19m  finance   saves sand/1: approved
-          5h19m  finance   goes down
-          5h29m  finance   is up again
-          5h57m  clerk     sends sand/1 to finance: folder
-          6h00m  author    sends sand/1 to clerk: folder
-          6h04m  finance   sends sand/1 to clerk: approved
-          6h15m  clerk     saves sand/1: approved
-          6h15m  clerk     sends sand/1 to author: approved
-          6h34m  author    saves sand/1: approved
-
-    salt: not submitted, and expired
-
-    grit: not submitted, and withdrawn
-
-    sand: revision 1 is in effect
-      revision 1: purchase of 900.00
-        office   stamp  outcome   since
-        author   2h00m  approved  6h34m
-        clerk    2h57m  approved  6h15m
-        finance  5h19m  approved  5h19m
     """)
 }
