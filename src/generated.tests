@@ -99,15 +99,18 @@ fn any_document(
   loop {
     terms = Terms { kind, amount: any_of(amounts, edit rng) }
     objection = any_objection(any_route(terms, town, start, edit rng), edit rng)
-    wait = if drafts.is_empty() { start } else { rng.below(60) }
+    wait = if drafts.is_empty() { 0 } else { rng.below(60) }
     drafts.push(Draft { terms, wait, objection })
     if objection?.decision is not some(:send_back) or rng.chance(0.2) { break }
   }
 
   withdraw_at = any_withdrawal(start, absence, edit rng)
-  if not has_expiry { return Document { name, drafts, withdraw_at } }
+  if not has_expiry {
+    return Document { name, submit_at: start, drafts, withdraw_at }
+  }
+
   expires_at = start + 1 + rng.below(any_of([60, 400, 2000], edit rng))
-  Document { name, drafts, withdraw_at, expires_at }
+  Document { name, submit_at: start, drafts, withdraw_at, expires_at }
 }
 
 // Some documents are due in the very minute that a route starts, or in the one before.
@@ -203,8 +206,7 @@ fn any_risk(limit: Int, edit rng: random.Rng) -> Int {
 
 // What's unusual about a document, of the things that the generators are meant to draw.
 fn oddities_of_document(document: Document, plan: Scenario) -> List<(Str, Bool)> {
-  Document { drafts, withdraw_at, expires_at, .. } = document
-  start = drafts[0].wait
+  Document { submit_at: start, drafts, withdraw_at, expires_at, .. } = document
   policies = plan.town.kinds.value_at(drafts[0].terms.kind).policies
   changes = policies[1..].map(policy => Int(policy.since))
   objects_off_route = drafts.any(

@@ -9,17 +9,19 @@ import ./route { Amount, KindId, Money, Office, Terms, max_desks }
 import ./standard { standard_town }
 import ./town { Policy, Procedure, Town, Via, covers_every_amount }
 
-// One revision as the author will submit it, `wait` after the start or after the last came back.
-pub data Draft { terms: Terms, wait: Minutes, objection: Objection? = none }
+// One revision as the author will submit it, `wait` after hearing that the last was sent back. The
+// first has nothing to wait for.
+pub data Draft { terms: Terms, wait: Minutes = 0, objection: Objection? = none }
 
 pub data Objection { desk: Office, decision: Decision }
 
 pub data Document {
   name: Text,
+  submit_at: Minutes,  // the document's own time, when its first draft is due
   drafts: List<Draft>,
   withdraw_at: Minutes? = none,
   expires_at: Minutes? = none,
-} where drafts.size > 0
+} where drafts.size > 0 and drafts[0].wait == 0
 
 pub data Outage { office: Office, period: Period }
 
@@ -106,7 +108,11 @@ fn Reader.read_line(edit self, line: [u8], line_number: Int) {
 
       @names.add(key)
       terms = Terms { kind: @read_kind(kind), amount: read_amount(amount) }
-      @scenario.documents.push(Document { name, drafts: [Draft { terms, wait: read_time(time) }] })
+      @scenario.documents.push(Document {
+        name,
+        submit_at: read_time(time),
+        drafts: [Draft { terms }],
+      })
     }
     ["send-back", "by", desk] => @object(desk, :send_back)
     ["reject", "by", desk] => @object(desk, :reject)
@@ -166,7 +172,7 @@ fn Reader.object(edit self, name: Str, decision: Decision) {
   }
 
   // No revision is signed before the document's own time, but an outage can put any of them off.
-  if not @scenario.town.may_need(draft.terms, desk, @last_document().drafts[0].wait) {
+  if not @scenario.town.may_need(draft.terms, desk, @last_document().submit_at) {
     fail BadLine { message: "{name} isn't on this revision's route" }
   }
 
@@ -187,7 +193,7 @@ fn Document.withdraw(edit self, time: Minutes) {
     fail BadLine { message: "this document is already withdrawn" }
   }
 
-  if time < @drafts[0].wait {
+  if time < @submit_at {
     fail BadLine { message: "that's before the document is submitted" }
   }
 
@@ -199,7 +205,7 @@ fn Document.set_expiry(edit self, time: Minutes) {
     fail BadLine { message: "this document already has an expiry" }
   }
 
-  if time <= @drafts[0].wait {
+  if time <= @submit_at {
     fail BadLine { message: "a document has to expire later than it's submitted" }
   }
 

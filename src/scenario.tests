@@ -18,10 +18,10 @@ test "a document's lines apply to its latest revision" {
   expect scenario.documents == [
     Document {
       name: "roof",
+      submit_at: 5,
       drafts: [
         Draft {
           terms: Terms { kind: purchase, amount: 48_000 },
-          wait: 5,
           objection: Objection { desk: mayor, decision: :send_back },
         },
         Draft {

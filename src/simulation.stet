@@ -76,7 +76,7 @@ pub fn Simulation.new(take scenario: Scenario, seed: Int) -> Simulation {
   }
 
   for id, document in scenario.documents {
-    simulation.schedule(document.drafts[0].wait, :submission(Submission { document: id, draft: 0 }))
+    simulation.schedule(document.submit_at, :submission(Submission { document: id, draft: 0 }))
     if document.withdraw_at is some(time) { simulation.schedule(time, :withdrawal(id)) }
   }
 

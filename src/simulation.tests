@@ -109,15 +109,13 @@ test "a document that's withdrawn before its own time is never signed" (seed: In
   var rng = random.new(seed)
   var plan = any_scenario(:own_routes_and_absent_author, edit rng)
   for id, document in copy plan.documents {
-    start = document.drafts[0].wait
+    start = document.submit_at
     if start > 0 and rng.chance(0.5) { plan.documents[id].withdraw_at = rng.below(start) }
   }
 
   for id, verdict in play_out(plan, seed) {
     document = plan.documents[id]
-    if document.withdraw_at is some(time) and time < document.drafts[0].wait {
-      expect verdict is none
-    }
+    if document.withdraw_at is some(time) and time < document.submit_at { expect verdict is none }
   }
 }
 
@@ -170,7 +168,7 @@ test "an expiry in the minute of any save wins the tie, and changes nothing befo
   while simulation.step() {
     for happening in simulation.happenings {
       if happening is :saved(_, revision, _)
-          and simulation.now > plan.documents[revision.document].drafts[0].wait {
+          and simulation.now > plan.documents[revision.document].submit_at {
         ties.add((revision.document, simulation.now))
       }
     }
@@ -224,10 +222,11 @@ test "the generated expiries meet documents in every way" {
 
 // The ways in which a change of route has mattered to a revision that's ended.
 fn effects_of_changes(plan: Scenario, revision: Revision, record: Record) -> List<Text> {
-  draft = plan.documents[revision.document].drafts[revision.number - 1]
+  document = plan.documents[revision.document]
+  draft = document.drafts[revision.number - 1]
   offices = revision.route.offices()
   newer = route_on_paper(plan.town, revision.terms, record.since).offices()
-  planned = route_on_paper(plan.town, revision.terms, draft.wait)
+  planned = route_on_paper(plan.town, revision.terms, document.submit_at)
   effects = [
     ("dropped a desk", offices.any(office => not newer.has(office))),
     ("added a desk", newer.any(office => not offices.has(office))),
@@ -403,9 +402,9 @@ fn restarted(
     }
   }
 
-  drafts = [costly, cheap].map(terms => Draft { terms, wait: 0 })
+  drafts = [costly, cheap].map(terms => Draft { terms })
   plan = Scenario {
-    documents: [Document { name: "a", drafts, expires_at }],
+    documents: [Document { name: "a", submit_at: 0, drafts, expires_at }],
     review_times: Map.of(names.offices[1..], desk => (desk, 0)),
     network: Network { delay: Delay { least: 0, most: 0 }, cuts },
   }

@@ -27,7 +27,7 @@ type Trip { message: Message, earliest: Minute, latest: Minute }
 
 pub fn Watcher.new(take plan: Scenario) -> Watcher {
   var submit_at = Map<DocumentId, Minute>()
-  for id, document in plan.documents { submit_at[id] = document.drafts[0].wait }
+  for id, document in plan.documents { submit_at[id] = document.submit_at }
   Watcher { plan, submit_at }
 }
 

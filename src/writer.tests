@@ -48,7 +48,7 @@ fn written_document(document: Document, town: Town) -> Text {
     Terms { kind, amount } = draft.terms
     text.add(
       if index == 0 {
-        "document {document.name} {town.kinds.key_at(kind)} {amount} at {draft.wait}m\n"
+        "document {document.name} {town.kinds.key_at(kind)} {amount} at {document.submit_at}m\n"
       } else {
         "revise to {amount} after {draft.wait}m\n"
       }
