@@ -1,5 +1,6 @@
 // The extra rules of the author's node, which starts each revision and each withdrawal.
-import ./node { DocumentId, Minute, Node, Revision }
+import ./minutes { Time }
+import ./node { DocumentId, Node, Revision }
 import ./route { Route, Terms }
 
 // This is saved in the same write as the author's ledger.
@@ -26,7 +27,7 @@ pub fn Author.next_revision(
   document: DocumentId,
   terms: Terms,
   take route: Route,
-  now: Minute,
+  now: Time,
 ) -> Revision? {
   if route.has_expired(now) { return none }
   Revision { document, number: try @next_number(node, document), terms, route: Frozen.of(route) }
@@ -39,7 +40,7 @@ pub fn Author.submit(
   document: DocumentId,
   terms: Terms,
   take route: Route,
-  now: Minute,
+  now: Time,
 ) -> Revision? {
   revision = try @next_revision(node, document, terms, route, now)
   @latest[document] = revision
@@ -48,7 +49,7 @@ pub fn Author.submit(
 }
 
 // Rules out any more revisions, and chases the latest if it's still out. Returns that revision.
-pub fn Author.withdraw(edit self, edit node: Node, document: DocumentId, now: Minute) -> Revision? {
+pub fn Author.withdraw(edit self, edit node: Node, document: DocumentId, now: Time) -> Revision? {
   @withdrawn.add(document)
   revision = try @latest.get(document)
   node.handle(revision, :heard(:withdrawal), now)

@@ -1,8 +1,8 @@
 // Random scenarios with every kind of fault. Each part is drawn after those that it depends on, so
 // the whole is one that a user could have written.
 import random
+import ./minutes { Span, Time }
 import ./network { Cut, Delay, Network, Period }
-import ./node { Minute }
 import ./paper { route_on_paper }
 import ./route { Amount, Route, Terms }
 import ./scenario { Document, Draft, Objection, Outage, Scenario }
@@ -67,7 +67,7 @@ pub fn any_town(edit rng: random.Rng) -> Town {
 }
 
 // A few desks in any order, with thresholds at and around the amounts that documents have.
-fn any_policy(since: Minute, edit town: Town, edit rng: random.Rng) -> Policy {
+fn any_policy(since: Time, edit town: Town, edit rng: random.Rng) -> Policy {
   var names: List<Str> = ["head", "audit", "legal", "treasurer", "select-board", "x"]
   rng.shuffle(edit names)
   var vias = List<Via>()
@@ -81,7 +81,7 @@ fn any_policy(since: Minute, edit town: Town, edit rng: random.Rng) -> Policy {
 }
 
 // The route that these terms get in some minute from this one on.
-fn any_route(terms: Terms, town: Town, earliest: Minute, edit rng: random.Rng) -> Route {
+fn any_route(terms: Terms, town: Town, earliest: Time, edit rng: random.Rng) -> Route {
   policy = any_of(town.kinds.value_at(terms.kind).policies, edit rng)
   route_on_paper(town, terms, max(policy.since, earliest))
 }
@@ -114,7 +114,7 @@ fn any_document(
 }
 
 // Some documents are due in the very minute that a route starts, or in the one before.
-fn any_start(procedure: Procedure, edit rng: random.Rng) -> Minute {
+fn any_start(procedure: Procedure, edit rng: random.Rng) -> Time {
   time = any_of(procedure.policies, edit rng).since - rng.below(2)
   if time >= 0 and rng.chance(0.3) { time } else { rng.below(60) }
 }
@@ -130,7 +130,7 @@ fn any_objection(route: Route, edit rng: random.Rng) -> Objection? {
 
 // An absent author withdraws more, and some of those come just as the node is back from its outage,
 // or from a crash that follows it.
-fn any_withdrawal(start: Minute, absence: Period?, edit rng: random.Rng) -> Minute? {
+fn any_withdrawal(start: Time, absence: Period?, edit rng: random.Rng) -> Time? {
   if absence is some(period) {
     if rng.chance(0.2) { return max(period.to + 10 * rng.below(2), start) }
     if rng.chance(0.5) { return start + rng.below(300) }
@@ -140,7 +140,7 @@ fn any_withdrawal(start: Minute, absence: Period?, edit rng: random.Rng) -> Minu
 }
 
 // Long reviews take up to ten hours, or close to 20 minutes.
-fn any_review_time(mix: Mix, edit rng: random.Rng) -> Minute {
+fn any_review_time(mix: Mix, edit rng: random.Rng) -> Span {
   if not mix.has_long_reviews { return rng.below(40) }
   if rng.chance(0.3) { 19 + rng.below(3) } else { rng.below(600) }
 }
@@ -208,7 +208,7 @@ fn any_risk(limit: Int, edit rng: random.Rng) -> Int {
 fn oddities_of_document(document: Document, plan: Scenario) -> List<(Str, Bool)> {
   Document { submit_at: start, drafts, withdraw_at, expires_at, .. } = document
   policies = plan.town.kinds.value_at(drafts[0].terms.kind).policies
-  changes = policies[1..].map(policy => Int(policy.since))
+  changes = policies[1..].map(policy => policy.since)
   objects_off_route = drafts.any(
     draft => draft.objection is some(objection)
       and not route_on_paper(plan.town, draft.terms, start).needs(objection.desk)

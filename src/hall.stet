@@ -7,7 +7,8 @@
 part invariant, promises
 
 import ./author { Author }
-import ./node { Decision, DocumentId, Message, Minute, Node, Outcome, Record, Revision, Word }
+import ./minutes { Time }
+import ./node { Decision, DocumentId, Message, Node, Outcome, Record, Revision, Word }
 import ./route { DeskId, Office, Route, Terms, max_desks, max_offices }
 
 // There's a node for every office that a town could have, at its index.
@@ -74,7 +75,7 @@ pub fn Hall.submit(
   document: DocumentId,
   terms: Terms,
   take route: Route,
-  now: Minute,
+  now: Time,
 ) -> Revision? {
   claim if old @author.withdrawn.has(document) { result is none }
   claim (result is not none) == (may_have_a_revision(old self, document) and is_in_time(route, now))
@@ -93,7 +94,7 @@ pub fn Hall.submit(
 }
 
 // The author asks for a document back. Returns its latest revision, if it has one.
-pub fn Hall.withdraw(edit self, document: DocumentId, now: Minute) -> Revision? {
+pub fn Hall.withdraw(edit self, document: DocumentId, now: Time) -> Revision? {
   claim every other: DocumentId {
     @author.withdrawn.has(other) == (other == document or (old @author.withdrawn).has(other))
   }
@@ -111,7 +112,7 @@ pub fn Hall.withdraw(edit self, document: DocumentId, now: Minute) -> Revision? 
 }
 
 // Someone at a desk decides on a folder. Nothing happens unless it's in that desk's tray.
-pub fn Hall.decide(edit self, office: Office, revision: Revision, decision: Decision, now: Minute) {
+pub fn Hall.decide(edit self, office: Office, revision: Revision, decision: Decision, now: Time) {
   claim changes_only(old self, self, office, revision)
   claim every desk: Office {
     every stamped: Revision {
@@ -141,7 +142,7 @@ pub fn Hall.decide(edit self, office: Office, revision: Revision, decision: Deci
 }
 
 // A desk looks at the clock. Nothing happens unless the folder is in its tray, and has expired.
-pub fn Hall.expire(edit self, office: Office, revision: Revision, now: Minute) {
+pub fn Hall.expire(edit self, office: Office, revision: Revision, now: Time) {
   claim changes_only(old self, self, office, revision)
   claim if is_in_tray(old self, office, revision) and not is_in_time(revision.route, now) {
     has_just_expired(self, office, revision, now)
@@ -163,7 +164,7 @@ pub fn Hall.send(edit self, office: Office, revision: Revision) -> Message? {
   message
 }
 
-pub fn Hall.deliver(edit self, message: Message, now: Minute) {
+pub fn Hall.deliver(edit self, message: Message, now: Time) {
   require @sent.has(message)  // A network may do anything but make up a message.
 
   claim changes_only(old self, self, message.to, message.revision)

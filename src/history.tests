@@ -1,11 +1,11 @@
 // Works out what the report should say at any minute, from nothing but the text of a run's trace.
-import ./minutes
+import ./minutes { Time }
 import ./paper { route_on_paper }
 import ./scenario { Document }
 import ./town { Town }
 
 // One line of the trace. The subject is a revision such as roof/2, or a document that's withdrawn.
-pub data Entry { time: Int, office: Text, subject: Text, state: Text }
+pub data Entry { time: Time, office: Text, subject: Text, state: Text }
 
 // The trace's saves and withdrawals.
 pub fn read(trace: Str) -> List<Entry> {
@@ -23,7 +23,7 @@ pub fn unpadded(report: Str) -> List<Text> {
 }
 
 // The unpadded report on a document, at the minute `until` or else at the very end.
-pub fn report_on(document: Document, town: Town, whole_run: [Entry], until: Int?) -> List<Text> {
+pub fn report_on(document: Document, town: Town, whole_run: [Entry], until: Time?) -> List<Text> {
   now = until else Int.max_value()
   entries = whole_run.filter(entry => entry.time <= now)
   is_withdrawn = entries.any(entry => entry.subject == document.name)

@@ -4,7 +4,7 @@
 import cli
 import io
 import system
-import ./minutes
+import ./minutes { Time }
 import ./report
 import ./scenario
 import ./simulation { Simulation, all_is_tended, is_settled }
@@ -25,12 +25,17 @@ fn read_scenario(file: cli.File?) -> scenario.Scenario {
   scenario.parse(bytes)
 }
 
-fn read_until(option: Text?) -> minutes.Minutes? {
+fn read_until(option: Text?) -> Time? {
   text = try option
   minutes.parse(text) else fail cli.invalid("approval", "--until takes a time such as 45m or 1d2h")
 }
 
-fn play(take simulation: Simulation, until: Int?, is_traced: Bool, print: fn([u8]) fails io.Error) {
+fn play(
+  take simulation: Simulation,
+  until: Time?,
+  is_traced: Bool,
+  print: fn([u8]) fails io.Error,
+) {
   proved require all_is_tended(simulation)
 
   // Without --until, the report is of a hall where every desk knows its outcomes.

@@ -1,25 +1,30 @@
 // Simulated time, which is counted in minutes from the start and written as in 1d02h30m.
 
-// A time that the user gave. The limit, which is over 8,000 years, keeps sums from overflowing.
-pub type Minutes = Int where 0 <= it < 1 << 32
+// When something happens, as a minute on the run's clock. It has no limit, since a run may go on
+// past any time that a user can write.
+pub type Time = Int
+
+// How long something takes. The limit, which is over 8,000 years, keeps sums from overflowing.
+pub type Span = Int where 0 <= it < 1 << 32
 
 const hour = 60
 const day = 24 * hour
 
-// Reads days, hours and minutes, in that order. Any two of them may be left out.
-pub fn parse(text: Str) -> Minutes? {
+// Reads days, hours and minutes, in that order. Any two of them may be left out. A Time is written
+// as the Span since the start, so this reads both.
+pub fn parse(text: Str) -> Span? {
   if text.is_empty() { return none }
   var rest = text, total = 0
   for (unit, size) in [("d", day), ("h", hour), ("m", 1)] {
     (digits, some(after)) = rest.cut_text(unit) else continue
-    total += try Minutes.of(try digits.parse_digits(10)) * size
+    total += try Span.of(try digits.parse_digits(10)) * size
     rest = after
   }
 
-  if rest.is_empty() { Minutes.of(total) } else { none }
+  if rest.is_empty() { Span.of(total) } else { none }
 }
 
-pub fn format(time: Int) -> Text {
+pub fn format(time: Time) -> Text {
   minutes = time % hour
   hours = time % day / hour
   if time < hour { return "{minutes}m" }
@@ -51,4 +56,4 @@ test format {
   1445 => "1d00h05m"
 }
 
-test "a time reads back as it's written" (time: Minutes) { expect parse(format(time)) == time }
+test "a time reads back as it's written" (time: Span) { expect parse(format(time)) == time }

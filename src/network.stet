@@ -1,7 +1,7 @@
 // A network that loses, repeats, delays and reorders messages.
 import random
-import ./minutes { Minutes }
-import ./node { Message, Minute }
+import ./minutes { Span, Time }
+import ./node { Message }
 import ./route { Office }
 
 pub type Percent = Int where 0 <= it <= 100
@@ -9,8 +9,8 @@ pub type Percent = Int where 0 <= it <= 100
 // The chance of a fault that would keep the desks waiting forever if it were certain.
 pub type Risk = Int where 0 <= it <= 99
 
-pub data Period { from: Minutes, to: Minutes } where from < to
-pub data Delay { least: Minutes, most: Minutes } where least <= most
+pub data Period { from: Time, to: Time } where from < to
+pub data Delay { least: Span, most: Span } where least <= most
 
 // For this period, nothing that's sent between two offices gets through, in either direction.
 pub data Cut { one: Office, other: Office, period: Period }
@@ -29,7 +29,7 @@ pub type Carrier { network: Network, cut_times: Map<Line, CutTimes> }
 type Line = (Office, Office)
 
 // When one line's cuts start and end. Each list is sorted by itself.
-type CutTimes { starts: List<Minute> = [], ends: List<Minute> = [] }
+type CutTimes { starts: List<Time> = [], ends: List<Time> = [] }
 
 pub fn Carrier.new(network: Network) -> Carrier {
   var cut_times = Map<Line, CutTimes>()
@@ -48,7 +48,7 @@ pub fn Carrier.new(network: Network) -> Carrier {
 }
 
 // How long each copy of a message takes to arrive. There are none if it's lost.
-pub fn Carrier.carry(self, message: Message, now: Minute, edit rng: random.Rng) -> List<Minute> {
+pub fn Carrier.carry(self, message: Message, now: Time, edit rng: random.Rng) -> List<Span> {
   Network { loss, repeats, delay, .. } = @network
   if @is_cut(line_between(message.from, message.to), now) or happens(loss, edit rng) { return [] }
   copies = if happens(repeats, edit rng) { 2 } else { 1 }
@@ -58,7 +58,7 @@ pub fn Carrier.carry(self, message: Message, now: Minute, edit rng: random.Rng) 
 pub fn happens(chance: Percent, edit rng: random.Rng) -> Bool { rng.below(100) < chance }
 
 // Cuts may overlap, so a line is cut while more have started than have ended.
-fn Carrier.is_cut(self, line: Line, now: Minute) -> Bool {
+fn Carrier.is_cut(self, line: Line, now: Time) -> Bool {
   times = @cut_times.get(line) else return false
   times.starts.partition_point(time => time <= now)
     > times.ends.partition_point(time => time <= now)

@@ -8,7 +8,7 @@ fn message(from: Office, to: Office) -> Message {
   Message { from, to, revision, word: :folder }
 }
 
-fn gets_past_a_cut(from: Office, to: Office, now: Minute) -> Bool {
+fn gets_past_a_cut(from: Office, to: Office, now: Time) -> Bool {
   cut = Cut { one: clerk, other: finance, period: Period { from: 10, to: 20 } }
   var rng = random.new(1)
   Carrier.new(Network { cuts: [cut] }).carry(message(from, to), now, edit rng) == [1]

@@ -5,10 +5,10 @@
 //
 // A node is nothing but its ledger, which stands for its disk. `handle` writes to the ledger, and
 // `message_about` reads from it, so a node can't say anything that an outage would make it forget.
+import ./minutes { Time }
 import ./route { Office, Route, Terms }
 
 pub type DocumentId = Size
-pub type Minute = Int
 
 // The terms and the route are part of a revision's identity, so a stamp can't be carried over to
 // others. Every record and message has the route with it, and no node looks one up.
@@ -26,7 +26,7 @@ pub type Stage =
   | closed(Outcome)
 
 // What a node has saved about one revision. The stamp is the time at which it pledged its approval.
-pub data Record { stage: Stage, since: Minute, stamp: Minute? = none }
+pub data Record { stage: Stage, since: Time, stamp: Time? = none }
 
 // A folder and a withdrawal travel toward the last desk, and an outcome toward the author.
 pub type Word = folder | withdrawal | outcome(Outcome)
@@ -62,7 +62,7 @@ pub fn Node.has_stamped(self, revision: Revision) -> Bool {
 }
 
 // The stage that an input leads to, or none if it changes nothing, as a repeat doesn't.
-fn next_stage(office: Office, route: Route, stage: Stage?, input: Input, now: Minute) -> Stage? {
+fn next_stage(office: Office, route: Route, stage: Stage?, input: Input, now: Time) -> Stage? {
   match (stage, input) {
     // A pledged office can't expire a revision, since a later desk may have approved it in time.
     (none, :heard(:folder | :withdrawal)) | (some(:in_tray), _) if route.has_expired(now) =>
@@ -87,7 +87,7 @@ fn next_stage(office: Office, route: Route, stage: Stage?, input: Input, now: Mi
 fn closed(verdict: Verdict, by: Office) -> Stage { :closed(Outcome { verdict, by }) }
 
 // The record that an input would have this node save, or none if there's nothing to save.
-pub fn Node.next_record(self, revision: Revision, input: Input, now: Minute) -> Record? {
+pub fn Node.next_record(self, revision: Revision, input: Input, now: Time) -> Record? {
   record = @ledger.get(revision)
   stage = try next_stage(@office, revision.route, record?.stage, input, now)
   is_stamping = input is :signed | :decided(:approve) and stage != closed(:expired, @office)
@@ -95,7 +95,7 @@ pub fn Node.next_record(self, revision: Revision, input: Input, now: Minute) -> 
   Record { stage, since: now, stamp }
 }
 
-pub fn Node.handle(edit self, revision: Revision, input: Input, now: Minute) {
+pub fn Node.handle(edit self, revision: Revision, input: Input, now: Time) {
   record = @next_record(revision, input, now) else return
   @ledger[revision] = record
   if record.stage is :closed(_) { @open.swap_remove(revision) } else { @open.add(revision) }

@@ -1,12 +1,13 @@
 // A model of the rules: what would happen to a paper folder that a clerk carried from desk to desk.
 // It works everything out for itself, so that a slip in the real code isn't shared.
-import ./node { Minute, Outcome }
+import ./minutes { Time }
+import ./node { Outcome }
 import ./route { Route, Terms }
 import ./scenario { Draft }
 import ./town { Town }
 
 // The route that a clerk would look up for a revision that's signed at this time.
-pub fn route_on_paper(town: Town, terms: Terms, signed_at: Minute) -> Route {
+pub fn route_on_paper(town: Town, terms: Terms, signed_at: Time) -> Route {
   var desks = List<u8>(), since = 0
   for policy in town.kinds.value_at(terms.kind).policies {
     if policy.since > signed_at { continue }

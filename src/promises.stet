@@ -147,11 +147,11 @@ spec fn may_have_a_revision(hall: Hall, document: DocumentId) -> Bool {
 }
 
 // This minute is before the route's expiry, if it has one.
-spec fn is_in_time(route: Route, time: Minute) -> Bool {
+spec fn is_in_time(route: Route, time: Time) -> Bool {
   if route.expires_at is some(expiry) { time < expiry }
 }
 
-spec fn has_just_expired(hall: Hall, desk: Office, revision: Revision, now: Minute) -> Bool {
+spec fn has_just_expired(hall: Hall, desk: Office, revision: Revision, now: Time) -> Bool {
   record_at(hall.nodes, desk, revision)
     == Record { stage: :closed(Outcome { verdict: :expired, by: desk }), since: now, stamp: none }
 }
@@ -231,7 +231,7 @@ spec fn is_carried_out(
   desk: Office,
   revision: Revision,
   decision: Decision,
-  now: Minute,
+  now: Time,
 ) -> Bool {
   outcome = hall.node(desk).outcome(revision)
   stamp = record_at(hall.nodes, desk, revision)?.stamp

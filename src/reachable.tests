@@ -1,6 +1,6 @@
 // Every state that one document can reach, with a costly revision and then a cheap one.
 import ./hall { Hall }
-import ./minutes { Minutes }
+import ./minutes { Time }
 import ./names { purchase, standard_route }
 import ./node { Decision, Revision }
 import ./route { Office, Route, Terms }
@@ -9,7 +9,7 @@ pub const cheap = Terms { kind: purchase, amount: 900 }      // author, clerk, f
 pub const costly = Terms { kind: purchase, amount: 20_000 }  // author, clerk, finance, mayor
 
 // Every step is taken at minute 0.
-pub fn halls(expires_at: Minutes? = none) -> List<Hall> {
+pub fn halls(expires_at: Time? = none) -> List<Hall> {
   var found: List<Hall> = [Hall.new()], seen = Set.of([fingerprint(Hall.new())]), explored = 0
   while explored < found.size {
     for next in take successors(found[explored], expires_at) {
@@ -28,7 +28,7 @@ pub fn halls(expires_at: Minutes? = none) -> List<Hall> {
 
 // Every state that's one step away. A message that has been sent may arrive again at any time, or
 // never, so sending everything at once leaves out no order of events.
-fn successors(from: Hall, expires_at: Minutes?) -> List<Hall> {
+fn successors(from: Hall, expires_at: Time?) -> List<Hall> {
   var next = List<Hall>()
   latest = from.author.latest.get(0)
   if (latest?.number else 0) < 2 {

@@ -1,14 +1,14 @@
 // Each document's stamps and outcome, as they stand on the nodes' disks.
 import unicode
 import ./hall { Hall, approval_has_every_stamp, is_latest_unless_sent_back }
-import ./minutes
-import ./node { DocumentId, Minute, Outcome, Record, Revision }
+import ./minutes { Time }
+import ./node { DocumentId, Outcome, Record, Revision }
 import ./route { Office, Route, Terms }
 import ./simulation { Simulation }
 import ./town { Town }
 
 // The report is as of the minute `until`, or else as of the end of time.
-pub fn format(simulation: Simulation, until: Minute?) -> Text {
+pub fn format(simulation: Simulation, until: Time?) -> Text {
   hall = simulation.hall
   town = simulation.scenario.town
   revisions = hall.node(:author).ledger.keys().group_by(revision => revision.document)

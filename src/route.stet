@@ -1,5 +1,5 @@
 // Which desks a revision has to visit, and in what order.
-import ./minutes { Minutes }
+import ./minutes { Time }
 
 pub const max_desks = 50
 
@@ -30,9 +30,9 @@ pub data Terms { kind: KindId, amount: Amount }
 pub data Route {
   // These are plain bytes, since a route is in every ledger's keys, and DeskIds are slower to hash.
   desks: List<u8>,
-  since: Minutes = 0,  // when the policy that chose them came into force
+  since: Time = 0,  // when the policy that chose them came into force
   // This is here, and not in the Revision, so that its records and messages all share one copy.
-  expires_at: Minutes? = none,
+  expires_at: Time? = none,
 } where desks.size > 0 and desks.all(id => id < max_desks) and has_no_repeat(desks)
 
 fn has_no_repeat(desks: [u8]) -> Bool {
@@ -42,7 +42,7 @@ fn has_no_repeat(desks: [u8]) -> Bool {
 }
 
 // The minute of the expiry is already too late, so the expiry wins a tie.
-pub fn Route.has_expired(self, now: Int) -> Bool { @expires_at is some(time) and time <= now }
+pub fn Route.has_expired(self, now: Time) -> Bool { @expires_at is some(time) and time <= now }
 
 // The author, and then each desk in turn.
 pub fn Route.offices(self) -> List<Office> {

@@ -2,7 +2,7 @@
 part of scenario
 
 // A route that more `via` lines may still add to.
-type OpenRoute { line_number: Int, kind: Text, since: Minutes, vias: List<Via> = [] }
+type OpenRoute { line_number: Int, kind: Text, since: Time, vias: List<Via> = [] }
 
 const max_name_size = 24
 const name_characters = ascii_set("abcdefghijklmnopqrstuvwxyz0123456789-")
@@ -22,7 +22,7 @@ fn Reader.read_route_line(edit self, words: [Str], line_number: Int) {
   }
 }
 
-fn Reader.start_route(edit self, kind: Str, at: Minutes?, line_number: Int) {
+fn Reader.start_route(edit self, kind: Str, at: Time?, line_number: Int) {
   if not @has_routes { @scenario.town = Town {} }
   @has_routes = true
   if @scenario.town.kinds.get(kind) is some(procedure) {

@@ -2,7 +2,7 @@
 part route_lines
 
 import unicode
-import ./minutes { Minutes }
+import ./minutes { Span, Time }
 import ./network { Cut, Delay, Risk, Network, Percent, Period }
 import ./node { Decision }
 import ./route { Amount, KindId, Money, Office, Terms, max_desks }
@@ -11,16 +11,16 @@ import ./town { Policy, Procedure, Town, Via, covers_every_amount }
 
 // One revision as the author will submit it, `wait` after hearing that the last was sent back. The
 // first has nothing to wait for.
-pub data Draft { terms: Terms, wait: Minutes = 0, objection: Objection? = none }
+pub data Draft { terms: Terms, wait: Span = 0, objection: Objection? = none }
 
 pub data Objection { desk: Office, decision: Decision }
 
 pub data Document {
   name: Text,
-  submit_at: Minutes,  // the document's own time, when its first draft is due
+  submit_at: Time,  // the document's own time, when its first draft is due
   drafts: List<Draft>,
-  withdraw_at: Minutes? = none,
-  expires_at: Minutes? = none,
+  withdraw_at: Time? = none,
+  expires_at: Time? = none,
 } where drafts.size > 0 and drafts[0].wait == 0
 
 pub data Outage { office: Office, period: Period }
@@ -28,7 +28,7 @@ pub data Outage { office: Office, period: Period }
 pub data Scenario {
   town: Town = standard_town(),
   documents: List<Document> = [],
-  review_times: Map<Office, Minutes> = Map(),
+  review_times: Map<Office, Span> = Map(),
   network: Network = Network {},
   outages: List<Outage> = [],
   crashes: Risk = 0,  // A node runs this risk just before each save, and again just after it.
@@ -40,7 +40,7 @@ type BadLine { message: Text }
 
 const default_review_time = 20
 
-pub fn Scenario.review_time(self, desk: Office) -> Minutes {
+pub fn Scenario.review_time(self, desk: Office) -> Span {
   @review_times.get(desk) else default_review_time
 }
 
@@ -179,7 +179,7 @@ fn Reader.object(edit self, name: Str, decision: Decision) {
   @last_document().drafts[latest].objection = Objection { desk, decision }
 }
 
-fn Document.revise(edit self, amount: Amount, wait: Minutes) {
+fn Document.revise(edit self, amount: Amount, wait: Span) {
   last = @drafts[@drafts.size - 1]
   if last.objection?.decision is not some(:send_back) {
     fail BadLine { message: "only a revision that's sent back can be revised" }
@@ -188,7 +188,7 @@ fn Document.revise(edit self, amount: Amount, wait: Minutes) {
   @drafts.push(Draft { terms: Terms { ..last.terms, amount }, wait })
 }
 
-fn Document.withdraw(edit self, time: Minutes) {
+fn Document.withdraw(edit self, time: Time) {
   if @withdraw_at is not none {
     fail BadLine { message: "this document is already withdrawn" }
   }
@@ -200,7 +200,7 @@ fn Document.withdraw(edit self, time: Minutes) {
   @withdraw_at = time
 }
 
-fn Document.set_expiry(edit self, time: Minutes) {
+fn Document.set_expiry(edit self, time: Time) {
   if @expires_at is not none {
     fail BadLine { message: "this document already has an expiry" }
   }
@@ -245,7 +245,7 @@ fn read_amount(word: Str) -> Amount {
   fail BadLine { message: "expected an amount such as 1200 or 99.50, not {word}" }
 }
 
-fn read_time(word: Str) -> Minutes {
+fn read_time(word: Str) -> Span {
   minutes.parse(word)
     else fail BadLine { message: "expected a time such as 45m or 1d2h, not {word}" }
 }

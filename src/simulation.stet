@@ -9,8 +9,9 @@ part simulation/invariant, simulation/promises
 
 import random
 import ./hall { Hall, takes_nothing_back }
+import ./minutes { Time }
 import ./network { Carrier }
-import ./node { DocumentId, Message, Minute, Record, Revision, Stage }
+import ./node { DocumentId, Message, Record, Revision, Stage }
 import ./route { Office, max_offices }
 import ./scenario { Outage, Scenario }
 import ./town { Town }
@@ -27,7 +28,7 @@ pub type Happening =
 pub type Simulation {
   pub readonly scenario: Scenario,
   pub readonly hall: Hall = Hall.new(),
-  pub readonly now: Minute = 0,
+  pub readonly now: Time = 0,
   pub readonly happenings: List<Happening> = [],  // These are the latest step's.
   carrier: Carrier,
   rng: random.Rng,
@@ -84,7 +85,7 @@ pub fn Simulation.new(take scenario: Scenario, seed: Int) -> Simulation {
 }
 
 // Runs the next event. Returns false if there's none, or it's later than `until`.
-pub fn Simulation.step(edit self, until: Minute? = none) -> Bool {
+pub fn Simulation.step(edit self, until: Time? = none) -> Bool {
   proved require all_is_tended(self)
   claim all_is_tended(self)
   claim if until is none and not result { is_settled(@hall) }

@@ -1,6 +1,5 @@
 // Whole runs: of generated scenarios with every kind of fault at once, and from every small state.
 import ./generated { Mix, any_scenario }
-import ./minutes
 import ./names
 import ./network { Cut, Delay, Network, Period }
 import ./node { Outcome, Verdict }
@@ -128,7 +127,7 @@ test "documents end as they could on paper when outages interrupt long reviews" 
 }
 
 // How far along a review is, when its desk comes back in this minute.
-fn progress_of_review(plan: Scenario, desk: Office, record: Record, now: Minute) -> Text {
+fn progress_of_review(plan: Scenario, desk: Office, record: Record, now: Time) -> Text {
   time = plan.review_time(desk)
   left = record.since + time - now
   if time <= 20 { return "short" }
@@ -155,7 +154,7 @@ test "the generated outages interrupt reviews at every point" {
   for _, count in counts { expect count >= 30 }
 }
 
-fn trace_of(plan: Scenario, seed: Int, until: Minute) -> Text {
+fn trace_of(plan: Scenario, seed: Int, until: Time) -> Text {
   var simulation = Simulation.new(plan, seed), trace = ""
   while simulation.step(until) { trace.add(timeline.format_step(simulation)) }
   trace
@@ -164,7 +163,7 @@ fn trace_of(plan: Scenario, seed: Int, until: Minute) -> Text {
 test "an expiry in the minute of any save wins the tie, and changes nothing before it" (seed: Int) {
   var rng = random.new(seed)
   plan = any_scenario(:own_routes, edit rng)
-  var simulation = Simulation.new(plan, seed), ties = Set<(DocumentId, Minute)>()
+  var simulation = Simulation.new(plan, seed), ties = Set<(DocumentId, Time)>()
   while simulation.step() {
     for happening in simulation.happenings {
       if happening is :saved(_, revision, _)
@@ -388,11 +387,7 @@ test "a node has one chance to crash on each side of every save, and no other" (
 // Every node comes up with these disks, at minute 0 or else as the document expires, and nothing is
 // on its way. The lines are all cut until `mended_at`. Reviews and messages take no time, so only
 // the nodes' repeats set the pace.
-fn restarted(
-  take hall: Hall,
-  mended_at: minutes.Minutes,
-  expires_at: minutes.Minutes? = none,
-) -> Simulation {
+fn restarted(take hall: Hall, mended_at: Time, expires_at: Time? = none) -> Simulation {
   var cuts = List<Cut>()
   if mended_at > 0 {
     for one in names.offices {

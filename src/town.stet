@@ -1,17 +1,16 @@
 // A town's desks, its kinds of document, and the policies that give each revision its route.
-import ./minutes { Minutes }
-import ./node { Minute }
+import ./minutes { Time }
 import ./route { Amount, DeskId, Office, Route, Terms, max_desks }
 
 // A desk that has to approve this amount or more.
 pub data Via { desk: DeskId, from: Amount = 0 }
 
 // A kind's route as the town wrote it, before an amount has chosen among its desks.
-pub data Policy { vias: List<Via>, since: Minutes = 0 }
+pub data Policy { vias: List<Via>, since: Time = 0 }
   where covers_every_amount(vias) and has_no_desk_twice(vias)
 
 // The least amount that needs some desk, under the policy that starts at this time.
-data Threshold { since: Minutes, from: Amount }
+data Threshold { since: Time, from: Amount }
 
 // All of one kind's policies. Each is in force until the next one starts.
 pub type Procedure {
@@ -50,7 +49,7 @@ pub spec fn Policy.gives(self, amount: Amount, route: Route) -> Bool {
     }
 }
 
-pub fn Policy.route_for(self, amount: Amount, expires_at: Minutes? = none) -> Route {
+pub fn Policy.route_for(self, amount: Amount, expires_at: Time? = none) -> Route {
   claim @gives(amount, result) and result.expires_at == expires_at
 
   Route {
@@ -74,7 +73,7 @@ pub fn Procedure.new(take first: Policy) -> Procedure {
   procedure
 }
 
-pub fn Procedure.can_add_at(self, time: Minutes) -> Bool {
+pub fn Procedure.can_add_at(self, time: Time) -> Bool {
   if @policies.last() is some(latest) { latest.since < time } else { time == 0 }
 }
 
@@ -92,18 +91,18 @@ pub fn Procedure.add(edit self, take policy: Policy) {
 }
 
 // It has started, and none has replaced it yet.
-pub spec fn Procedure.is_in_force(self, policy: Policy, now: Minute) -> Bool {
+pub spec fn Procedure.is_in_force(self, policy: Policy, now: Time) -> Bool {
   policy.since <= now and every other in @policies { not (policy.since < other.since <= now) }
 }
 
-pub fn Procedure.policy_at(self, now: Minute) -> read Policy {
+pub fn Procedure.policy_at(self, now: Time) -> read Policy {
   claim @policies.has(result) and @is_in_force(result, now)
 
   @policies[@policies.partition_point(policy => policy.since <= now) - 1]
 }
 
 // The policy that's in force for this kind in this minute gives this route for this amount.
-pub spec fn Town.gives(self, terms: Terms, now: Minute, route: Route) -> Bool {
+pub spec fn Town.gives(self, terms: Terms, now: Time, route: Route) -> Bool {
   opaque
 
   terms.kind < @kinds.size and any policy in @kinds.value_at(terms.kind).policies {
@@ -112,7 +111,7 @@ pub spec fn Town.gives(self, terms: Terms, now: Minute, route: Route) -> Bool {
 }
 
 // The route of a revision that's signed in this minute.
-pub fn Town.route_for(self, terms: Terms, now: Minute, expires_at: Minutes? = none) -> Route {
+pub fn Town.route_for(self, terms: Terms, now: Time, expires_at: Time? = none) -> Route {
   claim @gives(terms, now, result) and result.expires_at == expires_at
 
   @kinds.value_at(terms.kind).policy_at(now).route_for(terms.amount, expires_at)
@@ -120,7 +119,7 @@ pub fn Town.route_for(self, terms: Terms, now: Minute, expires_at: Minutes? = no
 
 // Whether these terms need this desk under the policy that's in force in this minute, or a later
 // one.
-pub fn Town.may_need(self, terms: Terms, office: Office, now: Minute) -> Bool {
+pub fn Town.may_need(self, terms: Terms, office: Office, now: Time) -> Bool {
   :desk(id) = office else return false
   procedure = @kinds.value_at(terms.kind)
   thresholds = procedure.thresholds.get(id) else return false

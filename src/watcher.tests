@@ -1,7 +1,8 @@
 // Follows a run by what a bystander would see, and holds every step to the rules in NOTES.md. The
 // times are written out again here, so that a slip in the simulation's isn't shared.
 import ./hall { Hall }
-import ./node { DocumentId, Message, Minute, Outcome, Record, Revision, Stage, Word }
+import ./minutes { Span, Time }
+import ./node { DocumentId, Message, Outcome, Record, Revision, Stage, Word }
 import ./paper { route_on_paper }
 import ./route { Office, Route }
 import ./scenario { Document, Scenario }
@@ -9,46 +10,46 @@ import ./simulation { Happening }
 
 pub type Watcher {
   plan: Scenario,
-  now: Minute = 0,
-  down_since: Map<Office, Minute> = Map(),
+  now: Time = 0,
+  down_since: Map<Office, Time> = Map(),
   records: Map<(Office, Revision), Record> = Map(),
   // when each open record next needs its office to act
-  due: Map<(Office, Revision), Minute> = Map(),
+  due: Map<(Office, Revision), Time> = Map(),
   withdrawn: Set<DocumentId> = Set(),
   // the withdrawals that waited for the author's node, in order, until it's seen to save them
   waited: List<DocumentId> = [],
-  submit_at: Map<DocumentId, Minute>,  // when each document's next revision is due
+  submit_at: Map<DocumentId, Time>,  // when each document's next revision is due
   on_their_way: List<Trip> = [],
-  restarted_at: Map<Office, Minute> = Map(),
+  restarted_at: Map<Office, Time> = Map(),
 }
 
 // A message that wasn't lost, and the first and last minutes in which it may arrive.
-type Trip { message: Message, earliest: Minute, latest: Minute }
+type Trip { message: Message, earliest: Time, latest: Time }
 
 pub fn Watcher.new(take plan: Scenario) -> Watcher {
-  var submit_at = Map<DocumentId, Minute>()
+  var submit_at = Map<DocumentId, Time>()
   for id, document in plan.documents { submit_at[id] = document.submit_at }
   Watcher { plan, submit_at }
 }
 
-pub fn is_cut(plan: Scenario, message: Message, now: Minute) -> Bool {
+pub fn is_cut(plan: Scenario, message: Message, now: Time) -> Bool {
   plan.network.cuts.any(
     cut => cut.period.from <= now < cut.period.to
       and Set.of([cut.one, cut.other]) == Set.of([message.from, message.to])
   )
 }
 
-pub fn is_in_outage(plan: Scenario, office: Office, time: Minute) -> Bool {
+pub fn is_in_outage(plan: Scenario, office: Office, time: Time) -> Bool {
   plan.outages.any(
     outage => outage.office == office and outage.period.from <= time < outage.period.to
   )
 }
 
-fn is_good_at(document: Document, time: Minute) -> Bool {
+fn is_good_at(document: Document, time: Time) -> Bool {
   document.expires_at is not some(expiry) or time < expiry
 }
 
-pub fn Watcher.see_step(edit self, now: Minute, happenings: [Happening]) {
+pub fn Watcher.see_step(edit self, now: Time, happenings: [Happening]) {
   expect now >= @now
   @now = now
   @expect_nothing_overdue()
@@ -203,8 +204,8 @@ fn Watcher.see_restart(edit self, office: Office) {
   }
 }
 
-fn Watcher.unsaved_withdrawals(self, through: Minute) -> List<DocumentId> {
-  var made = List<(Minute, DocumentId)>()
+fn Watcher.unsaved_withdrawals(self, through: Time) -> List<DocumentId> {
+  var made = List<(Time, DocumentId)>()
   for id, document in @plan.documents {
     if document.withdraw_at is some(time) and time <= through and not @withdrawn.has(id) {
       made.push((time, id))
@@ -354,7 +355,7 @@ fn Watcher.see_send(edit self, message: Message, copies: Size) {
   }
 }
 
-fn Watcher.see_repeat(edit self, message: Message, interval: Minute) {
+fn Watcher.see_repeat(edit self, message: Message, interval: Span) {
   edit due = @due[(message.from, message.revision)]
   expect due == @now
   due = @now + interval

@@ -4,7 +4,7 @@ import server/scenarios { run_command }
 import ../generated
 import ../history
 import ../main { with_tool }
-import ../minutes
+import ../minutes { Time }
 import ../paper
 import ../scenario
 import ../town { Town }
@@ -20,14 +20,14 @@ fn expect_true_reports(seed: Int, mix: generated.Mix) {
     // Stop on either side of some save, and of each minute in which a revision takes effect or a
     // document expires.
     chosen = rng.choice(entries) else panic("something is saved")
-    var stops: List<Int> = [chosen.time]
+    var stops: List<Time> = [chosen.time]
     for _, approvals in entries
         .filter(entry => entry.state == "approved")
         .group_by(entry => entry.subject) {
       stops.push(approvals[0].time)
     }
 
-    stops.append(plan.documents.filter_map(document => document.expires_at.map(time => Int(time))))
+    stops.append(plan.documents.filter_map(document => document.expires_at))
     for stop in stops {
       for until in [max(stop - 1, 0), stop] { expect_history(plan, seed, until, entries) }
     }
@@ -35,7 +35,7 @@ fn expect_true_reports(seed: Int, mix: generated.Mix) {
 }
 
 // Runs the tool, and expects the report that follows from the whole run's entries.
-fn expect_history(plan: scenario.Scenario, seed: Int, until: Int?, entries: [history.Entry]) {
+fn expect_history(plan: scenario.Scenario, seed: Int, until: Time?, entries: [history.Entry]) {
   stop = until.map(time => " --until {time}m") else ""
   run = run_command("--seed={seed}{stop}", input: writer.written(plan))
   expect run.exit_code == 0

@@ -10,7 +10,7 @@ type Event =
   | power_returns(Office)
 
 // Events in the same minute happen in the order that they were scheduled.
-data Appointment { at: Minute, order: Int, event: Event }
+data Appointment { at: Time, order: Int, event: Event }
 
 fn is_sooner(a: Appointment, b: Appointment) -> Bool { (a.at, a.order) < (b.at, b.order) }
 
@@ -29,14 +29,14 @@ fn Simulation.take_next(edit self) -> Appointment? {
   @agenda.pop(is_sooner)
 }
 
-fn Simulation.schedule(edit self, wait: Minute, event: Event) {
+fn Simulation.schedule(edit self, at: Time, event: Event) {
   proved require if event is :timer(timer) { was_started_while_up(@power, timer) }
-  proved require cuts_no_review_short(@hall, @scenario, event, @now + wait)
+  proved require cuts_no_review_short(@hall, @scenario, event, at)
   claim every other: Event {
     pending(@agenda, other) == pending(old @agenda, other) + if other == event { 1 } else { 0 }
   }
 
-  @agenda.push(Appointment { at: @now + wait, order: @scheduled, event }, is_sooner)
+  @agenda.push(Appointment { at, order: @scheduled, event }, is_sooner)
   @scheduled += 1
 }
 

@@ -8,7 +8,7 @@ const restart_time = 10
 fn Simulation.may_crash(edit self, office: Office) -> Bool {
   if not network.happens(@scenario.crashes, edit @rng) { return false }
   @cut_power(office)
-  @schedule(restart_time, :power_returns(office))
+  @schedule(@now + restart_time, :power_returns(office))
   true
 }
 

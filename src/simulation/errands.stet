@@ -79,7 +79,8 @@ fn Simulation.take_up_next_submission(edit self) {
 fn Simulation.plan_next_draft(edit self, ended: Revision) {
   number = @hall.author.next_number(@hall.node(:author), ended.document) else return
   draft = @scenario.documents[ended.document].drafts.get(number - 1) else return
-  @schedule(draft.wait, :submission(Submission { document: ended.document, draft: number - 1 }))
+  submission = Submission { document: ended.document, draft: number - 1 }
+  @schedule(@now + draft.wait, :submission(submission))
 }
 
 // The author has withdrawn the document, whether or not the node has saved that yet.

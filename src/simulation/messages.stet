@@ -65,7 +65,7 @@ fn Simulation.send(edit self, office: Office, revision: Revision) {
   for copies, delay in delays {
     invariant pending(@agenda, :arrival(message)) >= copies
 
-    @schedule(delay, :arrival(message))
+    @schedule(@now + delay, :arrival(message))
   }
 }
 

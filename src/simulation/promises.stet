@@ -12,7 +12,7 @@ pub spec fn is_settled(hall: Hall) -> Bool {
 }
 
 // The minute in which the desk that ended a revision did so, if this office knows that it has.
-spec fn ended_at(hall: Hall, revision: Revision, office: Office) -> Minute? {
+spec fn ended_at(hall: Hall, revision: Revision, office: Office) -> Time? {
   outcome = try hall.node(office).outcome(revision)
   hall.node(outcome.by).ledger.get(revision)?.since
 }

@@ -7,16 +7,16 @@ part of simulation
 const grace_time = 20
 
 // A folder stays until its review ends or it expires, which it may have while the desk was down.
-fn Simulation.time_in_tray(self, desk: Office, revision: Revision, since: Minute) -> Minute {
+fn Simulation.leaves_tray_at(self, desk: Office, revision: Revision, since: Time) -> Time {
   proved require @hall.node(desk).ledger.get(revision)?.since == since
 
   // Rule 10. The desk is up, so only what's left of the review may hold it for over 20 minutes.
-  claim @now + result <= max(since + @scenario.review_time(desk), @now + 20)
+  claim result <= max(since + @scenario.review_time(desk), @now + 20)
 
   review_time = @scenario.review_time(desk)
-  time_left = max(since + review_time - @now, min(review_time, grace_time))
-  expiry = revision.route.expires_at else return time_left
-  if expiry <= @now { 0 } else { min(time_left, expiry - @now) }
+  reviewed_at = max(since + review_time, @now + min(review_time, grace_time))
+  expiry = revision.route.expires_at else return reviewed_at
+  min(reviewed_at, max(expiry, @now))
 }
 
 fn Simulation.end_review(edit self, desk: Office, revision: Revision) {
@@ -43,7 +43,7 @@ fn Simulation.end_review(edit self, desk: Office, revision: Revision) {
 }
 
 // By this time the folder has been in the desk's tray for its whole review time, or it has expired.
-spec fn is_due(hall: Hall, plan: Scenario, desk: Office, revision: Revision, time: Int) -> Bool {
+spec fn is_due(hall: Hall, plan: Scenario, desk: Office, revision: Revision, time: Time) -> Bool {
   hall.node(desk).ledger.get(revision) is some(record)
     and if record.stage is :in_tray {
       record.since + plan.review_time(desk) <= time
@@ -52,7 +52,7 @@ spec fn is_due(hall: Hall, plan: Scenario, desk: Office, revision: Revision, tim
 }
 
 // The event isn't a review's timer that would go off early at this time.
-spec fn cuts_no_review_short(hall: Hall, plan: Scenario, event: Event, time: Int) -> Bool {
+spec fn cuts_no_review_short(hall: Hall, plan: Scenario, event: Event, time: Time) -> Bool {
   if event is :timer(timer) and timer.stage is :in_tray {
     is_due(hall, plan, timer.office, timer.revision, time)
   }

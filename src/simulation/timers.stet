@@ -16,14 +16,14 @@ fn Simulation.start_timer(edit self, office: Office, revision: Revision) {
   claim is_tended(self, office, revision)
 
   Record { stage, since, .. } = @hall.node(office).ledger[revision]
-  wait = match stage {
-    :in_tray => @time_in_tray(office, revision, since)
-    :forwarded => folder_interval
-    :chasing => withdrawal_interval
+  at = match stage {
+    :in_tray => @leaves_tray_at(office, revision, since)
+    :forwarded => @now + folder_interval
+    :chasing => @now + withdrawal_interval
     :closed(_) => return
   }
 
-  @schedule(wait, :timer(Timer { office, boot: @power[office.index()].boot, revision, stage }))
+  @schedule(at, :timer(Timer { office, boot: @power[office.index()].boot, revision, stage }))
 }
 
 fn Simulation.ring(edit self, timer: Timer) {
