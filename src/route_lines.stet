@@ -1,4 +1,4 @@
-// Reads the `route` and `via` lines with which a scenario may begin.
+// Builds a town's own routes, from the `route` and `via` lines with which a scenario may begin.
 part of scenario
 
 // A route that more `via` lines may still add to.
@@ -7,24 +7,7 @@ type OpenRoute { line_number: Int, kind: Text, since: Time, vias: List<Via> = []
 const max_name_size = 24
 const name_characters = ascii_set("abcdefghijklmnopqrstuvwxyz0123456789-")
 
-fn Reader.read_route_line(edit self, words: [Str], line_number: Int) {
-  if @is_past_routes {
-    fail BadLine { message: "routes come before every other kind of line" }
-  }
-
-  match words {
-    ["route", kind] => @start_route(read_name(kind), none, line_number)
-    ["route", kind, "at", time] => @start_route(read_name(kind), read_time(time), line_number)
-    ["via", desk] => @add_via(read_name(desk), 0)
-    ["via", desk, "from", amount] => @add_via(read_name(desk), read_amount(amount))
-    ["route", ..] => fail BadLine { message: "expected `route KIND` or `route KIND at TIME`" }
-    else => fail BadLine { message: "expected `via DESK` or `via DESK from AMOUNT`" }
-  }
-}
-
 fn Reader.start_route(edit self, kind: Str, at: Time?, line_number: Int) {
-  if not @has_routes { @scenario.town = Town {} }
-  @has_routes = true
   if @scenario.town.kinds.get(kind) is some(procedure) {
     time = at else fail BadLine { message: "{kind} already has a route, so this needs `at TIME`" }
     if not procedure.can_add_at(time) {
@@ -34,11 +17,11 @@ fn Reader.start_route(edit self, kind: Str, at: Time?, line_number: Int) {
     fail BadLine { message: "a kind's first route has no `at`" }
   }
 
-  @open_route = OpenRoute { line_number, kind, since: at else 0 }
+  @place = :in_route(OpenRoute { line_number, kind, since: at else 0 })
 }
 
 fn Reader.add_via(edit self, name: Str, from: Amount) {
-  edit route = @open_route else fail BadLine { message: "this has to follow a route" }
+  :in_route(route) = edit @place else fail BadLine { message: "this has to follow a route" }
   if name == "author" {
     fail BadLine { message: "the author doesn't review documents" }
   }
@@ -52,9 +35,11 @@ fn Reader.add_via(edit self, name: Str, from: Amount) {
   route.vias.push(Via { desk, from })
 }
 
-// Gives the town the open route, if there is one. A mistake in it is one in its `route` line.
+// Gives the town the open route, if there is one. A mistake in it is one in its `route` line. The
+// routes are then over, unless the line that's being read starts another.
 fn Reader.end_route(edit self) {
-  OpenRoute { line_number, kind, since, vias } = @open_route.take() else return
+  :in_route(route) = replace(edit @place, :past_routes) else return
+  OpenRoute { line_number, kind, since, vias } = take route
   if vias.is_empty() {
     fail Mistake { line_number, message: "this route has no `via`" }
   }
@@ -63,6 +48,8 @@ fn Reader.end_route(edit self) {
     fail Mistake { line_number, message: "this route lets a small amount pass with no desk" }
   }
 
+  // allow(slow-guard): Policy checks that no desk comes twice, which add_via has already refused.
+  // That runs once for each route, on at most 50 desks.
   policy = Policy { vias, since }
   if edit @scenario.town.kinds.get(kind) is some(procedure) {
     procedure.add(policy)

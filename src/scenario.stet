@@ -77,10 +77,14 @@ fn with_plain_line_breaks(bytes: [u8]) -> List<u8> {
 type Reader {
   scenario: Scenario = Scenario {},
   names: Set<Text> = Set(),  // the documents' names, in NFC
-  has_routes: Bool = false,
-  is_past_routes: Bool = false,
-  open_route: OpenRoute? = none,
+  place: Place = :top,
 }
+
+// Where the reader is in the file, which may begin with routes.
+type Place =
+  | top  // It has seen only blank lines and comments.
+  | in_route(OpenRoute)
+  | past_routes
 
 fn Reader.read_line(edit self, line: [u8], line_number: Int) {
   text = line.cut('#').0.utf8() else fail BadLine { message: "this isn't UTF-8" }
@@ -88,32 +92,13 @@ fn Reader.read_line(edit self, line: [u8], line_number: Int) {
   // A byte-order mark may begin any line, if files were joined.
   words = text.trim_prefix("\u{feff}").words().list()
   first = words.first() else return
-  if first != "via" { @end_route() }
-  if first is "route" | "via" {
-    @read_route_line(words, line_number)
-    return
-  }
-
-  @is_past_routes = true
+  @move_on(first)
   match words {
-    ["document", name, kind, amount, "at", time] => {
-      if name.char_list().any(c => c.is_unsafe_to_print()) {
-        fail BadLine { message: "a name can't have a control character" }
-      }
-
-      key = unicode.nfc(name)
-      if @names.has(key) {
-        fail BadLine { message: "there's already a document named {name}" }
-      }
-
-      @names.add(key)
-      terms = Terms { kind: @read_kind(kind), amount: read_amount(amount) }
-      @scenario.documents.push(Document {
-        name,
-        submit_at: read_time(time),
-        drafts: [Draft { terms }],
-      })
-    }
+    ["route", kind] => @start_route(read_name(kind), none, line_number)
+    ["route", kind, "at", time] => @start_route(read_name(kind), read_time(time), line_number)
+    ["via", desk] => @add_via(read_name(desk), 0)
+    ["via", desk, "from", amount] => @add_via(read_name(desk), read_amount(amount))
+    ["document", name, kind, amount, "at", time] => @add_document(name, kind, amount, time)
     ["send-back", "by", desk] => @object(desk, :send_back)
     ["reject", "by", desk] => @object(desk, :reject)
     ["revise", "to", amount, "after", time] =>
@@ -133,7 +118,23 @@ fn Reader.read_line(edit self, line: [u8], line_number: Int) {
   }
 }
 
+// Gets ready for a line that starts with this word. Any line but a `via` ends the open route.
+fn Reader.move_on(edit self, first_word: Str) {
+  if @place is :past_routes {
+    if first_word is not "route" | "via" { return }
+    fail BadLine { message: "routes come before every other kind of line" }
+  }
+
+  // A town that gives its own routes has none of the standard ones.
+  if @place is :top and first_word == "route" { @scenario.town = Town {} }
+  if first_word != "via" { @end_route() }
+}
+
 const forms: List<Text> = [
+  "route KIND",
+  "route KIND at TIME",
+  "via DESK",
+  "via DESK from AMOUNT",
   "document NAME KIND AMOUNT at TIME",
   "send-back by DESK",
   "reject by DESK",
@@ -150,12 +151,26 @@ const forms: List<Text> = [
 ]
 
 fn expected_form(first_word: Str) -> Text {
-  if forms.first_where(form => form.cut(' ').0 == first_word) is some(form) {
-    return "expected `{form}`"
+  by_word = forms.group_by(form => Text(form.cut(' ').0))
+  matching = by_word.get(first_word)
+    else return "a line starts with one of {by_word.keys().join(", ")}, not {first_word}"
+  "expected `{matching.join("` or `")}`"
+}
+
+fn Reader.add_document(edit self, name: Str, kind: Str, amount: Str, time: Str) {
+  if name.char_list().any(c => c.is_unsafe_to_print()) {
+    fail BadLine { message: "a name can't have a control character" }
   }
 
-  other_words = forms.map(form => form.cut(' ').0).join(", ")
-  "a line starts with one of route, via, {other_words}, not {first_word}"
+  key = unicode.nfc(name)
+  if @names.has(key) {
+    fail BadLine { message: "there's already a document named {name}" }
+  }
+
+  @names.add(key)
+  terms = Terms { kind: @read_kind(kind), amount: read_amount(amount) }
+  submit_at = read_time(time)
+  @scenario.documents.push(Document { name, submit_at, drafts: [Draft { terms }] })
 }
 
 fn Reader.last_document(self) -> edit Document fails BadLine {
