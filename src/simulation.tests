@@ -126,34 +126,6 @@ test "documents end as they could on paper when outages interrupt long reviews" 
   _ = play(seed, :anything_with_long_reviews)
 }
 
-// How far along a review is, when its desk comes back in this minute.
-fn progress_of_review(plan: Scenario, desk: Office, record: Record, now: Time) -> Text {
-  time = plan.review_time(desk)
-  left = record.since + time - now
-  if time <= 20 { return "short" }
-  if left <= 0 { "overdue" } else if left < 20 { "nearly done" } else { "far from done" }
-}
-
-test "the generated outages interrupt reviews at every point" {
-  var counts = Map<Text, Int>()
-  for seed in 0..300 {
-    var rng = random.new(seed)
-    plan = any_scenario(:anything_with_long_reviews, edit rng)
-    var simulation = Simulation.new(plan, seed)
-    while simulation.step(until: 2000) {
-      [:came_up(desk), ..] = simulation.happenings else continue
-      for _, record in simulation.hall.node(desk).ledger {
-        if record.stage is :in_tray {
-          counts.increment(progress_of_review(plan, desk, record, simulation.now))
-        }
-      }
-    }
-  }
-
-  expect counts.size == 4
-  for _, count in counts { expect count >= 30 }
-}
-
 fn trace_of(plan: Scenario, seed: Int, until: Time) -> Text {
   var simulation = Simulation.new(plan, seed), trace = ""
   while simulation.step(until) { trace.add(timeline.format_step(simulation)) }
@@ -180,6 +152,61 @@ test "an expiry in the minute of any save wins the tie, and changes nothing befo
   _ = play_out(tied, seed)
 }
 
+// When to look at a run.
+type Watch = every_step(until: Time) | only_the_end
+
+// Plays this many generated scenarios, and counts how often `look` sees each thing in them.
+fn count_in_runs(
+  mix: Mix,
+  runs: Int,
+  watch: Watch,
+  look: fn(Simulation) -> List<Text>,
+) -> Map<Text, Int> {
+  var counts = Map<Text, Int>()
+  for seed in 0..runs {
+    var rng = random.new(seed)
+    var simulation = Simulation.new(any_scenario(mix, edit rng), seed), seen = List<Text>()
+    match watch {
+      :every_step(until) => while simulation.step(until) { seen.append(look(simulation)) }
+      :only_the_end => {
+        while simulation.step() {}
+        seen = look(simulation)
+      }
+    }
+
+    for thing in seen { counts.increment(thing) }
+  }
+
+  counts
+}
+
+fn those_that_hold(facts: [(Str, Bool)]) -> List<Text> {
+  facts.filter(fact => fact.1).map(fact => Text(fact.0))
+}
+
+// Just this many different things were seen, and none of them too seldom.
+fn expect_each_seen(counts: Map<Text, Int>, kinds: Int, at_least: Int) {
+  expect counts.size == kinds
+  expect counts.filter((_, count) => count < at_least).keys() == []
+}
+
+// How far along each review is, if the latest step brought its desk back.
+fn progress_of_reviews(simulation: Simulation) -> List<Text> {
+  [:came_up(desk), ..] = simulation.happenings else return []
+  time = simulation.scenario.review_time(desk)
+  in_tray = simulation.hall.node(desk).ledger.values().filter(record => record.stage is :in_tray)
+  in_tray.map(record => {
+    left = record.since + time - simulation.now
+    if time <= 20 { return Text("short") }
+    if left <= 0 { "overdue" } else if left < 20 { "nearly done" } else { "far from done" }
+  })
+}
+
+test "the generated outages interrupt reviews at every point" {
+  counts = count_in_runs(:anything_with_long_reviews, 300, :every_step(2000), progress_of_reviews)
+  expect_each_seen(counts, kinds: 4, at_least: 30)
+}
+
 // The ways in which an expiry has met a document, as they show at the end of a run.
 fn effects_of_expiry(simulation: Simulation, id: DocumentId) -> List<Text> {
   Simulation { hall, scenario: plan, .. } = simulation
@@ -190,7 +217,7 @@ fn effects_of_expiry(simulation: Simulation, id: DocumentId) -> List<Text> {
   ended_at = hall.node(outcome.by).ledger[revision].since
   is_expired = outcome.verdict is :expired
   has_more = revision.number < plan.documents[id].drafts.size
-  effects = [
+  those_that_hold([
     ("on the minute", is_expired and ended_at == expiry),
     ("later", is_expired and ended_at > expiry),
     ("a later revision", is_expired and revision.number > 1),
@@ -200,23 +227,16 @@ fn effects_of_expiry(simulation: Simulation, id: DocumentId) -> List<Text> {
       "approved, and heard later",
       outcome.verdict is :approved and hall.node(:author).ledger[revision].since >= expiry,
     ),
-  ]
-  effects.filter(effect => effect.1).map(effect => Text(effect.0))
+  ])
 }
 
 test "the generated expiries meet documents in every way" {
-  var counts = Map<Text, Int>()
-  for seed in 0..300 {
-    var rng = random.new(seed)
-    var simulation = Simulation.new(any_scenario(:anything_with_expiries, edit rng), seed)
-    while simulation.step() {}
-    for id in 0..simulation.scenario.documents.size {
-      for effect in effects_of_expiry(simulation, id) { counts.increment(effect) }
-    }
-  }
+  counts = count_in_runs(:anything_with_expiries, 300, :only_the_end, simulation => {
+    ids = List.filled_by(simulation.scenario.documents.size, id => id)
+    ids.flat_map(id => effects_of_expiry(simulation, id))
+  })
 
-  expect counts.size == 7
-  for _, count in counts { expect count >= 10 }
+  expect_each_seen(counts, kinds: 7, at_least: 10)
 }
 
 // The ways in which a change of route has mattered to a revision that's ended.
@@ -226,46 +246,31 @@ fn effects_of_changes(plan: Scenario, revision: Revision, record: Record) -> Lis
   offices = revision.route.offices()
   newer = route_on_paper(plan.town, revision.terms, record.since).offices()
   planned = route_on_paper(plan.town, revision.terms, document.submit_at)
-  effects = [
+  those_that_hold([
     ("dropped a desk", offices.any(office => not newer.has(office))),
     ("added a desk", newer.any(office => not offices.has(office))),
     ("signed in its minute", revision.route.since > 0 and record.stamp == revision.route.since),
     ("put off past it", revision.number == 1 and planned != revision.route.value),
     ("lost its objection", draft.objection is some(objection) and not offices.has(objection.desk)),
-  ]
-  effects.filter(effect => effect.1).map(effect => Text(effect.0))
+  ])
 }
 
 test "the generated changes of route meet revisions in every way" {
-  var counts = Map<Text, Int>()
-  for seed in 0..300 {
-    var rng = random.new(seed)
-    plan = any_scenario(:own_routes, edit rng)
-    var simulation = Simulation.new(plan, seed)
-    while simulation.step() {}
-    for revision, record in simulation.hall.node(:author).ledger {
-      for effect in effects_of_changes(plan, revision, record) { counts.increment(effect) }
-    }
-  }
+  counts = count_in_runs(:own_routes, 300, :only_the_end, simulation => {
+    signed = simulation.hall.node(:author).ledger.entry_list()
+    signed.flat_map(entry => effects_of_changes(simulation.scenario, entry.key, entry.value))
+  })
 
-  expect counts.size == 5
-  for _, count in counts { expect count >= 10 }
+  expect_each_seen(counts, kinds: 5, at_least: 10)
 }
 
 test "the generated crashes come between the withdrawals that waited" {
-  var interruptions = 0
-  for seed in 0..100 {
-    var rng = random.new(seed)
-    var simulation = Simulation.new(any_scenario(:absent_author, edit rng), seed)
-    while simulation.step(until: 1000) {
-      if simulation.happenings is [:came_up(:author), :withdrew(_), ..]
-          and not simulation.withdrawals.is_empty() {
-        interruptions += 1
-      }
-    }
-  }
+  counts = count_in_runs(:absent_author, 100, :every_step(1000), simulation => {
+    has_begun = simulation.happenings is [:came_up(:author), :withdrew(_), ..]
+    those_that_hold([("interrupted", has_begun and not simulation.withdrawals.is_empty())])
+  })
 
-  expect interruptions >= 10
+  expect_each_seen(counts, kinds: 1, at_least: 10)
 }
 
 test "the generated scenarios with no expiry end in every other way" {
@@ -277,26 +282,23 @@ test "the generated scenarios with no expiry end in every other way" {
   expect endings.count(ending => ending is none) >= 3
 }
 
-test "the generated cuts stop every kind of message, on every line that a route uses" {
-  var stopped = Set<Text>()
-  for seed in 0..1000 {
-    var rng = random.new(seed)
-    plan = any_scenario(:standard_town, edit rng)
-    var simulation = Simulation.new(plan, seed)
-    while simulation.step(until: 1000) {
-      for happening in simulation.happenings {
-        if happening is :sent(message, copies) and is_cut(plan, message, simulation.now) {
-          expect copies == 0
-          (from, to) = (plan.town.name_of(message.from), plan.town.name_of(message.to))
-          stopped.add(match message.word {
-            :outcome(_) => "{to}-{from} outcome"
-            :folder | :withdrawal => "{from}-{to} {message.word}"
-          })
-        }
-      }
+// The line and the kind of each message that the latest step sent into a cut, which has to stop it.
+fn stopped_by_cuts(simulation: Simulation) -> List<Text> {
+  plan = simulation.scenario
+  simulation.happenings.filter_map(happening => {
+    :sent(message, copies) = happening else return none
+    if not is_cut(plan, message, simulation.now) { return none }
+    expect copies == 0
+    (from, to) = (plan.town.name_of(message.from), plan.town.name_of(message.to))
+    match message.word {
+      :outcome(_) => "{to}-{from} outcome"
+      :folder | :withdrawal => "{from}-{to} {message.word}"
     }
-  }
+  })
+}
 
+test "the generated cuts stop every kind of message, on every line that a route uses" {
+  stopped = count_in_runs(:standard_town, 1000, :every_step(1000), stopped_by_cuts)
   lines: List<Text> = [
     "author-clerk", "clerk-planning", "clerk-legal", "clerk-finance",
     "planning-finance", "legal-finance", "finance-mayor", "mayor-council",
