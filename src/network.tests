@@ -1,11 +1,7 @@
-import ./names { clerk, finance, legal, purchase, standard_route }
-import ./node { Revision }
-import ./route { Terms }
+import ./names { chairs, clerk, finance, legal }
 
 fn message(from: Office, to: Office) -> Message {
-  terms = Terms { kind: purchase, amount: 900 }
-  revision = Revision { document: 0, number: 1, terms, route: Frozen.of(standard_route(terms)) }
-  Message { from, to, revision, word: :folder }
+  Message { from, to, revision: chairs(), word: :folder }
 }
 
 fn gets_past_a_cut(from: Office, to: Office, now: Time) -> Bool {

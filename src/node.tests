@@ -1,15 +1,9 @@
-import ./names { clerk, finance, purchase, standard_route }
-
-// Its route is author, clerk, finance.
-fn chairs() -> Revision {
-  terms = Terms { kind: purchase, amount: 900 }
-  Revision { document: 0, number: 1, terms, route: Frozen.of(standard_route(terms)) }
-}
+import ./names { chairs, clerk, finance }
 
 // Gives a new node these inputs, a minute apart.
-fn after(office: Office, inputs: [Input]) -> Node {
+fn after(office: Office, inputs: [Input], expires_at: Time? = none) -> Node {
   var node = Node.new(office)
-  for minute, input in inputs { node.handle(chairs(), input, minute) }
+  for minute, input in inputs { node.handle(chairs(expires_at), input, minute) }
   node
 }
 
@@ -77,16 +71,9 @@ test "a withdrawal that overtakes its folder stops it" {
   expect desk.ledger[chairs()] == Record { stage: closed(:withdrawn, clerk), since: 0 }
 }
 
-// The record that a new node has after these inputs, a minute apart, if the revision expires at 2m.
+// The record that these inputs leave at a new node, if the revision expires at 2m.
 fn expiring(office: Office, inputs: [Input]) -> Record? {
-  revision = Revision {
-    ..chairs(),
-    route: Frozen.of(Route { ..chairs().route.value, expires_at: 2 }),
-  }
-
-  var node = Node.new(office)
-  for minute, input in inputs { node.handle(revision, input, minute) }
-  node.ledger.get(revision)
+  after(office, inputs, expires_at: 2).ledger.get(chairs(expires_at: 2))
 }
 
 test "a folder in the tray expires in its minute, whatever else happens in it" {

@@ -49,60 +49,58 @@ expect parse("reject by cook") fails Mistake {
   message: "this has to follow a document",
 }
 
-// What's wrong with these lines, after a document that needs the clerk and finance.
-fn mistake(lines: Str) -> Text {
-  _ = parse("document a purchase 900 at 1h\n{lines}") catch e { return e.message }
-  "nothing"
-}
-
-test mistake {
-  "loss 100%"                             => "nothing could ever finish at 100%"
-  "crashes 100%"                          => "nothing could ever finish at 100%"
-  "outage mayor from 2h to 1h"            => "this has to end after it starts"
-  "loss 5"                                => "expected a chance from 0% to 100%, not 5"
-  "repeats 101%"                          => "expected a chance from 0% to 100%, not 101%"
-  "delay 5m to 4m"                        => "the shorter delay comes first"
-  "cut clerk clerk from 1h to 2h"         => "a cut is between two different offices"
-  "cut clerk mayor from 1h to 1h"         => "this has to end after it starts"
-  "document a\u{1b} grant 1 at 0m"        => "a name can't have a control character"
-  "reject by clerk\r\n"                   => "nothing"
-  "document a grant 1 at 0m"              => "there's already a document named a"
-  "document b grant 1"                    => "expected `document NAME KIND AMOUNT at TIME`"
-  "document b gift 1 at 0m"               => "a kind is one of purchase, grant, contract, permit, not gift"
-  "document b grant -1 at 0m"             => "expected an amount such as 1200 or 99.50, not -1"
-  "document b grant 0.001 at 0m"          => "expected an amount such as 1200 or 99.50, not 0.001"
-  "document b grant 120.000 at 0m"        => "expected an amount such as 1200 or 99.50, not 120.000"
-  "document b grant 1 at noon"            => "expected a time such as 45m or 1d2h, not noon"
-  "reject by mayor"                       => "mayor isn't on this revision's route"
-  "reject by author"                      => "the author doesn't review documents"
-  "reject by clerk\nsend-back by finance" => "this revision already has an objection"
-  "revise to 5 after 1h"                  => "only a revision that's sent back can be revised"
-  "reject by clerk\nrevise to 5 after 1h" => "only a revision that's sent back can be revised"
-  "withdraw at 59m"                       => "that's before the document is submitted"
-  "withdraw at 1h"                        => "nothing"
-  "withdraw at 1h\nwithdraw at 2h"        => "this document is already withdrawn"
-  "expires at 59m"                        => "a document has to expire later than it's submitted"
-  "expires at 1h"                         => "a document has to expire later than it's submitted"
-  "expires at 61m"                        => "nothing"
-  "expires at 2h\nexpires at 2h"          => "this document already has an expiry"
-  "expires at noon"                       => "expected a time such as 45m or 1d2h, not noon"
-  "expires 2h"                            => "expected `expires at TIME`"
-}
-
-expect mistake("review cook 1h").starts_with("an office is one of author, clerk, ")
-
-test "the message for an unknown first word lists every word" {
-  words = "route, via, document, send-back, reject, revise, withdraw, expires, review, loss, "
-    + "repeats, delay, cut, outage, crashes"
-  expect mistake("stamp it") == "a line starts with one of {words}, not stamp"
-}
-
 // The first mistake in a whole scenario, after its line's number.
 fn first_mistake(text: Str) -> Text {
   _ = parse(text) catch e { return "{e.line_number}: {e.message}" }
   "nothing"
 }
 
+// This document needs the clerk and finance.
+const line_1 = "document a purchase 900 at 1h\n"
+
+test first_mistake {
+  "{line_1}loss 100%"                             => "2: nothing could ever finish at 100%"
+  "{line_1}crashes 100%"                          => "2: nothing could ever finish at 100%"
+  "{line_1}outage mayor from 2h to 1h"            => "2: this has to end after it starts"
+  "{line_1}loss 5"                                => "2: expected a chance from 0% to 100%, not 5"
+  "{line_1}repeats 101%"                          => "2: expected a chance from 0% to 100%, not 101%"
+  "{line_1}delay 5m to 4m"                        => "2: the shorter delay comes first"
+  "{line_1}cut clerk clerk from 1h to 2h"         => "2: a cut is between two different offices"
+  "{line_1}cut clerk mayor from 1h to 1h"         => "2: this has to end after it starts"
+  "{line_1}document a\u{1b} grant 1 at 0m"        => "2: a name can't have a control character"
+  "{line_1}reject by clerk\r\n"                   => "nothing"
+  "{line_1}document a grant 1 at 0m"              => "2: there's already a document named a"
+  "{line_1}document b grant 1"                    => "2: expected `document NAME KIND AMOUNT at TIME`"
+  "{line_1}document b gift 1 at 0m"               => "2: a kind is one of purchase, grant, contract, permit, not gift"
+  "{line_1}document b grant -1 at 0m"             => "2: expected an amount such as 1200 or 99.50, not -1"
+  "{line_1}document b grant 0.001 at 0m"          => "2: expected an amount such as 1200 or 99.50, not 0.001"
+  "{line_1}document b grant 120.000 at 0m"        => "2: expected an amount such as 1200 or 99.50, not 120.000"
+  "{line_1}document b grant 1 at noon"            => "2: expected a time such as 45m or 1d2h, not noon"
+  "{line_1}reject by mayor"                       => "2: mayor isn't on this revision's route"
+  "{line_1}reject by author"                      => "2: the author doesn't review documents"
+  "{line_1}reject by clerk\nsend-back by finance" => "3: this revision already has an objection"
+  "{line_1}revise to 5 after 1h"                  => "2: only a revision that's sent back can be revised"
+  "{line_1}reject by clerk\nrevise to 5 after 1h" => "3: only a revision that's sent back can be revised"
+  "{line_1}withdraw at 59m"                       => "2: that's before the document is submitted"
+  "{line_1}withdraw at 1h"                        => "nothing"
+  "{line_1}withdraw at 1h\nwithdraw at 2h"        => "3: this document is already withdrawn"
+  "{line_1}expires at 59m"                        => "2: a document has to expire later than it's submitted"
+  "{line_1}expires at 1h"                         => "2: a document has to expire later than it's submitted"
+  "{line_1}expires at 61m"                        => "nothing"
+  "{line_1}expires at 2h\nexpires at 2h"          => "3: this document already has an expiry"
+  "{line_1}expires at noon"                       => "2: expected a time such as 45m or 1d2h, not noon"
+  "{line_1}expires 2h"                            => "2: expected `expires at TIME`"
+}
+
+expect first_mistake("{line_1}review cook 1h").starts_with("2: an office is one of author, clerk, ")
+
+test "the message for an unknown first word lists every word" {
+  words = "route, via, document, send-back, reject, revise, withdraw, expires, review, loss, "
+    + "repeats, delay, cut, outage, crashes"
+  expect first_mistake("{line_1}stamp it") == "2: a line starts with one of {words}, not stamp"
+}
+
+// Mistakes in a town's own routes, and in the lines that go by them.
 test first_mistake {
   "# ours\n\nroute a\n\n# first\nvia x\nloss 1%" => "nothing"
   "loss 1%\nroute a\nvia x"                      => "2: routes come before every other kind of line"
