@@ -31,3 +31,6 @@ expect_text err 'no such file or folder'
 
 expect_exit 0 "$PROGRAM" --help
 expect_text out usage
+
+# README.md gives this among its limits.
+expect_exit 101 sh -c '"$PROGRAM" --help > /dev/full'

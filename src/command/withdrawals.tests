@@ -30,6 +30,23 @@ test "a withdrawal catches a folder at a desk that has just come back" with scen
   expect status("outage finance from 30m to 3h\nwithdraw at 1h") == "a: withdrawn at finance"
 }
 
+test "the example in README.md prints what it shows" with scenarios {
+  input = """
+    outage finance from 30m to 3h
+    document van purchase 24000 at 0m
+      withdraw at 1h
+    """
+  expect_report("", input, """
+    van: withdrawn at finance
+      revision 1: purchase of 24,000.00
+        office   stamp  outcome               since
+        author      0m  withdrawn at finance  3h04m
+        clerk      21m  withdrawn at finance  3h03m
+        finance      -  withdrawn at finance  3h02m
+        mayor        -  not reached
+    """)
+}
+
 test "a last desk that comes back and decides quickly beats a withdrawal from long before"
     with scenarios {
   // The repeats arrive at 2 and 12 minutes past, and the review fits between them.
