@@ -167,7 +167,7 @@ Every repeated message is simulated, so a long wait or a large backlog makes a r
 - 100,000 documents that keep moving take seconds. If each visits 50 desks, they take most of a minute,
   and 2 GB.
 - Reviews that take days make a large run slow, even with no faults. With two weeks at the council and two
-  days at each other desk, 10,000 purchases take about 10 seconds.
+  days at each other desk, 10,000 large purchases take about 5 seconds.
 - 1,000 documents behind a year's outage take seconds.
 - With `crashes 2%`, 10,000 documents that are submitted at once take seconds, and 100,000 that come a
   minute apart take over 9 minutes.
